@@ -1,0 +1,42 @@
+fn outline(readings: [i32?]) -> List<u8> {
+  var bytes = List<u8>()
+  Track.of(readings).put_outline(edit bytes)
+  bytes
+}
+
+fn outline_of_runs(stored: [i32]) -> List<u8> {
+  var bytes: List<u8> = [u8(stored.size)]
+  rice.put(edit bytes, stored)
+  rice.put(edit bytes, List.filled(8, i32(1)))
+  bytes
+}
+
+test "readings become gaps, jumps and changes" {
+  expect Track.of([none, 10, 12, 11, none, none, 20]) == Track {
+    slots: [:gap, :restart, :step, :step, :gap, :gap, :restart],
+    changes: [0, 0, 2, -1, 0, 0, 0],
+    jumps: [10, 9],
+  }
+}
+
+test "a track gives back its readings" (readings: List<i32?>) {
+  expect Track.of(readings).readings() == readings
+}
+
+test "an outline has everything but the changes" (readings: List<i32?>) {
+  bytes = outline(readings)
+  var at = 0
+  track = try Track.read_outline(bytes, edit at, readings.size)
+  expect track == Track { ..Track.of(readings), changes: List.filled(readings.size, 0) }
+  expect at == bytes.size
+}
+
+test "a regular pattern of gaps costs very little" {
+  expect outline(List<i32?>.filled_by(4000, i => if i % 4 == 0 { 7 } else { none })).size < 50
+}
+
+test "runs that are empty, negative or too long are refused" {
+  stored = each<List<i32>>([-1], [2, 0], [10], [4, 6], [2, 2, -2], [2, 2, i32.max_value()])
+  var at = 0
+  expect Track.read_outline(outline_of_runs(stored), edit at, 10) is none
+}
