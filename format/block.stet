@@ -1,0 +1,155 @@
+// Writes and reads a block, which is a header and then a section for each gauge. FORMAT.md has the
+// layout.
+
+import crc
+import cursor
+import leb128
+import parallel
+import ./model { Model }
+import ./network { Network, Node }
+import ./schedule { Schedule }
+import ./section
+import ./track { Track, max_slots }
+
+const magic = "LGC"
+const version = 1
+
+pub type Damage =
+  | not_a_block
+  | unknown_version(u8)
+  | bad_header
+  | wrong_size
+  | bad_section(Text)  // This is the name of the gauge whose bytes are damaged.
+
+Damage is Shown {
+  fn text(self) -> Text {
+    match self {
+      :not_a_block => "this isn't a block of gauge readings"
+      :unknown_version(number) => "the block is in version {number} of the format, not {version}"
+      :bad_header => "the block's header is damaged"
+      :wrong_size => "the block is cut short, or has bytes after its end"
+      :bad_section(name) => "the readings of {name} are damaged"
+    }
+  }
+}
+
+pub data Entry { name: Str, section: [u8], checksum: u32 }
+
+// A block whose header has been checked. Its sections haven't been looked at yet.
+pub type Block {
+  pub readonly schedule: Schedule,
+  pub readonly network: Network,
+  pub readonly entries: List<Entry>,
+} where entries.size == network.nodes.size
+
+// The names and the tracks are indexed by gauge.
+pub fn encode(schedule: Schedule, names: [Str], network: Network, tracks: [Track]) -> List<u8> {
+  require names.size == network.nodes.size, tracks.size == names.size
+
+  sections = parallel.filled_by(names.size, gauge => {
+    section.encode(network.nodes[gauge].model, tracks[gauge], tracks)
+  })
+
+  var header = List<u8>()
+  leb128.put_zigzag(edit header, schedule.start.micros())
+  for number in [schedule.interval.micros(), schedule.slot_count, network.max_chain, names.size] {
+    leb128.put(edit header, u64(number))
+  }
+
+  for gauge, node in network.nodes {
+    cursor.put_length_prefixed(edit header, names[gauge])
+    leb128.put(edit header, u64(node.level))
+    node.model.put(edit header)
+    leb128.put(edit header, u64(sections[gauge].size))
+    header.put_le32(crc.crc32(0, sections[gauge]))
+  }
+
+  var bytes = concat([magic, [version]])
+  cursor.put_length_prefixed(edit bytes, header)
+  bytes.put_le32(crc.crc32(0, bytes))
+  for each_section in sections { bytes.extend(each_section) }
+  bytes
+}
+
+pub fn Block.open(bytes: [u8]) -> Block fails Damage {
+  claim never panics
+
+  if not bytes.starts_with(magic) { fail :not_a_block }
+  var input = cursor.new(bytes)
+  header = {
+    _ = input.bytes(magic.size)
+    found_version = input.u8()
+    if found_version != version { fail Damage.unknown_version(found_version) }
+    contents = input.length_prefixed()
+    checksum = crc.crc32(0, bytes[..input.position()])
+    if input.le32() != checksum { fail Damage.bad_header }
+    contents
+  } catch cursor.Error(_) {
+    fail :wrong_size
+  }
+
+  (parse(header, input.rest) catch cursor.Error(_) { none }) else fail :bad_header
+}
+
+// Returns none if the header says something impossible.
+fn parse(header: [u8], sections: [u8]) -> Block? {
+  var input = cursor.new(header)
+  start = try Moment.checked_from_micros(input.zigzag_varint())
+  interval = try Duration.checked_from_micros(try Int.of(input.varint()))
+  schedule = try Schedule.of(start, interval, input.varint_size())
+  if schedule.slot_count > max_slots { return none }
+  max_chain = input.varint_size()
+  gauge_count = input.varint_size()
+
+  var nodes = List<Node>(), entries = List<Entry>(), names = Set<Text>(), rest = sections
+  for _ in 0..gauge_count {
+    name = try input.length_prefixed().utf8()
+    if names.has(name) { return none }
+    names.add(name)
+    level = input.varint_size()
+    model = try Model.parse(edit input)
+    if model.leaders.any(leader => leader.delay >= schedule.slot_count) { return none }
+    nodes.push(Node { level, model })
+
+    size = input.varint_size()
+    if size > rest.size { fail Damage.wrong_size }
+    entries.push(Entry { name, section: rest[..size], checksum: input.le32() })
+    rest = rest[size..]
+  }
+
+  if not input.is_at_end() { return none }
+  if not rest.is_empty() { fail Damage.wrong_size }
+  Block { schedule, network: try Network.of(nodes, max_chain), entries }
+}
+
+pub fn Block.find(self, name: Str) -> Size? { @entries.find_where(entry => entry.name == name) }
+
+pub fn Block.read_all(self) -> List<List<i32?>> fails Damage {
+  parallel.map(
+    @decode(List<Size>.filled_by(@entries.size, gauge => gauge)),
+    track => track.readings(),
+  )
+}
+
+pub fn Block.read_one(self, gauge: Size) -> List<i32?> fails Damage {
+  @decode(@network.needed_for(gauge))[gauge].readings()
+}
+
+// Returns a track for every gauge, which is empty unless it's listed. The list has to include the
+// leaders of each gauge in it.
+fn Block.decode(self, gauges: [Size]) -> List<Track> fails Damage {
+  var tracks = List.filled(@entries.size, Track {})
+  for layer in @network.in_layers(gauges) {
+    decoded = parallel.map(layer, gauge => @decode_section(gauge, tracks))
+    for i, track in take decoded { tracks[layer[i]] = track }
+  }
+
+  tracks
+}
+
+fn Block.decode_section(self, gauge: Size, tracks: [Track]) -> Track fails Damage {
+  entry = @entries[gauge]
+  if crc.crc32(0, entry.section) != entry.checksum { fail :bad_section(entry.name) }
+  section.decode(entry.section, @schedule.slot_count, @network.nodes[gauge].model, tracks)
+    else fail :bad_section(entry.name)
+}
