@@ -22,6 +22,10 @@ pub fn Schedule.of(start: Moment, interval: Duration, slot_count: Size) -> Sched
 // Returns the time of the slot after the last.
 pub fn Schedule.end(self) -> Moment { @start + @interval * @slot_count }
 
+pub fn Schedule.leads_into(self, next: Schedule) -> Bool {
+  next.start == @end() and next.interval == @interval
+}
+
 // Returns the part that's in each month, in UTC, after the number of its first slot. A schedule
 // with no slots has one empty part, and a month with too many for one block has several.
 pub fn Schedule.months(self) -> List<(Size, Schedule)> {

@@ -1,0 +1,86 @@
+import time
+
+const new_year = Moment.from_seconds(1_798_761_600)  // This is the start of 2027.
+
+fn daily(start: Moment, names: [Str], days: Size) -> Series {
+  gauges = List.filled_by(names.size, gauge => {
+    readings =
+      List<i32?>.filled_by(days, day => if day % 7 == gauge { none } else { i32(day * day) })
+    Gauge { name: names[gauge], readings }
+  })
+
+  Series { start, interval: 24h, gauges }
+}
+
+test "any readings and gaps come back" (rows: List<[i32?; 3]>, seconds: i32, hours: u8) {
+  gauges = List.filled_by(3, at => Gauge { name: "P{at}", readings: rows.map(row => row[at]) })
+  series = Series { start: Moment.from_seconds(seconds), interval: 1h * Int(hours) + 1us, gauges }
+  blocks = compress(series)
+  expect decompress(blocks) == series
+  for gauge in gauges {
+    expect read_gauge(blocks, gauge.name)
+      == History { start: series.start, interval: series.interval, readings: gauge.readings }
+  }
+}
+
+test "a series with no gauges or no slots comes back" {
+  series = daily(new_year, each<List<Str>>([], ["pond", ""]), 0)
+  expect decompress(compress(series)) == series
+}
+
+test "each month has a block, which can be read alone" {
+  series = daily(new_year, ["pond", "toe"], 70)
+  blocks = compress(series)
+  expect blocks.size == 3
+  february = decompress(blocks[1..2])
+  expect february.start == time.parse("2027-02-01T00:00:00Z")
+  expect february.gauges[1].readings == series.gauges[1].readings[31..59]
+}
+
+test "a series that makes no sense is refused" {
+  var series = daily(new_year, ["pond", "toe"], 5)
+  expect compress(Series { ..series, interval: 0s }) fails :bad_interval
+  expect compress(Series { ..series, interval: 24h * 1_000_000 }) fails :bad_dates
+  expect compress(daily(new_year, ["toe", "toe"], 5)) fails :repeated_name("toe")
+  series.gauges[1].readings.push(1)
+  expect compress(series) fails :uneven_length("toe")
+}
+
+test "blocks that are missing, repeated or out of order aren't joined" {
+  blocks = compress(daily(new_year, ["pond"], 70))
+  chosen = each([0, 2], [0, 0], [1, 0])
+  wrong = chosen.map(at => blocks[at])
+  expect decompress(wrong) fails :not_consecutive(1)
+  expect read_gauge(wrong, "pond") fails :not_consecutive(1)
+  expect decompress([]) fails :no_blocks
+}
+
+test "blocks with different intervals aren't joined" {
+  february = Series { ..daily(new_year + 24h * 31, ["pond"], 5), interval: 1h }
+  blocks = compress(daily(new_year, ["pond"], 31)) + compress(february)
+  expect decompress(blocks) fails :not_consecutive(1)
+}
+
+test "one gauge can be read across a month in which another was installed" {
+  blocks = compress(daily(new_year, ["toe"], 31))
+    + compress(daily(new_year + 24h * 31, ["weir", "toe"], 28))
+
+  expect read_gauge(blocks, "toe").readings.size == 59
+  expect read_gauge(blocks, "weir") fails :no_such_gauge(0, "weir")
+  expect decompress(blocks) fails :different_gauges(1)
+}
+
+test "a failure names the damaged block and gauge" {
+  var blocks = compress(daily(new_year, ["pond", "toe"], 40))
+  blocks[1][blocks[1].size - 1] ^= 1
+  expect decompress(blocks) fails :damaged(1, :bad_section("toe"))
+  expect read_gauge(blocks, "toe") fails :damaged(1, :bad_section("toe"))
+  expect "{ReadError.damaged(1, :bad_section("toe"))}" == "block 1: the readings of toe are damaged"
+}
+
+test "max_readings limits what's decoded" {
+  blocks = compress(daily(new_year, ["pond", "toe"], 40))
+  expect decompress(blocks, max_readings: 80) succeeds
+  expect decompress(blocks, max_readings: 79) fails :too_large
+  expect read_gauge(blocks, "toe", max_readings: 39) fails :too_large
+}
