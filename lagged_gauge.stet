@@ -8,10 +8,10 @@ pub module
 import parallel
 import system
 import ./format/block { Block }
-import ./format/model { Model }
 import ./format/network { Network, Node }
 import ./format/schedule { Schedule }
 import ./format/track { Track }
+import ./search/fit
 
 // There's an item for each slot, which is none for a gap.
 pub data Gauge { name: Text, readings: List<i32?> }
@@ -64,7 +64,7 @@ pub fn compress(series: Series) -> List<List<u8>> fails InvalidSeries {
   names = series.gauges.map(gauge => gauge.name[..])
   parallel.map(checked_schedule(series).months(), ((first, month)) => {
     tracks = series.gauges.map(gauge => Track.of(gauge.readings[first..first + month.slot_count]))
-    nodes = List.filled(names.size, Node { level: 0, model: Model {} })
+    nodes = parallel.map(tracks, track => Node { level: 0, model: fit.alone(track).model })
     block.encode(month, names, Network.of(nodes, 0) else panic("no gauge has leaders"), tracks)
   })
 }
