@@ -104,27 +104,32 @@ inline fn zigzag(number: i32) -> u32 {
 
 inline fn from_zigzag(code: u32) -> i32 { i32.wrap((code >> 1) ^ (u32(0) -% (code & 1))) }
 
-// Tries the parameters around the codes' mean width, which a spike hardly moves.
+// Starts just above the codes' mean width, and goes down while that helps. A spike raises the mean,
+// so the best parameter may be several below it.
 inline fn best_parameter(codes: [u32]) -> Parameter {
   var widths = 0
   for code in codes { widths += u64(code).bit_width() }
-  guess = widths / codes.size
 
-  var best: Parameter = 0, fewest_bits = Int.max_value()
-  for parameter in (guess - 1).clamp(0, sparse_mode - 1)..min(guess + 2, sparse_mode) {
-    var zeros: u32 = 0
-
-    // An escape takes about twice as many bits as its zeros.
-    for code in codes {
-      quotient = code >> parameter
-      zeros +%= if quotient < escape_zeros { quotient } else { 2 * escape_zeros }
-    }
-
-    bits = Int(zeros) + parameter * codes.size
-    if bits < fewest_bits { (best, fewest_bits) = (parameter, bits) }
+  var best: Parameter = min(widths / codes.size + 1, sparse_mode - 1)
+  var fewest_bits = estimated_bits(codes, best)
+  while best > 0 {
+    bits = estimated_bits(codes, best - 1)
+    if bits > fewest_bits { break }
+    (best, fewest_bits) = (best - 1, bits)
   }
 
   best
+}
+
+// This leaves out the bit that every code has. An escape counts as twice its zeros.
+inline fn estimated_bits(codes: [u32], parameter: Parameter) -> Int {
+  var zeros: u32 = 0
+  for code in codes {
+    quotient = code >> parameter
+    zeros +%= if quotient < escape_zeros { quotient } else { 2 * escape_zeros }
+  }
+
+  Int(zeros) + parameter * codes.size
 }
 
 inline fn Writer.put_bits(edit self, value: u64, size: Count) {

@@ -75,3 +75,8 @@ test "any bytes are read or refused" (bytes: List<u8>, count: u8) {
   if read_numbers(bytes, edit at, count) is some(numbers) { expect numbers.size == count }
   expect at <= bytes.size
 }
+
+test "several spikes don't lengthen the other codes in their group" {
+  numbers = List<i32>.filled_by(64, i => if i < 4 { i32.max_value() } else { i32(i % 2 - 1) })
+  expect encoded(numbers).size == (5 + 4 * 49 + 30 * 2 + 30).ceil_div(8)
+}
