@@ -1,0 +1,167 @@
+// Finds the delay at which each gauge best matches each other one, by cross-correlation.
+//
+// Trying each delay in turn would take `slots * delays` steps for a pair. Here the month is cut
+// into pieces a few times as long as the longest delay. The products of the pieces' spectra are
+// added up and transformed back once, which takes a few steps for each slot, however many delays
+// there are.
+
+import parallel
+import ./fourier { Point, Transform, lanes }
+
+// Followers are matched this many at a time: one as each lane's real part, and one as its
+// imaginary.
+const batch_size = 2 * lanes
+
+// This many leaders share each load of the followers' spectra.
+const leaders_at_once = 4
+
+// The strength is the size of the sum of `follower[t] * leader[t - delay]`.
+pub data Match { delay: u32 = 0, strength: F32 = 0.0 }
+
+// Holds the spectra of the signals that may lead.
+pub type Leaders {
+  cut: Cut,
+  count: Size,
+
+  // Each item is for `leaders_at_once` leaders, and is laid out as `Cut.spectra` does.
+  spectra: List<List<Quartet>>,
+}
+
+type Quartet { real: [F32; leaders_at_once], imaginary: [F32; leaders_at_once] }
+
+// A leader's pieces are `stride` slots long. A follower's are longer by `max_delay`, and overlap.
+type Cut { transform: Transform, max_delay: Size, stride: Size, piece_count: Size }
+
+// Each signal has `slot_count` items.
+pub fn Leaders.new(signals: [List<F32>], slot_count: Size, max_delay: Size) -> Leaders {
+  require max_delay < slot_count
+
+  cut = Cut.new(slot_count, max_delay)
+  spectra = parallel.map(signals.chunks(lanes).list(), group => {
+    points = cut.spectra(group, cut.stride)
+    List.filled_by(group.size.ceil_div(leaders_at_once), part => {
+      points.map(point => quartet(point, part * leaders_at_once))
+    })
+  })
+
+  Leaders { cut, count: signals.size, spectra: spectra.flatten() }
+}
+
+// Returns each follower's best match with each leader.
+pub fn Leaders.best_matches(self, followers: [List<F32>]) -> List<List<Match>> {
+  parallel.map(followers.chunks(batch_size).list(), batch => @match_batch(batch)).flatten()
+}
+
+fn Leaders.match_batch(self, followers: [List<F32>]) -> List<List<Match>> {
+  size = @cut.transform.size
+  spectra = @cut.spectra(followers, size)
+  var matches = List.filled(followers.size, List.filled(@count, Match {}))
+  var sums = List.filled(leaders_at_once * size, Point {})
+  for group, leader_spectra in @spectra {
+    add_products(spectra, leader_spectra, @cut.piece_count, edit sums)
+    first = group * leaders_at_once
+    for part in 0..min(leaders_at_once, @count - first) {
+      edit correlations = sums[part * size..(part + 1) * size]
+      @cut.transform.inverse(edit correlations)
+      best = peaks(correlations[..@cut.max_delay + 1], 1.0 / F32(size))
+      for follower, edit row in matches { row[first + part] = best[follower] }
+    }
+  }
+
+  matches
+}
+
+fn Cut.new(slot_count: Size, max_delay: Size) -> Cut {
+  var size = 64
+  while size < 2 * max_delay { size *= 2 }
+  stride = size - max_delay
+  Cut {
+    transform: Transform.new(size),
+    max_delay,
+    stride,
+    piece_count: slot_count.ceil_div(stride),
+  }
+}
+
+// Transforms pieces of the given length, for up to `batch_size` signals. The result has every
+// piece's first bin, then every piece's second, and so on.
+fn Cut.spectra(self, signals: [List<F32>], length: Size) -> List<Point> {
+  var spectra = List.filled(@transform.size * @piece_count, Point {})
+  var points = List.filled(@transform.size, Point {})
+  for piece in 0..@piece_count {
+    points.fill(Point {})
+    for lane, signal in signals {
+      values = signal[piece * @stride..].first_items(length)
+      if lane < lanes {
+        for at, value in values { points[at].real[lane] = value }
+      } else {
+        for at, value in values { points[at].imaginary[lane - lanes] = value }
+      }
+    }
+
+    @transform.forward(edit points)
+    for bin, point in points { spectra[bin * @piece_count + piece] = point }
+  }
+
+  spectra
+}
+
+inline fn quartet(point: Point, first_lane: Size) -> Quartet {
+  var part = Quartet { real: [0.0; leaders_at_once], imaginary: [0.0; leaders_at_once] }
+  part.real.copy_from(point.real[first_lane..][..leaders_at_once])
+  part.imaginary.copy_from(point.imaginary[first_lane..][..leaders_at_once])
+  part
+}
+
+// For each bin, adds up the followers' pieces times the conjugates of a leader's. `sums` gets one
+// whole spectrum after another, for each of the leaders.
+simd fn add_products(
+  followers: [Point],
+  leaders: [Quartet],
+  piece_count: Size,
+  edit sums: [Point],
+) {
+  size = sums.size / leaders_at_once
+  for bin in 0..size {
+    var real = [[F32(0); lanes]; leaders_at_once], imaginary = [[F32(0); lanes]; leaders_at_once]
+    points = followers[bin * piece_count..][..piece_count]
+    quartets = leaders[bin * piece_count..][..piece_count]
+    for piece in 0..piece_count {
+      (a, b) = (points[piece].real, points[piece].imaginary)
+      for i in 0..leaders_at_once {
+        (c, d) = (quartets[piece].real[i], quartets[piece].imaginary[i])
+        for k in 0..lanes {
+          real[i][k] = a[k].mul_add(c, b[k].mul_add(d, real[i][k]))
+          imaginary[i][k] = b[k].mul_add(c, (-a[k]).mul_add(d, imaginary[i][k]))
+        }
+      }
+    }
+
+    for i in 0..leaders_at_once {
+      sums[i * size + bin] = Point { real: real[i], imaginary: imaginary[i] }
+    }
+  }
+}
+
+simd fn peaks(correlations: [Point], scale: F32) -> [Match; batch_size] {
+  var highest = [[F32(0); lanes]; 2], delays = [[u32(0); lanes]; 2]
+  for delay, point in correlations {
+    parts = [point.real, point.imaginary]
+    for part in 0..2 {
+      for k in 0..lanes {
+        is_higher = parts[part][k].abs() > highest[part][k]
+        delays[part][k] = if is_higher { u32.wrap(delay) } else { delays[part][k] }
+        highest[part][k] = if is_higher { parts[part][k].abs() } else { highest[part][k] }
+      }
+    }
+  }
+
+  var best = [Match {}; batch_size]
+  for part in 0..2 {
+    for k in 0..lanes {
+      best[part * lanes + k] = Match { delay: delays[part][k], strength: highest[part][k] * scale }
+    }
+  }
+
+  best
+}
