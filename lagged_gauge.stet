@@ -64,7 +64,11 @@ pub fn compress(series: Series) -> List<List<u8>> fails InvalidSeries {
   names = series.gauges.map(gauge => gauge.name[..])
   parallel.map(checked_schedule(series).months(), ((first, month)) => {
     tracks = series.gauges.map(gauge => Track.of(gauge.readings[first..first + month.slot_count]))
-    nodes = parallel.map(tracks, track => Node { level: 0, model: fit.alone(track).model })
+    nodes = parallel.map(tracks, track => Node {
+      level: 0,
+      model: fit.alone(track, fit.Samples.of(track)).model,
+    })
+
     block.encode(month, names, Network.of(nodes, 0) else panic("no gauge has leaders"), tracks)
   })
 }

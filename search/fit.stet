@@ -1,21 +1,72 @@
 // Fits one gauge's model, and measures it by coding the gauge.
 
-import ../format/model { Filter, LimitBits, Model, fraction_bits, order }
-import ../format/section
+import ../format/model { Filter, LimitBits, Model, Shift, fraction_bits, order }
+import ../format/section { Errors }
 import ../format/track { Track }
 import ./regression { Problem }
 
 // A filter's weight takes about this many bits to store.
 const weight_cost = 10.0
 
-// The size counts the bytes of the model and of its errors, of which there's one for each slot.
-pub data Fit { model: Model, size: Size, errors: List<i32> }
+// A track's changes as floats. The mask is 1 at each step that isn't a spike or just after one.
+pub data Samples { changes: List<F32>, mask: List<F32>, limit: F32 }
+
+// The size counts the bytes of the model and of its errors.
+pub data Fit { model: Model, size: Size, errors: Errors }
+
+pub fn Samples.of(track: Track) -> Samples {
+  Samples.new(
+    track.changes.map(change => F32(change)),
+    track.slots.map(slot => F32(Int(slot is :step))),
+  )
+}
+
+// The changes have to be 0 wherever the mask is. No weights could predict a spike, or the slots
+// that look back on one, so those are masked too.
+fn Samples.new(take changes: List<F32>, take mask: List<F32>) -> Samples {
+  limit = spike_limit(changes)
+  for at, change in changes {
+    if change.abs() > limit { mask[at..min(at + 1 + order, mask.size)].fill(0.0) }
+  }
+
+  Samples { changes, mask, limit }
+}
 
 // Fits a gauge to its own past.
-pub fn alone(track: Track) -> Fit {
-  mask = track.slots.map(slot => F32(Int(slot is :step)))
-  changes = track.changes.map(change => F32(change))
-  measure(Model { own: fit_filter(changes, mask) }, track, [])
+pub fn alone(track: Track, samples: Samples) -> Fit {
+  measure(Model { own: fit_filter(samples) }, track, [])
+}
+
+// Fits a gauge to its model's leaders, starting from the weights that they have. The tracks and the
+// samples are indexed by gauge.
+//
+// The best weights depend on the filter that follows them, and the filter on the weights, so this
+// takes turns between the two.
+pub fn with_leaders(gauge: Size, start: Model, tracks: [Track], samples: [Samples]) -> Fit {
+  led = section.bases(start, tracks[gauge], tracks).map(basis => F32(Int(basis is :leaders)))
+  target = delayed(samples[gauge].changes, 0, led)
+  columns = start.leaders.map(leader => delayed(samples[leader.gauge].changes, leader.delay, led))
+
+  // A leader's spike would pull its weight to 0.
+  var mask = delayed(samples[gauge].mask, 0, led)
+  for leader in start.leaders {
+    mask = delayed(samples[leader.gauge].mask, leader.delay, mask)
+  }
+
+  var weights = start.leaders.map(leader => F64(leader.weight).ldexp(-start.shift))
+  improve_through(start.led, columns, target, mask, edit weights)
+  filter = fit_filter(
+    Samples.new(regression.residuals(columns.map(column => column[..]), target, weights), led)
+  )
+  improve_through(filter, columns, target, mask, edit weights)
+
+  var fitted = Model { ..start, shift: shift_for(weights), led: filter }
+  for i, edit leader in fitted.leaders {
+    scaled = weights[i].ldexp(fitted.shift).round()
+    leader.weight = scaled.to_int_clamped(-model.max_leader_weight, model.max_leader_weight)
+  }
+
+  measure(fitted, tracks[gauge], tracks)
 }
 
 fn measure(take model: Model, track: Track, tracks: [Track]) -> Fit {
@@ -23,35 +74,67 @@ fn measure(take model: Model, track: Track, tracks: [Track]) -> Fit {
   model.put(edit bytes)
   errors = section.errors(model, track, tracks)
   errors.put(edit bytes)
-  Fit { model, size: bytes.size, errors: errors.values }
+  Fit { model, size: bytes.size, errors }
 }
 
-// The leftovers have to be 0 wherever the mask is.
-fn fit_filter(leftovers: [F32], take mask: List<F32>) -> Filter {
-  // No weights could predict a spike or the slots that look back on it, so those are left out.
-  limit = spike_limit(leftovers)
-  for at, leftover in leftovers {
-    if leftover.abs() > limit { mask[at..min(at + 1 + order, mask.size)].fill(0.0) }
-  }
+// Returns the values, moved later by the delay, and multiplied by the mask.
+simd fn delayed(values: [F32], delay: Size, mask: [F32]) -> List<F32> {
+  var moved = List.filled(mask.size, F32(0))
+  edit later = moved[delay..]
+  (kept, factors) = (values[..later.size], mask[delay..])
+  for at in 0..later.size { later[at] = kept[at] * factors[at] }
+  moved
+}
 
-  var past = List.filled(order, F32(0))
-  past.extend(leftovers)
-  columns = List<[F32]>.filled_by(order, age => past[order - 1 - age..][..leftovers.size])
+// Improves the leaders' weights by what would be left after the filter.
+fn improve_through(
+  filter: Filter,
+  columns: [List<F32>],
+  target: [F32],
+  mask: [F32],
+  edit weights: [F64],
+) {
+  filtered = columns.map(column => unpredicted(filter, column))
+  filtered_target = unpredicted(filter, target)
+  problem = Problem { columns: filtered.map(column => column[..]), target: filtered_target, mask }
+  _ = regression.improve(problem, edit weights)
+}
+
+fn unpredicted(filter: Filter, values: [F32]) -> List<F32> {
+  past = padded(values)
+  weights = filter.weights.map(weight => F64(weight).ldexp(-fraction_bits))
+  regression.residuals(past_columns(past), values, weights)
+}
+
+// Returns the largest shift that lets every weight fit its range.
+fn shift_for(weights: [F64]) -> Shift {
+  largest = weights.map(weight => weight.abs()).max() else 0.0
+  (F64(model.max_leader_weight) / largest).log2().floor().to_int_clamped(0, model.max_shift)
+}
+
+// Puts zeros before the values, for the slots that a filter looks back on at the start.
+fn padded(values: [F32]) -> List<F32> { List.filled(order, F32(0)) + values }
+
+// Returns the padded values as they were 1 slot before, 2 slots before, and so on.
+fn past_columns(past: [F32]) -> List<[F32]> {
+  List<[F32]>.filled_by(order, age => past[order - 1 - age..past.size - 1 - age])
+}
+
+fn fit_filter(samples: Samples) -> Filter {
+  past = padded(samples.changes)
+  var problem = Problem { columns: past_columns(past), target: samples.changes, mask: samples.mask }
 
   // The first pass finds how many weights are worth storing.
   var weights = List.filled(order, 0.0)
-  savings = regression.improve(Problem { columns, target: leftovers, mask }, edit weights)
-  count = worthwhile_count(savings)
+  count = worthwhile_count(regression.improve(problem, edit weights))
   weights.truncate(count)
-  _ = regression.improve(
-    Problem { columns: columns[..count], target: leftovers, mask },
-    edit weights,
-  )
+  problem.columns.truncate(count)
+  _ = regression.improve(problem, edit weights)
 
   // Each rounding error is passed on to the next weight, since their sum matters most.
-  var filter = Filter { limit_bits: limit_bits(limit) }, owed = 0.0
+  var filter = Filter { limit_bits: limit_bits(samples.limit) }, owed = 0.0
   for age, weight in weights {
-    owed += weight * F64(1 << fraction_bits)
+    owed += weight.ldexp(fraction_bits)
     rounded = owed.round().to_int_clamped(-model.max_filter_weight, model.max_filter_weight)
     filter.weights[age] = i32(rounded)
     owed -= F64(rounded)

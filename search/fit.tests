@@ -1,4 +1,5 @@
 import random
+import ../format/model { Leader }
 
 const size = 1000
 
@@ -18,18 +19,47 @@ fn random_walk(seed: Int, step: F64) -> List<F64> {
 
 fn tide() -> List<F64> { List.filled_by(size, at => 2000.0 * (F64(at) / 20.0).sin()) }
 
+fn fit_alone(values: [F64]) -> Fit { alone(track_of(values), Samples.of(track_of(values))) }
+
+// Fits the first gauge to the others, at the given delays.
+fn fit_first(gauges: [List<F64>], delays: [Size]) -> Fit {
+  tracks = gauges.map(values => track_of(values))
+  leaders = List.filled_by(delays.size, i => Leader { gauge: i + 1, delay: delays[i], weight: 0 })
+  with_leaders(0, Model { leaders }, tracks, tracks.map(track => Samples.of(track)))
+}
+
+fn weight_of(fit: Fit, leader: Int) -> F64 {
+  F64(fit.model.leaders[leader].weight).ldexp(-fit.model.shift)
+}
+
 test "a smooth gauge is predicted from its own past" {
-  track = track_of(tide())
-  expect alone(track).size * 3 < measure(Model {}, track, []).size
+  expect fit_alone(tide()).size * 3 < measure(Model {}, track_of(tide()), []).size
 }
 
 test "a random walk gets no weights" {
-  expect alone(track_of(random_walk(1, 30.0))).model.own.weights == [0; order]
+  expect fit_alone(random_walk(1, 30.0)).model.own.weights == [0; order]
 }
 
 test "spikes cost only a few bytes each" {
   var values = tide()
-  calm_size = alone(track_of(values)).size
+  calm_size = fit_alone(values).size
   for at in 100..size by 200 { values[at] = 2e9 }
-  expect alone(track_of(values)).size < calm_size + 5 * 50
+  expect fit_alone(values).size < calm_size + 5 * 50
+}
+
+test "two leaders get their true weights, despite a spike in each gauge" {
+  var pond = random_walk(1, 200.0), air = random_walk(2, 50.0)
+  var toe = List.filled_by(size, at => 0.625 * pond[max(at - 12, 0)] - 3.0 * air[at])
+  (pond[300], air[500], toe[700]) = (2e9, -2e9, 1e6)
+
+  fit = fit_first([toe, pond, air], [12, 0])
+  expect (weight_of(fit, 0) - 0.625).abs() < 0.002 and (weight_of(fit, 1) + 3.0).abs() < 0.01
+  expect fit.size * 2 < fit_alone(toe).size
+}
+
+test "a leader may be in much larger or much smaller units" {
+  ratio = each(0.0001, 1000.0)
+  pond = random_walk(1, 300.0 / ratio.sqrt()).map(level => level.round())
+  fit = fit_first([pond.map(level => level * ratio), pond], [0])
+  expect (weight_of(fit, 0) / ratio - 1.0).abs() < 0.02
 }

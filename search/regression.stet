@@ -50,14 +50,21 @@ pub fn improve(problem: Problem, edit weights: [F64]) -> List<F64> {
   equations.savings(count, F64(math.sum(problem.mask)))
 }
 
-simd fn equations_for(problem: Problem, weights: [F64]) -> Equations {
-  var errors = copy problem.target
-  for i, column in problem.columns {
+// Returns the target less the weighted sum of the columns.
+pub simd fn residuals(columns: [[F32]], target: [F32], weights: [F64]) -> List<F32> {
+  var left = copy target
+  for i, column in columns {
     weight = F32(weights[i])
-    values = column[..errors.size]
-    for row in 0..errors.size { errors[row] -= weight * values[row] }
+    if weight == 0.0 { continue }
+    values = column[..left.size]
+    for row in 0..left.size { left[row] -= weight * values[row] }
   }
 
+  left
+}
+
+simd fn equations_for(problem: Problem, weights: [F64]) -> Equations {
+  errors = residuals(problem.columns, problem.target, weights)
   scale = 1.0 / (outlier_ratio * typical_size(errors, problem.mask))
   var equations = Equations {
     products: [[0.0; max_columns]; max_columns],
@@ -92,7 +99,7 @@ simd fn equations_for(problem: Problem, weights: [F64]) -> Equations {
 
 // Returns roughly the geometric mean of the sizes that the mask lets through. A float's bits are
 // close to its logarithm, so it averages those.
-pub simd fn typical_size(values: [F32], mask: [F32]) -> F32 {
+simd fn typical_size(values: [F32], mask: [F32]) -> F32 {
   require mask.size == values.size
 
   var total: u64 = 0, count: u64 = 0
