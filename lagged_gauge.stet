@@ -8,10 +8,10 @@ pub module
 import parallel
 import system
 import ./format/block { Block }
-import ./format/network { Network, Node }
+import ./format/model
 import ./format/schedule { Schedule }
 import ./format/track { Track }
-import ./search/fit
+import ./search/plan
 
 // There's an item for each slot, which is none for a gap.
 pub data Gauge { name: Text, readings: List<i32?> }
@@ -21,6 +21,20 @@ pub data Series { start: Moment, interval: Duration, gauges: List<Gauge> }
 
 // One gauge's readings, with their times.
 pub data History { start: Moment, interval: Duration, readings: List<i32?> }
+
+pub data Options {
+  // The most links in any chain of dependencies. With 0, each gauge is coded by itself.
+  max_chain: Size = 3,
+
+  // The longest delay to look for.
+  max_delay: Delay = 48h,
+
+  // The most leaders for one gauge. A leader that's used at two delays counts twice.
+  max_leaders: LeaderCount = 4,
+}
+
+pub type Delay = Duration where it >= 0s
+pub type LeaderCount = model.LeaderCount
 
 pub type InvalidSeries = bad_interval | bad_dates | repeated_name(Text) | uneven_length(Text)
 
@@ -59,17 +73,22 @@ ReadError is Shown {
   }
 }
 
-// Returns a block for each calendar month (UTC) that has a slot, or one block if none has.
-pub fn compress(series: Series) -> List<List<u8>> fails InvalidSeries {
+// Returns a block for each calendar month (UTC) that has a slot, or one block if none has. Each
+// month's leaders, delays and weights are found afresh.
+pub fn compress(series: Series, options: Options = Options {}) -> List<List<u8>>
+    fails InvalidSeries {
+  months = checked_schedule(series).months()
   names = series.gauges.map(gauge => gauge.name[..])
-  parallel.map(checked_schedule(series).months(), ((first, month)) => {
-    tracks = series.gauges.map(gauge => Track.of(gauge.readings[first..first + month.slot_count]))
-    nodes = parallel.map(tracks, track => Node {
-      level: 0,
-      model: fit.alone(track, fit.Samples.of(track)).model,
-    })
+  limits = plan.Limits {
+    max_chain: options.max_chain,
+    max_delay: min(options.max_delay / series.interval, track.max_slots),
+    max_leaders: options.max_leaders,
+  }
 
-    block.encode(month, names, Network.of(nodes, 0) else panic("no gauge has leaders"), tracks)
+  parallel.map(months, ((first, month)) => {
+    tracks =
+      parallel.map(series.gauges, gauge => Track.of(gauge.readings[first..][..month.slot_count]))
+    block.encode(month, names, plan.search(tracks, month.slot_count, limits), tracks)
   })
 }
 

@@ -17,6 +17,7 @@ pub const max_filter_weight = 511
 pub const max_shift = 24
 pub const max_limit_bits = 30
 
+pub type LeaderCount = Int where 0 <= it <= max_leaders
 pub type LeaderWeight = Int where -max_leader_weight <= it <= max_leader_weight
 pub type FilterWeight = i32 where -max_filter_weight <= it <= max_filter_weight
 pub type Shift = Int where 0 <= it <= max_shift

@@ -1,7 +1,7 @@
 // Fits one gauge's model, and measures it by coding the gauge.
 
-import ../format/model { Filter, LimitBits, Model, Shift, fraction_bits, order }
-import ../format/section { Errors }
+import ../format/model { Filter, Leader, LimitBits, Model, Shift, fraction_bits, order }
+import ../format/section { Basis, Errors }
 import ../format/track { Track }
 import ./regression { Problem }
 
@@ -13,6 +13,9 @@ pub data Samples { changes: List<F32>, mask: List<F32>, limit: F32 }
 
 // The size counts the bytes of the model and of its errors.
 pub data Fit { model: Model, size: Size, errors: Errors }
+
+// A gauge's changes, with a column for each leader's, moved later by its delay.
+type Aligned { target: List<F32>, columns: List<List<F32>>, mask: List<F32> }
 
 pub fn Samples.of(track: Track) -> Samples {
   Samples.new(
@@ -44,21 +47,13 @@ pub fn alone(track: Track, samples: Samples) -> Fit {
 // takes turns between the two.
 pub fn with_leaders(gauge: Size, start: Model, tracks: [Track], samples: [Samples]) -> Fit {
   led = section.bases(start, tracks[gauge], tracks).map(basis => F32(Int(basis is :leaders)))
-  target = delayed(samples[gauge].changes, 0, led)
-  columns = start.leaders.map(leader => delayed(samples[leader.gauge].changes, leader.delay, led))
-
-  // A leader's spike would pull its weight to 0.
-  var mask = delayed(samples[gauge].mask, 0, led)
-  for leader in start.leaders {
-    mask = delayed(samples[leader.gauge].mask, leader.delay, mask)
-  }
-
-  var weights = start.leaders.map(leader => F64(leader.weight).ldexp(-start.shift))
-  improve_through(start.led, columns, target, mask, edit weights)
+  aligned = Aligned.of(gauge, start.leaders, led, samples)
+  var weights = real_weights(start)
+  _ = regression.improve(aligned.through(start.led).problem(), edit weights)
   filter = fit_filter(
-    Samples.new(regression.residuals(columns.map(column => column[..]), target, weights), led)
+    Samples.new(regression.residuals(aligned.problem().columns, aligned.target, weights), led)
   )
-  improve_through(filter, columns, target, mask, edit weights)
+  _ = regression.improve(aligned.through(filter).problem(), edit weights)
 
   var fitted = Model { ..start, shift: shift_for(weights), led: filter }
   for i, edit leader in fitted.leaders {
@@ -67,6 +62,64 @@ pub fn with_leaders(gauge: Size, start: Model, tracks: [Track], samples: [Sample
   }
 
   measure(fitted, tracks[gauge], tracks)
+}
+
+// Estimates how many bits each candidate would save, if it joined the present leaders. That can be
+// far more than its match suggests, when it's the difference between it and one of them that helps.
+pub fn screen(gauge: Size, current: Fit, candidates: [Leader], samples: [Samples]) -> List<F64> {
+  (basis, filter) = (current.basis(), current.filter())
+  used = current.errors.bases.map(each_basis => F32(Int(each_basis == basis)))
+  present = Aligned.of(gauge, current.model.leaders, used, samples).through(filter)
+  candidates.map(candidate => {
+    source = samples[candidate.gauge]
+    column = unpredicted(filter, delayed(source.changes, candidate.delay, used))
+    mask = delayed(source.mask, candidate.delay, present.mask)
+    var problem = Problem { ..present.problem(), mask }, weights = real_weights(current.model)
+    problem.columns.push(column)
+    weights.push(0.0)
+    regression.improve(problem, edit weights)[weights.size - 1]
+  })
+}
+
+// Returns the basis of the slots that another leader could help: those that all the present ones,
+// if any, have readings for.
+pub fn Fit.basis(self) -> Basis {
+  if @model.leaders.is_empty() { :own_past } else { :leaders }
+}
+
+// Returns the filter that's used in those slots.
+pub fn Fit.filter(self) -> Filter {
+  if @model.leaders.is_empty() { @model.own } else { @model.led }
+}
+
+// `used` is 1 in the slots to keep, and 0 in the others.
+fn Aligned.of(gauge: Size, leaders: [Leader], used: [F32], samples: [Samples]) -> Aligned {
+  // A leader's spike would pull its weight to 0.
+  var mask = delayed(samples[gauge].mask, 0, used)
+  for leader in leaders {
+    mask = delayed(samples[leader.gauge].mask, leader.delay, mask)
+  }
+
+  Aligned {
+    target: delayed(samples[gauge].changes, 0, used),
+    columns: leaders.map(leader => delayed(samples[leader.gauge].changes, leader.delay, used)),
+    mask,
+  }
+}
+
+// Leaves only what the filter wouldn't predict, since the leaders' weights should be fitted to
+// that.
+fn Aligned.through(self, filter: Filter) -> Aligned {
+  columns = @columns.map(column => unpredicted(filter, column))
+  Aligned { target: unpredicted(filter, @target), columns, mask: @mask }
+}
+
+fn Aligned.problem(self) -> Problem {
+  Problem { columns: @columns.map(column => column[..]), target: @target, mask: @mask }
+}
+
+fn real_weights(of: Model) -> List<F64> {
+  of.leaders.map(leader => F64(leader.weight).ldexp(-of.shift))
 }
 
 fn measure(take model: Model, track: Track, tracks: [Track]) -> Fit {
@@ -84,20 +137,6 @@ simd fn delayed(values: [F32], delay: Size, mask: [F32]) -> List<F32> {
   (kept, factors) = (values[..later.size], mask[delay..])
   for at in 0..later.size { later[at] = kept[at] * factors[at] }
   moved
-}
-
-// Improves the leaders' weights by what would be left after the filter.
-fn improve_through(
-  filter: Filter,
-  columns: [List<F32>],
-  target: [F32],
-  mask: [F32],
-  edit weights: [F64],
-) {
-  filtered = columns.map(column => unpredicted(filter, column))
-  filtered_target = unpredicted(filter, target)
-  problem = Problem { columns: filtered.map(column => column[..]), target: filtered_target, mask }
-  _ = regression.improve(problem, edit weights)
 }
 
 fn unpredicted(filter: Filter, values: [F32]) -> List<F32> {

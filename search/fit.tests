@@ -1,5 +1,4 @@
 import random
-import ../format/model { Leader }
 
 const size = 1000
 

@@ -1,0 +1,182 @@
+// Searches for each gauge's leaders and delays in one month.
+//
+// It works in rounds, each of which may give every gauge one more leader. A round matches what's
+// still unexplained in each gauge against every other gauge, so that a second cause, such as the
+// air pressure, is found even when dozens of gauges echo the first.
+
+import math
+import parallel
+import ../format/model { Leader, Model }
+import ../format/network { Network, Node }
+import ../format/track { Track }
+import ./delays { Leaders, Match }
+import ./fit { Fit, Samples }
+import ./levels
+
+// Each round adds this many of a gauge's best matches to its candidates.
+const new_candidates = 6
+
+// The candidates are screened. A few are fitted and coded, and a few more wait for the next round.
+const trials = 2
+const kept_candidates = 6
+
+// A leader takes about this many bits to store. Chance seldom makes a match seem to save as many.
+const leader_cost = 40.0
+
+// A fit can't do as well as a perfect match suggests, since its readings are rounded.
+const min_unexplained = 1e-4
+
+// The delay is in slots.
+pub data Limits { max_chain: Size, max_delay: Size, max_leaders: model.LeaderCount }
+
+// Both lists are indexed by gauge.
+type Month { tracks: [Track], samples: [Samples], max_delay: Size }
+
+// A gauge that's looking for leaders. It drops out after a round in which it gains nothing.
+type Seeker { gauge: Size, best: Fit, candidates: List<Leader> = [], has_gained: Bool = true }
+
+// The tracks are indexed by gauge, and each has `slot_count` slots.
+pub fn search(tracks: [Track], slot_count: Size, limits: Limits) -> Network {
+  samples = parallel.map(tracks, track => Samples.of(track))
+  month = Month { tracks, samples, max_delay: min(limits.max_delay, max(slot_count - 1, 0)) }
+  var seekers = parallel.filled_by(tracks.size, gauge => {
+    Seeker { gauge, best: fit.alone(tracks[gauge], samples[gauge]) }
+  })
+
+  top = min(limits.max_chain, max(tracks.size - 1, 0))
+  var nodes = seekers.map(seeker => Node { level: top, model: seeker.best.model })
+  if top > 0 and slot_count > 0 and limits.max_leaders > 0 {
+    var signals = parallel.map(seekers, seeker => surprises(seeker.best))
+    leaders = Leaders.new(signals, slot_count, month.max_delay)
+    for round in 0..limits.max_leaders {
+      if round > 0 {
+        signals = parallel.map(seekers, seeker => surprises(seeker.best))
+      }
+
+      play_round(month, leaders.best_matches(signals), top, edit seekers, edit nodes)
+      seekers.retain(seeker => seeker.has_gained)
+    }
+  }
+
+  levels.settle(edit nodes)
+  Network.of(nodes, limits.max_chain) else panic("a leader is always chosen from a lower level")
+}
+
+// `matches` has a row for each seeker.
+fn play_round(
+  month: Month,
+  matches: [List<Match>],
+  top: Size,
+  edit seekers: [Seeker],
+  edit nodes: [Node],
+) {
+  var savings = List.filled(nodes.size, List<i32>())
+  for i, seeker in seekers { savings[seeker.gauge] = seeker.expected_savings(matches[i]) }
+  levels.arrange(edit nodes, savings, top)
+
+  seekers.parallel_each((i, edit seeker) => {
+    seeker.gather_candidates(matches[i], savings[seeker.gauge], nodes, month.max_delay)
+    seeker.try_candidates(month)
+  })
+
+  for seeker in seekers { nodes[seeker.gauge].model = seeker.best.model }
+}
+
+// Returns the errors that a new leader could explain, with spikes cut down, and scaled so that
+// their squares add up to 1. Matching these and not the readings gives a sharp peak at the true
+// delay.
+simd fn surprises(current: Fit) -> List<F32> {
+  basis = current.basis()
+  errors = current.errors
+  var values = List.filled(errors.values.size, F32(0))
+  for at in 0..values.size {
+    values[at] = if errors.bases[at] == basis { F32(errors.values[at]) } else { 0.0 }
+  }
+
+  limit = fit.spike_limit(values) / 2.0
+  for edit value in values { value = value.clamp(-limit, limit) }
+  length = math.dot(values, values).sqrt()
+  if length > 0.0 {
+    for edit value in values { value /= length }
+  }
+
+  values
+}
+
+// Each match's strength is a correlation, whose square is the share of the variance it explains.
+fn Seeker.expected_savings(self, matches: [Match]) -> List<i32> {
+  basis = @best.basis()
+  steps = F64(@best.errors.bases.count(each_basis => each_basis == basis))
+  var savings = matches.map(found => {
+    unexplained = max(1.0 - F64(found.strength).powi(2), min_unexplained)
+    i32((-steps / 2.0 * unexplained.log2() - leader_cost).to_int_clamped(0, i32.max_value()))
+  })
+
+  savings[@gauge] = 0
+  savings
+}
+
+// Every candidate is on a lower level than the seeker, which is what keeps the network legal.
+fn Seeker.gather_candidates(
+  edit self,
+  matches: [Match],
+  savings: [i32],
+  nodes: [Node],
+  max_delay: Size,
+) {
+  level = nodes[@gauge].level
+  @candidates.retain(candidate => nodes[candidate.gauge].level < level)
+
+  var open = List<Size>()
+  for gauge, saving in savings {
+    if saving > 0 and nodes[gauge].level < level { open.push(gauge) }
+  }
+
+  open.sort_by_int(gauge => -Int(savings[gauge]))
+  for gauge in open.first_items(new_candidates) {
+    @candidates.push_unique(Leader { gauge, delay: matches[gauge].delay, weight: 0 })
+  }
+
+  // These are too like a present leader to match what it leaves, but they often help: the same
+  // gauge a slot earlier or later, and its own leaders.
+  for leader in copy @best.model.leaders {
+    further = nodes[leader.gauge].model.leaders.map(its => (its.gauge, leader.delay + its.delay))
+    for (gauge, delay) in further
+        + [(leader.gauge, leader.delay - 1), (leader.gauge, leader.delay + 1)] {
+      if 0 <= delay <= max_delay { @candidates.push_unique(Leader { gauge, delay, weight: 0 }) }
+    }
+  }
+}
+
+fn Seeker.try_candidates(edit self, month: Month) {
+  savings = fit.screen(@gauge, @best, @candidates, month.samples)
+  ranked = List
+    .filled_by(savings.size, i => i)
+    .filter(i => savings[i] > leader_cost)
+    .sorted_by(i => -savings[i])
+    .map(i => @candidates[i])
+
+  start = Model { ..@best.model, led: @best.filter() }
+  @has_gained = false
+  for candidate in ranked.first_items(trials) {
+    @try_model(Model { ..start, leaders: start.leaders + [candidate] }, month)
+  }
+
+  @candidates = copy ranked.first_items(kept_candidates)
+  if @has_gained { @drop_idle_leaders(month) }
+}
+
+// A new leader can leave an earlier one with nothing to add.
+fn Seeker.drop_idle_leaders(edit self, month: Month) {
+  for i in reverse 0..@best.model.leaders.size - 1 {
+    var fewer = copy @best.model
+    _ = fewer.leaders.remove(i)
+    @try_model(fewer, month)
+  }
+}
+
+// A model is only adopted if it really takes fewer bytes.
+fn Seeker.try_model(edit self, start: Model, month: Month) {
+  trial = fit.with_leaders(@gauge, start, month.tracks, month.samples)
+  if trial.size < @best.size { (@best, @has_gained) = (trial, true) }
+}
