@@ -36,6 +36,15 @@ pub data Options {
 pub type Delay = Duration where it >= 0s
 pub type LeaderCount = model.LeaderCount
 
+// What a block's header says.
+pub data Summary { start: Moment, interval: Duration, slot_count: Size, gauges: List<GaugeSummary> }
+
+// The size is in bytes, and leaves out the gauge's part of the header.
+pub data GaugeSummary { name: Text, size: Size, leaders: List<Leader> }
+
+// The follower is predicted to change by `weight` times what this gauge did, `delay` earlier.
+pub data Leader { name: Text, delay: Duration, weight: F64 }
+
 pub type InvalidSeries = bad_interval | bad_dates | repeated_name(Text) | uneven_length(Text)
 
 InvalidSeries is Shown {
@@ -136,6 +145,32 @@ pub fn read_gauge(
     .flatten()
 
   History { start: months[0].schedule.start, interval: months[0].schedule.interval, readings }
+}
+
+// Says which leaders were found for a block's month, without decoding any readings.
+pub fn describe(bytes: [u8]) -> Summary fails ReadError {
+  month = open(bytes, 0)
+  times = month.schedule
+  gauges = List.filled_by(month.entries.size, gauge => {
+    fitted = month.network.nodes[gauge].model
+    leaders = fitted.leaders.map(leader => Leader {
+      name: month.entries[leader.gauge].name,
+      delay: times.interval * leader.delay,
+      weight: fitted.real_weight(leader),
+    })
+
+    entry = month.entries[gauge]
+    GaugeSummary { name: entry.name, size: entry.section.size, leaders }
+  })
+
+  Summary { start: times.start, interval: times.interval, slot_count: times.slot_count, gauges }
+}
+
+// Names the other gauges that `read_gauge` has to decode in this block, nearest first.
+pub fn dependencies(bytes: [u8], name: Str) -> List<Text> fails ReadError {
+  month = open(bytes, 0)
+  needed = month.network.needed_for(find_gauge(month, 0, name))
+  needed[1..].map(gauge => "{month.entries[gauge].name}")
 }
 
 fn checked_schedule(series: Series) -> Schedule fails InvalidSeries {

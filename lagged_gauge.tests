@@ -1,3 +1,4 @@
+import random
 import time
 
 const new_year = Moment.from_seconds(1_798_761_600)  // This is the start of 2027.
@@ -83,4 +84,60 @@ test "max_readings limits what's decoded" {
   expect decompress(blocks, max_readings: 80) succeeds
   expect decompress(blocks, max_readings: 79) fails :too_large
   expect read_gauge(blocks, "toe", max_readings: 39) fails :too_large
+}
+
+// In January the toe follows the pond by 6 hours. In February it's 2 hours, and the weir follows
+// the toe by 3. The crest follows nothing.
+fn two_months() -> Series {
+  var rng = random.new(7)
+  var gauges = ["pond", "toe", "weir", "crest"].map(name => Gauge { name, readings: [] })
+  var changes = List<[Int; 4]>(), levels = [0; 4]
+  for hour in 0..59 * 24 {
+    var change = [
+      rng.between(-200, 200),
+      rng.between(-20, 20),
+      rng.between(-9, 9),
+      rng.between(-9, 9),
+    ]
+    if 6 <= hour < 31 * 24 { change[1] += changes[hour - 6][0] / 2 }
+    if hour >= 31 * 24 {
+      change[1] += changes[hour - 2][0]
+      change[2] += changes[hour - 3][1]
+    }
+
+    changes.push(change)
+    for at, edit gauge in gauges {
+      levels[at] += change[at]
+      gauge.readings.push(i32(levels[at]))
+    }
+  }
+
+  Series { start: new_year, interval: 1h, gauges }
+}
+
+fn links(bytes: [u8]) -> List<Text> {
+  describe(bytes).gauges.flat_map(gauge => gauge.leaders.map(leader => {
+    "{gauge.name} = {leader.weight.to_fixed(1)} {leader.name} after {leader.delay / 1h}"
+  }))
+}
+
+test "each month gets its own leaders, delays and weights" {
+  series = two_months()
+  blocks = compress(series)
+  expect links(blocks[0]) == ["toe = 0.5 pond after 6"]
+  expect links(blocks[1]) == ["toe = 1.0 pond after 2", "weir = 1.0 toe after 3"]
+  expect dependencies(blocks[1], "weir") == ["toe", "pond"]
+  expect dependencies(blocks[1], "crest") == []
+  expect decompress(blocks) == series
+
+  // The weir needs its own slots in January, and three gauges' in February.
+  slots = (31 + 3 * 28) * 24
+  expect read_gauge(blocks, "weir", max_readings: slots).readings == series.gauges[2].readings
+  expect read_gauge(blocks, "weir", max_readings: slots - 1) fails :too_large
+}
+
+test "the caller's limits are kept" {
+  february = compress(two_months(), Options { max_chain: 1 })[1]
+  expect dependencies(february, "weir") == ["pond"] and dependencies(february, "pond") == []
+  expect links(compress(two_months(), Options { max_delay: 5h + 59m })[0]) == []
 }

@@ -47,6 +47,8 @@ pub data Model {
   led: Filter = Filter {},
 } where leaders.size <= max_leaders
 
+pub fn Model.real_weight(self, leader: Leader) -> F64 { F64(leader.weight).ldexp(-@shift) }
+
 pub fn Model.put(self, edit out: List<u8>) {
   @own.put(edit out)
   out.push(u8(@leaders.size))

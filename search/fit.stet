@@ -118,9 +118,7 @@ fn Aligned.problem(self) -> Problem {
   Problem { columns: @columns.map(column => column[..]), target: @target, mask: @mask }
 }
 
-fn real_weights(of: Model) -> List<F64> {
-  of.leaders.map(leader => F64(leader.weight).ldexp(-of.shift))
-}
+fn real_weights(of: Model) -> List<F64> { of.leaders.map(leader => of.real_weight(leader)) }
 
 fn measure(take model: Model, track: Track, tracks: [Track]) -> Fit {
   var bytes = List<u8>()

@@ -27,9 +27,7 @@ fn fit_first(gauges: [List<F64>], delays: [Size]) -> Fit {
   with_leaders(0, Model { leaders }, tracks, tracks.map(track => Samples.of(track)))
 }
 
-fn weight_of(fit: Fit, leader: Int) -> F64 {
-  F64(fit.model.leaders[leader].weight).ldexp(-fit.model.shift)
-}
+fn weight_of(fit: Fit, leader: Int) -> F64 { real_weights(fit.model)[leader] }
 
 test "a smooth gauge is predicted from its own past" {
   expect fit_alone(tide()).size * 3 < measure(Model {}, track_of(tide()), []).size

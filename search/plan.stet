@@ -159,7 +159,7 @@ fn Seeker.try_candidates(edit self, month: Month) {
   start = Model { ..@best.model, led: @best.filter() }
   @has_gained = false
   for candidate in ranked.first_items(trials) {
-    @try_model(Model { ..start, leaders: start.leaders + [candidate] }, month)
+    @try_model(Model { ..start, leaders: copy start.leaders + [candidate] }, month)
   }
 
   @candidates = copy ranked.first_items(kept_candidates)
