@@ -15,9 +15,13 @@ pub type Savings = List<List<i32>>
 type Choice { leader: Size? = none, best: i32 = 0, second: i32 = 0 }
 
 // Changes the nodes' levels, within `0..=top`, so that each gauge's best open link saves as much as
-// possible in total. The links that the nodes already have stay legal.
-pub fn arrange(edit nodes: [Node], savings: Savings, top: Size) {
-  require savings.size == nodes.size
+// possible in total. The links that the nodes are left with are legal.
+//
+// A gauge's stake is the bits that its present leaders save. It gives them all up if it's worth
+// more than that on a level below theirs, as a barometer is that has begun by following a pressure
+// gauge.
+pub fn arrange(edit nodes: [Node], savings: Savings, stakes: [Size], top: Size) {
+  require savings.size == nodes.size, stakes.size == nodes.size
 
   var levels = nodes.map(node => node.level)
   var followers = List.filled(nodes.size, List<Size>())
@@ -35,14 +39,23 @@ pub fn arrange(edit nodes: [Node], savings: Savings, top: Size) {
     for gauge in turns {
       lowest = nodes[gauge].model.leaders.map(leader => levels[leader.gauge] + 1).max() else 0
       highest = followers[gauge].map(follower => levels[follower] - 1).min() else top
-      worth = worth_by_level(gauge, savings, levels, choices, top)
+      var worth = worth_by_level(gauge, savings, levels, choices, top)
+      for edit bits in worth[..lowest] { bits -= stakes[gauge] }
       before = levels[gauge]
-      for level in lowest..=highest {
+      for level in 0..=highest {
         if worth[level] > worth[levels[gauge]] { levels[gauge] = level }
       }
 
       if levels[gauge] == before { continue }
       has_moved = true
+      if levels[gauge] < lowest {
+        for leader in nodes[gauge].model.leaders {
+          followers[leader.gauge].retain(other => other != gauge)
+        }
+
+        nodes[gauge].model.leaders.clear()
+      }
+
       for other, row in savings {
         is_affected = not row.is_empty() and row[gauge] > 0 and row[gauge] >= choices[other].second
         if other == gauge or is_affected { choices[other] = choose(row, levels[other], levels) }

@@ -32,26 +32,36 @@ fn cascade(count: Size) -> Savings {
 
 test "with room for it, a cascade becomes one chain" {
   var nodes = unlinked(6, 5)
-  arrange(edit nodes, cascade(6), 5)
+  arrange(edit nodes, cascade(6), [0; 6], 5)
   expect nodes.map(node => node.level) == [5, 4, 3, 2, 1, 0]
 }
 
 test "under a tight limit, every gauge but the pond still has a leader" {
   top = each(1, 2)
   var nodes = unlinked(6, top)
-  arrange(edit nodes, cascade(6), top)
+  arrange(edit nodes, cascade(6), [0; 6], top)
   expect nodes.map(node => node.level).find(0) == 5
+}
+
+test "a gauge gives up its leaders only if it's worth more as a leader itself" {
+  (stake, level, leader_count) = each((99, 0, 0), (100, 1, 1))
+  var nodes = unlinked(3, 1)
+  nodes[0].level = 0
+  nodes[1].model.leaders.push(Leader { gauge: 0, delay: 0, weight: 1 })
+  arrange(edit nodes, [[], [], [0, 100, 0]], [0, stake, 0], 1)
+  expect nodes[1].level == level and nodes[1].model.leaders.size == leader_count
 }
 
 test "links stay legal over several rounds, and no one move would save more" (
   rounds: [[[u8; 5]; 5]; 3],
+  stakes: [u8; 5],
   limit: u8,
 ) {
   top = Int(limit % 5)
   var nodes = unlinked(5, top)
   for round in rounds {
     savings: Savings = round.map(row => row.map(saving => i32(saving)))
-    arrange(edit nodes, savings, top)
+    arrange(edit nodes, savings, stakes.map(stake => Size(stake)), top)
     expect Network.of(nodes, top) is not none
 
     levels = nodes.map(node => node.level)

@@ -29,8 +29,11 @@ const min_unexplained = 1e-4
 // The delay is in slots.
 pub data Limits { max_chain: Size, max_delay: Size, max_leaders: model.LeaderCount }
 
-// Both lists are indexed by gauge.
-type Month { tracks: [Track], samples: [Samples], max_delay: Size }
+// The lists are indexed by gauge. `alone` has the fits with no leaders.
+type Month { tracks: [Track], samples: [Samples], alone: [Fit], max_delay: Size, top: Size }
+
+// What has been chosen so far. A gauge's stake is the bits that its leaders save.
+type Draft { nodes: List<Node>, stakes: List<Size> }
 
 // A gauge that's looking for leaders. It drops out after a round in which it gains nothing.
 type Seeker { gauge: Size, best: Fit, candidates: List<Leader> = [], has_gained: Bool = true }
@@ -38,48 +41,50 @@ type Seeker { gauge: Size, best: Fit, candidates: List<Leader> = [], has_gained:
 // The tracks are indexed by gauge, and each has `slot_count` slots.
 pub fn search(tracks: [Track], slot_count: Size, limits: Limits) -> Network {
   samples = parallel.map(tracks, track => Samples.of(track))
-  month = Month { tracks, samples, max_delay: min(limits.max_delay, max(slot_count - 1, 0)) }
-  var seekers = parallel.filled_by(tracks.size, gauge => {
-    Seeker { gauge, best: fit.alone(tracks[gauge], samples[gauge]) }
-  })
-
+  alone = parallel.filled_by(tracks.size, gauge => fit.alone(tracks[gauge], samples[gauge]))
   top = min(limits.max_chain, max(tracks.size - 1, 0))
-  var nodes = seekers.map(seeker => Node { level: top, model: seeker.best.model })
+  var draft = Draft {
+    nodes: alone.map(each_fit => Node { level: top, model: each_fit.model }),
+    stakes: List.filled(tracks.size, 0),
+  }
+
   if top > 0 and slot_count > 0 and limits.max_leaders > 0 {
-    var signals = parallel.map(seekers, seeker => surprises(seeker.best))
+    month = Month { tracks, samples, alone, max_delay: min(limits.max_delay, slot_count - 1), top }
+    var seekers = List.filled_by(tracks.size, gauge => Seeker { gauge, best: alone[gauge] })
+    var signals = parallel.map(alone, each_fit => surprises(each_fit))
     leaders = Leaders.new(signals, slot_count, month.max_delay)
     for round in 0..limits.max_leaders {
       if round > 0 {
         signals = parallel.map(seekers, seeker => surprises(seeker.best))
       }
 
-      play_round(month, leaders.best_matches(signals), top, edit seekers, edit nodes)
+      draft.play_round(month, leaders.best_matches(signals), edit seekers)
       seekers.retain(seeker => seeker.has_gained)
     }
   }
 
-  levels.settle(edit nodes)
-  Network.of(nodes, limits.max_chain) else panic("a leader is always chosen from a lower level")
+  levels.settle(edit draft.nodes)
+  Network.of(draft.nodes, limits.max_chain) else panic("a leader is always on a lower level")
 }
 
 // `matches` has a row for each seeker.
-fn play_round(
-  month: Month,
-  matches: [List<Match>],
-  top: Size,
-  edit seekers: [Seeker],
-  edit nodes: [Node],
-) {
-  var savings = List.filled(nodes.size, List<i32>())
+fn Draft.play_round(edit self, month: Month, matches: [List<Match>], edit seekers: [Seeker]) {
+  var savings = List.filled(@nodes.size, List<i32>())
   for i, seeker in seekers { savings[seeker.gauge] = seeker.expected_savings(matches[i]) }
-  levels.arrange(edit nodes, savings, top)
+  levels.arrange(edit @nodes, savings, @stakes, month.top)
 
   seekers.parallel_each((i, edit seeker) => {
-    seeker.gather_candidates(matches[i], savings[seeker.gauge], nodes, month.max_delay)
+    gauge = seeker.gauge
+    has_lost_leaders = @nodes[gauge].model.leaders.size < seeker.best.model.leaders.size
+    if has_lost_leaders { seeker.best = month.alone[gauge] }
+    seeker.gather_candidates(matches[i], savings[gauge], @nodes, month.max_delay)
     seeker.try_candidates(month)
   })
 
-  for seeker in seekers { nodes[seeker.gauge].model = seeker.best.model }
+  for seeker in seekers {
+    @nodes[seeker.gauge].model = seeker.best.model
+    @stakes[seeker.gauge] = 8 * (month.alone[seeker.gauge].size - seeker.best.size)
+  }
 }
 
 // Returns the errors that a new leader could explain, with spikes cut down, and scaled so that
