@@ -11,6 +11,9 @@ const weight_cost = 10.0
 // A track's changes as floats. The mask is 1 at each step that isn't a spike or just after one.
 pub data Samples { changes: List<F32>, mask: List<F32>, limit: F32 }
 
+// Of the values that aren't 0, 75% are smaller than `usual`, and 98% than `rare`.
+pub data Spread { usual: F32, rare: F32 }
+
 // The size counts the bytes of the model and of its errors.
 pub data Fit { model: Model, size: Size, errors: Errors }
 
@@ -27,7 +30,10 @@ pub fn Samples.of(track: Track) -> Samples {
 // The changes have to be 0 wherever the mask is. No weights could predict a spike, or the slots
 // that look back on one, so those are masked too.
 fn Samples.new(take changes: List<F32>, take mask: List<F32>) -> Samples {
-  limit = spike_limit(changes)
+  // A storm can be far larger than the usual change. But in a short or faulty record, even the rare
+  // size may be a spike's.
+  spread = Spread.of(changes)
+  limit = min(2.0 * spread.rare, 128.0 * spread.usual)
   for at, change in changes {
     if change.abs() > limit { mask[at..min(at + 1 + order, mask.size)].fill(0.0) }
   }
@@ -190,19 +196,24 @@ fn worthwhile_count(savings: [F64]) -> Size {
   count
 }
 
-// Returns a power of two that's at least twice the size of 98% of the values that aren't 0.
-pub fn spike_limit(values: [F32]) -> F32 {
-  // A float's exponent is 127 more than its logarithm.
+pub fn Spread.of(values: [F32]) -> Spread {
+  // Zeros are counted first. A float's exponent is 127 more than its logarithm.
   var counts = [0; 256]
   for value in values { counts[Int(value.bits() >> 23 & 255)] += 1 }
 
-  var spare = (values.size - counts[0]) / 50, exponent = 255
-  while exponent > 127 and counts[exponent] <= spare {
-    spare -= counts[exponent]
+  nonzero = values.size - counts[0]
+  Spread { usual: size_above(counts, nonzero / 4), rare: size_above(counts, nonzero / 50) }
+}
+
+// Returns the least power of two, from 2 up, that at most `spare` of the counted values reach.
+fn size_above(counts: [Int; 256], spare: Int) -> F32 {
+  var exponent = 255, reaching = 0
+  while exponent > 127 and reaching + counts[exponent] <= spare {
+    reaching += counts[exponent]
     exponent -= 1
   }
 
-  F32(1).ldexp(exponent - 127 + 2)
+  F32(1).ldexp(exponent - 127 + 1)
 }
 
 fn limit_bits(limit: F32) -> LimitBits {

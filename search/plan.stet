@@ -51,15 +51,16 @@ pub fn search(tracks: [Track], slot_count: Size, limits: Limits) -> Network {
   if top > 0 and slot_count > 0 and limits.max_leaders > 0 {
     month = Month { tracks, samples, alone, max_delay: min(limits.max_delay, slot_count - 1), top }
     var seekers = List.filled_by(tracks.size, gauge => Seeker { gauge, best: alone[gauge] })
-    var signals = parallel.map(alone, each_fit => surprises(each_fit))
+    var signals = parallel.filled_by(tracks.size, gauge => surprises(alone[gauge], samples[gauge]))
     leaders = Leaders.new(signals, slot_count, month.max_delay)
     for round in 0..limits.max_leaders {
       if round > 0 {
-        signals = parallel.map(seekers, seeker => surprises(seeker.best))
+        signals = parallel.map(seekers, seeker => surprises(seeker.best, samples[seeker.gauge]))
       }
 
       draft.play_round(month, leaders.best_matches(signals), edit seekers)
       seekers.retain(seeker => seeker.has_gained)
+      if seekers.is_empty() { break }
     }
   }
 
@@ -87,18 +88,23 @@ fn Draft.play_round(edit self, month: Month, matches: [List<Match>], edit seeker
   }
 }
 
-// Returns the errors that a new leader could explain, with spikes cut down, and scaled so that
+// Returns the errors that a new leader could explain, without spikes, and scaled so that
 // their squares add up to 1. Matching these and not the readings gives a sharp peak at the true
 // delay.
-simd fn surprises(current: Fit) -> List<F32> {
+simd fn surprises(current: Fit, samples: Samples) -> List<F32> {
   basis = current.basis()
   errors = current.errors
   var values = List.filled(errors.values.size, F32(0))
   for at in 0..values.size {
-    values[at] = if errors.bases[at] == basis { F32(errors.values[at]) } else { 0.0 }
+    values[at] = if errors.bases[at] == basis {
+      F32(errors.values[at]) * samples.mask[at]
+    } else {
+      0.0
+    }
   }
 
-  limit = fit.spike_limit(values) / 2.0
+  spread = fit.Spread.of(values)
+  limit = min(spread.rare, 2.0 * spread.usual)
   for edit value in values { value = value.clamp(-limit, limit) }
   length = math.dot(values, values).sqrt()
   if length > 0.0 {

@@ -92,3 +92,11 @@ test "gaps and spikes don't hide a leader" {
 
   expect links(search(tracks, slot_count, roomy)) == [[], [(0, 30)]]
 }
+
+test "a follower whose readings are 3% spikes still finds its leader" {
+  var rng = random.new(6)
+  pond = random_walk(edit rng, 100.0)
+  var toe = follower_of(edit rng, pond, 7, 2.0)
+  for at in 10..slot_count by 33 { toe[at] = 1e9 }
+  expect links(search([track_of(pond), track_of(toe)], slot_count, roomy)) == [[], [(0, 7)]]
+}
