@@ -1,0 +1,120 @@
+// Tries the rules in NOTES.md through the public calls, on dams with odd gauges in them.
+
+import lagged_gauge { Gauge, Options, Series, Summary }
+import random { Rng }
+import ./plain
+
+type Kind = wandering | follower | twin | smooth | stuck | silent | sawtooth | wild
+type Fault = flawless | dropouts | outage | half_rate | spikes | huge_units
+type Dam = List<(Kind, Fault)> where it.size <= 7
+
+fn values_of(edit rng: Rng, kind: Kind, earlier: [List<Int>], slot_count: Size) -> List<Int> {
+  leader = rng.choice(earlier) else List.filled(slot_count, 0)
+  (delay, weight) = (rng.below(9), rng.between(-3, 3))
+  var drift = 0
+  List.filled_by(slot_count, at => {
+    drift += rng.between(-4, 4)
+    match kind {
+      :wandering => 50 * drift + rng.below(50)
+      :follower => weight * leader[max(at - delay, 0)] + drift
+      :twin => leader[at]
+      :smooth => at * at * weight
+      :stuck => 7 + at / 70
+      :silent => 0
+      :sawtooth => if at % 2 == 0 { i32.min_value() } else { i32.max_value() }
+      :wild => i32.wrap(rng.next())
+    }
+  })
+}
+
+fn reading_of(edit rng: Rng, fault: Fault, at: Int, value: Int) -> i32? {
+  match fault {
+    :dropouts if rng.chance(0.05) => none
+    :outage if 40 <= at < 70 => none
+    :half_rate if at % 2 == 0 => none
+    :spikes if rng.chance(0.02) => rng.choice([i32.min_value(), i32.max_value(), -9999])
+    :huge_units => i32.wrap(value * 1_000_000)
+    else => i32.wrap(value)
+  }
+}
+
+// The first gauge always wanders, so that there's something to follow.
+fn series_of(dam: Dam, slot_count: Size, seed: Int) -> Series {
+  var rng = random.new(seed), values = List<List<Int>>(), gauges = List<Gauge>()
+  for (kind, fault) in [(Kind.wandering, Fault.flawless)] + dam {
+    own = values_of(edit rng, kind, values, slot_count)
+    readings = List<i32?>.filled_by(slot_count, at => {
+      if kind is :silent { none } else { reading_of(edit rng, fault, at, own[at]) }
+    })
+
+    gauges.push(Gauge { name: "G{gauges.size}", readings })
+    values.push(own)
+  }
+
+  rng.shuffle(edit gauges)
+  Series { start: Moment.epoch(), interval: 1h, gauges }
+}
+
+// Returns the gauges that are one link further from any of these.
+fn leaders_of(summary: Summary, names: [Text]) -> List<Text> {
+  summary.gauges
+    .filter(gauge => names.has(gauge.name))
+    .flat_map(gauge => gauge.leaders.map(leader => leader.name))
+}
+
+fn check_rules(series: Series, options: Options) {
+  [block] = lagged_gauge.compress(series, options) else panic("the series is within one month")
+  expect lagged_gauge.decompress([block]) == series
+  expect plain.read_block(block) == series.gauges.map(gauge => gauge.readings)
+
+  summary = lagged_gauge.describe(block)
+  for at, gauge in summary.gauges {
+    expect gauge.leaders.size <= options.max_leaders
+    expect gauge.leaders.all(leader => leader.delay <= options.max_delay)
+
+    var reached = List<Text>(), frontier: List<Text> = [gauge.name]
+    for _ in 0..min(options.max_chain, summary.gauges.size) {
+      frontier = leaders_of(summary, frontier)
+      reached.extend(frontier)
+    }
+
+    expect leaders_of(summary, frontier).is_empty() and not reached.has(gauge.name)
+    expect Set.of(lagged_gauge.dependencies(block, gauge.name)) == Set.of(reached)
+
+    // The gauge can still be read when every section that it doesn't depend on is ruined.
+    var ruined = copy block, end = block.size
+    for _, other in reverse summary.gauges {
+      if other.name != gauge.name and not reached.has(other.name) {
+        ruined[end - other.size..end].fill(0xaa)
+      }
+
+      end -= other.size
+    }
+
+    expect lagged_gauge.read_gauge([ruined], gauge.name).readings == series.gauges[at].readings
+  }
+}
+
+test "the rules hold for any dam and any options" (
+  dam: Dam,
+  seed: u32,
+  max_leaders: lagged_gauge.LeaderCount,
+) {
+  set_time_limit(120s)
+  var rng = random.new(seed)
+  options = Options { max_chain: rng.below(4), max_delay: 1h * rng.below(12), max_leaders }
+  check_rules(series_of(dam, rng.below(150), seed), options)
+}
+
+test "the rules hold for a dam of followers, under each limit" {
+  dam = List.filled_by(7, at => (Kind.follower, Fault.all[at % Fault.all.size]))
+  max_chain = each(0, 1, 2, 1 << 56)
+  check_rules(series_of(dam, 300, 1), Options { max_chain, max_delay: 24h * 9999, max_leaders: 8 })
+}
+
+test "leaders never make a block larger" (dam: Dam, seed: u32) {
+  set_time_limit(120s)
+  series = series_of(dam, 100, seed)
+  led = lagged_gauge.compress(series, Options { max_delay: 8h })
+  expect led[0].size <= lagged_gauge.compress(series, Options { max_chain: 0 })[0].size
+}
