@@ -71,7 +71,7 @@ pub simd fn errors(model: Model, track: Track, tracks: [Track]) -> Errors {
 }
 
 // The two kinds of error are coded apart, since those without leaders tend to be much larger.
-pub fn Errors.put(self, edit out: List<u8>) {
+pub simd fn Errors.put(self, edit out: List<u8>) {
   for wanted in [Basis.own_past, :leaders] {
     var chosen = List<i32>()
     each_run(@bases, (basis, start, end) => {
@@ -153,13 +153,9 @@ inline fn leftover(filter: Filter, change: i32, lead: Int) -> i32 {
   i32((Int(change) * one -% lead).clamp(-limit, limit))
 }
 
-// `past(0)` is the leftover of the slot just before. The result wraps, as a change does.
-inline fn predict(filter: Filter, lead: Int, past: fn(Int) -> i32) -> i32 {
-  var sum = lead *% one +% one * one / 2
-
-  // The newest comes last, since the decoder has to wait for that one.
-  for age in reverse 0..order { sum +%= Int(filter.weights[age]) * Int(past(age)) }
-  i32.wrap(sum >> (2 * fraction_bits))
+// `past` is the filter's weighted sum of leftovers. The result wraps, as a change does.
+inline fn predict(lead: Int, past: Int) -> i32 {
+  i32.wrap((lead *% one +% one * one / 2 +% past) >> (2 * fraction_bits))
 }
 
 // Finds a run's errors. `leftovers` starts `order` slots before the run.
@@ -173,7 +169,12 @@ inline fn subtract(
   require errors.size == changes.size, leftovers.size >= order + changes.size
 
   for at in 0..changes.size {
-    errors[at] = changes[at] -% predict(filter, lead(at), age => leftovers[at + order - 1 - age])
+    var past = 0
+    for age in 0..order {
+      past +%= Int(filter.weights[age]) * Int(leftovers[at + order - 1 - age])
+    }
+
+    errors[at] = changes[at] -% predict(lead(at), past)
   }
 }
 
@@ -187,13 +188,33 @@ inline fn restore(
 ) {
   require errors.size >= changes.size
 
-  var past = before
+  // Each slot has to wait for the one before. So a leftover is added to the sums of all the slots
+  // that it affects as soon as it's known, and the next slot waits for just one multiplication.
+  var sums: Sums = (0, 0, 0, 0, 0, 0, 0, 0)
+  for age in reverse 0..order { sums = advance(sums, filter, before[age]) }
   for at in 0..changes.size {
-    change = errors[at] +% predict(filter, lead(at), age => past[age])
+    change = errors[at] +% predict(lead(at), sums.0)
     changes[at] = change
-    for age in reverse 1..order { past[age] = past[age - 1] }
-    past[0] = leftover(filter, change, lead(at))
+    sums = advance(sums, filter, leftover(filter, change, lead(at)))
   }
+}
+
+// What the leftovers so far add to each of the next `order` slots. An array would be put in a
+// vector, which is slower to get the first sum out of.
+type Sums = (Int, Int, Int, Int, Int, Int, Int, Int)
+
+inline fn advance(sums: Sums, filter: Filter, newest: Int) -> Sums {
+  weights = filter.weights
+  (
+    sums.1 +% Int(weights[0]) *% newest,
+    sums.2 +% Int(weights[1]) *% newest,
+    sums.3 +% Int(weights[2]) *% newest,
+    sums.4 +% Int(weights[3]) *% newest,
+    sums.5 +% Int(weights[4]) *% newest,
+    sums.6 +% Int(weights[5]) *% newest,
+    sums.7 +% Int(weights[6]) *% newest,
+    Int(weights[7]) *% newest,
+  )
 }
 
 // Calls `visit` with the basis, the start and the end of each run of slots that share a basis.
