@@ -1,7 +1,6 @@
 // Gives small numbers of either sign short codes. These are Rice codes, with a new parameter for
 // each group of 64 numbers, so that a stormy day doesn't cost the calm ones anything.
 
-import hint
 import cursor/low_bits
 
 const group_size = 64
@@ -143,7 +142,6 @@ inline fn Writer.put_code(edit self, code: u32, parameter: Parameter) {
     remainder = u64(code) & ((u64(1) << parameter) - 1)
     @put_bits((remainder << 1 | 1) << quotient, quotient + 1 + parameter)
   } else {
-    hint.cold_path()
     width = u64(code).bit_width()
     spelled = u64(code) << width_bits | u64(width - 1)
     @put_bits(spelled << escape_zeros, escape_zeros + width_bits + width)
@@ -186,7 +184,6 @@ inline fn Reader.code(edit self, parameter: Parameter) -> u64 {
     _ = @pop(quotient + 1)
     u64(quotient) << parameter | @pop(parameter)
   } else {
-    hint.cold_path()
     _ = @bits(escape_zeros)
     width = Int(@pop(width_bits)) + 1
     @pop(width)

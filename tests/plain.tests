@@ -138,6 +138,7 @@ fn Input.filter(edit self) -> PlainFilter {
 }
 
 fn Input.list(edit self, count: Int) -> List<Int> {
+  check(count <= 128 * @bytes.size)
   var codes = List.filled(count, 0)
   for start in 0..count by 64 {
     mode = @bits(5)
