@@ -17,3 +17,19 @@
 5. When a leader's reading is missing, the gauge is predicted from its own past.
 6. Each month is fitted by itself, and its block can be read without any other.
 7. A damaged block is refused. It doesn't give wrong readings or crash the reader.
+
+## Other rules that a user would notice
+- A leader's change needs two readings in a row, so one missing reading makes its followers fall back
+  for two slots. So do the slots at the start of a month, until the delay has passed.
+- If any one of a gauge's leaders is missing, none of them is used for that slot.
+- The first reading after a gap is predicted to equal the last one before it. So a gauge that's read
+  less often than every slot neither leads nor follows. Give such gauges a series of their own.
+- A delay may be 0, and is a whole number of slots. `max_delay` is rounded down to one.
+- `compress` refuses gauges with the same name or different lengths, an interval that isn't
+  positive, and slots outside the years 0 to 9999.
+- A series with no slots gets one block. A month with 2^31 slots or more gets several.
+- Blocks are only joined if each starts where the one before it ends, at the same interval.
+  `decompress` also needs the same gauges in the same order, but `read_gauge` doesn't.
+- `read_gauge` doesn't notice damage to the readings of a gauge that it doesn't need. It refuses a
+  block whose header is damaged, or that's been cut short.
+- Blocks in version 1 of the format have to stay readable.
