@@ -6,9 +6,9 @@ import lagged_gauge { Options }
 import ../demo/dam
 
 fn main() -> u8 {
-  [gauge_count, days, minutes] = Env.args().filter_map(arg => Size.of(try arg.to_int())) else {
-    Log.line("usage: bench GAUGES DAYS MINUTES")
-    return 2
+  [gauge_count, days, minutes] = Env.args().map(arg => arg.to_int() else 0) else return usage()
+  if not (2 <= gauge_count <= u32.max_value() and 1 <= days <= u32.max_value() and minutes >= 1) {
+    return usage()
   }
 
   series = dam.simulate(gauge_count, days, 1m * minutes)
@@ -40,4 +40,9 @@ fn main() -> u8 {
   }
 
   0
+}
+
+fn usage() -> u8 {
+  Log.line("usage: bench GAUGES DAYS MINUTES, with at least 2 gauges, 1 day and 1 minute")
+  2
 }

@@ -60,3 +60,8 @@ test "a leader may be in much larger or much smaller units" {
   fit = fit_first([pond.map(level => level * ratio), pond], [0])
   expect (weight_of(fit, 0) / ratio - 1.0).abs() < 0.02
 }
+
+test "weights that have overflowed still give a shift" {
+  expect shift_for([F64.infinity(), 1.0]) == 0 and shift_for([0.0]) == model.max_shift
+  expect 0 <= shift_for([1.0, 0.0 / 0.0]) <= model.max_shift
+}

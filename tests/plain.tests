@@ -25,10 +25,11 @@ pub fn read_block(bytes: [u8]) -> List<List<i32?>> {
   var input = Input { bytes, bit: 32 }
   header_size = input.number()
   header_end = input.bit / 8 + header_size
+  check(bytes.le32(header_end) == crc.crc32(0, bytes[..header_end]))
   _ = [input.signed(), input.number()]
   (slot_count, max_chain) = (input.number(), input.number())
   gauges = List.filled_by(input.number(), _ => input.gauge())
-  check(input.bit == 8 * header_end and input.bits(32) == Int(crc.crc32(0, bytes[..header_end])))
+  check(input.bit == 8 * header_end)
   check(bytes.size == header_end + 4 + gauges.sum(gauge => gauge.size))
   check(gauges.all(gauge => gauge.level <= max_chain))
 
