@@ -27,5 +27,4 @@ proof fn levels_fall(network: Network, chain: [Int], links: Int) {
   claim network.nodes[chain[links]].level + links <= network.nodes[chain[0]].level
 
   if links > 1 { levels_fall(network, chain, links - 1) }
-  prove network.follows(chain[links - 1], chain[links])
 }

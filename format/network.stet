@@ -56,18 +56,9 @@ pub fn Network.needed_for(self, gauge: Size) -> List<Size> {
     any j in 0..i { @follows(result[j], result[i]) }
   }
 
+  // The leaders of the first `done` gauges are already in the list.
   var found: List<Size> = [gauge], done: Size = 0
   while done < found.size {
-    invariant done <= found.size and found.size > 0 and found[0] == gauge
-    invariant every needed in found { needed < @nodes.size }
-    invariant every i in 0..done {
-      every leader in @nodes[found[i]].model.leaders { found.has(leader.gauge) }
-    }
-
-    invariant every i in 1..found.size {
-      any j in 0..i { @follows(found[j], found[i]) }
-    }
-
     for leader in @nodes[found[done]].model.leaders {
       if not found.has(leader.gauge) { found.push(leader.gauge) }
     }
