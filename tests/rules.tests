@@ -2,6 +2,7 @@
 
 import lagged_gauge { Gauge, Options, Series, Summary }
 import random { Rng }
+import time
 import ./plain
 
 type Kind = wandering | follower | twin | smooth | stuck | silent | sawtooth | wild
@@ -62,8 +63,36 @@ fn leaders_of(summary: Summary, names: [Text]) -> List<Text> {
     .flat_map(gauge => gauge.leaders.map(leader => leader.name))
 }
 
+// Cuts a series wherever a slot is in another month than the one before it.
+fn months_of(series: Series) -> List<Series> {
+  slots = List.filled_by(series.gauges[0].readings.size, at => at)
+  if slots.is_empty() { return [series] }
+  slots.chunks_by(at => time.date(series.start + series.interval * at).year_month()).map(month => {
+    gauges = series.gauges.map(gauge => {
+      Gauge { name: gauge.name, readings: month.map(at => gauge.readings[at]) }
+    })
+
+    Series { start: series.start + series.interval * month[0], interval: series.interval, gauges }
+  })
+}
+
 fn check_rules(series: Series, options: Options) {
-  [block] = lagged_gauge.compress(series, options) else panic("the series is within one month")
+  (blocks, months) = (lagged_gauge.compress(series, options), months_of(series))
+  expect lagged_gauge.decompress(blocks) == series
+  for gauge in series.gauges {
+    expect lagged_gauge.read_gauge(blocks, gauge.name).readings == gauge.readings
+  }
+
+  expect blocks.size == months.size
+  for at, month in months {
+    check_block(blocks[at], month, options)
+
+    // A month's block doesn't depend on the months around it.
+    if months.size > 1 { expect lagged_gauge.compress(month, options) == [blocks[at]] }
+  }
+}
+
+fn check_block(block: List<u8>, series: Series, options: Options) {
   expect lagged_gauge.decompress([block]) == series
   expect plain.read_block(block) == series.gauges.map(gauge => gauge.readings)
 
@@ -104,6 +133,29 @@ test "the rules hold for any dam and any options" (
   var rng = random.new(seed)
   options = Options { max_chain: rng.below(4), max_delay: 1h * rng.below(12), max_leaders }
   check_rules(series_of(dam, rng.below(150), seed), options)
+}
+
+test "the rules hold for any dam over several months" (
+  dam: Dam,
+  seed: u32,
+  max_leaders: lagged_gauge.LeaderCount,
+) {
+  set_time_limit(120s)
+  var rng = random.new(seed)
+  options = Options { max_chain: rng.below(4), max_delay: 1h * rng.below(100), max_leaders }
+  start = Moment.epoch() + 1h * rng.between(-900_000, 900_000) + 1us * rng.below(2)
+  interval = [1h, 3h, 7h + 1us, 24h][rng.below(4)]
+  slot_count = 24h * rng.between(32, 70) / interval
+  check_rules(Series { ..series_of(dam, slot_count, seed), start, interval }, options)
+}
+
+test "the rules hold for every kind of gauge over a long month, between two of one slot" {
+  set_time_limit(120s)
+  dam = List.filled_by(7, at => (Kind.all[at + 1], Fault.all[(at + 1) % Fault.all.size]))
+  start = time.parse("2028-01-31T23:45:00Z") else panic("the time is valid")
+  series = Series { ..series_of(dam, 29 * 96 + 2, 1), start, interval: 15m }
+  expect months_of(series).map(month => month.gauges[0].readings.size) == [1, 29 * 96, 1]
+  check_rules(series, Options {})
 }
 
 test "the rules hold for a dam of followers, under each limit" {
