@@ -45,6 +45,8 @@ pub fn Network.needed_for(self, gauge: Size) -> List<Size> {
   require gauge < @nodes.size
   claim result.size > 0 and result[0] == gauge
   claim every needed in result { needed < @nodes.size }
+  claim result.all_distinct(needed => needed)
+  claim terminates
 
   // Nothing is left out.
   claim every needed in result {
@@ -59,6 +61,9 @@ pub fn Network.needed_for(self, gauge: Size) -> List<Size> {
   // The leaders of the first `done` gauges are already in the list.
   var found: List<Size> = [gauge], done: Size = 0
   while done < found.size {
+    decreases @nodes.size - done
+
+    proof pigeonhole_in_range(found, needed => needed, 0, @nodes.size)
     for leader in @nodes[found[done]].model.leaders {
       if not found.has(leader.gauge) { found.push(leader.gauge) }
     }
@@ -73,7 +78,53 @@ pub fn Network.needed_for(self, gauge: Size) -> List<Size> {
 pub fn Network.in_layers(self, gauges: [Size]) -> List<List<Size>> {
   require every gauge in gauges { gauge < @nodes.size }
 
-  var by_level = Map<Size, List<Size>>()
-  for gauge in gauges { by_level.get_or_insert(@nodes[gauge].level, []).push(gauge) }
-  by_level.entry_list().sorted_by(entry => entry.key).map(entry => entry.value)
+  // The layers have just these gauges, and none more often than the list does.
+  claim every layer in result {
+    every gauge in layer { gauges.has(gauge) }
+  }
+
+  claim every gauge in gauges {
+    any layer in result { layer.has(gauge) }
+  }
+
+  claim every layer in result {
+    every gauge in layer { layer.count_of(gauge) == gauges.count_of(gauge) }
+  }
+
+  claim every i, layer in result {
+    every j in 0..i {
+      every gauge in layer { not result[j].has(gauge) }
+    }
+  }
+
+  // A leader that's listed is in an earlier layer than its follower.
+  claim every i, layer in result {
+    every gauge in layer {
+      every leader in @nodes[gauge].model.leaders {
+        if gauges.has(leader.gauge) {
+          any j in 0..i { result[j].has(leader.gauge) }
+        }
+      }
+    }
+  }
+
+  by_level = gauges.group_by(gauge => @nodes[gauge].level)
+  groups = by_level.entry_list().sorted_by(entry => entry.key)
+  prove every group in groups {
+    every gauge in group.value { gauges.has(gauge) and @nodes[gauge].level == group.key }
+  }
+
+  prove every gauge in gauges {
+    any group in groups { group.value.has(gauge) }
+  }
+
+  prove every group in groups {
+    group.value == gauges.filter(gauge => @nodes[gauge].level == group.key)
+  }
+
+  prove every i in 0..groups.size {
+    every j in 0..i { groups[j].key < groups[i].key }
+  }
+
+  groups.map(group => group.value)
 }
