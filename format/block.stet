@@ -138,7 +138,7 @@ pub fn Block.read_one(self, gauge: Size) -> List<i32?> fails Damage {
 // Returns a track for every gauge, which is empty unless it's listed. The list has to include the
 // leaders of each gauge in it.
 fn Block.decode(self, gauges: [Size]) -> List<Track> fails Damage {
-  var tracks = List.filled(@entries.size, Track {})
+  var tracks = List.filled(@entries.size, Track.of([]))
   for layer in @network.in_layers(gauges) {
     decoded = parallel.map(layer, gauge => @decode_section(gauge, tracks))
     for i, track in take decoded { tracks[layer[i]] = track }

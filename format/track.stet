@@ -1,5 +1,9 @@
 // Takes one gauge's readings apart into gaps and changes, which is the form that prediction needs.
 
+must not panic
+
+part proofs/track
+
 import leb128
 import ./rice
 
@@ -9,21 +13,33 @@ pub const max_slots = (1 << 31) - 1
 // A `restart` is a reading with none just before it, so only a `step` has a change.
 pub type Slot = gap | restart | step
 
-pub data Track {
-  slots: List<Slot> = [],
+pub type Track {
+  pub readonly slots: List<Slot> = [],
 
   // At a step, this is the reading less the one before it, and elsewhere it's 0. Differences wrap,
   // so that any two readings have one that fits in 32 bits.
-  changes: List<i32> = [],
+  pub changes: List<i32> = [],
 
   // For each restart, this is the reading less the last one before the gap, or less 0.
-  jumps: List<i32> = [],
+  pub readonly jumps: List<i32> = [],
 } where changes.size == slots.size
+  claim steps_follow_readings(@slots), @jumps.size == restart_count(@slots)
 
 pub fn Track.of(readings: [i32?]) -> Track {
+  claim result.is_of(readings), result.changes_only_at_steps()
+
   var slots = List.filled(readings.size, Slot.gap), changes = List.filled(readings.size, i32(0))
   var jumps = List<i32>(), last = i32(0), follows_reading = false
   for at, reading in readings {
+    invariant slots.size == readings.size, changes.size == readings.size
+    invariant last == last_before(readings, at), jumps == jumps_before(readings, at)
+    invariant follows_reading == (at > 0 and readings[at - 1] is not none)
+    invariant every k in 0..at {
+      slots[k] == slot_at(readings, k) and changes[k] == change_at(readings, k)
+    }
+
+    invariant every k in at..readings.size { slots[k] is :gap and changes[k] == 0 }
+
     if reading is some(value) {
       if follows_reading {
         slots[at] = :step
@@ -39,12 +55,35 @@ pub fn Track.of(readings: [i32?]) -> Track {
     follows_reading = reading is not none
   }
 
+  proof jumps_are_counted(readings, slots, readings.size)
   Track { slots, changes, jumps }
 }
 
 pub fn Track.readings(self) -> List<i32?> {
+  claim result.size == @slots.size
+  claim every original: List<i32?> {
+    if @is_of(original) { result == original }
+  }
+
   var readings = List<i32?>.filled(@slots.size, none), last = i32(0), restarts = 0
   for at, slot in @slots {
+    invariant readings.size == @slots.size, restarts == restart_count(@slots[..at])
+    invariant every k in at..readings.size { readings[k] is none }
+    invariant every original: List<i32?> {
+      if @is_of(original) {
+        last == last_before(original, at) and every k in 0..at { readings[k] == original[k] }
+      }
+    }
+
+    proof restart_has_a_jump(@slots, at)
+    prove every original: List<i32?> {
+      if @is_of(original) and slot is :restart {
+        last +% @jumps[restarts] == last_before(original, at + 1)
+      }
+    } by {
+      jump_is_next(self, original, at)
+    }
+
     match slot {
       :gap => continue
       :restart => {
@@ -60,21 +99,16 @@ pub fn Track.readings(self) -> List<i32?> {
   readings
 }
 
-// Appends the track's outline, which is everything but its changes.
+// The bytes of the track's outline, which is everything but its changes.
+pub spec fn Track.outline(self) -> List<u8> {
+  leb128.encoding(run_count(@slots)) + rice.encoding(stored_runs(@slots)) + rice.encoding(@jumps)
+}
+
 pub fn Track.put_outline(self, edit out: List<u8>) {
   require @slots.size <= max_slots
+  claim out == old out + @outline()
 
-  // Runs of readings and of gaps alternate. The first may be empty, and the last isn't stored.
-  var lengths = List<i32>(), at = 0
-  loop {
-    is_gap = lengths.size % 2 == 1
-    length = @slots[at..].find_where(slot => (slot is :gap) != is_gap) else break
-    lengths.push(i32(length))
-    at += length
-  }
-
-  // Each run is compared with the last of its kind, so that a regular pattern costs very little.
-  for i in reverse 2..lengths.size { lengths[i] -= lengths[i - 2] }
+  lengths = run_lengths(@slots)
   leb128.put(edit out, u64(lengths.size))
   rice.put(edit out, lengths)
   rice.put(edit out, @jumps)
@@ -82,28 +116,132 @@ pub fn Track.put_outline(self, edit out: List<u8>) {
 
 // Reads an outline from the byte `at`, and moves `at` past it. The track's changes are all 0.
 pub fn Track.read_outline(bytes: [u8], edit at: Int, slot_count: Size) -> Track? {
-  run_count = try Size.of(try leb128.read(bytes, edit at))
-  if run_count > slot_count { return none }
-  var lengths = try rice.read_numbers(bytes, edit at, run_count)
-
-  var slots = List<Slot>(), restarts = 0
-  for i in 0..run_count {
-    if i >= 2 { lengths[i] = try lengths[i].checked_add(lengths[i - 2]) }
-    if i == 0 and lengths[i] == 0 { continue }
-    if not 0 < lengths[i] < slot_count - slots.size { return none }
-    restarts += add_run(edit slots, lengths[i], is_gap: i % 2 == 1)
+  claim if result is some(track) {
+    0 <= at <= bytes.size
+      and track.slots.size == slot_count
+      and every change in track.changes { change == 0 }
   }
 
-  if slot_count > 0 {
-    restarts += add_run(edit slots, slot_count - slots.size, is_gap: run_count % 2 == 1)
+  claim every written: Track {
+    if written.is_outlined_at(bytes, old at, slot_count) {
+      result is some(track)
+        and track.slots == written.slots
+        and track.jumps == written.jumps
+        and at == old at + written.outline().size
+    }
   }
 
+  prove every written: Track {
+    if written.is_outlined_at(bytes, at, slot_count) { written.has_parts_at(bytes, at) }
+  } by {
+    outline_splits(written, bytes, at)
+  }
+
+  count = try Size.of(try leb128.read(bytes, edit at))
+  if count > slot_count { return none }
+  stored = try rice.read_numbers(bytes, edit at, count)
+  prove every written: Track {
+    if written.is_outlined_at(bytes, old at, slot_count) { stored == stored_runs(written.slots) }
+  }
+
+  (slots, restarts) = try slots_of_runs(stored, slot_count)
   jumps = try rice.read_numbers(bytes, edit at, restarts)
   Track { changes: List.filled(slots.size, 0), slots, jumps }
 }
 
+// Runs of readings and of gaps alternate. The first may be empty, and the last isn't stored.
+fn run_lengths(slots: [Slot]) -> List<i32> {
+  require slots.size <= max_slots
+  claim result == stored_runs(slots)
+
+  var lengths = List<i32>(), at = 0
+  loop {
+    invariant lengths.size <= run_count(slots), at == run_start(slots, lengths.size)
+    invariant every i in 0..lengths.size { lengths[i] == run_length(slots, i) }
+    decreases run_count(slots) - lengths.size
+
+    is_gap = lengths.size % 2 == 1
+    length = slots[at..].find_where(slot => (slot is :gap) != is_gap) else (slots.size - at)
+    prove at + length == run_end(slots, at, is_gap)
+    if at + length == slots.size { break }
+    lengths.push(i32(length))
+    at += length
+  }
+
+  // Each run is compared with the last of its kind, so that a regular pattern costs very little.
+  for i in reverse 2..lengths.size {
+    invariant lengths.size == run_count(slots)
+    invariant every k in 0..lengths.size {
+      lengths[k] == if k < i { run_length(slots, k) } else { stored_run(slots, k) }
+    }
+
+    lengths[i] -= lengths[i - 2]
+  }
+
+  lengths
+}
+
+// Undoes `run_lengths`, and counts the restarts too.
+fn slots_of_runs(stored: [i32], slot_count: Size) -> (List<Slot>, Size)? {
+  claim if result is some((slots, restarts)) {
+    slots.size == slot_count and steps_follow_readings(slots) and restarts == restart_count(slots)
+  }
+
+  claim every written: List<Slot> {
+    if has_runs(written, slot_count, stored) { result is some((slots, _)) and slots == written }
+  }
+
+  var slots = List<Slot>(), restarts: Size = 0, previous = i32(0), before_previous = i32(0)
+  for i, difference in stored {
+    invariant slots.size < slot_count or slots.is_empty()
+    invariant steps_follow_readings(slots),
+      restarts == restart_count(slots),
+      can_add(slots, i % 2 == 1)
+    invariant every written: List<Slot> {
+      if has_runs(written, slot_count, stored) {
+        slots == written[..run_start(written, i)]
+          and previous == run_length(written, i - 1)
+          and before_previous == run_length(written, i - 2)
+      }
+    }
+
+    prove every written: List<Slot> {
+      if has_runs(written, slot_count, stored) {
+        is_run(written, i) and difference == stored_run(written, i)
+      }
+    } by {
+      run_is_uniform(written, i)
+    }
+
+    length = try difference.checked_add(before_previous)
+    (previous, before_previous) = (length, previous)
+    if i == 0 and length == 0 { continue }
+    if not 0 < length < slot_count - slots.size { return none }
+    restarts += add_run(edit slots, length, is_gap: i % 2 == 1)
+  }
+
+  if slot_count > 0 {
+    prove every written: List<Slot> {
+      if has_runs(written, slot_count, stored) { is_run(written, stored.size) }
+    } by {
+      run_is_uniform(written, stored.size)
+    }
+
+    restarts += add_run(edit slots, slot_count - slots.size, is_gap: stored.size % 2 == 1)
+  }
+
+  (slots, restarts)
+}
+
 // Returns the number of restarts that it added.
-fn add_run(edit slots: List<Slot>, length: Size, is_gap: Bool) -> Int {
+fn add_run(edit slots: List<Slot>, length: Size, is_gap: Bool) -> Size {
+  require length > 0
+  claim slots == old slots + run(length, is_gap), result == Int(not is_gap)
+  claim restart_count(slots) == restart_count(old slots) + result
+  claim if steps_follow_readings(old slots) and can_add(old slots, is_gap) {
+    steps_follow_readings(slots) and can_add(slots, not is_gap)
+  }
+
   slots.push(if is_gap { :gap } else { :restart })
   slots.grow_by(length - 1, if is_gap { :gap } else { :step })
   Int(not is_gap)
