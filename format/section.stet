@@ -2,9 +2,13 @@
 //
 // Wherever a function takes `tracks`, they're indexed by gauge, and only the leaders' are read.
 
-import ./model { Filter, Model, fraction_bits, order }
+must not panic
+
+part proofs/section
+
+import ./model { Filter, Leader, Model, fraction_bits, order }
 import ./rice
-import ./track { Track }
+import ./track { Slot, Track, max_slots }
 
 const one = 1 << fraction_bits
 
@@ -14,8 +18,19 @@ pub type Basis = nothing | own_past | leaders
 // Both lists have an item for each slot. An error is a change less its prediction.
 pub data Errors { bases: List<Basis>, values: List<i32> } where values.size == bases.size
 
+// Whether every leader's track is there, with that many slots.
+pub inline fn has_leaders(model: Model, slot_count: Int, tracks: [Track]) -> Bool {
+  model.leaders.all(
+    leader => leader.gauge < tracks.size and tracks[leader.gauge].slots.size == slot_count
+  )
+}
+
 // A step is predicted from the leaders only if every one of them has a step at its delay.
 pub simd fn bases(model: Model, track: Track, tracks: [Track]) -> List<Basis> {
+  require has_leaders(model, track.slots.size, tracks)
+  claim result.size == track.slots.size
+  claim every at in 0..result.size { result[at] == basis_at(model, track.slots[at], tracks, at) }
+
   size = track.slots.size
   best: Basis = if model.leaders.is_empty() { :own_past } else { :leaders }
   var bases = List.filled(size, Basis.nothing)
@@ -23,13 +38,23 @@ pub simd fn bases(model: Model, track: Track, tracks: [Track]) -> List<Basis> {
     bases[at] = if track.slots[at] is :step { best } else { :nothing }
   }
 
-  for leader in model.leaders {
+  for i, leader in model.leaders {
+    invariant bases.size == size
+    invariant every at in 0..size {
+      bases[at] == basis_after(model, i, track.slots[at], tracks, at)
+    }
+
+    spec before = bases
     delay = min(leader.delay, size)
     for edit basis in bases[..delay] { basis = fall_back(basis) }
     edit later = bases[delay..]
     slots = tracks[leader.gauge].slots[..later.size]
     for at in 0..later.size {
       later[at] = if slots[at] is :step { later[at] } else { fall_back(later[at]) }
+    }
+
+    prove every at in 0..size {
+      bases[at] == if has_step(leader, tracks, at) { before[at] } else { fall_back(before[at]) }
     }
   }
 
@@ -41,20 +66,42 @@ inline fn fall_back(basis: Basis) -> Basis {
 }
 
 pub simd fn errors(model: Model, track: Track, tracks: [Track]) -> Errors {
+  spec guide = guide_of(model, track.slots, tracks)
+  require has_leaders(model, track.slots.size, tracks)
+  claim result.bases == guide.bases, result.values == guide.errors(track.changes)
+
   size = track.slots.size
   slot_bases = bases(model, track, tracks)
   leads = lead_changes(model, size, tracks)
+  prove slot_bases == guide.bases, leads == guide.leads
 
   // Each list starts with zeros for the slots before the first.
   var own_past = List.filled(order + size, i32(0)), led_past = List.filled(order + size, i32(0))
   for at in 0..size {
+    invariant own_past.size == order + size, led_past.size == order + size
+    invariant every k in 0..order + at {
+      own_past[k] == item(guide.leftovers(track.changes, :own_past), k - order)
+    }
+
+    invariant every k in 0..order + at {
+      led_past[k] == item(guide.leftovers(track.changes, :leaders), k - order)
+    }
+
     own_past[order + at] = leftover(model.own, track.changes[at], 0)
     left = leftover(model.led, track.changes[at], leads[at])
     led_past[order + at] = if slot_bases[at] is :leaders { left } else { 0 }
   }
 
-  var values = List.filled(size, i32(0))
-  each_run(slot_bases, (basis, start, end) => {
+  var values = List.filled(size, i32(0)), start = 0
+  while start < slot_bases.size {
+    invariant 0 <= start <= size
+    invariant values.size == size
+    invariant every k in 0..size {
+      values[k] == if k < start { guide.errors(track.changes)[k] } else { 0 }
+    }
+
+    (basis, end) = (slot_bases[start], run_end(slot_bases, start))
+    prove every k in start..end { slot_bases[k] == basis }
     edit run = values[start..end]
     changes = track.changes[start..end]
     match basis {
@@ -65,24 +112,66 @@ pub simd fn errors(model: Model, track: Track, tracks: [Track]) -> Errors {
         subtract(model.led, led_past[start..], at => run_leads[at], changes, edit run)
       }
     }
-  })
+
+    prove every k in start..end { run[k - start] == guide.errors(track.changes)[k] } by {
+      if basis is not :nothing {
+        padded = if basis is :leaders { led_past[start..] } else { own_past[start..] }
+        same_weighted(
+          guide.filter(basis),
+          padded,
+          k - start + order - 1,
+          guide.leftovers(track.changes, basis),
+          k - 1,
+          0,
+        )
+      }
+    }
+
+    start = end
+  }
 
   Errors { bases: slot_bases, values }
 }
 
 // The two kinds of error are coded apart, since those without leaders tend to be much larger.
 pub simd fn Errors.put(self, edit out: List<u8>) {
-  for wanted in [Basis.own_past, :leaders] {
-    var chosen = List<i32>()
-    each_run(@bases, (basis, start, end) => {
-      if basis == wanted { chosen.extend(@values[start..end]) }
-    })
+  claim out
+    == old out + list_bytes(@bases, @values, :own_past) + list_bytes(@bases, @values, :leaders)
 
-    rice.put(edit out, chosen)
+  rice.put(edit out, @with_basis(:own_past))
+  rice.put(edit out, @with_basis(:leaders))
+}
+
+inline fn Errors.with_basis(self, wanted: Basis) -> List<i32> {
+  claim result == chosen(@bases, @values, wanted, @bases.size)
+
+  var found = List<i32>(), start = 0
+  while start < @bases.size {
+    invariant 0 <= start <= @bases.size and found == chosen(@bases, @values, wanted, start)
+
+    (basis, end) = (@bases[start], run_end(@bases, start))
+    proof run_is_chosen(@bases, @values, wanted, basis, start, end)
+    if basis == wanted { found.extend(@values[start..end]) }
+
+    start = end
   }
+
+  found
+}
+
+// The bytes of a section, as FORMAT.md describes them.
+pub spec fn encoding(model: Model, track: Track, tracks: [Track]) -> List<u8> {
+  opaque
+  guide = guide_of(model, track.slots, tracks)
+  track.outline()
+    + list_bytes(guide.bases, guide.errors(track.changes), :own_past)
+    + list_bytes(guide.bases, guide.errors(track.changes), :leaders)
 }
 
 pub fn encode(model: Model, track: Track, tracks: [Track]) -> List<u8> {
+  require track.slots.size <= max_slots, has_leaders(model, track.slots.size, tracks)
+  claim result == encoding(model, track, tracks)
+
   var bytes = List<u8>()
   track.put_outline(edit bytes)
   errors(model, track, tracks).put(edit bytes)
@@ -91,57 +180,173 @@ pub fn encode(model: Model, track: Track, tracks: [Track]) -> List<u8> {
 
 // Returns none if the bytes aren't exactly a section of that many slots.
 pub simd fn decode(bytes: [u8], slot_count: Size, model: Model, tracks: [Track]) -> Track? {
+  require has_leaders(model, slot_count, tracks)
+  claim if result is some(track) { track.slots.size == slot_count }
+  claim every written: Track {
+    if is_section_of(bytes, slot_count, model, written, tracks) { result == some(written) }
+  }
+
+  prove every written: Track {
+    if is_section_of(bytes, slot_count, model, written, tracks) {
+      has_parts(bytes, model, written, tracks)
+    }
+  } by {
+    section_splits(bytes, model, written, tracks)
+  }
+
   var at = 0
   var track = try Track.read_outline(bytes, edit at, slot_count)
+  spec guide = guide_of(model, track.slots, tracks)
   slot_bases = bases(model, track, tracks)
+  prove slot_bases == guide.bases
+  prove every written: Track {
+    if is_section_of(bytes, slot_count, model, written, tracks) {
+      guide_of(model, written.slots, tracks) == guide
+    }
+  }
+
   own_errors = try rice.read_numbers(bytes, edit at, slot_bases.count(basis => basis is :own_past))
   led_errors = try rice.read_numbers(bytes, edit at, slot_bases.count(basis => basis is :leaders))
   if at != bytes.size { return none }
 
   leads = lead_changes(model, slot_count, tracks)
-  var own_used = 0, led_used = 0
-  each_run(slot_bases, (basis, start, end) => {
+  prove leads == guide.leads
+  prove every written: Track {
+    if is_section_of(bytes, slot_count, model, written, tracks) {
+      guide.gives(written.changes, own_errors, led_errors)
+    }
+  }
+
+  restore_all(model, slot_bases, leads, own_errors, led_errors, edit track.changes)
+  track
+}
+
+// Finds every step's change. The changes have to start as zeros.
+inline fn restore_all(
+  model: Model,
+  slot_bases: [Basis],
+  leads: [Int],
+  own_errors: [i32],
+  led_errors: [i32],
+  edit changes: [i32],
+) {
+  spec guide = Guide { own: model.own, led: model.led, bases: slot_bases, leads }
+  require leads.size == slot_bases.size, changes.size == slot_bases.size
+  proved require guide.is_valid(), every change in changes { change == 0 }
+  proved require own_errors.size == count_before(slot_bases, :own_past, slot_bases.size)
+  proved require led_errors.size == count_before(slot_bases, :leaders, slot_bases.size)
+  claim every written: List<i32> {
+    if guide.gives(written, own_errors, led_errors) { changes == written }
+  }
+
+  var own_used = 0, led_used = 0, start = 0
+  while start < slot_bases.size {
+    invariant 0 <= start <= slot_bases.size, every k in start..changes.size { changes[k] == 0 }
+    invariant own_used == count_before(slot_bases, :own_past, start)
+    invariant led_used == count_before(slot_bases, :leaders, start)
+    invariant every written: List<i32> {
+      if guide.gives(written, own_errors, led_errors) {
+        every k in 0..start { changes[k] == written[k] }
+      }
+    }
+
+    (basis, end) = (slot_bases[start], run_end(slot_bases, start))
+    spec run = Run { guide, basis, start, end }
+    prove run.is_valid()
+    proof run_is_counted(slot_bases, :own_past, basis, start, end)
+    proof run_is_counted(slot_bases, :leaders, basis, start, end)
     var past = [i32(0); order]
     match basis {
       :nothing => {}
       :own_past => {
         for age in 0..min(order, start) {
-          past[age] = leftover(model.own, track.changes[start - 1 - age], 0)
+          invariant every k in 0..order {
+            past[k] == if k < age { run.leftover_before(changes, k) } else { 0 }
+          }
+
+          past[age] = leftover(model.own, changes[start - 1 - age], 0)
         }
 
-        restore(model.own, past, _ => 0, own_errors[own_used..], edit track.changes[start..end])
+        prove every written: List<i32> {
+          if guide.gives(written, own_errors, led_errors) {
+            run.gives(written, past, own_errors[own_used..])
+          }
+        } by {
+          run_follows(run, written, changes, past, own_errors)
+        }
+
+        restore(
+          model.own,
+          past,
+          _ => 0,
+          own_errors[own_used..],
+          edit changes[start..end],
+          proof_only(run),
+        )
         own_used += end - start
       }
       :leaders => {
         for age in 0..min(order, start) {
+          invariant every k in 0..order {
+            past[k] == if k < age { run.leftover_before(changes, k) } else { 0 }
+          }
+
           slot = start - 1 - age
           if slot_bases[slot] is :leaders {
-            past[age] = leftover(model.led, track.changes[slot], leads[slot])
+            past[age] = leftover(model.led, changes[slot], leads[slot])
           }
         }
 
+        prove every written: List<i32> {
+          if guide.gives(written, own_errors, led_errors) {
+            run.gives(written, past, led_errors[led_used..])
+          }
+        } by {
+          run_follows(run, written, changes, past, led_errors)
+        }
+
         run_leads = leads[start..end]
-        edit changes = track.changes[start..end]
-        restore(model.led, past, i => run_leads[i], led_errors[led_used..], edit changes)
+        restore(
+          model.led,
+          past,
+          i => run_leads[i],
+          led_errors[led_used..],
+          edit changes[start..end],
+          proof_only(run),
+        )
         led_used += end - start
       }
     }
-  })
 
-  track
+    start = end
+  }
 }
 
 // Returns the change that the leaders predict for each slot, in 64ths.
 //
-// The ranges in a Model keep this and the sums below from overflowing. They're written with
-// wrapping operators because a guard would stop the loops from being vectorized.
+// This and the sums below are written with wrapping operators because a guard would stop the loops
+// from being vectorized. Each claims to equal the exact sum, so none of them does wrap.
 simd fn lead_changes(model: Model, size: Size, tracks: [Track]) -> List<Int> {
+  require has_leaders(model, size, tracks)
+  claim result.size == size, every at in 0..size { result[at] == lead_at(model, tracks, at) }
+
   var leads = List.filled(size, 0)
-  for leader in model.leaders {
+  for i, leader in model.leaders {
+    invariant leads.size == size,
+      every at in 0..size { leads[at] == lead_sum(model, i, tracks, at) }
+
+    spec delay = min(leader.delay, size)
     edit later = leads[min(leader.delay, size)..]
     changes = tracks[leader.gauge].changes[..later.size]
     weight = i32(leader.weight * one)
-    for at in 0..later.size { later[at] +%= Int(weight) * Int(changes[at]) }
+    for at in 0..later.size {
+      invariant every k in 0..later.size {
+        later[k] == lead_sum(model, i + Int(k < at), tracks, delay + k)
+      }
+
+      prove Int(weight) * Int(changes[at]) == share(leader, tracks, delay + at)
+      later[at] +%= Int(weight) * Int(changes[at])
+    }
   }
 
   for edit lead in leads { lead >>= model.shift }
@@ -149,12 +354,18 @@ simd fn lead_changes(model: Model, size: Size, tracks: [Track]) -> List<Int> {
 }
 
 inline fn leftover(filter: Filter, change: i32, lead: Int) -> i32 {
+  proved require is_lead(lead)
+  claim result == exact_leftover(filter, change, lead)
+
   limit = 1 << filter.limit_bits
   i32((Int(change) * one -% lead).clamp(-limit, limit))
 }
 
 // `past` is the filter's weighted sum of leftovers. The result wraps, as a change does.
 inline fn predict(lead: Int, past: Int) -> i32 {
+  proved require is_lead(lead), past.abs() <= order * max_product
+  claim result == exact_prediction(lead, past)
+
   i32.wrap((lead *% one +% one * one / 2 +% past) >> (2 * fraction_bits))
 }
 
@@ -167,10 +378,26 @@ inline fn subtract(
   edit errors: [i32],
 ) {
   require errors.size == changes.size, leftovers.size >= order + changes.size
+  proved require every at in 0..changes.size { is_lead(lead(at)) }
+  claim every at in 0..changes.size {
+    errors[at]
+      == changes[at] -% exact_prediction(lead(at), weighted(filter, leftovers, at + order - 1, 0))
+  }
 
   for at in 0..changes.size {
+    invariant every k in 0..at {
+      errors[k]
+        == changes[k] -% exact_prediction(lead(k), weighted(filter, leftovers, k + order - 1, 0))
+    }
+
     var past = 0
     for age in 0..order {
+      invariant past.abs() <= age * max_product
+      invariant past + weighted(filter, leftovers, at + order - 1 - age, age)
+        == weighted(filter, leftovers, at + order - 1, 0)
+
+      prove Int(filter.weights[age]) * Int(leftovers[at + order - 1 - age])
+        == product(filter, age, leftovers[at + order - 1 - age])
       past +%= Int(filter.weights[age]) * Int(leftovers[at + order - 1 - age])
     }
 
@@ -185,17 +412,70 @@ inline fn restore(
   lead: fn(Int) -> Int,
   errors: [i32],
   edit changes: [i32],
+  run: ProofOnly<Run>,
 ) {
   require errors.size >= changes.size
+  proved require run.is_valid(), run.basis is not :nothing, filter == run.guide.filter(run.basis)
+  proved require changes.size == run.end - run.start
+  proved require every at in 0..changes.size {
+    lead(at) == run.guide.lead(run.basis, run.start + at)
+  }
+
+  claim every written: List<i32> {
+    if run.gives(written, before, errors) {
+      every k in run.start..run.end { changes[k - run.start] == written[k] }
+    }
+  }
 
   // Each slot has to wait for the one before. So a leftover is added to the sums of all the slots
   // that it affects as soon as it's known, and the next slot waits for just one multiplication.
+  spec history = before.reversed()
   var sums: Sums = (0, 0, 0, 0, 0, 0, 0, 0)
-  for age in reverse 0..order { sums = advance(sums, filter, before[age]) }
+  proof sums_start_at_zero(filter, history)
+  for age in reverse 0..order {
+    invariant are_small(sums), are_sums(sums, filter, history, order - 1 - age)
+
+    spec earlier = sums
+    sums = advance(sums, filter, before[age])
+    proof sums_advance(sums, earlier, filter, history, order - 1 - age)
+  }
+
+  prove every written: List<i32> {
+    if run.gives(written, before, errors) {
+      are_sums(sums, filter, run.leftovers(written), run.start - 1)
+    }
+  } by {
+    same_sums(sums, filter, history, order - 1, run.leftovers(written), run.start - 1)
+  }
+
   for at in 0..changes.size {
+    invariant are_small(sums)
+    invariant every written: List<i32> {
+      if run.gives(written, before, errors) {
+        are_sums(sums, filter, run.leftovers(written), run.start + at - 1)
+          and every k in run.start..run.start + at { changes[k - run.start] == written[k] }
+      }
+    }
+
     change = errors[at] +% predict(lead(at), sums.0)
+    prove every written: List<i32> {
+      if run.gives(written, before, errors) {
+        change == written[run.start + at]
+          and item(run.leftovers(written), run.start + at)
+            == exact_leftover(filter, change, lead(at))
+      }
+    }
+
     changes[at] = change
+    spec earlier = sums
     sums = advance(sums, filter, leftover(filter, change, lead(at)))
+    prove every written: List<i32> {
+      if run.gives(written, before, errors) {
+        are_sums(sums, filter, run.leftovers(written), run.start + at)
+      }
+    } by {
+      sums_advance(sums, earlier, filter, run.leftovers(written), run.start + at)
+    }
   }
 }
 
@@ -203,27 +483,28 @@ inline fn restore(
 // vector, which is slower to get the first sum out of.
 type Sums = (Int, Int, Int, Int, Int, Int, Int, Int)
 
-inline fn advance(sums: Sums, filter: Filter, newest: Int) -> Sums {
+inline fn advance(sums: Sums, filter: Filter, newest: i32) -> Sums {
+  proved require are_small(sums)
+  claim are_small(result), is_advanced(result, sums, filter, newest)
+
   weights = filter.weights
   (
-    sums.1 +% Int(weights[0]) *% newest,
-    sums.2 +% Int(weights[1]) *% newest,
-    sums.3 +% Int(weights[2]) *% newest,
-    sums.4 +% Int(weights[3]) *% newest,
-    sums.5 +% Int(weights[4]) *% newest,
-    sums.6 +% Int(weights[5]) *% newest,
-    sums.7 +% Int(weights[6]) *% newest,
-    Int(weights[7]) *% newest,
+    sums.1 +% Int(weights[0]) *% Int(newest),
+    sums.2 +% Int(weights[1]) *% Int(newest),
+    sums.3 +% Int(weights[2]) *% Int(newest),
+    sums.4 +% Int(weights[3]) *% Int(newest),
+    sums.5 +% Int(weights[4]) *% Int(newest),
+    sums.6 +% Int(weights[5]) *% Int(newest),
+    sums.7 +% Int(weights[6]) *% Int(newest),
+    Int(weights[7]) *% Int(newest),
   )
 }
 
-// Calls `visit` with the basis, the start and the end of each run of slots that share a basis.
-inline fn each_run(bases: [Basis], visit: fn(Basis, Int, Int)) {
-  var start = 0
-  while start < bases.size {
-    basis = bases[start]
-    length = bases[start..].find_where(other => other != basis) else (bases.size - start)
-    visit(basis, start, start + length)
-    start += length
-  }
+// Returns the end of the run of slots that have the same basis as this one.
+inline fn run_end(bases: [Basis], start: Int) -> Int {
+  require 0 <= start < bases.size
+  claim start < result <= bases.size, every at in start..result { bases[at] == bases[start] }
+
+  basis = bases[start]
+  start + (bases[start..].find_where(other => other != basis) else (bases.size - start))
 }
