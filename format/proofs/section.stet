@@ -376,3 +376,15 @@ proof fn section_splits(bytes: [u8], model: Model, written: Track, tracks: [Trac
   led = rice.encoding(guide.list(written.changes, :leaders))
   track.parts_appear(bytes, 0, written.outline(), own, led)
 }
+
+// ## Falling back
+
+pub proof fn own_past_ignores_leaders(model: Model, track: Track, tracks: [Track], at: Int) {
+  require 0 <= at < track.slots.size, basis_at(model, track.slots[at], tracks, at) is not :leaders
+
+  spec led = guide_of(model, track.slots, tracks)
+  spec alone = guide_of(Model { own: model.own }, track.slots, [])
+  claim led.errors(track.changes)[at] == alone.errors(track.changes)[at]
+
+  prove led.leftovers(track.changes, :own_past) == alone.leftovers(track.changes, :own_past)
+}
