@@ -59,18 +59,15 @@ pub fn Network.needed_for(self, gauge: Size) -> List<Size> {
   }
 
   // The leaders of the first `done` gauges are already in the list.
-  var found: List<Size> = [gauge], done: Size = 0
-  while done < found.size {
-    decreases @nodes.size - done
-
-    proof pigeonhole_in_range(found, needed => needed, 0, @nodes.size)
+  var found: List<Size> = [gauge]
+  for done in 0..@nodes.size {
+    if done == found.size { break }
     for leader in @nodes[found[done]].model.leaders {
       if not found.has(leader.gauge) { found.push(leader.gauge) }
     }
-
-    done += 1
   }
 
+  proof pigeonhole_in_range(found, needed => needed, 0, @nodes.size)
   found
 }
 

@@ -155,13 +155,16 @@ fn run_lengths(slots: [Slot]) -> List<i32> {
   claim result == stored_runs(slots)
 
   var lengths = List<i32>(), at = 0
-  loop {
+  if slots.first() is some(:gap) { lengths.push(0) }
+  while at < slots.size {
     invariant lengths.size <= run_count(slots), at == run_start(slots, lengths.size)
+    invariant at == slots.size or (slots[at] is :gap) == (lengths.size % 2 == 1)
+    invariant at < slots.size or slots.is_empty()
     invariant every i in 0..lengths.size { lengths[i] == run_length(slots, i) }
-    decreases run_count(slots) - lengths.size
 
-    is_gap = lengths.size % 2 == 1
-    length = slots[at..].find_where(slot => (slot is :gap) != is_gap) else (slots.size - at)
+    is_gap = slots[at] is :gap
+    rest = slots[at + 1..]
+    length = 1 + (rest.find_where(slot => (slot is :gap) != is_gap) else rest.size)
     prove at + length == run_end(slots, at, is_gap)
     if at + length == slots.size { break }
     lengths.push(i32(length))
