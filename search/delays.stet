@@ -21,7 +21,7 @@ pub data Match { delay: u32 = 0, strength: F32 = 0.0 }
 // Holds the spectra of the signals that may lead.
 pub type Leaders {
   cut: Cut,
-  count: Size,
+  pub readonly count: Size,
 
   // Each item is for `leaders_at_once` leaders, and is laid out as `Cut.spectra` does.
   spectra: List<List<Quartet>>,
@@ -35,6 +35,7 @@ type Cut { transform: Transform, max_delay: Size, stride: Size, piece_count: Siz
 // Each signal has `slot_count` items.
 pub fn Leaders.new(signals: [List<F32>], slot_count: Size, max_delay: Size) -> Leaders {
   require max_delay < slot_count
+  claim result.count == signals.size, result.max_delay() == max_delay
 
   cut = Cut.new(slot_count, max_delay)
   spectra = parallel.map(signals.chunks(lanes).list(), group => {
@@ -47,12 +48,38 @@ pub fn Leaders.new(signals: [List<F32>], slot_count: Size, max_delay: Size) -> L
   Leaders { cut, count: signals.size, spectra: spectra.flatten() }
 }
 
+pub spec fn Leaders.max_delay(self) -> Size { @cut.max_delay }
+
+// A row has a match for each leader.
+pub spec fn Leaders.is_row(self, row: [Match]) -> Bool {
+  row.size == @count and every found in row { found.delay <= @max_delay() }
+}
+
 // Returns each follower's best match with each leader.
 pub fn Leaders.best_matches(self, followers: [List<F32>]) -> List<List<Match>> {
-  parallel.map(followers.chunks(batch_size).list(), batch => @match_batch(batch)).flatten()
+  claim result.size == followers.size, every row in result { @is_row(row) }
+
+  batches = parallel.filled_by(followers.size.ceil_div(batch_size), batch => {
+    @match_batch(followers[batch * batch_size..].first_items(batch_size))
+  })
+
+  proof batches_add_up(batches, batch_size, followers.size, batches.size)
+  batches.flatten()
+}
+
+// Every batch is full, apart from the last.
+proof fn batches_add_up<T: Exact>(batches: [List<T>], full: Int, total: Int, count: Int) {
+  require full > 0, total >= 0, 0 <= count <= batches.size
+  require every i, batch in batches { batch.size == min(full, total - i * full) }
+  decreases count
+  claim batches[..count].flat_map(batch => batch).size == min(count * full, total)
+
+  if count > 0 { batches_add_up(batches, full, total, count - 1) }
 }
 
 fn Leaders.match_batch(self, followers: [List<F32>]) -> List<List<Match>> {
+  claim result.size == followers.size, every row in result { @is_row(row) }
+
   size = @cut.transform.size
   spectra = @cut.spectra(followers, size)
   var matches = List.filled(followers.size, List.filled(@count, Match {}))
@@ -144,6 +171,9 @@ simd fn add_products(
 }
 
 simd fn peaks(correlations: [Point], scale: F32) -> [Match; batch_size] {
+  require correlations.size > 0
+  claim every found in result { found.delay < correlations.size }
+
   var highest = [[F32(0); lanes]; 2], delays = [[u32(0); lanes]; 2]
   for delay, point in correlations {
     parts = [point.real, point.imaginary]

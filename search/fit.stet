@@ -43,6 +43,8 @@ fn Samples.new(take changes: List<F32>, take mask: List<F32>) -> Samples {
 
 // Fits a gauge to its own past.
 pub fn alone(track: Track, samples: Samples) -> Fit {
+  claim result.model.leaders.size == 0
+
   measure(Model { own: fit_filter(samples) }, track, [])
 }
 
@@ -52,6 +54,8 @@ pub fn alone(track: Track, samples: Samples) -> Fit {
 // The best weights depend on the filter that follows them, and the filter on the weights, so this
 // takes turns between the two.
 pub fn with_leaders(gauge: Size, start: Model, tracks: [Track], samples: [Samples]) -> Fit {
+  claim have_same_links(result.model.leaders, start.leaders)
+
   led = section.bases(start, tracks[gauge], tracks).map(basis => F32(Int(basis is :leaders)))
   aligned = Aligned.of(gauge, start.leaders, led, samples)
   var weights = real_weights(start)
@@ -63,6 +67,8 @@ pub fn with_leaders(gauge: Size, start: Model, tracks: [Track], samples: [Sample
 
   var fitted = Model { ..start, shift: shift_for(weights), led: filter }
   for i, edit leader in fitted.leaders {
+    invariant have_same_links(fitted.leaders, start.leaders)
+
     scaled = weights[i].ldexp(fitted.shift).round()
     leader.weight = scaled.to_int_clamped(-model.max_leader_weight, model.max_leader_weight)
   }
@@ -70,9 +76,17 @@ pub fn with_leaders(gauge: Size, start: Model, tracks: [Track], samples: [Sample
   measure(fitted, tracks[gauge], tracks)
 }
 
+// Whether the lists differ only in their weights.
+pub spec fn have_same_links(a: [Leader], b: [Leader]) -> Bool {
+  a.size == b.size
+    and every i in 0..a.size { a[i].gauge == b[i].gauge and a[i].delay == b[i].delay }
+}
+
 // Estimates how many bits each candidate would save, if it joined the present leaders. That can be
 // far more than its match suggests, when it's the difference between it and one of them that helps.
 pub fn screen(gauge: Size, current: Fit, candidates: [Leader], samples: [Samples]) -> List<F64> {
+  claim result.size == candidates.size
+
   (basis, filter) = (current.basis(), current.filter())
   used = current.errors.bases.map(each_basis => F32(Int(each_basis == basis)))
   present = Aligned.of(gauge, current.model.leaders, used, samples).through(filter)
@@ -127,6 +141,8 @@ fn Aligned.problem(self) -> Problem {
 fn real_weights(of: Model) -> List<F64> { of.leaders.map(leader => of.real_weight(leader)) }
 
 fn measure(take model: Model, track: Track, tracks: [Track]) -> Fit {
+  claim result.model == model
+
   var bytes = List<u8>()
   model.put(edit bytes)
   errors = section.errors(model, track, tracks)

@@ -80,7 +80,7 @@ test "links stay legal over several rounds, and no one move would save more" (
     }
   }
 
-  settle(edit nodes)
+  settle(edit nodes, top)
   expect Network.of(nodes, top) is not none
   expect nodes.all(node => (node.level == 0) == node.model.leaders.is_empty())
 }

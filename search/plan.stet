@@ -4,10 +4,12 @@
 // still unexplained in each gauge against every other gauge, so that a second cause, such as the
 // air pressure, is found even when dozens of gauges echo the first.
 
+part proofs/plan
+
 import math
 import parallel
 import ../format/model { Leader, Model }
-import ../format/network { Network, Node }
+import ../format/network { Network, Node, is_layered }
 import ../format/track { Track }
 import ./delays { Leaders, Match }
 import ./fit { Fit, Samples }
@@ -40,6 +42,13 @@ type Seeker { gauge: Size, best: Fit, candidates: List<Leader> = [], has_gained:
 
 // The tracks are indexed by gauge, and each has `slot_count` slots.
 pub fn search(tracks: [Track], slot_count: Size, limits: Limits) -> Network {
+  claim result.max_chain == limits.max_chain, result.nodes.size == tracks.size
+  claim every node in result.nodes {
+    node.model.leaders.size <= limits.max_leaders and every leader in node.model.leaders {
+      leader.delay <= limits.max_delay and leader.delay < slot_count
+    }
+  }
+
   samples = parallel.map(tracks, track => Samples.of(track))
   alone = parallel.filled_by(tracks.size, gauge => fit.alone(tracks[gauge], samples[gauge]))
   top = min(limits.max_chain, max(tracks.size - 1, 0))
@@ -54,35 +63,78 @@ pub fn search(tracks: [Track], slot_count: Size, limits: Limits) -> Network {
     var signals = parallel.filled_by(tracks.size, gauge => surprises(alone[gauge], samples[gauge]))
     leaders = Leaders.new(signals, slot_count, month.max_delay)
     for round in 0..limits.max_leaders {
+      invariant draft.is_legal(month, round), are_seeking(seekers, draft.nodes, month, round)
+      invariant round > 0 or signals.size == seekers.size
+
       if round > 0 {
         signals = parallel.map(seekers, seeker => surprises(seeker.best, samples[seeker.gauge]))
       }
 
-      draft.play_round(month, leaders.best_matches(signals), edit seekers)
+      draft.play_round(month, leaders.best_matches(signals), edit seekers, proof_only(round))
       seekers.retain(seeker => seeker.has_gained)
       if seekers.is_empty() { break }
     }
   }
 
-  levels.settle(edit draft.nodes)
-  Network.of(draft.nodes, limits.max_chain) else panic("a leader is always on a lower level")
+  levels.settle(edit draft.nodes, top)
+  Network.of(draft.nodes, limits.max_chain) else never
 }
 
 // `matches` has a row for each seeker.
-fn Draft.play_round(edit self, month: Month, matches: [List<Match>], edit seekers: [Seeker]) {
-  var savings = List.filled(@nodes.size, List<i32>())
-  for i, seeker in seekers { savings[seeker.gauge] = seeker.expected_savings(matches[i]) }
-  levels.arrange(edit @nodes, savings, @stakes, month.top)
+fn Draft.play_round(
+  edit self,
+  month: Month,
+  matches: [List<Match>],
+  edit seekers: [Seeker],
+  round: ProofOnly<Int>,
+) {
+  proved require month.is_valid(), 0 <= round < model.max_leaders
+  proved require @is_legal(month, round), are_seeking(seekers, @nodes, month, round)
+  proved require matches.size == seekers.size, every row in matches { month.is_row(row) }
+  claim @is_legal(month, round + 1), are_seeking(seekers, @nodes, month, round + 1)
 
+  var savings = List.filled(@nodes.size, List<i32>())
+  for i, seeker in seekers {
+    invariant savings.size == @nodes.size, levels.is_square(savings)
+
+    savings[seeker.gauge] = seeker.expected_savings(matches[i])
+  }
+
+  levels.arrange(edit @nodes, savings, @stakes, month.top)
+  prove @is_legal(month, round)
+
+  arranged: ProofOnly<List<Node>> = proof_only(@nodes)
+  spec before = seekers
   seekers.parallel_each((i, edit seeker) => {
+    invariant every k in 0..i {
+      seekers[k].gauge == before[k].gauge and seekers[k].fits(@nodes, month, round + 1)
+    }
+
+    invariant every k in i..seekers.size { identical(seekers[k], before[k]) }
+
     gauge = seeker.gauge
     has_lost_leaders = @nodes[gauge].model.leaders.size < seeker.best.model.leaders.size
     if has_lost_leaders { seeker.best = month.alone[gauge] }
-    seeker.gather_candidates(matches[i], savings[gauge], @nodes, month.max_delay)
-    seeker.try_candidates(month)
+    seeker.gather_candidates(matches[i], savings[gauge], @nodes, month)
+    seeker.try_candidates(arranged, month)
   })
 
-  for seeker in seekers {
+  @adopt(month, seekers, proof_only(round + 1))
+}
+
+// Gives each seeker's gauge its best model so far.
+fn Draft.adopt(edit self, month: Month, seekers: [Seeker], most: ProofOnly<Int>) {
+  proved require month.is_valid(),
+    @is_legal(month, most),
+    seekers.all_distinct(seeker => seeker.gauge)
+  proved require every seeker in seekers { seeker.fits(@nodes, month, most) }
+  claim @is_legal(month, most), are_seeking(seekers, @nodes, month, most)
+
+  for i, seeker in seekers {
+    invariant @is_legal(month, most)
+    invariant every gauge, node in @nodes { node.level == (old @nodes)[gauge].level }
+    invariant every k in 0..i { @nodes[seekers[k].gauge].model == seekers[k].best.model }
+
     @nodes[seeker.gauge].model = seeker.best.model
     @stakes[seeker.gauge] = 8 * (month.alone[seeker.gauge].size - seeker.best.size)
   }
@@ -116,6 +168,9 @@ simd fn surprises(current: Fit, samples: Samples) -> List<F32> {
 
 // Each match's strength is a correlation, whose square is the share of the variance it explains.
 fn Seeker.expected_savings(self, matches: [Match]) -> List<i32> {
+  require @gauge < matches.size
+  claim result.size == matches.size
+
   basis = @best.basis()
   steps = F64(@best.errors.bases.count(each_basis => each_basis == basis))
   var savings = matches.map(found => {
@@ -133,33 +188,54 @@ fn Seeker.gather_candidates(
   matches: [Match],
   savings: [i32],
   nodes: [Node],
-  max_delay: Size,
+  month: Month,
 ) {
+  proved require month.has_nodes(nodes), month.is_row(matches), savings.size <= nodes.size
+  proved require @gauge < nodes.size,
+    month.can_link(@candidates),
+    @can_follow(@best.model.leaders, nodes, month)
+  claim @can_follow(@candidates, nodes, month)
+
   level = nodes[@gauge].level
   @candidates.retain(candidate => nodes[candidate.gauge].level < level)
 
   var open = List<Size>()
   for gauge, saving in savings {
+    invariant every lower in open { lower < nodes.size and nodes[lower].level < level }
+
     if saving > 0 and nodes[gauge].level < level { open.push(gauge) }
   }
 
   open.sort_by_int(gauge => -Int(savings[gauge]))
   for gauge in open.first_items(new_candidates) {
+    invariant @can_follow(@candidates, nodes, month)
+
     @candidates.push_unique(Leader { gauge, delay: matches[gauge].delay, weight: 0 })
   }
 
   // These are too like a present leader to match what it leaves, but they often help: the same
   // gauge a slot earlier or later, and its own leaders.
   for leader in copy @best.model.leaders {
+    invariant @can_follow(@candidates, nodes, month)
+
     further = nodes[leader.gauge].model.leaders.map(its => (its.gauge, leader.delay + its.delay))
     for (gauge, delay) in further
         + [(leader.gauge, leader.delay - 1), (leader.gauge, leader.delay + 1)] {
-      if 0 <= delay <= max_delay { @candidates.push_unique(Leader { gauge, delay, weight: 0 }) }
+      invariant @can_follow(@candidates, nodes, month)
+
+      if 0 <= delay <= month.max_delay {
+        @candidates.push_unique(Leader { gauge, delay, weight: 0 })
+      }
     }
   }
 }
 
-fn Seeker.try_candidates(edit self, month: Month) {
+fn Seeker.try_candidates(edit self, nodes: ProofOnly<List<Node>>, month: Month) {
+  spec most = old @best.model.leaders.size + 1
+  proved require month.is_valid(), month.has_nodes(nodes), most <= model.max_leaders
+  proved require @fits(nodes, month, most), @can_follow(@candidates, nodes, month)
+  claim @fits(nodes, month, most), @gauge == old @gauge
+
   savings = fit.screen(@gauge, @best, @candidates, month.samples)
   ranked = List
     .filled_by(savings.size, i => i)
@@ -167,27 +243,42 @@ fn Seeker.try_candidates(edit self, month: Month) {
     .sorted_by(i => -savings[i])
     .map(i => @candidates[i])
 
+  prove @can_follow(ranked, nodes, month)
   start = Model { ..@best.model, led: @best.filter() }
   @has_gained = false
   for candidate in ranked.first_items(trials) {
-    @try_model(Model { ..start, leaders: copy start.leaders + [candidate] }, month)
+    invariant @fits(nodes, month, most), @gauge == old @gauge
+
+    @try_model(Model { ..start, leaders: copy start.leaders + [candidate] }, nodes, month)
   }
 
   @candidates = copy ranked.first_items(kept_candidates)
-  if @has_gained { @drop_idle_leaders(month) }
+  if @has_gained { @drop_idle_leaders(nodes, month) }
 }
 
 // A new leader can leave an earlier one with nothing to add.
-fn Seeker.drop_idle_leaders(edit self, month: Month) {
+fn Seeker.drop_idle_leaders(edit self, nodes: ProofOnly<List<Node>>, month: Month) {
+  spec most = old @best.model.leaders.size
+  proved require month.is_valid(), month.has_nodes(nodes), @fits(nodes, month, most)
+  claim @fits(nodes, month, most), @gauge == old @gauge
+
   for i in reverse 0..@best.model.leaders.size - 1 {
+    invariant @fits(nodes, month, most), @gauge == old @gauge, i <= @best.model.leaders.size
+
     var fewer = copy @best.model
     _ = fewer.leaders.remove(i)
-    @try_model(fewer, month)
+    @try_model(fewer, nodes, month)
   }
 }
 
 // A model is only adopted if it really takes fewer bytes.
-fn Seeker.try_model(edit self, start: Model, month: Month) {
+fn Seeker.try_model(edit self, start: Model, nodes: ProofOnly<List<Node>>, month: Month) {
+  proved require month.is_valid(), month.has_nodes(nodes), @fits(nodes, month, model.max_leaders)
+  proved require @can_follow(start.leaders, nodes, month)
+  claim @fits(nodes, month, model.max_leaders), @gauge == old @gauge
+  claim @best.model.leaders.size == old @best.model.leaders.size
+    or @best.model.leaders.size == start.leaders.size
+
   trial = fit.with_leaders(@gauge, start, month.tracks, month.samples)
   if trial.size < @best.size { (@best, @has_gained) = (trial, true) }
 }

@@ -1,0 +1,52 @@
+// Says what stays true from one round of the search to the next.
+
+part of plan
+
+spec fn Month.is_valid(self) -> Bool {
+  @top <= @tracks.size
+    and @alone.size == @tracks.size
+    and every each_fit in @alone { each_fit.model.leaders.size == 0 }
+}
+
+spec fn Month.is_row(self, matches: [Match]) -> Bool {
+  matches.size == @tracks.size and every found in matches { found.delay <= @max_delay }
+}
+
+// Whether each of these is one of the month's gauges, at a delay that's allowed.
+spec fn Month.can_link(self, leaders: [Leader]) -> Bool {
+  every leader in leaders { leader.gauge < @tracks.size and leader.delay <= @max_delay }
+}
+
+spec fn Month.has_nodes(self, nodes: [Node]) -> Bool {
+  nodes.size == @tracks.size and is_layered(nodes, @top)
+}
+
+// No gauge has more than `most` leaders.
+spec fn Draft.is_legal(self, month: Month, most: Int) -> Bool {
+  month.has_nodes(@nodes) and @stakes.size == @nodes.size and every node in @nodes {
+    node.model.leaders.size <= most and month.can_link(node.model.leaders)
+  }
+}
+
+spec fn Seeker.can_follow(self, leaders: [Leader], nodes: [Node], month: Month) -> Bool {
+  @gauge < nodes.size and every leader in leaders {
+    leader.gauge < nodes.size
+      and nodes[leader.gauge].level < nodes[@gauge].level
+      and leader.delay <= month.max_delay
+  }
+}
+
+// Whether the seeker's best model could be its node's.
+spec fn Seeker.fits(self, nodes: [Node], month: Month, most: Int) -> Bool {
+  @can_follow(@best.model.leaders, nodes, month)
+    and @best.model.leaders.size <= most
+    and month.can_link(@candidates)
+}
+
+// Each seeker has a gauge of its own, whose node has its best model's leaders.
+spec fn are_seeking(seekers: [Seeker], nodes: [Node], month: Month, most: Int) -> Bool {
+  seekers.all_distinct(seeker => seeker.gauge) and every seeker in seekers {
+    seeker.fits(nodes, month, most)
+      and nodes[seeker.gauge].model.leaders == seeker.best.model.leaders
+  }
+}
