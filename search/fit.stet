@@ -1,5 +1,7 @@
 // Fits one gauge's model, and measures it by coding the gauge.
 
+must only panic explicitly
+
 import ../format/model { Filter, Leader, LimitBits, Model, Shift, fraction_bits, order }
 import ../format/section { Basis, Errors }
 import ../format/track { Track }
@@ -9,18 +11,32 @@ import ./regression { Problem }
 const weight_cost = 10.0
 
 // A track's changes as floats. The mask is 1 at each step that isn't a spike or just after one.
-pub data Samples { changes: List<F32>, mask: List<F32>, limit: F32 }
+pub data Samples { changes: List<F32>, mask: List<F32>, limit: F32 } where mask.size == changes.size
 
 // Of the values that aren't 0, 75% are smaller than `usual`, and 98% than `rare`.
 pub data Spread { usual: F32, rare: F32 }
 
 // The size counts the bytes of the model and of its errors.
-pub data Fit { model: Model, size: Size, errors: Errors }
+pub data Fit { model: Model, size: Size, errors: Errors } where size <= 1 << 48
 
 // A gauge's changes, with a column for each leader's, moved later by its delay.
 type Aligned { target: List<F32>, columns: List<List<F32>>, mask: List<F32> }
+  where columns.size <= model.max_leaders, mask.size == target.size
+  claim every column in @columns { column.size == @target.size }
+
+pub spec fn have_slots(samples: [Samples], slot_count: Int) -> Bool {
+  every each_gauge in samples { each_gauge.changes.size == slot_count }
+}
+
+// Whether each of these has samples, and a delay that's within them.
+pub spec fn can_align(leaders: [Leader], samples: [Samples], slot_count: Int) -> Bool {
+  have_slots(samples, slot_count)
+    and every leader in leaders { leader.gauge < samples.size and leader.delay <= slot_count }
+}
 
 pub fn Samples.of(track: Track) -> Samples {
+  claim result.changes.size == track.slots.size
+
   Samples.new(
     track.changes.map(change => F32(change)),
     track.slots.map(slot => F32(Int(slot is :step))),
@@ -30,6 +46,9 @@ pub fn Samples.of(track: Track) -> Samples {
 // The changes have to be 0 wherever the mask is. No weights could predict a spike, or the slots
 // that look back on one, so those are masked too.
 fn Samples.new(take changes: List<F32>, take mask: List<F32>) -> Samples {
+  require mask.size == changes.size
+  claim result.changes.size == changes.size
+
   // A storm can be far larger than the usual change. But in a short or faulty record, even the rare
   // size may be a spike's.
   spread = Spread.of(changes)
@@ -43,7 +62,7 @@ fn Samples.new(take changes: List<F32>, take mask: List<F32>) -> Samples {
 
 // Fits a gauge to its own past.
 pub fn alone(track: Track, samples: Samples) -> Fit {
-  claim result.model.leaders.size == 0
+  claim result.model.leaders.size == 0, result.errors.bases.size == track.slots.size
 
   measure(Model { own: fit_filter(samples) }, track, [])
 }
@@ -54,7 +73,11 @@ pub fn alone(track: Track, samples: Samples) -> Fit {
 // The best weights depend on the filter that follows them, and the filter on the weights, so this
 // takes turns between the two.
 pub fn with_leaders(gauge: Size, start: Model, tracks: [Track], samples: [Samples]) -> Fit {
-  claim have_same_links(result.model.leaders, start.leaders)
+  require gauge < tracks.size, samples.size == tracks.size
+  spec slot_count = tracks[gauge].slots.size
+  proved require section.has_leaders(start, slot_count, tracks),
+    can_align(start.leaders, samples, slot_count)
+  claim have_same_links(result.model.leaders, start.leaders), result.errors.bases.size == slot_count
 
   led = section.bases(start, tracks[gauge], tracks).map(basis => F32(Int(basis is :leaders)))
   aligned = Aligned.of(gauge, start.leaders, led, samples)
@@ -85,6 +108,9 @@ pub spec fn have_same_links(a: [Leader], b: [Leader]) -> Bool {
 // Estimates how many bits each candidate would save, if it joined the present leaders. That can be
 // far more than its match suggests, when it's the difference between it and one of them that helps.
 pub fn screen(gauge: Size, current: Fit, candidates: [Leader], samples: [Samples]) -> List<F64> {
+  require gauge < samples.size, current.model.leaders.size < model.max_leaders
+  proved require can_align(current.model.leaders, samples, current.errors.bases.size)
+  proved require can_align(candidates, samples, current.errors.bases.size)
   claim result.size == candidates.size
 
   (basis, filter) = (current.basis(), current.filter())
@@ -114,6 +140,10 @@ pub fn Fit.filter(self) -> Filter {
 
 // `used` is 1 in the slots to keep, and 0 in the others.
 fn Aligned.of(gauge: Size, leaders: [Leader], used: [F32], samples: [Samples]) -> Aligned {
+  require gauge < samples.size, leaders.size <= model.max_leaders
+  proved require can_align(leaders, samples, used.size)
+  claim result.columns.size == leaders.size, result.target.size == used.size
+
   // A leader's spike would pull its weight to 0.
   var mask = delayed(samples[gauge].mask, 0, used)
   for leader in leaders {
@@ -130,18 +160,29 @@ fn Aligned.of(gauge: Size, leaders: [Leader], used: [F32], samples: [Samples]) -
 // Leaves only what the filter wouldn't predict, since the leaders' weights should be fitted to
 // that.
 fn Aligned.through(self, filter: Filter) -> Aligned {
+  claim result.columns.size == @columns.size, result.target.size == @target.size
+
   columns = @columns.map(column => unpredicted(filter, column))
   Aligned { target: unpredicted(filter, @target), columns, mask: @mask }
 }
 
 fn Aligned.problem(self) -> Problem {
+  claim result.columns.size == @columns.size,
+    result.target.size == @target.size,
+    result.is_rectangular()
+
   Problem { columns: @columns.map(column => column[..]), target: @target, mask: @mask }
 }
 
-fn real_weights(of: Model) -> List<F64> { of.leaders.map(leader => of.real_weight(leader)) }
+fn real_weights(of: Model) -> List<F64> {
+  claim result.size == of.leaders.size
+
+  of.leaders.map(leader => of.real_weight(leader))
+}
 
 fn measure(take model: Model, track: Track, tracks: [Track]) -> Fit {
-  claim result.model == model
+  proved require section.has_leaders(model, track.slots.size, tracks)
+  claim result.model == model, result.errors.bases.size == track.slots.size
 
   var bytes = List<u8>()
   model.put(edit bytes)
@@ -152,6 +193,9 @@ fn measure(take model: Model, track: Track, tracks: [Track]) -> Fit {
 
 // Returns the values, moved later by the delay, and multiplied by the mask.
 simd fn delayed(values: [F32], delay: Size, mask: [F32]) -> List<F32> {
+  require values.size == mask.size, delay <= mask.size
+  claim result.size == mask.size
+
   var moved = List.filled(mask.size, F32(0))
   edit later = moved[delay..]
   (kept, factors) = (values[..later.size], mask[delay..])
@@ -160,6 +204,8 @@ simd fn delayed(values: [F32], delay: Size, mask: [F32]) -> List<F32> {
 }
 
 fn unpredicted(filter: Filter, values: [F32]) -> List<F32> {
+  claim result.size == values.size
+
   past = padded(values)
   weights = filter.weights.map(weight => F64(weight).ldexp(-fraction_bits))
   regression.residuals(past_columns(past), values, weights)
@@ -176,6 +222,9 @@ fn padded(values: [F32]) -> List<F32> { List.filled(order, F32(0)) + values }
 
 // Returns the padded values as they were 1 slot before, 2 slots before, and so on.
 fn past_columns(past: [F32]) -> List<[F32]> {
+  require past.size >= order
+  claim result.size == order, regression.have_size(result, past.size - order)
+
   List<[F32]>.filled_by(order, age => past[order - 1 - age..past.size - 1 - age])
 }
 
@@ -203,6 +252,8 @@ fn fit_filter(samples: Samples) -> Filter {
 }
 
 fn worthwhile_count(savings: [F64]) -> Size {
+  claim result <= savings.size
+
   var count: Size = 0, best = 0.0, total = 0.0
   for i, bits in savings {
     total += bits - weight_cost
@@ -214,18 +265,22 @@ fn worthwhile_count(savings: [F64]) -> Size {
 
 pub fn Spread.of(values: [F32]) -> Spread {
   // Zeros are counted first. A float's exponent is 127 more than its logarithm.
-  var counts = [0; 256]
-  for value in values { counts[Int(value.bits() >> 23 & 255)] += 1 }
+  var counts = [Size(0); 256]
+  for at, value in values {
+    invariant every count in counts { count <= at }
+
+    counts[Int(value.bits() >> 23 & 255)] += 1
+  }
 
   nonzero = values.size - counts[0]
   Spread { usual: size_above(counts, nonzero / 4), rare: size_above(counts, nonzero / 50) }
 }
 
 // Returns the least power of two, from 2 up, that at most `spare` of the counted values reach.
-fn size_above(counts: [Int; 256], spare: Int) -> F32 {
-  var exponent = 255, reaching = 0
-  while exponent > 127 and reaching + counts[exponent] <= spare {
-    reaching += counts[exponent]
+fn size_above(counts: [Size; 256], spare: Int) -> F32 {
+  var exponent = 255, left = spare
+  while exponent > 127 and counts[exponent] <= left {
+    left -= counts[exponent]
     exponent -= 1
   }
 

@@ -4,12 +4,15 @@
 // still unexplained in each gauge against every other gauge, so that a second cause, such as the
 // air pressure, is found even when dozens of gauges echo the first.
 
+must only panic explicitly
+
 part proofs/plan
 
 import math
 import parallel
 import ../format/model { Leader, Model }
 import ../format/network { Network, Node, is_layered }
+import ../format/section
 import ../format/track { Track }
 import ./delays { Leaders, Match }
 import ./fit { Fit, Samples }
@@ -32,7 +35,14 @@ const min_unexplained = 1e-4
 pub data Limits { max_chain: Size, max_delay: Size, max_leaders: model.LeaderCount }
 
 // The lists are indexed by gauge. `alone` has the fits with no leaders.
-type Month { tracks: [Track], samples: [Samples], alone: [Fit], max_delay: Size, top: Size }
+type Month {
+  tracks: [Track],
+  samples: [Samples],
+  alone: [Fit],
+  max_delay: Size,
+  top: Size,
+  slot_count: Size,
+}
 
 // What has been chosen so far. A gauge's stake is the bits that its leaders save.
 type Draft { nodes: List<Node>, stakes: List<Size> }
@@ -42,6 +52,8 @@ type Seeker { gauge: Size, best: Fit, candidates: List<Leader> = [], has_gained:
 
 // The tracks are indexed by gauge, and each has `slot_count` slots.
 pub fn search(tracks: [Track], slot_count: Size, limits: Limits) -> Network {
+  proved require slot_count <= track.max_slots,
+    every each_track in tracks { each_track.slots.size == slot_count }
   claim result.max_chain == limits.max_chain, result.nodes.size == tracks.size
   claim every node in result.nodes {
     node.model.leaders.size <= limits.max_leaders and every leader in node.model.leaders {
@@ -58,13 +70,22 @@ pub fn search(tracks: [Track], slot_count: Size, limits: Limits) -> Network {
   }
 
   if top > 0 and slot_count > 0 and limits.max_leaders > 0 {
-    month = Month { tracks, samples, alone, max_delay: min(limits.max_delay, slot_count - 1), top }
+    month = Month {
+      tracks,
+      samples,
+      alone,
+      max_delay: min(limits.max_delay, slot_count - 1),
+      top,
+      slot_count,
+    }
+
     var seekers = List.filled_by(tracks.size, gauge => Seeker { gauge, best: alone[gauge] })
     var signals = parallel.filled_by(tracks.size, gauge => surprises(alone[gauge], samples[gauge]))
     leaders = Leaders.new(signals, slot_count, month.max_delay)
     for round in 0..limits.max_leaders {
       invariant draft.is_legal(month, round), are_seeking(seekers, draft.nodes, month, round)
-      invariant round > 0 or signals.size == seekers.size
+      invariant round > 0
+        or signals.size == seekers.size and every signal in signals { signal.size == slot_count }
 
       if round > 0 {
         signals = parallel.map(seekers, seeker => surprises(seeker.best, samples[seeker.gauge]))
@@ -144,6 +165,9 @@ fn Draft.adopt(edit self, month: Month, seekers: [Seeker], most: ProofOnly<Int>)
 // their squares add up to 1. Matching these and not the readings gives a sharp peak at the true
 // delay.
 simd fn surprises(current: Fit, samples: Samples) -> List<F32> {
+  require samples.mask.size == current.errors.values.size
+  claim result.size == samples.mask.size
+
   basis = current.basis()
   errors = current.errors
   var values = List.filled(errors.values.size, F32(0))

@@ -1,6 +1,8 @@
 // Fits weights by least squares, in a way that spikes don't spoil. Its floats only choose a model,
 // so a poor fit can cost bytes but never a reading.
 
+must only panic explicitly
+
 import math
 
 const max_columns = 8
@@ -17,11 +19,20 @@ const smallest_error: F32 = 0.25
 // A column that the earlier ones explain this well is left alone, since its weight would be noise.
 const min_independent_share = 1e-6
 
+type ColumnCount = Int where 0 <= it <= max_columns
 type Vector = [F64; max_columns]
 
 // Each column, the target and the mask have an item for each row. The mask is 1 or 0.
 pub data Problem { columns: List<[F32]>, target: [F32], mask: [F32] }
   where columns.size <= max_columns
+
+pub spec fn Problem.is_rectangular(self) -> Bool {
+  @mask.size == @target.size and have_size(@columns, @target.size)
+}
+
+pub spec fn have_size(columns: [[F32]], rows: Int) -> Bool {
+  every column in columns { column.size == rows }
+}
 
 // The equations for the best correction to some weights, with their triangle already eliminated.
 type Equations { products: [Vector; max_columns], right: Vector, error: F64 }
@@ -32,6 +43,8 @@ type Equations { products: [Vector; max_columns], right: Vector, error: F64 }
 // Returns how many bits each column saves over those before it, if the weights were all 0.
 pub fn improve(problem: Problem, edit weights: [F64]) -> List<F64> {
   require weights.size == problem.columns.size
+  proved require problem.is_rectangular()
+  claim result.size == weights.size
 
   count = weights.size
   var equations = equations_for(problem, weights)
@@ -52,6 +65,10 @@ pub fn improve(problem: Problem, edit weights: [F64]) -> List<F64> {
 
 // Returns the target less the weighted sum of the columns.
 pub simd fn residuals(columns: [[F32]], target: [F32], weights: [F64]) -> List<F32> {
+  require weights.size == columns.size
+  proved require have_size(columns, target.size)
+  claim result.size == target.size
+
   var left = copy target
   for i, column in columns {
     weight = F32(weights[i])
@@ -64,6 +81,9 @@ pub simd fn residuals(columns: [[F32]], target: [F32], weights: [F64]) -> List<F
 }
 
 simd fn equations_for(problem: Problem, weights: [F64]) -> Equations {
+  require weights.size == problem.columns.size
+  proved require problem.is_rectangular()
+
   errors = residuals(problem.columns, problem.target, weights)
   scale = 1.0 / (outlier_ratio * typical_size(errors, problem.mask))
   var equations = Equations {
@@ -104,6 +124,8 @@ simd fn typical_size(values: [F32], mask: [F32]) -> F32 {
 
   var total: u64 = 0, count: u64 = 0
   for row in 0..values.size {
+    invariant count <= row, total <= count * u32.max_value()
+
     is_used = mask[row] > 0.0
     total +%= u64(if is_used { (values[row].abs() + smallest_error).bits() } else { 0 })
     count +%= u64(Int(is_used))
@@ -113,7 +135,7 @@ simd fn typical_size(values: [F32], mask: [F32]) -> F32 {
 }
 
 // Gaussian elimination, on the upper triangle. A column that adds nothing gets a pivot of 0.
-fn Equations.eliminate(edit self, count: Size) {
+fn Equations.eliminate(edit self, count: ColumnCount) {
   original = @products
   for i in 0..count {
     if not @products[i][i] > min_independent_share * original[i][i] {
@@ -129,7 +151,9 @@ fn Equations.eliminate(edit self, count: Size) {
   }
 }
 
-fn Equations.savings(self, count: Size, rows: F64) -> List<F64> {
+fn Equations.savings(self, count: ColumnCount, rows: F64) -> List<F64> {
+  claim result.size == count
+
   rounding = F64(smallest_error).powi(2) * max(rows, 1.0)
   var error = @error, bits = List<F64>()
   for i in 0..count {

@@ -4,8 +4,14 @@ part of plan
 
 spec fn Month.is_valid(self) -> Bool {
   @top <= @tracks.size
+    and @max_delay < @slot_count
     and @alone.size == @tracks.size
-    and every each_fit in @alone { each_fit.model.leaders.size == 0 }
+    and @samples.size == @tracks.size
+    and (every each_track in @tracks { each_track.slots.size == @slot_count })
+    and fit.have_slots(@samples, @slot_count)
+    and every each_fit in @alone {
+      each_fit.model.leaders.size == 0 and each_fit.errors.bases.size == @slot_count
+    }
 }
 
 spec fn Month.is_row(self, matches: [Match]) -> Bool {
@@ -41,6 +47,9 @@ spec fn Seeker.fits(self, nodes: [Node], month: Month, most: Int) -> Bool {
   @can_follow(@best.model.leaders, nodes, month)
     and @best.model.leaders.size <= most
     and month.can_link(@candidates)
+    and @best.errors.bases.size == month.slot_count
+    and @gauge < month.alone.size
+    and @best.size <= month.alone[@gauge].size
 }
 
 // Each seeker has a gauge of its own, whose node has its best model's leaders.
