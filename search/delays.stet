@@ -5,7 +5,10 @@
 // added up and transformed back once, which takes a few steps for each slot, however many delays
 // there are.
 
+must not panic
+
 import parallel
+import ../format/track { max_slots }
 import ./fourier { Point, Transform, lanes }
 
 // Followers are matched this many at a time: one as each lane's real part, and one as its
@@ -26,28 +29,53 @@ pub type Leaders {
   // Each item is for `leaders_at_once` leaders, and is laid out as `Cut.spectra` does.
   spectra: List<List<Quartet>>,
 }
+  claim @spectra.size == @count.ceil_div(leaders_at_once)
+  claim every group in @spectra { group.size == @cut.point_count() }
 
 type Quartet { real: [F32; leaders_at_once], imaginary: [F32; leaders_at_once] }
 
 // A leader's pieces are `stride` slots long. A follower's are longer by `max_delay`, and overlap.
-type Cut { transform: Transform, max_delay: Size, stride: Size, piece_count: Size }
+type Cut {
+  transform: Transform,
+  slot_count: Size,
+  max_delay: Size,
+  stride: Size,
+  piece_count: Size,
+}
+  claim @max_delay < @transform.size, @stride <= @transform.size
+  claim (@piece_count - 1) * @stride <= @slot_count,
+    @transform.size * @piece_count <= 1 << 40,
+    @piece_count > 0
+
+spec fn Cut.point_count(self) -> Int { @transform.size * @piece_count }
+
+spec fn Cut.fits(self, signals: [List<F32>]) -> Bool {
+  every signal in signals { signal.size == @slot_count }
+}
 
 // Each signal has `slot_count` items.
 pub fn Leaders.new(signals: [List<F32>], slot_count: Size, max_delay: Size) -> Leaders {
-  require max_delay < slot_count
-  claim result.count == signals.size, result.max_delay() == max_delay
+  require max_delay < slot_count <= max_slots
+  proved require every signal in signals { signal.size == slot_count }
+  claim result.slot_count() == slot_count,
+    result.count == signals.size,
+    result.max_delay() == max_delay
 
   cut = Cut.new(slot_count, max_delay)
-  spectra = parallel.map(signals.chunks(lanes).list(), group => {
-    points = cut.spectra(group, cut.stride)
-    List.filled_by(group.size.ceil_div(leaders_at_once), part => {
-      points.map(point => quartet(point, part * leaders_at_once))
-    })
+  groups = parallel.filled_by(signals.size.ceil_div(lanes), group => {
+    cut.quartets(signals[group * lanes..].first_items(lanes))
   })
 
-  Leaders { cut, count: signals.size, spectra: spectra.flatten() }
+  proof batches_add_up(
+    groups,
+    lanes / leaders_at_once,
+    signals.size.ceil_div(leaders_at_once),
+    groups.size,
+  )
+  Leaders { cut, count: signals.size, spectra: groups.flatten() }
 }
 
+pub spec fn Leaders.slot_count(self) -> Size { @cut.slot_count }
 pub spec fn Leaders.max_delay(self) -> Size { @cut.max_delay }
 
 // A row has a match for each leader.
@@ -57,6 +85,7 @@ pub spec fn Leaders.is_row(self, row: [Match]) -> Bool {
 
 // Returns each follower's best match with each leader.
 pub fn Leaders.best_matches(self, followers: [List<F32>]) -> List<List<Match>> {
+  proved require every signal in followers { signal.size == @slot_count() }
   claim result.size == followers.size, every row in result { @is_row(row) }
 
   batches = parallel.filled_by(followers.size.ceil_div(batch_size), batch => {
@@ -78,6 +107,8 @@ proof fn batches_add_up<T: Exact>(batches: [List<T>], full: Int, total: Int, cou
 }
 
 fn Leaders.match_batch(self, followers: [List<F32>]) -> List<List<Match>> {
+  require followers.size <= batch_size
+  proved require @cut.fits(followers)
   claim result.size == followers.size, every row in result { @is_row(row) }
 
   size = @cut.transform.size
@@ -99,20 +130,29 @@ fn Leaders.match_batch(self, followers: [List<F32>]) -> List<List<Match>> {
 }
 
 fn Cut.new(slot_count: Size, max_delay: Size) -> Cut {
+  require max_delay < slot_count <= max_slots
+  claim result.slot_count == slot_count, result.max_delay == max_delay
+
   var size = 64
-  while size < 2 * max_delay { size *= 2 }
-  stride = size - max_delay
-  Cut {
-    transform: Transform.new(size),
-    max_delay,
-    stride,
-    piece_count: slot_count.ceil_div(stride),
+  while size < 2 * max_delay {
+    invariant size.is_power_of_two(), 64 <= size <= 4 * max_slots
+
+    size *= 2
   }
+
+  stride = size - max_delay
+  piece_count = slot_count.ceil_div(stride)
+  prove (piece_count - 1) * stride < slot_count, size * piece_count <= 2 * stride * piece_count
+  Cut { transform: Transform.new(size), slot_count, max_delay, stride, piece_count }
 }
 
 // Transforms pieces of the given length, for up to `batch_size` signals. The result has every
 // piece's first bin, then every piece's second, and so on.
 fn Cut.spectra(self, signals: [List<F32>], length: Size) -> List<Point> {
+  require signals.size <= batch_size, length <= @transform.size
+  proved require @fits(signals)
+  claim result.size == @point_count()
+
   var spectra = List.filled(@transform.size * @piece_count, Point {})
   var points = List.filled(@transform.size, Point {})
   for piece in 0..@piece_count {
@@ -133,7 +173,22 @@ fn Cut.spectra(self, signals: [List<F32>], length: Size) -> List<Point> {
   spectra
 }
 
+// Returns the spectra of up to `lanes` leaders, `leaders_at_once` to an item.
+fn Cut.quartets(self, signals: [List<F32>]) -> List<List<Quartet>> {
+  require signals.size <= lanes
+  proved require @fits(signals)
+  claim result.size == signals.size.ceil_div(leaders_at_once)
+  claim every group in result { group.size == @point_count() }
+
+  points = @spectra(signals, @stride)
+  List.filled_by(signals.size.ceil_div(leaders_at_once), part => {
+    points.map(point => quartet(point, part * leaders_at_once))
+  })
+}
+
 inline fn quartet(point: Point, first_lane: Size) -> Quartet {
+  require first_lane + leaders_at_once <= lanes
+
   var part = Quartet { real: [0.0; leaders_at_once], imaginary: [0.0; leaders_at_once] }
   part.real.copy_from(point.real[first_lane..][..leaders_at_once])
   part.imaginary.copy_from(point.imaginary[first_lane..][..leaders_at_once])
@@ -148,6 +203,9 @@ simd fn add_products(
   piece_count: Size,
   edit sums: [Point],
 ) {
+  proved require followers.size == sums.size / leaders_at_once * piece_count,
+    leaders.size == followers.size
+
   size = sums.size / leaders_at_once
   for bin in 0..size {
     var real = [[F32(0); lanes]; leaders_at_once], imaginary = [[F32(0); lanes]; leaders_at_once]

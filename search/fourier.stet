@@ -3,6 +3,8 @@
 // A spectrum's bins are left in bit-reversed order, which is the order that `inverse` takes. That
 // doesn't matter to a product of spectra, and it saves shuffling them twice.
 
+must not panic
+
 import math { tau }
 
 pub const lanes = 8
@@ -14,11 +16,13 @@ pub data Point { real: Row = [0.0; lanes], imaginary: Row = [0.0; lanes] }
 
 // For a pass that pairs points `half` apart, the turns are at `half..2 * half`.
 pub type Transform { pub readonly size: Size, turns: List<Turn> }
+  where size.is_power_of_two(), turns.size == size
 
 type Turn { cosine: F32, sine: F32 }
 
 pub fn Transform.new(size: Size) -> Transform {
   require size.is_power_of_two()
+  claim result.size == size
 
   turns = List.filled_by(size, at => {
     half = 1 << (u64(at | 1).bit_width() - 1)
@@ -34,6 +38,8 @@ pub simd fn Transform.forward(self, edit points: [Point]) {
 
   var half = @size / 2
   while half >= 1 {
+    invariant half < @size, half == 0 or half.is_power_of_two()
+
     @each_pair(half, edit points, (turn, edit low, edit high) => {
       (a, b) = (low, high)
       for k in 0..lanes {
@@ -55,6 +61,8 @@ pub simd fn Transform.inverse(self, edit points: [Point]) {
 
   var half = 1
   while half < @size {
+    invariant half.is_power_of_two()
+
     @each_pair(half, edit points, (turn, edit low, edit high) => {
       (a, b) = (low, high)
       for k in 0..lanes {
@@ -77,9 +85,11 @@ inline fn Transform.each_pair(
   edit points: [Point],
   visit: fn(Turn, edit Point, edit Point),
 ) {
+  proved require points.size == @size, 0 < half <= @size / 2
+
   turns = @turns[half..2 * half]
-  for start in 0..points.size by 2 * half {
-    edit part = points[start..start + 2 * half]
+  for number in 0..points.size / (2 * half) {
+    edit part = points[number * 2 * half..][..2 * half]
     for i, turn in turns { visit(turn, edit part[..half][i], edit part[half..][i]) }
   }
 }
