@@ -1,6 +1,8 @@
 // Writes and reads a block, which is a header and then a section for each gauge. FORMAT.md has the
 // layout.
 
+must not panic
+
 import crc
 import cursor
 import leb128
@@ -44,7 +46,10 @@ pub type Block {
 
 // The names and the tracks are indexed by gauge.
 pub fn encode(schedule: Schedule, names: [Str], network: Network, tracks: [Track]) -> List<u8> {
-  require names.size == network.nodes.size, tracks.size == names.size
+  require names.size == network.nodes.size,
+    tracks.size == names.size,
+    schedule.slot_count <= max_slots
+  proved require every each_track in tracks { each_track.slots.size == schedule.slot_count }
 
   sections = parallel.filled_by(names.size, gauge => {
     section.encode(network.nodes[gauge].model, tracks[gauge], tracks)
@@ -122,32 +127,108 @@ fn parse(header: [u8], sections: [u8]) -> Block? {
   Block { schedule, network: try Network.of(nodes, max_chain), entries }
 }
 
-pub fn Block.find(self, name: Str) -> Size? { @entries.find_where(entry => entry.name == name) }
+pub fn Block.find(self, name: Str) -> Size? {
+  claim if result is some(gauge) { gauge < @entries.size and @entries[gauge].name == name }
+  claim (result is none) == every entry in @entries { entry.name != name }
+
+  @entries.find_where(entry => entry.name == name)
+}
 
 pub fn Block.read_all(self) -> List<List<i32?>> fails Damage {
-  parallel.map(
-    @decode(List<Size>.filled_by(@entries.size, gauge => gauge)),
-    track => track.readings(),
-  )
+  claim if succeeds {
+    result.size == @entries.size and every entry in @entries { entry.is_intact() }
+  }
+
+  claim if succeeds {
+    every readings in result { readings.size == @schedule.slot_count }
+  }
+
+  gauges = List<Size>.filled_by(@entries.size, gauge => gauge)
+  prove every gauge in 0..@entries.size { gauges[gauge] == gauge and gauges.has(gauge) }
+  parallel.map(@decode(gauges), track => track.readings())
 }
 
 pub fn Block.read_one(self, gauge: Size) -> List<i32?> fails Damage {
+  require gauge < @entries.size
+
+  // Only the gauge and those that it depends on are decoded.
+  claim before Block.decode_layer(_, layer, _) {
+    every decoded in layer { @network.needed_for(gauge).has(decoded) }
+  }
+
+  claim never uses section.decode except [Block.decode_layer]
+
+  claim if succeeds {
+    every needed in @network.needed_for(gauge) { @entries[needed].is_intact() }
+  }
+
+  claim if succeeds { result.size == @schedule.slot_count }
+
   @decode(@network.needed_for(gauge))[gauge].readings()
 }
 
-// Returns a track for every gauge, which is empty unless it's listed. The list has to include the
-// leaders of each gauge in it.
+// Returns a track for every gauge, which is empty unless it's listed.
 fn Block.decode(self, gauges: [Size]) -> List<Track> fails Damage {
+  proved require @network.is_closed(gauges)
+  claim before Block.decode_layer(_, layer, _) {
+    every gauge in layer { gauges.has(gauge) }
+  }
+
+  claim if succeeds {
+    every gauge, track in result { gauges.has(gauge) or track.slots.size == 0 }
+  }
+
+  claim if succeeds {
+    result.size == @entries.size and @are_decoded(gauges, result)
+  }
+
   var tracks = List.filled(@entries.size, Track.of([]))
-  for layer in @network.in_layers(gauges) {
-    decoded = parallel.map(layer, gauge => @decode_section(gauge, tracks))
-    for i, track in take decoded { tracks[layer[i]] = track }
+  layers = @network.in_layers(gauges)
+  for done, layer in layers {
+    invariant tracks.size == @entries.size, every i in 0..done { @are_decoded(layers[i], tracks) }
+
+    decoded = @decode_layer(layer, tracks)
+    for i, track in take decoded {
+      invariant tracks.size == @entries.size, every k in 0..done { @are_decoded(layers[k], tracks) }
+      invariant @are_decoded(layer[..i], tracks)
+
+      tracks[layer[i]] = track
+    }
   }
 
   tracks
 }
 
+// Each gauge's leaders have to have been decoded already.
+fn Block.decode_layer(self, layer: [Size], tracks: [Track]) -> List<Track> fails Damage {
+  proved require every gauge in layer { @can_decode(gauge, tracks) }
+  claim if succeeds {
+    result.size == layer.size and every i, track in result { @is_decoded(layer[i], track) }
+  }
+
+  parallel.map(layer, gauge => @decode_section(gauge, tracks))
+}
+
+pub spec fn Entry.is_intact(self) -> Bool { crc.crc32(0, @section) == @checksum }
+
+spec fn Block.is_decoded(self, gauge: Size, track: Track) -> Bool {
+  gauge < @entries.size and @entries[gauge].is_intact() and track.slots.size == @schedule.slot_count
+}
+
+spec fn Block.are_decoded(self, gauges: [Size], tracks: [Track]) -> Bool {
+  every gauge in gauges { gauge < tracks.size and @is_decoded(gauge, tracks[gauge]) }
+}
+
+// Whether the gauge's leaders have all been decoded.
+spec fn Block.can_decode(self, gauge: Size, tracks: [Track]) -> Bool {
+  gauge < @entries.size
+    and section.has_leaders(@network.nodes[gauge].model, @schedule.slot_count, tracks)
+}
+
 fn Block.decode_section(self, gauge: Size, tracks: [Track]) -> Track fails Damage {
+  proved require @can_decode(gauge, tracks)
+  claim if succeeds { @is_decoded(gauge, result) }
+
   entry = @entries[gauge]
   if crc.crc32(0, entry.section) != entry.checksum { fail :bad_section(entry.name) }
   section.decode(entry.section, @schedule.slot_count, @network.nodes[gauge].model, tracks)

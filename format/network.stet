@@ -40,6 +40,13 @@ pub spec fn Network.follows(self, follower: Int, leader: Int) -> Bool {
     and any each in @nodes[follower].model.leaders { each.gauge == leader }
 }
 
+// Whether the list has the leaders of every gauge in it.
+pub spec fn Network.is_closed(self, gauges: [Size]) -> Bool {
+  every gauge in gauges {
+    gauge < @nodes.size and every leader in @nodes[gauge].model.leaders { gauges.has(leader.gauge) }
+  }
+}
+
 // Lists the gauge, and then each gauge that it depends on, once.
 pub fn Network.needed_for(self, gauge: Size) -> List<Size> {
   require gauge < @nodes.size
@@ -49,9 +56,7 @@ pub fn Network.needed_for(self, gauge: Size) -> List<Size> {
   claim terminates
 
   // Nothing is left out.
-  claim every needed in result {
-    every leader in @nodes[needed].model.leaders { result.has(leader.gauge) }
-  }
+  claim @is_closed(result)
 
   // Nothing is listed unless a gauge before it in the list follows it.
   claim every i in 1..result.size {
@@ -73,7 +78,7 @@ pub fn Network.needed_for(self, gauge: Size) -> List<Size> {
 
 // Groups gauges by level, lowest first. A group's gauges can be decoded side by side.
 pub fn Network.in_layers(self, gauges: [Size]) -> List<List<Size>> {
-  require every gauge in gauges { gauge < @nodes.size }
+  proved require every gauge in gauges { gauge < @nodes.size }
 
   // The layers have just these gauges, and none more often than the list does.
   claim every layer in result {

@@ -19,15 +19,15 @@ pub type Basis = nothing | own_past | leaders
 pub data Errors { bases: List<Basis>, values: List<i32> } where values.size == bases.size
 
 // Whether every leader's track is there, with that many slots.
-pub inline fn has_leaders(model: Model, slot_count: Int, tracks: [Track]) -> Bool {
-  model.leaders.all(
-    leader => leader.gauge < tracks.size and tracks[leader.gauge].slots.size == slot_count
-  )
+pub spec fn has_leaders(model: Model, slot_count: Int, tracks: [Track]) -> Bool {
+  every leader in model.leaders {
+    leader.gauge < tracks.size and tracks[leader.gauge].slots.size == slot_count
+  }
 }
 
 // A step is predicted from the leaders only if every one of them has a step at its delay.
 pub simd fn bases(model: Model, track: Track, tracks: [Track]) -> List<Basis> {
-  require has_leaders(model, track.slots.size, tracks)
+  proved require has_leaders(model, track.slots.size, tracks)
   claim result.size == track.slots.size
   claim every at in 0..result.size { result[at] == basis_at(model, track.slots[at], tracks, at) }
 
@@ -67,7 +67,7 @@ inline fn fall_back(basis: Basis) -> Basis {
 
 pub simd fn errors(model: Model, track: Track, tracks: [Track]) -> Errors {
   spec guide = guide_of(model, track.slots, tracks)
-  require has_leaders(model, track.slots.size, tracks)
+  proved require has_leaders(model, track.slots.size, tracks)
   claim result.bases == guide.bases, result.values == guide.errors(track.changes)
 
   size = track.slots.size
@@ -169,7 +169,8 @@ pub spec fn encoding(model: Model, track: Track, tracks: [Track]) -> List<u8> {
 }
 
 pub fn encode(model: Model, track: Track, tracks: [Track]) -> List<u8> {
-  require track.slots.size <= max_slots, has_leaders(model, track.slots.size, tracks)
+  require track.slots.size <= max_slots
+  proved require has_leaders(model, track.slots.size, tracks)
   claim result == encoding(model, track, tracks)
 
   var bytes = List<u8>()
@@ -180,7 +181,7 @@ pub fn encode(model: Model, track: Track, tracks: [Track]) -> List<u8> {
 
 // Returns none if the bytes aren't exactly a section of that many slots.
 pub simd fn decode(bytes: [u8], slot_count: Size, model: Model, tracks: [Track]) -> Track? {
-  require has_leaders(model, slot_count, tracks)
+  proved require has_leaders(model, slot_count, tracks)
   claim if result is some(track) { track.slots.size == slot_count }
   claim every written: Track {
     if is_section_of(bytes, slot_count, model, written, tracks) { result == some(written) }
@@ -327,7 +328,7 @@ inline fn restore_all(
 // This and the sums below are written with wrapping operators because a guard would stop the loops
 // from being vectorized. Each claims to equal the exact sum, so none of them does wrap.
 simd fn lead_changes(model: Model, size: Size, tracks: [Track]) -> List<Int> {
-  require has_leaders(model, size, tracks)
+  proved require has_leaders(model, size, tracks)
   claim result.size == size, every at in 0..size { result[at] == lead_at(model, tracks, at) }
 
   var leads = List.filled(size, 0)
