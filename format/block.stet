@@ -3,8 +3,10 @@
 
 must not panic
 
+part proofs/block
+
 import crc
-import cursor
+import cursor { Cursor }
 import leb128
 import parallel
 import ./model { Model }
@@ -55,76 +57,172 @@ pub fn encode(schedule: Schedule, names: [Str], network: Network, tracks: [Track
     section.encode(network.nodes[gauge].model, tracks[gauge], tracks)
   })
 
+  assemble(schedule, names, network, sections)
+}
+
+fn assemble(schedule: Schedule, names: [Str], network: Network, sections: [List<u8>]) -> List<u8> {
+  spec contents = Contents { schedule, network, names, sections }
+  require names.size == network.nodes.size, sections.size == names.size
+  claim result == contents.bytes()
+
   var header = List<u8>()
   leb128.put_zigzag(edit header, schedule.start.micros())
-  for number in [schedule.interval.micros(), schedule.slot_count, network.max_chain, names.size] {
-    leb128.put(edit header, u64(number))
-  }
-
+  leb128.put(edit header, u64(schedule.interval.micros()))
+  leb128.put(edit header, u64(schedule.slot_count))
+  leb128.put(edit header, u64(network.max_chain))
+  leb128.put(edit header, u64(names.size))
   for gauge, node in network.nodes {
-    cursor.put_length_prefixed(edit header, names[gauge])
-    leb128.put(edit header, u64(node.level))
-    node.model.put(edit header)
-    leb128.put(edit header, u64(sections[gauge].size))
-    header.put_le32(crc.crc32(0, sections[gauge]))
+    invariant header + contents.entries_from(gauge) == contents.header()
+
+    put_entry(edit header, names[gauge], node, sections[gauge])
   }
 
   var bytes = concat([magic, [version]])
   cursor.put_length_prefixed(edit bytes, header)
+  prove bytes == contents.checked_part()
   bytes.put_le32(crc.crc32(0, bytes))
-  for each_section in sections { bytes.extend(each_section) }
+  for gauge, each_section in sections {
+    invariant bytes + contents.sections_from(gauge) == contents.bytes()
+
+    bytes.extend(each_section)
+  }
+
   bytes
+}
+
+fn put_entry(edit header: List<u8>, name: Str, node: Node, bytes: [u8]) {
+  claim header == old header + entry_bytes(name, node, bytes)
+
+  cursor.put_length_prefixed(edit header, name)
+  leb128.put(edit header, u64(node.level))
+  node.model.put(edit header)
+  leb128.put(edit header, u64(bytes.size))
+  header.put_le32(crc.crc32(0, bytes))
 }
 
 pub fn Block.open(bytes: [u8]) -> Block fails Damage {
   claim never panics
-
-  if not bytes.starts_with(magic) { fail :not_a_block }
-  var input = cursor.new(bytes)
-  header = {
-    _ = input.bytes(magic.size)
-    found_version = input.u8()
-    if found_version != version { fail Damage.unknown_version(found_version) }
-    contents = input.length_prefixed()
-    checksum = crc.crc32(0, bytes[..input.position()])
-    if input.le32() != checksum { fail Damage.bad_header }
-    contents
-  } catch cursor.Error(_) {
-    fail :wrong_size
+  claim every contents: Contents {
+    if contents.is_valid() and bytes == contents.bytes() { succeeds and result.has(contents) }
   }
 
-  (parse(header, input.rest) catch cursor.Error(_) { none }) else fail :bad_header
+  (header, sections) = split(bytes) catch cursor.Error(_) { fail :wrong_size }
+  (parse(header, sections) catch cursor.Error(_) { none }) else fail :bad_header
+}
+
+// Returns the header, once its checksum has matched, and the bytes after that.
+fn split(bytes: [u8]) -> ([u8], [u8]) {
+  claim every contents: Contents {
+    if contents.is_valid() and bytes == contents.bytes() {
+      succeeds and result.0 == contents.header() and result.1 == contents.sections_from(0)
+    }
+  }
+
+  if not bytes.starts_with(magic) { fail Damage.not_a_block }
+  var input = cursor.new(bytes)
+  _ = input.bytes(magic.size)
+  found_version = input.u8()
+  if found_version != version { fail Damage.unknown_version(found_version) }
+  header = input.length_prefixed()
+  prove every contents: Contents {
+    if contents.is_valid() and bytes == contents.bytes() {
+      header == contents.header() and bytes[..input.position()] == contents.checked_part()
+    }
+  }
+
+  checksum = crc.crc32(0, bytes[..input.position()])
+  if input.le32() != checksum { fail Damage.bad_header }
+  (header, input.rest)
 }
 
 // Returns none if the header says something impossible.
 fn parse(header: [u8], sections: [u8]) -> Block? {
+  claim every contents: Contents {
+    if contents.are_in(header, sections) {
+      succeeds and result is some(block) and block.has(contents)
+    }
+  }
+
   var input = cursor.new(header)
-  start = try Moment.checked_from_micros(input.zigzag_varint())
-  interval = try Duration.checked_from_micros(try Int.of(input.varint()))
-  schedule = try Schedule.of(start, interval, input.varint_size())
-  if schedule.slot_count > max_slots { return none }
+  schedule = try parse_schedule(edit input)
   max_chain = input.varint_size()
   gauge_count = input.varint_size()
 
   var nodes = List<Node>(), entries = List<Entry>(), names = Set<Text>(), rest = sections
-  for _ in 0..gauge_count {
-    name = try input.length_prefixed().utf8()
-    if names.has(name) { return none }
-    names.add(name)
-    level = input.varint_size()
-    model = try Model.parse(edit input)
-    if model.leaders.any(leader => leader.delay >= schedule.slot_count) { return none }
-    nodes.push(Node { level, model })
+  for gauge in 0..gauge_count {
+    invariant nodes.size == gauge, entries.size == gauge
+    invariant every name in names {
+      any entry in entries { entry.name == name }
+    }
 
-    size = input.varint_size()
-    if size > rest.size { fail Damage.wrong_size }
-    entries.push(Entry { name, section: rest[..size], checksum: input.le32() })
-    rest = rest[size..]
+    invariant every contents: Contents {
+      if contents.are_in(header, sections) {
+        schedule == contents.schedule
+          and max_chain == contents.network.max_chain
+          and gauge_count == contents.names.size
+          and input.rest == contents.entries_from(gauge)
+          and rest == contents.sections_from(gauge)
+          and every k in 0..gauge { contents.has_gauge(k, nodes[k], entries[k]) }
+      }
+    }
+
+    spec (unread, unused) = (input.rest, rest)
+    prove every contents: Contents {
+      if contents.are_in(header, sections) { contents.is_next(gauge, unread, unused) }
+    }
+
+    (node, entry) = try parse_entry(edit input, rest, proof_only(gauge))
+    if names.has(entry.name) { return none }
+    if node.model.leaders.any(leader => leader.delay >= schedule.slot_count) { return none }
+    names.add(entry.name)
+    nodes.push(node)
+    entries.push(entry)
+    rest = rest[entry.section.size..]
   }
 
   if not input.is_at_end() { return none }
   if not rest.is_empty() { fail Damage.wrong_size }
+  prove every contents: Contents {
+    if contents.are_in(header, sections) { network.is_layered(nodes, max_chain) }
+  }
+
   Block { schedule, network: try Network.of(nodes, max_chain), entries }
+}
+
+fn parse_schedule(edit input: Cursor) -> Schedule? {
+  claim every written: Schedule {
+    if written.slot_count <= max_slots and (old input.rest).starts_with(schedule_bytes(written)) {
+      succeeds
+        and result == some(written)
+        and old input.rest == schedule_bytes(written) + input.rest
+    }
+  }
+
+  start = try Moment.checked_from_micros(input.zigzag_varint())
+  interval = try Duration.checked_from_micros(try Int.of(input.varint()))
+  slot_count = input.varint_size()
+  if slot_count > max_slots { return none }
+  Schedule.of(start, interval, slot_count)
+}
+
+// The gauge's section is at the start of `sections`.
+fn parse_entry(edit input: Cursor, sections: [u8], gauge: ProofOnly<Int>) -> (Node, Entry)? {
+  claim if succeeds and result is some((_, entry)) { entry.section.size <= sections.size }
+  claim every contents: Contents {
+    if contents.is_next(gauge, old input.rest, sections) {
+      succeeds
+        and result is some((node, entry))
+        and contents.has_gauge(gauge, node, entry)
+        and input.rest == contents.entries_from(gauge + 1)
+    }
+  }
+
+  name = try input.length_prefixed().utf8()
+  level = input.varint_size()
+  node = Node { level, model: try Model.parse(edit input) }
+  size = input.varint_size()
+  if size > sections.size { fail Damage.wrong_size }
+  (node, Entry { name, section: sections[..size], checksum: input.le32() })
 }
 
 pub fn Block.find(self, name: Str) -> Size? {

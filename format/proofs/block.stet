@@ -1,0 +1,110 @@
+// Says which bytes a block has, and what a block that's been opened holds.
+
+part of block
+
+// ## The header and the sections' bytes
+
+// The lists are indexed by gauge.
+spec data Contents {
+  schedule: Schedule,
+  network: Network,
+  names: List<Text>,
+  sections: List<List<u8>>,
+}
+
+spec fn Contents.has_every_gauge(self) -> Bool {
+  @names.size == @network.nodes.size and @sections.size == @names.size
+}
+
+// Whether a reader would accept these.
+spec fn Contents.is_valid(self) -> Bool {
+  @has_every_gauge()
+    and @schedule.slot_count <= max_slots
+    and @names.all_distinct(name => name)
+    and has_delays_within(@network, @schedule.slot_count)
+}
+
+pub spec fn has_delays_within(network: Network, slot_count: Int) -> Bool {
+  every node in network.nodes {
+    every leader in node.model.leaders { leader.delay < slot_count }
+  }
+}
+
+spec fn checksum_bytes(bytes: [u8]) -> List<u8> {
+  sum = crc.crc32_of(0, bytes)
+  [u8.wrap(sum), u8.wrap(sum >> 8), u8.wrap(sum >> 16), u8.wrap(sum >> 24)]
+}
+
+spec fn schedule_bytes(schedule: Schedule) -> List<u8> {
+  model.signed_encoding(schedule.start.micros())
+    + leb128.encoding(schedule.interval.micros())
+    + leb128.encoding(schedule.slot_count)
+}
+
+spec fn entry_bytes(name: [u8], node: Node, bytes: [u8]) -> List<u8> {
+  leb128.encoding(name.size)
+    + name
+    + leb128.encoding(node.level)
+    + node.model.encoding()
+    + leb128.encoding(bytes.size)
+    + checksum_bytes(bytes)
+}
+
+spec fn Contents.entries_from(self, gauge: Int) -> List<u8> {
+  decreases @names.size - gauge
+
+  if not (@has_every_gauge() and 0 <= gauge < @names.size) { return [] }
+  entry_bytes(@names[gauge], @network.nodes[gauge], @sections[gauge]) + @entries_from(gauge + 1)
+}
+
+spec fn Contents.sections_from(self, gauge: Int) -> List<u8> {
+  decreases @sections.size - gauge
+
+  if 0 <= gauge < @sections.size { @sections[gauge] + @sections_from(gauge + 1) } else { [] }
+}
+
+spec fn Contents.header(self) -> List<u8> {
+  schedule_bytes(@schedule)
+    + leb128.encoding(@network.max_chain)
+    + leb128.encoding(@names.size)
+    + @entries_from(0)
+}
+
+// What the header's checksum covers.
+spec fn Contents.checked_part(self) -> List<u8> {
+  magic.bytes + [version] + leb128.encoding(@header().size) + @header()
+}
+
+// The bytes of a block, as FORMAT.md describes them.
+spec fn Contents.bytes(self) -> List<u8> {
+  @checked_part() + checksum_bytes(@checked_part()) + @sections_from(0)
+}
+
+spec fn Contents.are_in(self, header: [u8], sections: [u8]) -> Bool {
+  @is_valid() and header == @header() and sections == @sections_from(0)
+}
+
+// Whether these are what's left of the header and the sections, when it's this gauge's turn.
+spec fn Contents.is_next(self, gauge: Int, header: [u8], sections: [u8]) -> Bool {
+  @has_every_gauge()
+    and 0 <= gauge < @names.size
+    and header == @entries_from(gauge)
+    and sections == @sections_from(gauge)
+}
+
+spec fn Contents.has_gauge(self, gauge: Int, node: Node, entry: Entry) -> Bool {
+  @has_every_gauge()
+    and 0 <= gauge < @names.size
+    and node.level == @network.nodes[gauge].level
+    and node.model == @network.nodes[gauge].model.stored()
+    and entry.name == @names[gauge]
+    and entry.section == @sections[gauge]
+    and entry.is_intact()
+}
+
+spec fn Block.has(self, contents: Contents) -> Bool {
+  @schedule == contents.schedule
+    and @network.max_chain == contents.network.max_chain
+    and @entries.size == contents.names.size
+    and every gauge, entry in @entries { contents.has_gauge(gauge, @network.nodes[gauge], entry) }
+}
