@@ -19,6 +19,22 @@ pub data Gauge { name: Text, readings: List<i32?> }
 // Slot n is at `start + interval * n`, for every gauge.
 pub data Series { start: Moment, interval: Duration, gauges: List<Gauge> }
 
+spec fn Series.slot_count(self) -> Int {
+  if @gauges.size == 0 { 0 } else { @gauges[0].readings.size }
+}
+
+// Whether `compress` accepts the series.
+pub spec fn Series.is_valid(self) -> Bool {
+  @gauges.all_distinct(gauge => gauge.name)
+    and (every gauge in @gauges { gauge.readings.size == @slot_count() })
+    and @interval > 0s
+    and schedule.has_dates(@start, @interval, @slot_count())
+}
+
+spec fn Series.has_schedule(self, times: Schedule) -> Bool {
+  times.start == @start and times.interval == @interval and times.slot_count == @slot_count()
+}
+
 // One gauge's readings, with their times.
 pub data History { start: Moment, interval: Duration, readings: List<i32?> }
 
@@ -174,9 +190,18 @@ pub fn dependencies(bytes: [u8], name: Str) -> List<Text> fails ReadError {
 }
 
 fn checked_schedule(series: Series) -> Schedule fails InvalidSeries {
+  claim succeeds == series.is_valid()
+  claim if succeeds { series.has_schedule(result) }
+
   slot_count = series.gauges.first()?.readings.size else 0
   var names = Set<Text>()
-  for gauge in series.gauges {
+  for at, gauge in series.gauges {
+    invariant every name: Text {
+      names.has(name) == any k in 0..at { series.gauges[k].name == name }
+    }
+
+    invariant series.gauges[..at].all_distinct(earlier => earlier.name)
+
     if names.has(gauge.name) { fail :repeated_name(gauge.name) }
     if gauge.readings.size != slot_count { fail :uneven_length(gauge.name) }
     names.add(gauge.name)

@@ -46,17 +46,33 @@ pub type Block {
   pub readonly entries: List<Entry>,
 } where entries.size == network.nodes.size
 
+// What a block is made from. The lists are indexed by gauge.
+pub spec data Month { schedule: Schedule, max_chain: Size, names: List<Text>, tracks: List<Track> }
+
+pub spec fn Month.is_valid(self) -> Bool {
+  @schedule.slot_count <= max_slots
+    and @names.all_distinct(name => name)
+    and @tracks.size == @names.size
+    and every track in @tracks {
+      track.slots.size == @schedule.slot_count and track.changes_only_at_steps()
+    }
+}
+
 // The names and the tracks are indexed by gauge.
 pub fn encode(schedule: Schedule, names: [Str], network: Network, tracks: [Track]) -> List<u8> {
+  spec month = Month { schedule, max_chain: network.max_chain, names, tracks }
   require names.size == network.nodes.size,
     tracks.size == names.size,
     schedule.slot_count <= max_slots
-  proved require every each_track in tracks { each_track.slots.size == schedule.slot_count }
+  proved require month.is_valid(), has_delays_within(network, schedule.slot_count)
+  claim is_block_of(result, month)
 
   sections = parallel.filled_by(names.size, gauge => {
     section.encode(network.nodes[gauge].model, tracks[gauge], tracks)
   })
 
+  spec contents = Contents { schedule, network, names, sections }
+  prove contents.is_valid(), contents.is_of(month)
   assemble(schedule, names, network, sections)
 }
 
@@ -102,12 +118,21 @@ fn put_entry(edit header: List<u8>, name: Str, node: Node, bytes: [u8]) {
 
 pub fn Block.open(bytes: [u8]) -> Block fails Damage {
   claim never panics
-  claim every contents: Contents {
-    if contents.is_valid() and bytes == contents.bytes() { succeeds and result.has(contents) }
+  claim every month: Month {
+    if is_block_of(bytes, month) { succeeds and result.is_of(month) }
   }
 
   (header, sections) = split(bytes) catch cursor.Error(_) { fail :wrong_size }
-  (parse(header, sections) catch cursor.Error(_) { none }) else fail :bad_header
+  block = (parse(header, sections) catch cursor.Error(_) { none }) else fail :bad_header
+  prove every month: Month {
+    every contents: Contents {
+      if block.has(contents) and contents.is_of(month) { block.is_of(month) }
+    }
+  } by {
+    opens_as_month(block, contents, month)
+  }
+
+  block
 }
 
 // Returns the header, once its checksum has matched, and the bytes after that.
@@ -241,6 +266,12 @@ pub fn Block.read_all(self) -> List<List<i32?>> fails Damage {
     every readings in result { readings.size == @schedule.slot_count }
   }
 
+  claim every month: Month {
+    if @is_of(month) {
+      succeeds and every gauge, track in month.tracks { result[gauge] == track.readings() }
+    }
+  }
+
   gauges = List<Size>.filled_by(@entries.size, gauge => gauge)
   prove every gauge in 0..@entries.size { gauges[gauge] == gauge and gauges.has(gauge) }
   parallel.map(@decode(gauges), track => track.readings())
@@ -262,6 +293,13 @@ pub fn Block.read_one(self, gauge: Size) -> List<i32?> fails Damage {
 
   claim if succeeds { result.size == @schedule.slot_count }
 
+  // It comes back whatever has happened to the other sections.
+  claim every written: List<Track> {
+    if @stores_all(@network.needed_for(gauge), written) {
+      succeeds and result == written[gauge].readings()
+    }
+  }
+
   @decode(@network.needed_for(gauge))[gauge].readings()
 }
 
@@ -280,15 +318,36 @@ fn Block.decode(self, gauges: [Size]) -> List<Track> fails Damage {
     result.size == @entries.size and @are_decoded(gauges, result)
   }
 
+  claim every written: List<Track> {
+    if @stores_all(gauges, written) { succeeds and agree_on(gauges, result, written) }
+  }
+
   var tracks = List.filled(@entries.size, Track.of([]))
   layers = @network.in_layers(gauges)
   for done, layer in layers {
     invariant tracks.size == @entries.size, every i in 0..done { @are_decoded(layers[i], tracks) }
+    invariant every written: List<Track> {
+      if @stores_all(gauges, written) {
+        every i in 0..done { agree_on(layers[i], tracks, written) }
+      }
+    }
+
+    prove every written: List<Track> {
+      if @stores_all(gauges, written) {
+        every gauge in layer { @is_ready(gauge, tracks, written) }
+      }
+    }
 
     decoded = @decode_layer(layer, tracks)
     for i, track in take decoded {
       invariant tracks.size == @entries.size, every k in 0..done { @are_decoded(layers[k], tracks) }
       invariant @are_decoded(layer[..i], tracks)
+      invariant every written: List<Track> {
+        if @stores_all(gauges, written) {
+          agree_on(layer[..i], tracks, written)
+            and every k in 0..done { agree_on(layers[k], tracks, written) }
+        }
+      }
 
       tracks[layer[i]] = track
     }
@@ -302,6 +361,12 @@ fn Block.decode_layer(self, layer: [Size], tracks: [Track]) -> List<Track> fails
   proved require every gauge in layer { @can_decode(gauge, tracks) }
   claim if succeeds {
     result.size == layer.size and every i, track in result { @is_decoded(layer[i], track) }
+  }
+
+  claim every written: List<Track> {
+    if every gauge in layer { @is_ready(gauge, tracks, written) } {
+      succeeds and every i, gauge in layer { result[i] == written[gauge] }
+    }
   }
 
   parallel.map(layer, gauge => @decode_section(gauge, tracks))
@@ -326,6 +391,23 @@ spec fn Block.can_decode(self, gauge: Size, tracks: [Track]) -> Bool {
 fn Block.decode_section(self, gauge: Size, tracks: [Track]) -> Track fails Damage {
   proved require @can_decode(gauge, tracks)
   claim if succeeds { @is_decoded(gauge, result) }
+  claim every written: List<Track> {
+    if @is_ready(gauge, tracks, written) { succeeds and result == written[gauge] }
+  }
+
+  prove every written: List<Track> {
+    if @is_ready(gauge, tracks, written) {
+      section.is_section_of(
+        @entries[gauge].section,
+        @schedule.slot_count,
+        @network.nodes[gauge].model,
+        written[gauge],
+        tracks,
+      )
+    }
+  } by {
+    leaders_are_enough(self, gauge, tracks, written)
+  }
 
   entry = @entries[gauge]
   if crc.crc32(0, entry.section) != entry.checksum { fail :bad_section(entry.name) }

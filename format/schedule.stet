@@ -20,7 +20,8 @@ type BlockSlots = Int where 1 <= it <= max_slots
 const earliest = Moment.from_ms(time.min_millis)
 const latest = Moment.from_ms(time.max_millis) + 999us
 
-spec fn has_dates(start: Moment, interval: Duration, slot_count: Int) -> Bool {
+// Whether every slot is in the years 0 to 9999.
+pub spec fn has_dates(start: Moment, interval: Duration, slot_count: Int) -> Bool {
   earliest <= start <= latest
     and start.micros() + interval.micros() * (slot_count - 1) <= latest.micros()
 }

@@ -108,3 +108,94 @@ spec fn Block.has(self, contents: Contents) -> Bool {
     and @entries.size == contents.names.size
     and every gauge, entry in @entries { contents.has_gauge(gauge, @network.nodes[gauge], entry) }
 }
+
+// ## The readings
+
+// Whether these are the bytes that `encode` may write for a month.
+pub spec fn is_block_of(bytes: [u8], month: Month) -> Bool {
+  opaque
+  any contents: Contents {
+    contents.is_valid() and bytes == contents.bytes() and contents.is_of(month)
+  }
+}
+
+spec fn Contents.is_of(self, month: Month) -> Bool {
+  month.is_valid()
+    and @has_every_gauge()
+    and @schedule == month.schedule
+    and @names == month.names
+    and @network.max_chain == month.max_chain
+    and every gauge, track in month.tracks {
+      @sections[gauge] == section.encoding(@network.nodes[gauge].model, track, month.tracks)
+    }
+}
+
+// Whether this is what a block of that month opens as.
+pub spec fn Block.is_of(self, month: Month) -> Bool {
+  month.is_valid()
+    and @schedule == month.schedule
+    and @network.max_chain == month.max_chain
+    and @entries.size == month.names.size
+    and every gauge, entry in @entries {
+      entry.name == month.names[gauge] and @stores(gauge, month.tracks)
+    }
+}
+
+// Whether the gauge's section is as it was written. Other gauges' sections may be damaged.
+pub spec fn Block.stores(self, gauge: Int, tracks: [Track]) -> Bool {
+  0 <= gauge < @entries.size
+    and tracks.size == @entries.size
+    and @entries[gauge].is_intact()
+    and section.is_section_of(
+      @entries[gauge].section,
+      @schedule.slot_count,
+      @network.nodes[gauge].model,
+      tracks[gauge],
+      tracks,
+    )
+}
+
+spec fn Block.stores_all(self, gauges: [Size], tracks: [Track]) -> Bool {
+  every gauge in gauges { @stores(gauge, tracks) }
+}
+
+spec fn agree_on(gauges: [Size], found: [Track], written: [Track]) -> Bool {
+  every gauge in gauges {
+    gauge < found.size and gauge < written.size and found[gauge] == written[gauge]
+  }
+}
+
+// Whether the gauge is stored, and its leaders have come back.
+spec fn Block.is_ready(self, gauge: Size, found: [Track], written: [Track]) -> Bool {
+  @stores(gauge, written)
+    and found.size == written.size
+    and every leader in @network.nodes[gauge].model.leaders {
+      found[leader.gauge] == written[leader.gauge]
+    }
+}
+
+proof fn opens_as_month(block: Block, contents: Contents, month: Month) {
+  require block.has(contents), contents.is_of(month)
+  claim block.is_of(month)
+
+  prove every gauge in 0..block.entries.size { block.stores(gauge, month.tracks) } by {
+    prove contents.has_gauge(gauge, block.network.nodes[gauge], block.entries[gauge])
+    section.same_encoding(
+      contents.network.nodes[gauge].model,
+      month.tracks[gauge],
+      month.tracks,
+      month.tracks,
+    )
+  }
+}
+
+proof fn leaders_are_enough(block: Block, gauge: Size, found: [Track], written: [Track]) {
+  require block.is_ready(gauge, found, written)
+
+  spec fitted = block.network.nodes[gauge].model
+  claim section.encoding(fitted, written[gauge], found)
+    == section.encoding(fitted, written[gauge], written)
+
+  section.same_encoding(fitted, written[gauge], written, found)
+  section.same_encoding(fitted, written[gauge], found, found)
+}

@@ -388,3 +388,41 @@ pub proof fn own_past_ignores_leaders(model: Model, track: Track, tracks: [Track
 
   prove led.leftovers(track.changes, :own_past) == alone.leftovers(track.changes, :own_past)
 }
+
+// A section only depends on the stored part of its model, and on its leaders' tracks.
+pub proof fn same_encoding(written: Model, track: Track, tracks: [Track], others: [Track]) {
+  require others.size == tracks.size
+  require every leader in written.leaders {
+    leader.gauge < tracks.size and others[leader.gauge] == tracks[leader.gauge]
+  }
+
+  claim encoding(written.stored(), track, others) == encoding(written, track, tracks)
+
+  (a, b) = (guide_of(written.stored(), track.slots, others), guide_of(written, track.slots, tracks))
+  prove a.bases == b.bases
+  if written.leaders.size == 0 {
+    prove a.leftovers(track.changes, :own_past) == b.leftovers(track.changes, :own_past)
+    prove a.errors(track.changes) == b.errors(track.changes)
+  } else {
+    prove every at in 0..track.slots.size { a.leads[at] == b.leads[at] } by {
+      same_lead_sum(written, written.leaders.size, tracks, others, at)
+    }
+
+    prove a == b
+  }
+
+  unfold encoding(written.stored(), track, others)
+  unfold encoding(written, track, tracks)
+}
+
+proof fn same_lead_sum(written: Model, count: Int, tracks: [Track], others: [Track], at: Int) {
+  require 0 <= count <= written.leaders.size, others.size == tracks.size
+  require every leader in written.leaders {
+    leader.gauge < tracks.size and others[leader.gauge] == tracks[leader.gauge]
+  }
+
+  decreases count
+  claim lead_sum(written, count, others, at) == lead_sum(written, count, tracks, at)
+
+  if count > 0 { same_lead_sum(written, count - 1, tracks, others, at) }
+}
