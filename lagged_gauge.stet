@@ -5,6 +5,8 @@
 
 pub module
 
+must only panic explicitly
+
 import parallel
 import system
 import ./format/block { Block }
@@ -102,6 +104,8 @@ ReadError is Shown {
 // month's leaders, delays and weights are found afresh.
 pub fn compress(series: Series, options: Options = Options {}) -> List<List<u8>>
     fails InvalidSeries {
+  claim succeeds == series.is_valid()
+
   months = checked_schedule(series).months()
   names = series.gauges.map(gauge => gauge.name[..])
   limits = plan.Limits {
@@ -123,22 +127,25 @@ pub fn compress(series: Series, options: Options = Options {}) -> List<List<u8>>
 // else. It limits the slots of all the gauges that would be decoded.
 pub fn decompress(blocks: [List<u8>], max_readings: Size = system.default_decode_limit) -> Series
     fails ReadError {
+  claim never panics
+  claim terminates
+
   months = open_consecutive(blocks)
   names = months[0].entries.map(entry => entry.name)
   for at, month in months {
+    invariant every k in 0..at { months[k].entries.map(entry => entry.name) == names }
+
     if month.entries.map(entry => entry.name) != names { fail :different_gauges(at) }
   }
 
-  check_size(months, _ => names.size, max_readings)
-  decoded = parallel.filled_by(months.size, at => {
-    months[at].read_all() catch damage { fail ReadError.damaged(at, damage) }
-  })
+  reading_count = count_readings(months, List.filled(months.size, names.size), max_readings)
+  decoded = read_months(months)
+  prove every at, month in decoded {
+    month.size == months[at].entries.size and month.size == names.size
+  }
 
   gauges = parallel.filled_by(names.size, gauge => {
-    var readings = List<i32?>()
-    readings.reserve(decoded.sum(month => month[gauge].size))
-    for month in decoded { readings.extend(month[gauge]) }
-    Gauge { name: names[gauge], readings }
+    Gauge { name: names[gauge], readings: joined(decoded, gauge, reading_count / names.size) }
   })
 
   Series { start: months[0].schedule.start, interval: months[0].schedule.interval, gauges }
@@ -151,9 +158,14 @@ pub fn read_gauge(
   name: Str,
   max_readings: Size = system.default_decode_limit,
 ) -> History fails ReadError {
+  claim never panics
+  claim terminates
+
   months = open_consecutive(blocks)
   positions = List.filled_by(months.size, at => find_gauge(months[at], at, name))
-  check_size(months, at => months[at].network.needed_for(positions[at]).size, max_readings)
+  gauge_counts =
+    List<Size>.filled_by(months.size, at => months[at].network.needed_for(positions[at]).size)
+  _ = count_readings(months, gauge_counts, max_readings)
   readings = parallel
     .filled_by(months.size, at => {
       months[at].read_one(positions[at]) catch damage { fail ReadError.damaged(at, damage) }
@@ -165,6 +177,9 @@ pub fn read_gauge(
 
 // Says which leaders were found for a block's month, without decoding any readings.
 pub fn describe(bytes: [u8]) -> Summary fails ReadError {
+  claim never panics
+  claim terminates
+
   month = open(bytes, 0)
   times = month.schedule
   gauges = List.filled_by(month.entries.size, gauge => {
@@ -184,6 +199,9 @@ pub fn describe(bytes: [u8]) -> Summary fails ReadError {
 
 // Names the other gauges that `read_gauge` has to decode in this block, nearest first.
 pub fn dependencies(bytes: [u8], name: Str) -> List<Text> fails ReadError {
+  claim never panics
+  claim terminates
+
   month = open(bytes, 0)
   needed = month.network.needed_for(find_gauge(month, 0, name))
   needed[1..].map(gauge => "{month.entries[gauge].name}")
@@ -217,6 +235,8 @@ fn open(bytes: [u8], at: Size) -> Block fails ReadError {
 
 // Joining months that don't meet would put readings at the wrong times.
 fn open_consecutive(blocks: [List<u8>]) -> List<Block> fails ReadError {
+  claim if succeeds { result.size == blocks.size > 0 }
+
   if blocks.is_empty() { fail :no_blocks }
   var months = List<Block>()
   for at, bytes in blocks {
@@ -231,12 +251,67 @@ fn open_consecutive(blocks: [List<u8>]) -> List<Block> fails ReadError {
   months
 }
 
+fn read_months(months: [Block]) -> List<List<List<i32?>>> fails ReadError {
+  claim never panics
+  claim terminates
+  claim if succeeds {
+    result.size == months.size
+      and every at, month in months { result[at].size == month.entries.size }
+  }
+
+  parallel.map(List<Size>.filled_by(months.size, at => at), at => read_month(months[at], at))
+}
+
+fn read_month(month: Block, at: Size) -> List<List<i32?>> fails ReadError {
+  claim if succeeds { result.size == month.entries.size }
+
+  month.read_all() catch damage { fail :damaged(at, damage) }
+}
+
+// Returns one gauge's readings from every month.
+fn joined(months: [List<List<i32?>>], gauge: Size, slot_count: Size) -> List<i32?> {
+  proved require every month in months { gauge < month.size }
+  claim result == months.flat_map(month => month[gauge])
+  claim never panics
+
+  var readings = List<i32?>()
+  readings.reserve(slot_count)
+  for month in months { readings.extend(month[gauge]) }
+  readings
+}
+
 fn find_gauge(month: Block, at: Size, name: Str) -> Size fails ReadError {
+  claim succeeds == (month.find(name) is not none)
+  claim if succeeds {
+    result < month.entries.size and month.entries[result].name == name
+  }
+
   month.find(name) else fail :no_such_gauge(at, name)
 }
 
-fn check_size(months: [Block], gauge_count: fn(Int) -> Int, max_readings: Size) fails ReadError {
-  var total: i128 = 0
-  for at, month in months { total += i128(month.schedule.slot_count) * gauge_count(at) }
-  if total > max_readings { fail :too_large }
+// Returns how many slots would be decoded, given how many gauges would be in each month.
+fn count_readings(months: [Block], gauge_counts: [Size], max_readings: Size) -> Size
+    fails ReadError {
+  spec exact = readings_in(months, gauge_counts, months.size)
+  require gauge_counts.size == months.size
+  claim if exact <= max_readings { succeeds and result == exact } else { fails }
+
+  var total: Size = 0
+  for at, month in months {
+    invariant total == readings_in(months, gauge_counts, at), total <= max_readings
+
+    more = i128(month.schedule.slot_count) * gauge_counts[at]
+    if more > max_readings - total { fail :too_large }
+    total += Int(more)
+  }
+
+  total
+}
+
+spec fn readings_in(months: [Block], gauge_counts: [Size], end: Int) -> Int {
+  range_list(0, end).sum(at => if 0 <= at < min(months.size, gauge_counts.size) {
+    months[at].schedule.slot_count * gauge_counts[at]
+  } else {
+    0
+  })
 }

@@ -63,17 +63,38 @@ pub fn Network.needed_for(self, gauge: Size) -> List<Size> {
     any j in 0..i { @follows(result[j], result[i]) }
   }
 
-  // The leaders of the first `done` gauges are already in the list.
   var found: List<Size> = [gauge]
   for done in 0..@nodes.size {
+    invariant done <= found.size, @is_search_from(gauge, found, done)
+
     if done == found.size { break }
-    for leader in @nodes[found[done]].model.leaders {
+    follower = found[done]
+    for i, leader in @nodes[follower].model.leaders {
+      invariant done < found.size, found[done] == follower, @is_search_from(gauge, found, done)
+      invariant every k in 0..i { found.has(@nodes[follower].model.leaders[k].gauge) }
+
+      prove @follows(follower, leader.gauge)
       if not found.has(leader.gauge) { found.push(leader.gauge) }
     }
   }
 
   proof pigeonhole_in_range(found, needed => needed, 0, @nodes.size)
   found
+}
+
+// The leaders of the first `done` gauges are already in the list, and nothing needless is.
+spec fn Network.is_search_from(self, gauge: Size, found: [Size], done: Int) -> Bool {
+  found.size > 0
+    and found[0] == gauge
+    and 0 <= done <= found.size
+    and found.all_distinct(needed => needed)
+    and (every needed in found { needed < @nodes.size })
+    and (every i in 0..done {
+      every leader in @nodes[found[i]].model.leaders { found.has(leader.gauge) }
+    })
+    and every i in 1..found.size {
+      any j in 0..i { @follows(found[j], found[i]) }
+    }
 }
 
 // Groups gauges by level, lowest first. A group's gauges can be decoded side by side.
