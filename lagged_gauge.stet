@@ -7,9 +7,11 @@ pub module
 
 must only panic explicitly
 
+part proofs/lagged_gauge
+
 import parallel
 import system
-import ./format/block { Block }
+import ./format/block { Block, Month }
 import ./format/model
 import ./format/schedule { Schedule }
 import ./format/track { Track }
@@ -105,20 +107,20 @@ ReadError is Shown {
 pub fn compress(series: Series, options: Options = Options {}) -> List<List<u8>>
     fails InvalidSeries {
   claim succeeds == series.is_valid()
+  claim if succeeds { is_compressed(result, series, options.max_chain) }
 
-  months = checked_schedule(series).months()
-  names = series.gauges.map(gauge => gauge.name[..])
+  times = checked_schedule(series)
+  months = times.months()
   limits = plan.Limits {
     max_chain: options.max_chain,
     max_delay: min(options.max_delay / series.interval, track.max_slots),
     max_leaders: options.max_leaders,
   }
 
-  parallel.map(months, ((first, month)) => {
-    tracks =
-      parallel.map(series.gauges, gauge => Track.of(gauge.readings[first..][..month.slot_count]))
-    block.encode(month, names, plan.search(tracks, month.slot_count, limits), tracks)
-  })
+  blocks = parallel.map(months, ((first, month)) => compress_month(series, first, month, limits))
+  spec archive = Archive { series, max_chain: options.max_chain, parts: months }
+  prove archive.is_whole(), archive.is_in(blocks)
+  blocks
 }
 
 // Returns the series in one block, or in several consecutive ones that have the same gauges.
@@ -129,17 +131,39 @@ pub fn decompress(blocks: [List<u8>], max_readings: Size = system.default_decode
     fails ReadError {
   claim never panics
   claim terminates
+  claim every archive: Archive {
+    if archive.is_in(blocks) and archive.fits(max_readings) {
+      succeeds and archive.is_read_as(result)
+    }
+  }
 
   months = open_consecutive(blocks)
   names = months[0].entries.map(entry => entry.name)
+  prove every archive: Archive {
+    if archive.is_opened_as(months) {
+      every month in months {
+        month.entries.map(entry => entry.name) == archive.series.names()
+      }
+    }
+  }
+
   for at, month in months {
     invariant every k in 0..at { months[k].entries.map(entry => entry.name) == names }
 
     if month.entries.map(entry => entry.name) != names { fail :different_gauges(at) }
   }
 
-  reading_count = count_readings(months, List.filled(months.size, names.size), max_readings)
-  decoded = read_months(months)
+  gauge_counts = List<Size>.filled(months.size, names.size)
+  prove every archive: Archive {
+    if archive.is_opened_as(months) and archive.fits(max_readings) {
+      readings_in(months, gauge_counts, months.size) <= max_readings
+    }
+  } by {
+    readings_are_bounded(archive, months, gauge_counts, months.size)
+  }
+
+  reading_count = count_readings(months, gauge_counts, max_readings)
+  decoded = results(parallel.map(months, month => try_all_gauges(month)))
   prove every at, month in decoded {
     month.size == months[at].entries.size and month.size == names.size
   }
@@ -147,6 +171,15 @@ pub fn decompress(blocks: [List<u8>], max_readings: Size = system.default_decode
   gauges = parallel.filled_by(names.size, gauge => {
     Gauge { name: names[gauge], readings: joined(decoded, gauge, reading_count / names.size) }
   })
+
+  prove every archive: Archive {
+    every at, gauge in gauges {
+      if archive.is_opened_as(months) { gauge.readings == archive.readings(at) }
+    }
+  } by {
+    prove gauge.readings == decoded.flat_map(month => month[at])
+    months_join(archive, at, decoded)
+  }
 
   Series { start: months[0].schedule.start, interval: months[0].schedule.interval, gauges }
 }
@@ -160,17 +193,38 @@ pub fn read_gauge(
 ) -> History fails ReadError {
   claim never panics
   claim terminates
+  claim every archive: Archive {
+    every gauge, original in archive.series.gauges {
+      if archive.is_in(blocks) and archive.fits(max_readings) and original.name == name {
+        succeeds and archive.has_history(gauge, result)
+      }
+    }
+  }
 
   months = open_consecutive(blocks)
-  positions = List.filled_by(months.size, at => find_gauge(months[at], at, name))
+  positions = find_everywhere(months, name)
   gauge_counts =
     List<Size>.filled_by(months.size, at => months[at].network.needed_for(positions[at]).size)
+  prove every archive: Archive {
+    if archive.is_opened_as(months) and archive.fits(max_readings) {
+      readings_in(months, gauge_counts, months.size) <= max_readings
+    }
+  } by {
+    readings_are_bounded(archive, months, gauge_counts, months.size)
+  }
+
   _ = count_readings(months, gauge_counts, max_readings)
-  readings = parallel
-    .filled_by(months.size, at => {
-      months[at].read_one(positions[at]) catch damage { fail ReadError.damaged(at, damage) }
-    })
-    .flatten()
+  parts = results(parallel.filled_by(months.size, at => try_one_gauge(months[at], positions[at])))
+  readings = parts.flatten()
+  prove every archive: Archive {
+    every gauge, original in archive.series.gauges {
+      if archive.is_opened_as(months) and original.name == name {
+        readings == archive.readings(gauge)
+      }
+    }
+  } by {
+    parts_join(archive, gauge, parts, months.size)
+  }
 
   History { start: months[0].schedule.start, interval: months[0].schedule.interval, readings }
 }
@@ -207,6 +261,19 @@ pub fn dependencies(bytes: [u8], name: Str) -> List<Text> fails ReadError {
   needed[1..].map(gauge => "{month.entries[gauge].name}")
 }
 
+// `first` is the number of the month's first slot.
+fn compress_month(series: Series, first: Size, times: Schedule, limits: plan.Limits) -> List<u8> {
+  proved require series.is_valid(), series.has_part(first, times)
+  claim is_written(result, series, first, times, limits.max_chain)
+
+  names = series.gauges.map(gauge => gauge.name[..])
+  tracks =
+    parallel.map(series.gauges, gauge => Track.of(gauge.readings[first..first + times.slot_count]))
+  spec month = Month { schedule: times, max_chain: limits.max_chain, names, tracks }
+  prove month.is_valid(), series.has_month(first, times, month)
+  block.encode(times, names, plan.search(tracks, times.slot_count, limits), tracks)
+}
+
 fn checked_schedule(series: Series) -> Schedule fails InvalidSeries {
   claim succeeds == series.is_valid()
   claim if succeeds { series.has_schedule(result) }
@@ -230,17 +297,35 @@ fn checked_schedule(series: Series) -> Schedule fails InvalidSeries {
 }
 
 fn open(bytes: [u8], at: Size) -> Block fails ReadError {
+  claim every month: Month {
+    if block.is_block_of(bytes, month) { succeeds and result.is_of(month) }
+  }
+
   Block.open(bytes) catch damage { fail :damaged(at, damage) }
 }
 
 // Joining months that don't meet would put readings at the wrong times.
 fn open_consecutive(blocks: [List<u8>]) -> List<Block> fails ReadError {
   claim if succeeds { result.size == blocks.size > 0 }
+  claim every archive: Archive {
+    if archive.is_in(blocks) { succeeds and archive.is_opened_as(result) }
+  }
 
   if blocks.is_empty() { fail :no_blocks }
   var months = List<Block>()
   for at, bytes in blocks {
+    invariant months.size == at
+    invariant every archive: Archive {
+      if archive.is_in(blocks) {
+        every k in 0..at { archive.has_block(k, months[k]) }
+      }
+    }
+
     month = open(bytes, at)
+    prove every archive: Archive {
+      if archive.is_in(blocks) { archive.has_block(at, month) }
+    }
+
     if months.last() is some(before) and not before.schedule.leads_into(month.schedule) {
       fail :not_consecutive(at)
     }
@@ -251,21 +336,57 @@ fn open_consecutive(blocks: [List<u8>]) -> List<Block> fails ReadError {
   months
 }
 
-fn read_months(months: [Block]) -> List<List<List<i32?>>> fails ReadError {
-  claim never panics
-  claim terminates
-  claim if succeeds {
-    result.size == months.size
-      and every at, month in months { result[at].size == month.entries.size }
+// What came of reading one month.
+type Attempt<T> = done(T) | failed(Damage)
+
+fn try_all_gauges(month: Block) -> Attempt<List<List<i32?>>> {
+  claim if result is :done(gauges) { gauges.size == month.entries.size }
+  claim every archive: Archive {
+    every at in 0..archive.parts.size {
+      if archive.has_block(at, month) {
+        result is :done(gauges) and archive.has_readings(at, gauges)
+      }
+    }
   }
 
-  parallel.map(List<Size>.filled_by(months.size, at => at), at => read_month(months[at], at))
+  :done(month.read_all() catch damage { return :failed(damage) })
 }
 
-fn read_month(month: Block, at: Size) -> List<List<i32?>> fails ReadError {
-  claim if succeeds { result.size == month.entries.size }
+fn try_one_gauge(month: Block, gauge: Size) -> Attempt<List<i32?>> {
+  require gauge < month.entries.size
+  claim every archive: Archive {
+    every at in 0..archive.parts.size {
+      if archive.has_block(at, month) {
+        result is :done(readings) and readings == archive.part(at, gauge)
+      }
+    }
+  }
 
-  month.read_all() catch damage { fail :damaged(at, damage) }
+  :done(month.read_one(gauge) catch damage { return :failed(damage) })
+}
+
+// Fails with the first month that's damaged.
+fn results<T: Owned>(take attempts: List<Attempt<T>>) -> List<T> fails ReadError {
+  claim succeeds == every attempt in attempts { attempt is :done(_) }
+  claim if succeeds {
+    result.size == attempts.size
+      and every at, attempt in attempts { attempt is :done(value) and identical(result[at], value) }
+  }
+
+  var values = List<T>()
+  for at, attempt in take attempts {
+    invariant values.size == at
+    invariant every k in 0..at {
+      (old attempts)[k] is :done(value) and identical(values[k], value)
+    }
+
+    match take attempt {
+      :done(value) => values.push(value)
+      :failed(damage) => fail :damaged(at, damage)
+    }
+  }
+
+  values
 }
 
 // Returns one gauge's readings from every month.
@@ -278,6 +399,33 @@ fn joined(months: [List<List<i32?>>], gauge: Size, slot_count: Size) -> List<i32
   readings.reserve(slot_count)
   for month in months { readings.extend(month[gauge]) }
   readings
+}
+
+// Returns the gauge's position in each month.
+fn find_everywhere(months: [Block], name: Str) -> List<Size> fails ReadError {
+  claim if succeeds {
+    result.size == months.size and every at, month in months { result[at] < month.entries.size }
+  }
+
+  claim every archive: Archive {
+    every gauge, original in archive.series.gauges {
+      if archive.is_opened_as(months) and original.name == name {
+        succeeds and every position in result { position == gauge }
+      }
+    }
+  }
+
+  var positions = List<Size>()
+  for at, month in months {
+    invariant positions.size == at,
+      every k in 0..at {
+        positions[k] < months[k].entries.size and months[k].entries[positions[k]].name == name
+      }
+
+    positions.push(find_gauge(month, at, name))
+  }
+
+  positions
 }
 
 fn find_gauge(month: Block, at: Size, name: Str) -> Size fails ReadError {

@@ -52,7 +52,7 @@ pub fn Network.needed_for(self, gauge: Size) -> List<Size> {
   require gauge < @nodes.size
   claim result.size > 0 and result[0] == gauge
   claim every needed in result { needed < @nodes.size }
-  claim result.all_distinct(needed => needed)
+  claim result.all_distinct(needed => needed), result.size <= @nodes.size
   claim terminates
 
   // Nothing is left out.

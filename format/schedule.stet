@@ -58,6 +58,7 @@ pub spec fn Schedule.begins_with(self, parts: [(Size, Schedule)]) -> Bool {
       and first + part.slot_count <= @slot_count
       and part.slot_count <= max_slots
       and part.interval == @interval
+      and part.start.micros() == @start.micros() + @interval.micros() * first
   }) and every i in 1..parts.size { parts[i - 1].1.leads_into(parts[i].1) }
 }
 
@@ -77,6 +78,7 @@ pub fn Schedule.months(self) -> List<(Size, Schedule)> {
   var months = List<(Size, Schedule)>(), first: Size = 0, start = @start
   loop {
     invariant @begins_with(months), first == slots_in(months), first < @slot_count or first == 0
+    invariant start.micros() == @start.micros() + @interval.micros() * first
     invariant has_dates(start, @interval, @slot_count - first)
     invariant if months.is_empty() {
       start == @start

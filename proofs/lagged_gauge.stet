@@ -1,0 +1,208 @@
+// Says how a series is spread over its blocks, and proves that it comes back from them.
+
+part of lagged_gauge
+
+// ## What's promised
+
+// Every reading and gap comes back, with the names and the times.
+pub proof fn a_series_comes_back(series: Series, options: Options, max_readings: Size) {
+  require series.gauges.size * series.slot_count() <= max_readings
+  claim if compress(series, options) returns blocks { decompress(blocks, max_readings) == series }
+}
+
+pub proof fn one_gauge_comes_back(
+  series: Series,
+  options: Options,
+  gauge: Gauge,
+  max_readings: Size,
+) {
+  require series.gauges.has(gauge), series.gauges.size * series.slot_count() <= max_readings
+  claim if compress(series, options) returns blocks {
+    read_gauge(blocks, gauge.name, max_readings)
+      == History { start: series.start, interval: series.interval, readings: gauge.readings }
+  }
+}
+
+// Each block can be opened, and has the caller's limit on chains.
+pub proof fn blocks_keep_the_limit(series: Series, options: Options) {
+  claim if compress(series, options) returns blocks {
+    every bytes in blocks { Block.open(bytes).network.max_chain == options.max_chain }
+  }
+}
+
+// ## A series in blocks
+
+// Some consecutive months of a series. Each part has the number of its first slot, and its times.
+spec data Archive { series: Series, max_chain: Size, parts: List<(Size, Schedule)> }
+
+spec fn is_compressed(blocks: [List<u8>], series: Series, max_chain: Size) -> Bool {
+  any archive: Archive {
+    identical(archive.series, series)
+      and archive.max_chain == max_chain
+      and archive.is_in(blocks)
+      and archive.is_whole()
+  }
+}
+
+spec fn Series.names(self) -> List<Text> { @gauges.map(gauge => gauge.name) }
+
+// A gauge's readings in some slots, if it has them.
+spec fn Series.slice(self, gauge: Int, first: Int, end: Int) -> List<i32?> {
+  is_there = 0 <= gauge < @gauges.size and 0 <= first <= end <= @gauges[gauge].readings.size
+  if is_there { @gauges[gauge].readings[first..end] } else { [] }
+}
+
+spec fn Series.has_part(self, first: Size, times: Schedule) -> Bool {
+  first + times.slot_count <= @slot_count()
+    and times.slot_count <= track.max_slots
+    and times.interval == @interval
+    and times.start.micros() == @start.micros() + @interval.micros() * first
+}
+
+spec fn Series.has_month(self, first: Size, times: Schedule, month: Month) -> Bool {
+  month.schedule == times
+    and month.names == @names()
+    and month.tracks.size == @gauges.size
+    and every gauge, track in month.tracks {
+      track.is_of(@slice(gauge, first, first + times.slot_count))
+    }
+}
+
+spec fn is_written(
+  bytes: [u8],
+  series: Series,
+  first: Size,
+  times: Schedule,
+  max_chain: Size,
+) -> Bool {
+  any month: Month {
+    series.has_month(first, times, month)
+      and month.max_chain == max_chain
+      and block.is_block_of(bytes, month)
+  }
+}
+
+// The number of a part's first slot, or of the slot after the last part.
+spec fn Archive.start_of(self, at: Int) -> Int {
+  if 0 <= at < @parts.size { @parts[at].0 } else { schedule.slots_in(@parts) }
+}
+
+spec fn Archive.is_valid(self) -> Bool {
+  @series.is_valid()
+    and @parts.size > 0
+    and (every at, (first, times) in @parts {
+      @series.has_part(first, times) and @start_of(at + 1) == first + times.slot_count
+    })
+    and every at in 1..@parts.size { @parts[at - 1].1.leads_into(@parts[at].1) }
+}
+
+spec fn Archive.is_whole(self) -> Bool {
+  @start_of(0) == 0 and @start_of(@parts.size) == @series.slot_count()
+}
+
+spec fn Archive.fits(self, max_readings: Size) -> Bool {
+  @series.gauges.size * (@start_of(@parts.size) - @start_of(0)) <= max_readings
+}
+
+spec fn Archive.is_in(self, blocks: [List<u8>]) -> Bool {
+  @is_valid() and blocks.size == @parts.size and every at, (first, times) in @parts {
+    is_written(blocks[at], @series, first, times, @max_chain)
+  }
+}
+
+// ## Reading it back
+
+spec fn Archive.has_block(self, at: Int, opened: Block) -> Bool {
+  opaque
+
+  claim if result {
+    0 <= at < @parts.size
+      and opened.schedule == @parts[at].1
+      and opened.entries.size == @series.gauges.size
+      and every gauge, entry in opened.entries { entry.name == @series.gauges[gauge].name }
+  }
+
+  0 <= at < @parts.size and any month: Month {
+    @series.has_month(@parts[at].0, @parts[at].1, month) and opened.is_of(month)
+  }
+}
+
+spec fn Archive.is_opened_as(self, months: [Block]) -> Bool {
+  @is_valid() and months.size == @parts.size and every at, month in months { @has_block(at, month) }
+}
+
+// A gauge's readings in one part.
+spec fn Archive.part(self, at: Int, gauge: Int) -> List<i32?> {
+  if not 0 <= at < @parts.size { return [] }
+  (first, times) = @parts[at]
+  @series.slice(gauge, first, first + times.slot_count)
+}
+
+// A gauge's readings in all the parts.
+spec fn Archive.readings(self, gauge: Int) -> List<i32?> {
+  @series.slice(gauge, @start_of(0), @start_of(@parts.size))
+}
+
+spec fn Archive.has_readings(self, at: Int, gauges: [List<i32?>]) -> Bool {
+  gauges.size == @series.gauges.size
+    and every gauge, readings in gauges { readings == @part(at, gauge) }
+}
+
+spec fn Archive.has_times(self, start: Moment, interval: Duration) -> Bool {
+  interval == @series.interval
+    and start.micros() == @series.start.micros() + interval.micros() * @start_of(0)
+}
+
+spec fn Archive.is_read_as(self, found: Series) -> Bool {
+  @has_times(found.start, found.interval)
+    and found.gauges.size == @series.gauges.size
+    and every at, gauge in found.gauges {
+      gauge.name == @series.gauges[at].name and gauge.readings == @readings(at)
+    }
+}
+
+spec fn Archive.has_history(self, gauge: Int, found: History) -> Bool {
+  @has_times(found.start, found.interval) and found.readings == @readings(gauge)
+}
+
+proof fn parts_join(archive: Archive, gauge: Int, parts: [List<i32?>], count: Int) {
+  require archive.is_valid(), 0 <= gauge < archive.series.gauges.size
+  require 0 <= count <= parts.size, parts.size == archive.parts.size
+  require every at, part in parts { part == archive.part(at, gauge) }
+  decreases count
+  claim archive.start_of(0) <= archive.start_of(count) <= archive.series.slot_count()
+  claim parts[..count].flat_map(part => part)
+    == archive.series.slice(gauge, archive.start_of(0), archive.start_of(count))
+
+  if count > 0 { parts_join(archive, gauge, parts, count - 1) }
+}
+
+proof fn months_join(archive: Archive, gauge: Int, months: [List<List<i32?>>]) {
+  require archive.is_valid(),
+    0 <= gauge < archive.series.gauges.size,
+    months.size == archive.parts.size
+  require every at, month in months { archive.has_readings(at, month) }
+  claim months.flat_map(month => month[gauge]) == archive.readings(gauge)
+
+  parts = months.map(month => month[gauge])
+  parts_join(archive, gauge, parts, parts.size)
+  prove every count in 0..months.size + 1 {
+    months[..count].flat_map(month => month[gauge]) == parts[..count].flat_map(part => part)
+  }
+}
+
+proof fn readings_are_bounded(archive: Archive, months: [Block], gauge_counts: [Size], end: Int) {
+  require archive.is_opened_as(months), 0 <= end <= months.size, gauge_counts.size == months.size
+  require every at, count in gauge_counts { count <= months[at].entries.size }
+  decreases end
+  claim readings_in(months, gauge_counts, end)
+    <= archive.series.gauges.size * (archive.start_of(end) - archive.start_of(0))
+
+  if end > 0 {
+    readings_are_bounded(archive, months, gauge_counts, end - 1)
+    prove archive.has_block(end - 1, months[end - 1])
+    slots = months[end - 1].schedule.slot_count
+    prove archive.start_of(end) == archive.start_of(end - 1) + slots
+    prove slots * gauge_counts[end - 1] <= slots * archive.series.gauges.size
+  }
+}
