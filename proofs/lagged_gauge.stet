@@ -30,6 +30,28 @@ pub proof fn blocks_keep_the_limit(series: Series, options: Options) {
   }
 }
 
+// A block can be read without the others, and gives a stretch of the series, at its true times.
+// `compress` claims that its blocks meet the first condition.
+pub proof fn a_block_is_read_alone(
+  series: Series,
+  options: Options,
+  blocks: [List<u8>],
+  at: Size,
+  max_readings: Size,
+) {
+  require is_compressed(blocks, series, options.max_chain)
+  require at < blocks.size, series.gauges.size * series.slot_count() <= max_readings
+  claim series.has_stretch(decompress([blocks[at]], max_readings))
+
+  one_part_is_an_archive(series, blocks, at, max_readings)
+}
+
+spec fn Series.has_stretch(self, found: Series) -> Bool {
+  any archive: Archive {
+    identical(archive.series, self) and archive.is_valid() and archive.is_read_as(found)
+  }
+}
+
 // ## A series in blocks
 
 // Some consecutive months of a series. Each part has the number of its first slot, and its times.
@@ -94,6 +116,12 @@ spec fn Archive.is_valid(self) -> Bool {
       @series.has_part(first, times) and @start_of(at + 1) == first + times.slot_count
     })
     and every at in 1..@parts.size { @parts[at - 1].1.leads_into(@parts[at].1) }
+}
+
+spec fn Archive.only(self, at: Int) -> Archive {
+  require 0 <= at < @parts.size
+
+  Archive { ..self, parts: [@parts[at]] }
 }
 
 spec fn Archive.is_whole(self) -> Bool {
@@ -204,5 +232,17 @@ proof fn readings_are_bounded(archive: Archive, months: [Block], gauge_counts: [
     slots = months[end - 1].schedule.slot_count
     prove archive.start_of(end) == archive.start_of(end - 1) + slots
     prove slots * gauge_counts[end - 1] <= slots * archive.series.gauges.size
+  }
+}
+
+proof fn one_part_is_an_archive(series: Series, blocks: [List<u8>], at: Size, max_readings: Size) {
+  require at < blocks.size, series.gauges.size * series.slot_count() <= max_readings
+  claim every archive: Archive {
+    if identical(archive.series, series) and archive.is_in(blocks) {
+      archive.only(at).is_in([blocks[at]]) and archive.only(at).fits(max_readings)
+    }
+  } by {
+    prove series.gauges.size * archive.parts[at].1.slot_count
+      <= series.gauges.size * series.slot_count()
   }
 }

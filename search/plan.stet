@@ -114,33 +114,71 @@ fn Draft.play_round(
   proved require matches.size == seekers.size, every row in matches { month.is_row(row) }
   claim @is_legal(month, round + 1), are_seeking(seekers, @nodes, month, round + 1)
 
-  var savings = List.filled(@nodes.size, List<i32>())
-  for i, seeker in seekers {
-    invariant savings.size == @nodes.size, levels.is_square(savings)
-
-    savings[seeker.gauge] = seeker.expected_savings(matches[i])
-  }
-
+  savings = savings_of(seekers, matches, @nodes.size)
   levels.arrange(edit @nodes, savings, @stakes, month.top)
   prove @is_legal(month, round)
+  prove every seeker in seekers { seeker.is_ready(@nodes, month, round) }
 
-  arranged: ProofOnly<List<Node>> = proof_only(@nodes)
-  spec before = seekers
+  seek_all(edit seekers, matches, savings, @nodes, month, round)
+  @adopt(month, seekers, proof_only(round + 1))
+}
+
+fn savings_of(seekers: [Seeker], matches: [List<Match>], gauge_count: Size) -> levels.Savings {
+  proved require matches.size == seekers.size, every row in matches { row.size == gauge_count }
+  proved require every seeker in seekers { seeker.gauge < gauge_count }
+  claim result.size == gauge_count, levels.is_square(result)
+
+  var savings = List.filled(gauge_count, List<i32>())
+  for i, seeker in seekers { savings[seeker.gauge] = seeker.expected_savings(matches[i]) }
+  savings
+}
+
+fn seek_all(
+  edit seekers: [Seeker],
+  matches: [List<Match>],
+  savings: levels.Savings,
+  nodes: [Node],
+  month: Month,
+  round: ProofOnly<Int>,
+) {
+  proved require month.is_valid(), month.has_nodes(nodes), 0 <= round < model.max_leaders
+  proved require matches.size == seekers.size, every row in matches { month.is_row(row) }
+  proved require savings.size == nodes.size, levels.is_square(savings)
+  proved require every seeker in seekers { seeker.is_ready(nodes, month, round) }
+  claim every i, seeker in seekers {
+    seeker.gauge == (old seekers)[i].gauge and seeker.fits(nodes, month, round + 1)
+  }
+
   seekers.parallel_each((i, edit seeker) => {
     invariant every k in 0..i {
-      seekers[k].gauge == before[k].gauge and seekers[k].fits(@nodes, month, round + 1)
+      seekers[k].gauge == (old seekers)[k].gauge and seekers[k].fits(nodes, month, round + 1)
     }
 
-    invariant every k in i..seekers.size { identical(seekers[k], before[k]) }
+    invariant every k in i..seekers.size { identical(seekers[k], (old seekers)[k]) }
 
-    gauge = seeker.gauge
-    has_lost_leaders = @nodes[gauge].model.leaders.size < seeker.best.model.leaders.size
-    if has_lost_leaders { seeker.best = month.alone[gauge] }
-    seeker.gather_candidates(matches[i], savings[gauge], @nodes, month)
-    seeker.try_candidates(arranged, month)
+    seeker.seek(matches[i], savings[seeker.gauge], nodes, month, round)
   })
+}
 
-  @adopt(month, seekers, proof_only(round + 1))
+// Looks for one more leader.
+fn Seeker.seek(
+  edit self,
+  matches: [Match],
+  savings: [i32],
+  nodes: [Node],
+  month: Month,
+  round: ProofOnly<Int>,
+) {
+  proved require month.is_valid(), month.has_nodes(nodes), 0 <= round < model.max_leaders
+  proved require month.is_row(matches), savings.size <= nodes.size, @is_ready(nodes, month, round)
+  claim @gauge == old @gauge, @fits(nodes, month, round + 1)
+
+  has_lost_leaders = nodes[@gauge].model.leaders.size < @best.model.leaders.size
+  if has_lost_leaders { @best = month.alone[@gauge] }
+  prove @fits(nodes, month, round)
+
+  @gather_candidates(matches, savings, nodes, month)
+  @try_candidates(proof_only(nodes), month)
 }
 
 // Gives each seeker's gauge its best model so far.

@@ -42,14 +42,27 @@ spec fn Seeker.can_follow(self, leaders: [Leader], nodes: [Node], month: Month) 
   }
 }
 
+// What's true of a seeker whatever the levels are.
+spec fn Seeker.is_sound(self, month: Month, most: Int) -> Bool {
+  @gauge < month.alone.size
+    and @best.size <= month.alone[@gauge].size
+    and @best.errors.bases.size == month.slot_count
+    and @best.model.leaders.size <= most
+    and month.can_link(@best.model.leaders)
+    and month.can_link(@candidates)
+}
+
 // Whether the seeker's best model could be its node's.
 spec fn Seeker.fits(self, nodes: [Node], month: Month, most: Int) -> Bool {
-  @can_follow(@best.model.leaders, nodes, month)
-    and @best.model.leaders.size <= most
-    and month.can_link(@candidates)
-    and @best.errors.bases.size == month.slot_count
-    and @gauge < month.alone.size
-    and @best.size <= month.alone[@gauge].size
+  @is_sound(month, most) and @can_follow(@best.model.leaders, nodes, month)
+}
+
+// Its node has its best model's leaders, unless it has just given them up.
+spec fn Seeker.is_ready(self, nodes: [Node], month: Month, most: Int) -> Bool {
+  @is_sound(month, most)
+    and @gauge < nodes.size
+    and (nodes[@gauge].model.leaders.size == 0
+      or nodes[@gauge].model.leaders == @best.model.leaders)
 }
 
 // Each seeker has a gauge of its own, whose node has its best model's leaders.
