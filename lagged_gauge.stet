@@ -117,7 +117,7 @@ pub fn compress(series: Series, options: Options = Options {}) -> List<List<u8>>
     max_leaders: options.max_leaders,
   }
 
-  blocks = parallel.map(months, ((first, month)) => compress_month(series, first, month, limits))
+  blocks = compress_months(series, months, limits)
   spec archive = Archive { series, max_chain: options.max_chain, parts: months }
   prove archive.is_whole(), archive.is_in(blocks)
   blocks
@@ -168,10 +168,7 @@ pub fn decompress(blocks: [List<u8>], max_readings: Size = system.default_decode
     month.size == months[at].entries.size and month.size == names.size
   }
 
-  gauges = parallel.filled_by(names.size, gauge => {
-    Gauge { name: names[gauge], readings: joined(decoded, gauge, reading_count / names.size) }
-  })
-
+  gauges = join_gauges(names, decoded, reading_count)
   prove every archive: Archive {
     every at, gauge in gauges {
       if archive.is_opened_as(months) { gauge.readings == archive.readings(at) }
@@ -261,7 +258,22 @@ pub fn dependencies(bytes: [u8], name: Str) -> List<Text> fails ReadError {
   needed[1..].map(gauge => "{month.entries[gauge].name}")
 }
 
-// `first` is the number of the month's first slot.
+// Each month comes after the number of its first slot. With `parallel.map` here, a program that
+// imports the package couldn't prove `compress_month`'s conditions. slow/import.sh tries that.
+fn compress_months(
+  series: Series,
+  months: [(Size, Schedule)],
+  limits: plan.Limits,
+) -> List<List<u8>> {
+  proved require series.is_valid(), every (first, times) in months { series.has_part(first, times) }
+  claim result.size == months.size
+  claim every at, (first, times) in months {
+    is_written(result[at], series, first, times, limits.max_chain)
+  }
+
+  parallel.filled_by(months.size, at => compress_month(series, months[at].0, months[at].1, limits))
+}
+
 fn compress_month(series: Series, first: Size, times: Schedule, limits: plan.Limits) -> List<u8> {
   proved require series.is_valid(), series.has_part(first, times)
   claim is_written(result, series, first, times, limits.max_chain)
@@ -389,11 +401,22 @@ fn results<T: Owned>(take attempts: List<Attempt<T>>) -> List<T> fails ReadError
   values
 }
 
+fn join_gauges(names: [Str], months: [List<List<i32?>>], reading_count: Size) -> List<Gauge> {
+  proved require every month in months { month.size == names.size }
+  claim result.size == names.size
+  claim every at, gauge in result {
+    gauge.name == names[at] and gauge.readings == months.flat_map(month => month[at])
+  }
+
+  parallel.filled_by(names.size, gauge => {
+    Gauge { name: names[gauge], readings: joined(months, gauge, reading_count / names.size) }
+  })
+}
+
 // Returns one gauge's readings from every month.
 fn joined(months: [List<List<i32?>>], gauge: Size, slot_count: Size) -> List<i32?> {
   proved require every month in months { gauge < month.size }
   claim result == months.flat_map(month => month[gauge])
-  claim never panics
 
   var readings = List<i32?>()
   readings.reserve(slot_count)

@@ -64,15 +64,17 @@ pub fn encode(schedule: Schedule, names: [Str], network: Network, tracks: [Track
   require names.size == network.nodes.size,
     tracks.size == names.size,
     schedule.slot_count <= max_slots
-  proved require month.is_valid(), has_delays_within(network, schedule.slot_count)
-  claim is_block_of(result, month)
+  proved require every each_track in tracks { each_track.slots.size == schedule.slot_count }
+  claim if month.is_valid() and has_delays_within(network, schedule.slot_count) {
+    is_block_of(result, month)
+  }
 
   sections = parallel.filled_by(names.size, gauge => {
     section.encode(network.nodes[gauge].model, tracks[gauge], tracks)
   })
 
   spec contents = Contents { schedule, network, names, sections }
-  prove contents.is_valid(), contents.is_of(month)
+  prove if month.is_valid() { contents.is_of(month) }
   assemble(schedule, names, network, sections)
 }
 
@@ -369,7 +371,16 @@ fn Block.decode_layer(self, layer: [Size], tracks: [Track]) -> List<Track> fails
     }
   }
 
-  parallel.map(layer, gauge => @decode_section(gauge, tracks))
+  attempts = parallel.filled_by(layer.size, i => @decode_section(layer[i], tracks))
+  spec tried = attempts
+  var decoded = List<Track>()
+  for i, attempt in take attempts {
+    invariant decoded.size == i, every k in 0..i { tried[k] == some(decoded[k]) }
+
+    decoded.push(attempt else fail :bad_section(@entries[layer[i]].name))
+  }
+
+  decoded
 }
 
 pub spec fn Entry.is_intact(self) -> Bool { crc.crc32(0, @section) == @checksum }
@@ -388,11 +399,12 @@ spec fn Block.can_decode(self, gauge: Size, tracks: [Track]) -> Bool {
     and section.has_leaders(@network.nodes[gauge].model, @schedule.slot_count, tracks)
 }
 
-fn Block.decode_section(self, gauge: Size, tracks: [Track]) -> Track fails Damage {
+// Returns none if the section is damaged.
+fn Block.decode_section(self, gauge: Size, tracks: [Track]) -> Track? {
   proved require @can_decode(gauge, tracks)
-  claim if succeeds { @is_decoded(gauge, result) }
+  claim if result is some(track) { @is_decoded(gauge, track) }
   claim every written: List<Track> {
-    if @is_ready(gauge, tracks, written) { succeeds and result == written[gauge] }
+    if @is_ready(gauge, tracks, written) { result == some(written[gauge]) }
   }
 
   prove every written: List<Track> {
@@ -410,7 +422,6 @@ fn Block.decode_section(self, gauge: Size, tracks: [Track]) -> Track fails Damag
   }
 
   entry = @entries[gauge]
-  if crc.crc32(0, entry.section) != entry.checksum { fail :bad_section(entry.name) }
+  if crc.crc32(0, entry.section) != entry.checksum { return none }
   section.decode(entry.section, @schedule.slot_count, @network.nodes[gauge].model, tracks)
-    else fail :bad_section(entry.name)
 }

@@ -246,74 +246,39 @@ inline fn restore_all(
     invariant own_used == count_before(slot_bases, :own_past, start)
     invariant led_used == count_before(slot_bases, :leaders, start)
     invariant every written: List<i32> {
-      if guide.gives(written, own_errors, led_errors) {
-        every k in 0..start { changes[k] == written[k] }
-      }
+      if guide.gives(written, own_errors, led_errors) { agree_before(start, changes, written) }
     }
 
     (basis, end) = (slot_bases[start], run_end(slot_bases, start))
-    spec run = Run { guide, basis, start, end }
-    prove run.is_valid()
     proof run_is_counted(slot_bases, :own_past, basis, start, end)
     proof run_is_counted(slot_bases, :leaders, basis, start, end)
-    var past = [i32(0); order]
     match basis {
       :nothing => {}
       :own_past => {
-        for age in 0..min(order, start) {
-          invariant every k in 0..order {
-            past[k] == if k < age { run.leftover_before(changes, k) } else { 0 }
-          }
-
-          past[age] = leftover(model.own, changes[start - 1 - age], 0)
-        }
-
-        prove every written: List<i32> {
-          if guide.gives(written, own_errors, led_errors) {
-            run.gives(written, past, own_errors[own_used..])
-          }
-        } by {
-          run_follows(run, written, changes, past, own_errors)
-        }
-
-        restore(
-          model.own,
-          past,
-          _ => 0,
-          own_errors[own_used..],
-          edit changes[start..end],
-          proof_only(run),
+        restore_run(
+          model,
+          slot_bases,
+          leads,
+          :own_past,
+          start,
+          end,
+          own_errors,
+          own_used,
+          edit changes,
         )
         own_used += end - start
       }
       :leaders => {
-        for age in 0..min(order, start) {
-          invariant every k in 0..order {
-            past[k] == if k < age { run.leftover_before(changes, k) } else { 0 }
-          }
-
-          slot = start - 1 - age
-          if slot_bases[slot] is :leaders {
-            past[age] = leftover(model.led, changes[slot], leads[slot])
-          }
-        }
-
-        prove every written: List<i32> {
-          if guide.gives(written, own_errors, led_errors) {
-            run.gives(written, past, led_errors[led_used..])
-          }
-        } by {
-          run_follows(run, written, changes, past, led_errors)
-        }
-
-        run_leads = leads[start..end]
-        restore(
-          model.led,
-          past,
-          i => run_leads[i],
-          led_errors[led_used..],
-          edit changes[start..end],
-          proof_only(run),
+        restore_run(
+          model,
+          slot_bases,
+          leads,
+          :leaders,
+          start,
+          end,
+          led_errors,
+          led_used,
+          edit changes,
         )
         led_used += end - start
       }
@@ -321,6 +286,62 @@ inline fn restore_all(
 
     start = end
   }
+}
+
+// `errors` is the whole list for this basis, of which earlier runs have used some.
+inline fn restore_run(
+  model: Model,
+  slot_bases: [Basis],
+  leads: [Int],
+  basis: Basis,
+  start: Int,
+  end: Int,
+  errors: [i32],
+  used: Int,
+  edit changes: [i32],
+) {
+  spec guide = Guide { own: model.own, led: model.led, bases: slot_bases, leads }
+  spec run = Run { guide, basis, start, end }
+  proved require run.is_valid(), basis is not :nothing, changes.size == slot_bases.size
+  proved require used == count_before(slot_bases, basis, start), used + end - start <= errors.size
+  claim every k in end..changes.size { changes[k] == (old changes)[k] }
+  claim every written: List<i32> {
+    if errors == guide.list(written, basis) and agree_before(start, old changes, written) {
+      agree_before(end, changes, written)
+    }
+  }
+
+  is_led = basis is :leaders
+  filter = if is_led { model.led } else { model.own }
+  var past = [i32(0); order]
+  for age in 0..min(order, start) {
+    invariant every k in 0..order {
+      past[k] == if k < age { run.leftover_before(changes, k) } else { 0 }
+    }
+
+    slot = start - 1 - age
+    if is_led and slot_bases[slot] is not :leaders { continue }
+    past[age] = leftover(filter, changes[slot], if is_led { leads[slot] } else { 0 })
+  }
+
+  prove every written: List<i32> {
+    if errors == guide.list(written, basis) and agree_before(start, changes, written) {
+      run.gives(written, past, errors[used..])
+    }
+  } by {
+    run_follows(run, written, changes, past, errors)
+  }
+
+  run_leads = leads[start..end]
+  edit run_changes = changes[start..end]
+  restore(
+    filter,
+    past,
+    i => if is_led { run_leads[i] } else { 0 },
+    errors[used..],
+    edit run_changes,
+    proof_only(run),
+  )
 }
 
 // Returns the change that the leaders predict for each slot, in 64ths.

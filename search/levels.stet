@@ -46,25 +46,11 @@ pub fn arrange(edit nodes: [Node], savings: Savings, stakes: [Size], top: Size) 
       invariant are_levels_for(levels, nodes, top), lists_followers(followers, nodes)
       invariant has_no_new_leaders(nodes, old nodes), choices.size == nodes.size
 
-      lowest = lowest_level(nodes[gauge].model, levels)
-      highest = highest_level(followers[gauge], levels, top)
-      var worth = worth_by_level(gauge, savings, levels, choices, top)
-      for edit bits in worth[..lowest] { bits = plus(bits, -stakes[gauge]) }
-      var best = levels[gauge]
-      for level in 0..=highest {
-        if worth[level] > worth[best] { best = level }
-      }
-
+      worth = worth_by_level(gauge, savings, levels, choices, top)
+      best = best_level(gauge, worth, stakes[gauge], nodes[gauge].model, followers[gauge], levels)
       if best == levels[gauge] { continue }
       has_moved = true
-      if best < lowest { drop_leaders(gauge, edit nodes, edit followers) }
-      prove every follower, node in nodes {
-        every leader in node.model.leaders {
-          if leader.gauge == gauge { best < levels[follower] }
-        }
-      }
-
-      levels[gauge] = best
+      move_gauge(gauge, best, edit levels, edit nodes, edit followers, proof_only(top))
       for other, row in savings {
         is_affected = not row.is_empty() and row[gauge] > 0 and row[gauge] >= choices[other].second
         if other == gauge or is_affected { choices[other] = choose(row, levels[other], levels) }
@@ -140,6 +126,61 @@ fn followers_of(nodes: [Node]) -> List<List<Size>> {
   }
 
   followers
+}
+
+// Returns the gauge's present level, unless one that's below all of its followers is worth more.
+fn best_level(
+  gauge: Size,
+  take worth: List<Int>,
+  stake: Size,
+  model: Model,
+  followers: [Size],
+  levels: [Size],
+) -> Size {
+  proved require gauge < levels.size, every level in levels { level < worth.size }
+  proved require every leader in model.leaders { leader.gauge < levels.size }
+  proved require every follower in followers { follower < levels.size }
+  claim result < worth.size
+  claim result == levels[gauge] or every follower in followers { result < levels[follower] }
+
+  highest = highest_level(followers, levels, worth.size - 1)
+  for edit bits in worth[..lowest_level(model, levels)] { bits = plus(bits, -stake) }
+  var best = levels[gauge]
+  for level in 0..=highest {
+    if worth[level] > worth[best] { best = level }
+  }
+
+  best
+}
+
+// The gauge gives up its leaders, unless they're all still below it.
+fn move_gauge(
+  gauge: Size,
+  level: Size,
+  edit levels: [Size],
+  edit nodes: [Node],
+  edit followers: [List<Size>],
+  top: ProofOnly<Size>,
+) {
+  proved require are_levels_for(levels, nodes, top), lists_followers(followers, nodes)
+  proved require gauge < nodes.size,
+    level <= top,
+    every follower in followers[gauge] { level < levels[follower] }
+  claim are_levels_for(levels, nodes, top),
+    lists_followers(followers, nodes),
+    has_no_new_leaders(nodes, old nodes)
+
+  prove every follower, node in nodes {
+    every leader in node.model.leaders {
+      if leader.gauge == gauge { level < levels[follower] }
+    }
+  }
+
+  if level < lowest_level(nodes[gauge].model, levels) {
+    drop_leaders(gauge, edit nodes, edit followers)
+  }
+
+  levels[gauge] = level
 }
 
 fn drop_leaders(gauge: Size, edit nodes: [Node], edit followers: [List<Size>]) {

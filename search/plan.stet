@@ -116,10 +116,9 @@ fn Draft.play_round(
 
   savings = savings_of(seekers, matches, @nodes.size)
   levels.arrange(edit @nodes, savings, @stakes, month.top)
-  prove @is_legal(month, round)
-  prove every seeker in seekers { seeker.is_ready(@nodes, month, round) }
-
+  proof rearranged(self, old self, seekers, month, round)
   seek_all(edit seekers, matches, savings, @nodes, month, round)
+  proof still_legal(self, seekers, old seekers, month, round)
   @adopt(month, seekers, proof_only(round + 1))
 }
 

@@ -246,6 +246,10 @@ spec fn Guide.gives(self, changes: [i32], own_errors: [i32], led_errors: [i32]) 
     and led_errors == @list(changes, :leaders)
 }
 
+spec fn agree_before(end: Int, found: [i32], written: [i32]) -> Bool {
+  end <= found.size == written.size and every at in 0..end { found[at] == written[at] }
+}
+
 // Some slots in a row that share a basis.
 spec data Run { guide: Guide, basis: Basis, start: Int, end: Int }
 
