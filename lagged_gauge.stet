@@ -319,6 +319,10 @@ fn open(bytes: [u8], at: Size) -> Block fails ReadError {
 // Joining months that don't meet would put readings at the wrong times.
 fn open_consecutive(blocks: [List<u8>]) -> List<Block> fails ReadError {
   claim if succeeds { result.size == blocks.size > 0 }
+  claim if succeeds {
+    every at in 1..result.size { result[at - 1].schedule.leads_into(result[at].schedule) }
+  }
+
   claim every archive: Archive {
     if archive.is_in(blocks) { succeeds and archive.is_opened_as(result) }
   }

@@ -120,6 +120,7 @@ fn put_entry(edit header: List<u8>, name: Str, node: Node, bytes: [u8]) {
 
 pub fn Block.open(bytes: [u8]) -> Block fails Damage {
   claim never panics
+  claim if succeeds { split(bytes) succeeds }
   claim every month: Month {
     if is_block_of(bytes, month) { succeeds and result.is_of(month) }
   }
@@ -139,6 +140,7 @@ pub fn Block.open(bytes: [u8]) -> Block fails Damage {
 
 // Returns the header, once its checksum has matched, and the bytes after that.
 fn split(bytes: [u8]) -> ([u8], [u8]) {
+  claim if succeeds { is_sealed(bytes, result.0, result.1) }
   claim every contents: Contents {
     if contents.is_valid() and bytes == contents.bytes() {
       succeeds and result.0 == contents.header() and result.1 == contents.sections_from(0)

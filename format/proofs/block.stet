@@ -80,6 +80,15 @@ spec fn Contents.bytes(self) -> List<u8> {
   @checked_part() + checksum_bytes(@checked_part()) + @sections_from(0)
 }
 
+// Whether a checksum between the header and the sections matches all the bytes before it.
+spec fn is_sealed(bytes: [u8], header: [u8], sections: [u8]) -> Bool {
+  end = bytes.size - sections.size - 4
+  header.size <= end
+    and bytes[end - header.size..end] == header
+    and bytes[end + 4..] == sections
+    and bytes.le32(end) == crc.crc32_of(0, bytes[..end])
+}
+
 spec fn Contents.are_in(self, header: [u8], sections: [u8]) -> Bool {
   @is_valid() and header == @header() and sections == @sections_from(0)
 }
