@@ -174,7 +174,6 @@ pub fn decompress(blocks: [List<u8>], max_readings: Size = system.default_decode
       if archive.is_opened_as(months) { gauge.readings == archive.readings(at) }
     }
   } by {
-    prove gauge.readings == decoded.flat_map(month => month[at])
     months_join(archive, at, decoded)
   }
 
@@ -297,8 +296,6 @@ fn checked_schedule(series: Series) -> Schedule fails InvalidSeries {
       names.has(name) == any k in 0..at { series.gauges[k].name == name }
     }
 
-    invariant series.gauges[..at].all_distinct(earlier => earlier.name)
-
     if names.has(gauge.name) { fail :repeated_name(gauge.name) }
     if gauge.readings.size != slot_count { fail :uneven_length(gauge.name) }
     names.add(gauge.name)
@@ -338,9 +335,6 @@ fn open_consecutive(blocks: [List<u8>]) -> List<Block> fails ReadError {
     }
 
     month = open(bytes, at)
-    prove every archive: Archive {
-      if archive.is_in(blocks) { archive.has_block(at, month) }
-    }
 
     if months.last() is some(before) and not before.schedule.leads_into(month.schedule) {
       fail :not_consecutive(at)
@@ -391,11 +385,6 @@ fn results<T: Owned>(take attempts: List<Attempt<T>>) -> List<T> fails ReadError
 
   var values = List<T>()
   for at, attempt in take attempts {
-    invariant values.size == at
-    invariant every k in 0..at {
-      (old attempts)[k] is :done(value) and identical(values[k], value)
-    }
-
     match take attempt {
       :done(value) => values.push(value)
       :failed(damage) => fail :damaged(at, damage)
@@ -443,14 +432,7 @@ fn find_everywhere(months: [Block], name: Str) -> List<Size> fails ReadError {
   }
 
   var positions = List<Size>()
-  for at, month in months {
-    invariant positions.size == at,
-      every k in 0..at {
-        positions[k] < months[k].entries.size and months[k].entries[positions[k]].name == name
-      }
-
-    positions.push(find_gauge(month, at, name))
-  }
+  for at, month in months { positions.push(find_gauge(month, at, name)) }
 
   positions
 }

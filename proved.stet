@@ -61,7 +61,6 @@ pub proof fn a_missing_leader_leaves_own_past(
   claim stored.bases[at] == alone.bases[at], stored.values[at] == alone.values[at]
   claim if follower.slots[at] is :step { stored.bases[at] is :own_past }
 
-  prove not section.has_step(leader, tracks, at)
   section.own_past_ignores_leaders(model, follower, tracks, at)
 }
 

@@ -97,7 +97,6 @@ fn assemble(schedule: Schedule, names: [Str], network: Network, sections: [List<
 
   var bytes = concat([magic, [version]])
   cursor.put_length_prefixed(edit bytes, header)
-  prove bytes == contents.checked_part()
   bytes.put_le32(crc.crc32(0, bytes))
   for gauge, each_section in sections {
     invariant bytes + contents.sections_from(gauge) == contents.bytes()

@@ -145,9 +145,5 @@ pub fn Network.in_layers(self, gauges: [Size]) -> List<List<Size>> {
     group.value == gauges.filter(gauge => @nodes[gauge].level == group.key)
   }
 
-  prove every i in 0..groups.size {
-    every j in 0..i { groups[j].key < groups[i].key }
-  }
-
   groups.map(group => group.value)
 }

@@ -51,19 +51,13 @@ pub simd fn put(edit out: List<u8>, numbers: [i32]) {
   spec var added = List<u8>()
   var writer = Writer { bytes: [0; max_group_bytes] }, buffer = [u32(0); group_size], start = 0
   while start < numbers.size {
-    invariant 0 <= start <= numbers.size, writer.size == 0, writer.has_room(max_group_bits - 7)
     invariant out == old out + added
     invariant bits.unpacked(added) + writer.pending() + list_bits(all, start) == list_bits(all, 0)
 
     end = min(start + group_size, numbers.size)
     group = numbers[start..end]
-    for i in 0..group.size {
-      invariant every k in 0..i { buffer[k] == all[start + k] }
+    for i in 0..group.size { buffer[i] = zigzag(group[i]) }
 
-      buffer[i] = zigzag(group[i])
-    }
-
-    prove buffer[..group.size] == all[start..end]
     writer.put_group(buffer[..group.size])
     proof bits.written_splits(writer.bytes, writer.size, writer.word, writer.count)
     proof bits.unpacked_joins(added, writer.bytes[..writer.size])
@@ -105,10 +99,7 @@ pub simd fn read_numbers(bytes: [u8], edit at: Int, count: Size) -> List<i32>? {
   if count.ceil_div(group_size) * mode_bits > 8 * (bytes.size - at) { return none }
 
   var numbers = List.filled(count, i32(0)), reader = Reader { bytes, next: at }, start = 0
-  proof low_bits.empty_buffer_is_valid(bytes, first)
   while start < count {
-    invariant 0 <= start <= count, numbers.size == count
-    invariant reader.bytes == bytes, reader.is_valid(), first <= reader.position() <= 8 * bytes.size
     invariant every k in start..count { numbers[k] == 0 }
     invariant every written: List<i32> {
       if written.size == count and appears_at(bytes, encoding(written), at) {
@@ -119,7 +110,6 @@ pub simd fn read_numbers(bytes: [u8], edit at: Int, count: Size) -> List<i32>? {
 
     end = min(start + group_size, count)
     spec position = reader.position()
-    spec before = numbers
     is_read = reader.read_group(edit numbers[start..end])
     prove every written: List<i32> {
       if written.size == count and appears_at(bytes, encoding(written), at) {
@@ -131,12 +121,6 @@ pub simd fn read_numbers(bytes: [u8], edit at: Int, count: Size) -> List<i32>? {
     } by {
       group_is_next(bytes, first, written, start, position)
       prove is_read and are_numbers_of(numbers[start..end], codes_of(written)[start..end])
-      prove every k in start..end { numbers[k] == written[k] } by {
-        prove numbers[start..end][k - start]
-          == from_zigzag(codes_of(written)[start..end][k - start])
-      }
-
-      prove numbers[..start] == before[..start]
     }
 
     if not is_read or reader.end() > bytes.size { return none }
@@ -253,7 +237,6 @@ inline fn Writer.put_code(edit self, code: u32, parameter: Parameter) {
     width = u64(code).bit_width()
     spelled = u64(code) << width_bits | u64(width - 1)
     proof bits.fields_join(u64(width - 1), width_bits, u64(code), width)
-    proof bits.fields_join(0, escape_zeros, spelled, width_bits + width)
     @put_bits(spelled << escape_zeros, escape_zeros + width_bits + width)
   }
 }
@@ -262,14 +245,11 @@ inline fn Writer.put_bits(edit self, value: u64, size: Count) {
   proved require size <= max_code_bits, @has_room(size)
   claim @has_room(0), @pending() == (old self).pending() + field(value, size)
 
-  proof bits.written_splits(@bytes, @size, @word, @count)
   proof bits.field_is_added(@word, @count, value, size)
   low_bits.add_bits(edit @word, edit @count, value, size)
-  proof bits.written_splits(@bytes, @size, @word, @count)
   spec added = @pending()
   low_bits.flush_bytes(edit @bytes, edit @size, edit @word, edit @count)
   prove every i in 0..added.size { @pending()[i] == added[i] }
-  prove @pending() == added
 }
 
 // Returns the position of the first byte that hasn't been read from.

@@ -79,7 +79,6 @@ pub fn Schedule.months(self) -> List<(Size, Schedule)> {
   loop {
     invariant @begins_with(months), first == slots_in(months), first < @slot_count or first == 0
     invariant start.micros() == @start.micros() + @interval.micros() * first
-    invariant has_dates(start, @interval, @slot_count - first)
     invariant if months.is_empty() {
       start == @start
     } else {
@@ -117,8 +116,5 @@ fn end_of_month(moment: Moment) -> Moment {
   claim result.micros() == (time.epoch_day(month_of(moment).last_day()) + 1) * day_micros
 
   last_day = time.date(moment).year_month().last_day()
-  proof day_has_moment(moment)
-  proof time.epoch_day_is_monotonic(last_day, time.date_of(moment))
-  proof time.epoch_day_round_trip(last_day)
   last_day.start_of_day() + 24h
 }

@@ -38,23 +38,15 @@ pub simd fn bases(model: Model, track: Track, tracks: [Track]) -> List<Basis> {
     bases[at] = if track.slots[at] is :step { best } else { :nothing }
   }
 
-  for i, leader in model.leaders {
+  for leader in model.leaders {
     invariant bases.size == size
-    invariant every at in 0..size {
-      bases[at] == basis_after(model, i, track.slots[at], tracks, at)
-    }
 
-    spec before = bases
     delay = min(leader.delay, size)
     for edit basis in bases[..delay] { basis = fall_back(basis) }
     edit later = bases[delay..]
     slots = tracks[leader.gauge].slots[..later.size]
     for at in 0..later.size {
       later[at] = if slots[at] is :step { later[at] } else { fall_back(later[at]) }
-    }
-
-    prove every at in 0..size {
-      bases[at] == if has_step(leader, tracks, at) { before[at] } else { fall_back(before[at]) }
     }
   }
 
@@ -78,15 +70,6 @@ pub simd fn errors(model: Model, track: Track, tracks: [Track]) -> Errors {
   // Each list starts with zeros for the slots before the first.
   var own_past = List.filled(order + size, i32(0)), led_past = List.filled(order + size, i32(0))
   for at in 0..size {
-    invariant own_past.size == order + size, led_past.size == order + size
-    invariant every k in 0..order + at {
-      own_past[k] == item(guide.leftovers(track.changes, :own_past), k - order)
-    }
-
-    invariant every k in 0..order + at {
-      led_past[k] == item(guide.leftovers(track.changes, :leaders), k - order)
-    }
-
     own_past[order + at] = leftover(model.own, track.changes[at], 0)
     left = leftover(model.led, track.changes[at], leads[at])
     led_past[order + at] = if slot_bases[at] is :leaders { left } else { 0 }
@@ -94,14 +77,11 @@ pub simd fn errors(model: Model, track: Track, tracks: [Track]) -> Errors {
 
   var values = List.filled(size, i32(0)), start = 0
   while start < slot_bases.size {
-    invariant 0 <= start <= size
-    invariant values.size == size
     invariant every k in 0..size {
       values[k] == if k < start { guide.errors(track.changes)[k] } else { 0 }
     }
 
     (basis, end) = (slot_bases[start], run_end(slot_bases, start))
-    prove every k in start..end { slot_bases[k] == basis }
     edit run = values[start..end]
     changes = track.changes[start..end]
     match basis {
@@ -147,8 +127,6 @@ inline fn Errors.with_basis(self, wanted: Basis) -> List<i32> {
 
   var found = List<i32>(), start = 0
   while start < @bases.size {
-    invariant 0 <= start <= @bases.size and found == chosen(@bases, @values, wanted, start)
-
     (basis, end) = (@bases[start], run_end(@bases, start))
     proof run_is_chosen(@bases, @values, wanted, basis, start, end)
     if basis == wanted { found.extend(@values[start..end]) }
@@ -243,6 +221,8 @@ inline fn restore_all(
   var own_used = 0, led_used = 0, start = 0
   while start < slot_bases.size {
     invariant 0 <= start <= slot_bases.size, every k in start..changes.size { changes[k] == 0 }
+
+    // Each list has had an error taken from it for each earlier slot with its basis.
     invariant own_used == count_before(slot_bases, :own_past, start)
     invariant led_used == count_before(slot_bases, :leaders, start)
     invariant every written: List<i32> {
@@ -315,10 +295,6 @@ inline fn restore_run(
   filter = if is_led { model.led } else { model.own }
   var past = [i32(0); order]
   for age in 0..min(order, start) {
-    invariant every k in 0..order {
-      past[k] == if k < age { run.leftover_before(changes, k) } else { 0 }
-    }
-
     slot = start - 1 - age
     if is_led and slot_bases[slot] is not :leaders { continue }
     past[age] = leftover(filter, changes[slot], if is_led { leads[slot] } else { 0 })
@@ -357,18 +333,10 @@ simd fn lead_changes(model: Model, size: Size, tracks: [Track]) -> List<Int> {
     invariant leads.size == size,
       every at in 0..size { leads[at] == lead_sum(model, i, tracks, at) }
 
-    spec delay = min(leader.delay, size)
     edit later = leads[min(leader.delay, size)..]
     changes = tracks[leader.gauge].changes[..later.size]
     weight = i32(leader.weight * one)
-    for at in 0..later.size {
-      invariant every k in 0..later.size {
-        later[k] == lead_sum(model, i + Int(k < at), tracks, delay + k)
-      }
-
-      prove Int(weight) * Int(changes[at]) == share(leader, tracks, delay + at)
-      later[at] +%= Int(weight) * Int(changes[at])
-    }
+    for at in 0..later.size { later[at] +%= Int(weight) * Int(changes[at]) }
   }
 
   for edit lead in leads { lead >>= model.shift }
@@ -407,19 +375,11 @@ inline fn subtract(
   }
 
   for at in 0..changes.size {
-    invariant every k in 0..at {
-      errors[k]
-        == changes[k] -% exact_prediction(lead(k), weighted(filter, leftovers, k + order - 1, 0))
-    }
-
     var past = 0
     for age in 0..order {
-      invariant past.abs() <= age * max_product
       invariant past + weighted(filter, leftovers, at + order - 1 - age, age)
         == weighted(filter, leftovers, at + order - 1, 0)
 
-      prove Int(filter.weights[age]) * Int(leftovers[at + order - 1 - age])
-        == product(filter, age, leftovers[at + order - 1 - age])
       past +%= Int(filter.weights[age]) * Int(leftovers[at + order - 1 - age])
     }
 

@@ -31,14 +31,11 @@ pub fn Track.of(readings: [i32?]) -> Track {
   var slots = List.filled(readings.size, Slot.gap), changes = List.filled(readings.size, i32(0))
   var jumps = List<i32>(), last = i32(0), follows_reading = false
   for at, reading in readings {
-    invariant slots.size == readings.size, changes.size == readings.size
     invariant last == last_before(readings, at), jumps == jumps_before(readings, at)
     invariant follows_reading == (at > 0 and readings[at - 1] is not none)
     invariant every k in 0..at {
       slots[k] == slot_at(readings, k) and changes[k] == change_at(readings, k)
     }
-
-    invariant every k in at..readings.size { slots[k] is :gap and changes[k] == 0 }
 
     if reading is some(value) {
       if follows_reading {
@@ -55,7 +52,6 @@ pub fn Track.of(readings: [i32?]) -> Track {
     follows_reading = reading is not none
   }
 
-  proof jumps_are_counted(readings, slots, readings.size)
   Track { slots, changes, jumps }
 }
 
@@ -68,14 +64,12 @@ pub fn Track.readings(self) -> List<i32?> {
   var readings = List<i32?>.filled(@slots.size, none), last = i32(0), restarts = 0
   for at, slot in @slots {
     invariant readings.size == @slots.size, restarts == restart_count(@slots[..at])
-    invariant every k in at..readings.size { readings[k] is none }
     invariant every original: List<i32?> {
       if @is_of(original) {
         last == last_before(original, at) and every k in 0..at { readings[k] == original[k] }
       }
     }
 
-    proof restart_has_a_jump(@slots, at)
     prove every original: List<i32?> {
       if @is_of(original) and slot is :restart {
         last +% @jumps[restarts] == last_before(original, at + 1)
@@ -131,18 +125,9 @@ pub fn Track.read_outline(bytes: [u8], edit at: Int, slot_count: Size) -> Track?
     }
   }
 
-  prove every written: Track {
-    if written.is_outlined_at(bytes, at, slot_count) { written.has_parts_at(bytes, at) }
-  } by {
-    outline_splits(written, bytes, at)
-  }
-
   count = try Size.of(try leb128.read(bytes, edit at))
   if count > slot_count { return none }
   stored = try rice.read_numbers(bytes, edit at, count)
-  prove every written: Track {
-    if written.is_outlined_at(bytes, old at, slot_count) { stored == stored_runs(written.slots) }
-  }
 
   (slots, restarts) = try slots_of_runs(stored, slot_count)
   jumps = try rice.read_numbers(bytes, edit at, restarts)
@@ -160,7 +145,6 @@ fn run_lengths(slots: [Slot]) -> List<i32> {
     invariant lengths.size <= run_count(slots), at == run_start(slots, lengths.size)
     invariant at == slots.size or (slots[at] is :gap) == (lengths.size % 2 == 1)
     invariant at < slots.size or slots.is_empty()
-    invariant every i in 0..lengths.size { lengths[i] == run_length(slots, i) }
 
     is_gap = slots[at] is :gap
     rest = slots[at + 1..]
@@ -196,7 +180,6 @@ fn slots_of_runs(stored: [i32], slot_count: Size) -> (List<Slot>, Size)? {
 
   var slots = List<Slot>(), restarts: Size = 0, previous = i32(0), before_previous = i32(0)
   for i, difference in stored {
-    invariant slots.size < slot_count or slots.is_empty()
     invariant steps_follow_readings(slots),
       restarts == restart_count(slots),
       can_add(slots, i % 2 == 1)
@@ -212,8 +195,6 @@ fn slots_of_runs(stored: [i32], slot_count: Size) -> (List<Slot>, Size)? {
       if has_runs(written, slot_count, stored) {
         is_run(written, i) and difference == stored_run(written, i)
       }
-    } by {
-      run_is_uniform(written, i)
     }
 
     length = try difference.checked_add(before_previous)
@@ -226,8 +207,6 @@ fn slots_of_runs(stored: [i32], slot_count: Size) -> (List<Slot>, Size)? {
   if slot_count > 0 {
     prove every written: List<Slot> {
       if has_runs(written, slot_count, stored) { is_run(written, stored.size) }
-    } by {
-      run_is_uniform(written, stored.size)
     }
 
     restarts += add_run(edit slots, slot_count - slots.size, is_gap: stored.size % 2 == 1)

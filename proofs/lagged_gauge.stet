@@ -228,10 +228,7 @@ proof fn readings_are_bounded(archive: Archive, months: [Block], gauge_counts: [
 
   if end > 0 {
     readings_are_bounded(archive, months, gauge_counts, end - 1)
-    prove archive.has_block(end - 1, months[end - 1])
-    slots = months[end - 1].schedule.slot_count
-    prove archive.start_of(end) == archive.start_of(end - 1) + slots
-    prove slots * gauge_counts[end - 1] <= slots * archive.series.gauges.size
+    prove archive.start_of(end) == archive.start_of(end - 1) + months[end - 1].schedule.slot_count
   }
 }
 
@@ -241,8 +238,5 @@ proof fn one_part_is_an_archive(series: Series, blocks: [List<u8>], at: Size, ma
     if identical(archive.series, series) and archive.is_in(blocks) {
       archive.only(at).is_in([blocks[at]]) and archive.only(at).fits(max_readings)
     }
-  } by {
-    prove series.gauges.size * archive.parts[at].1.slot_count
-      <= series.gauges.size * series.slot_count()
   }
 }

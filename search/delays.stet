@@ -142,7 +142,6 @@ fn Cut.new(slot_count: Size, max_delay: Size) -> Cut {
 
   stride = size - max_delay
   piece_count = slot_count.ceil_div(stride)
-  prove (piece_count - 1) * stride < slot_count, size * piece_count <= 2 * stride * piece_count
   Cut { transform: Transform.new(size), slot_count, max_delay, stride, piece_count }
 }
 

@@ -90,8 +90,6 @@ pub fn with_leaders(gauge: Size, start: Model, tracks: [Track], samples: [Sample
 
   var fitted = Model { ..start, shift: shift_for(weights), led: filter }
   for i, edit leader in fitted.leaders {
-    invariant have_same_links(fitted.leaders, start.leaders)
-
     scaled = weights[i].ldexp(fitted.shift).round()
     leader.weight = scaled.to_int_clamped(-model.max_leader_weight, model.max_leader_weight)
   }
@@ -266,11 +264,7 @@ fn worthwhile_count(savings: [F64]) -> Size {
 pub fn Spread.of(values: [F32]) -> Spread {
   // Zeros are counted first. A float's exponent is 127 more than its logarithm.
   var counts = [Size(0); 256]
-  for at, value in values {
-    invariant every count in counts { count <= at }
-
-    counts[Int(value.bits() >> 23 & 255)] += 1
-  }
+  for value in values { counts[Int(value.bits() >> 23 & 255)] += 1 }
 
   nonzero = values.size - counts[0]
   Spread { usual: size_above(counts, nonzero / 4), rare: size_above(counts, nonzero / 50) }

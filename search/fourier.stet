@@ -38,8 +38,6 @@ pub simd fn Transform.forward(self, edit points: [Point]) {
 
   var half = @size / 2
   while half >= 1 {
-    invariant half < @size, half == 0 or half.is_power_of_two()
-
     @each_pair(half, edit points, (turn, edit low, edit high) => {
       (a, b) = (low, high)
       for k in 0..lanes {

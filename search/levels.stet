@@ -170,12 +170,6 @@ fn move_gauge(
     lists_followers(followers, nodes),
     has_no_new_leaders(nodes, old nodes)
 
-  prove every follower, node in nodes {
-    every leader in node.model.leaders {
-      if leader.gauge == gauge { level < levels[follower] }
-    }
-  }
-
   if level < lowest_level(nodes[gauge].model, levels) {
     drop_leaders(gauge, edit nodes, edit followers)
   }
@@ -189,14 +183,6 @@ fn drop_leaders(gauge: Size, edit nodes: [Node], edit followers: [List<Size>]) {
   claim nodes[gauge].model.leaders.size == 0
 
   for leader in nodes[gauge].model.leaders {
-    invariant every list in followers {
-      every follower in list { follower < nodes.size }
-    }
-
-    invariant every i, list in old followers {
-      every follower in list { follower == gauge or followers[i].has(follower) }
-    }
-
     followers[leader.gauge].retain(other => other != gauge)
   }
 

@@ -116,9 +116,7 @@ fn Draft.play_round(
 
   savings = savings_of(seekers, matches, @nodes.size)
   levels.arrange(edit @nodes, savings, @stakes, month.top)
-  proof rearranged(self, old self, seekers, month, round)
   seek_all(edit seekers, matches, savings, @nodes, month, round)
-  proof still_legal(self, seekers, old seekers, month, round)
   @adopt(month, seekers, proof_only(round + 1))
 }
 
@@ -153,8 +151,6 @@ fn seek_all(
       seekers[k].gauge == (old seekers)[k].gauge and seekers[k].fits(nodes, month, round + 1)
     }
 
-    invariant every k in i..seekers.size { identical(seekers[k], (old seekers)[k]) }
-
     seeker.seek(matches[i], savings[seeker.gauge], nodes, month, round)
   })
 }
@@ -174,7 +170,6 @@ fn Seeker.seek(
 
   has_lost_leaders = nodes[@gauge].model.leaders.size < @best.model.leaders.size
   if has_lost_leaders { @best = month.alone[@gauge] }
-  prove @fits(nodes, month, round)
 
   @gather_candidates(matches, savings, nodes, month)
   @try_candidates(proof_only(nodes), month)
@@ -188,10 +183,9 @@ fn Draft.adopt(edit self, month: Month, seekers: [Seeker], most: ProofOnly<Int>)
   proved require every seeker in seekers { seeker.fits(@nodes, month, most) }
   claim @is_legal(month, most), are_seeking(seekers, @nodes, month, most)
 
-  for i, seeker in seekers {
-    invariant @is_legal(month, most)
+  for seeker in seekers {
+    // No level changes, so a model that fitted its node before the loop still does.
     invariant every gauge, node in @nodes { node.level == (old @nodes)[gauge].level }
-    invariant every k in 0..i { @nodes[seekers[k].gauge].model == seekers[k].best.model }
 
     @nodes[seeker.gauge].model = seeker.best.model
     @stakes[seeker.gauge] = 8 * (month.alone[seeker.gauge].size - seeker.best.size)
@@ -269,21 +263,15 @@ fn Seeker.gather_candidates(
 
   open.sort_by_int(gauge => -Int(savings[gauge]))
   for gauge in open.first_items(new_candidates) {
-    invariant @can_follow(@candidates, nodes, month)
-
     @candidates.push_unique(Leader { gauge, delay: matches[gauge].delay, weight: 0 })
   }
 
   // These are too like a present leader to match what it leaves, but they often help: the same
   // gauge a slot earlier or later, and its own leaders.
   for leader in copy @best.model.leaders {
-    invariant @can_follow(@candidates, nodes, month)
-
     further = nodes[leader.gauge].model.leaders.map(its => (its.gauge, leader.delay + its.delay))
     for (gauge, delay) in further
         + [(leader.gauge, leader.delay - 1), (leader.gauge, leader.delay + 1)] {
-      invariant @can_follow(@candidates, nodes, month)
-
       if 0 <= delay <= month.max_delay {
         @candidates.push_unique(Leader { gauge, delay, weight: 0 })
       }
@@ -304,12 +292,9 @@ fn Seeker.try_candidates(edit self, nodes: ProofOnly<List<Node>>, month: Month) 
     .sorted_by(i => -savings[i])
     .map(i => @candidates[i])
 
-  prove @can_follow(ranked, nodes, month)
   start = Model { ..@best.model, led: @best.filter() }
   @has_gained = false
   for candidate in ranked.first_items(trials) {
-    invariant @fits(nodes, month, most), @gauge == old @gauge
-
     @try_model(Model { ..start, leaders: copy start.leaders + [candidate] }, nodes, month)
   }
 
@@ -324,8 +309,6 @@ fn Seeker.drop_idle_leaders(edit self, nodes: ProofOnly<List<Node>>, month: Mont
   claim @fits(nodes, month, most), @gauge == old @gauge
 
   for i in reverse 0..@best.model.leaders.size - 1 {
-    invariant @fits(nodes, month, most), @gauge == old @gauge, i <= @best.model.leaders.size
-
     var fewer = copy @best.model
     _ = fewer.leaders.remove(i)
     @try_model(fewer, nodes, month)

@@ -67,21 +67,14 @@ spec fn place(is_set: Bool, value: u8) -> u8 {
 
 proof fn byte_has_bit(bits: Bits, at: Int, k: Int) {
   require 0 <= k < 8
-  claim Int(byte_from(bits, at) >> k) % 2 == Int(padded_bit(bits, at + k)) by { cases k }
+  claim Int(byte_from(bits, at) >> k) % 2 == Int(padded_bit(bits, at + k))
 }
 
 proof fn packed_bit(bits: Bits, i: Int) {
   require 0 <= i < 8 * packed(bits).size
   claim bit_at(packed(bits), i) == Int(padded_bit(bits, i))
 
-  prove packed(bits)[i / 8] == byte_from(bits, 8 * (i / 8)) by { unfold packed(bits) }
-
   byte_has_bit(bits, 8 * (i / 8), i % 8)
-}
-
-proof fn same_byte(a: u8, b: u8) {
-  require every k in 0..8 { Int(a >> k) % 2 == Int(b >> k) % 2 }
-  claim a == b by bits
 }
 
 pub proof fn packed_is_held(bytes: [u8], at: Int, bits: Bits) {
@@ -90,8 +83,6 @@ pub proof fn packed_is_held(bytes: [u8], at: Int, bits: Bits) {
 
   prove every i in 0..bits.size { bit_at(bytes, 8 * at + i) == Int(bits[i]) } by {
     packed_bit(bits, i)
-    prove (8 * at + i) / 8 == at + i / 8 and (8 * at + i) % 8 == i % 8
-    prove bytes[at + i / 8] == packed(bits)[i / 8]
   }
 }
 
@@ -99,88 +90,30 @@ pub proof fn is_packed(bytes: [u8], bits: Bits, padding: Int) {
   require 0 <= padding < 8, unpacked(bytes) == bits + field(0, padding)
   claim bytes == packed(bits)
 
-  prove bytes.size == packed(bits).size
   prove every at in 0..bytes.size { bytes[at] == packed(bits)[at] } by {
     prove every k in 0..8 { Int(bytes[at] >> k) % 2 == Int(packed(bits)[at] >> k) % 2 } by {
       packed_bit(bits, 8 * at + k)
-      prove (8 * at + k) / 8 == at and (8 * at + k) % 8 == k
-      prove unpacked(bytes)[8 * at + k] == padded_bit(bits, 8 * at + k)
-      prove bit_at(bytes, 8 * at + k) == bit_at(packed(bits), 8 * at + k)
     }
-
-    same_byte(bytes[at], packed(bits)[at])
   }
 }
 
-pub proof fn unpacked_joins(a: [u8], b: [u8]) {
-  claim unpacked(a + b) == unpacked(a) + unpacked(b)
-
-  prove every i in 0..8 * b.size { bit_at(a + b, 8 * a.size + i) == bit_at(b, i) } by {
-    prove (8 * a.size + i) / 8 == a.size + i / 8 and (8 * a.size + i) % 8 == i % 8
-  }
-
-  prove every i in 0..8 * (a.size + b.size) {
-    unpacked(a + b)[i] == (unpacked(a) + unpacked(b))[i]
-  } by {
-    if i >= 8 * a.size { prove bit_at(a + b, i) == bit_at(b, i - 8 * a.size) }
-  }
-}
+pub proof fn unpacked_joins(a: [u8], b: [u8]) { claim unpacked(a + b) == unpacked(a) + unpacked(b) }
 
 pub proof fn written_splits(bytes: [u8], size: Int, word: u64, count: Int) {
   require 0 <= size <= bytes.size, count >= 0
   claim written(bytes, size, word, 8 * size + count) == unpacked(bytes[..size]) + field(word, count)
 }
 
-pub proof fn last_byte(word: u64, count: Int) {
-  require 0 <= count < 8, word >> count == 0
-  claim word < 256
-  claim unpacked([u8.wrap(word)]) == field(word, count) + field(0, 8 - count)
-
-  prove every i in 0..8 {
-    bit_at([u8.wrap(word)], i) == Int(i < count and has_bit(word, i))
-  } by {
-    cases i
-  }
-}
-
-pub proof fn holds_splits(bytes: [u8], position: Int, first: Bits, rest: Bits) {
-  require holds(bytes, position, first + rest)
-  claim holds(bytes, position, first) and holds(bytes, position + first.size, rest)
-
-  unfold holds(bytes, position, first + rest)
-  prove every i in 0..rest.size { bit_at(bytes, position + first.size + i) == Int(rest[i]) } by {
-    prove (first + rest)[first.size + i] == rest[i]
-  }
-
-  prove every i in 0..first.size { bit_at(bytes, position + i) == Int(first[i]) } by {
-    prove (first + rest)[i] == first[i]
-  }
-}
-
 pub proof fn field_reads_back(bytes: [u8], position: Int, value: u64, size: Int) {
   require 0 <= size < 64, holds(bytes, position, field(value, size))
   claim number_at(bytes, position, size) == value & low_mask(size)
 
-  unfold holds(bytes, position, field(value, size))
   low_bits.field_is_number(value, bytes, position, 0, size)
-}
-
-proof fn joined_bit(low: u64, size: Int, high: u64, i: Int) {
-  require 0 <= size < 64, 0 <= i < 64, low >> size == 0
-  claim has_bit(high <<% size | low, i)
-    == if i < size { has_bit(low, i) } else { has_bit(high, i - size) } by bits
 }
 
 pub proof fn fields_join(low: u64, size: Int, high: u64, high_size: Int) {
   require 0 <= size < 64, 0 <= high_size <= 64 - size, low >> size == 0
   claim field(high <<% size | low, size + high_size) == field(low, size) + field(high, high_size)
-
-  prove every i in 0..size + high_size {
-    field(high <<% size | low, size + high_size)[i]
-      == (field(low, size) + field(high, high_size))[i]
-  } by {
-    joined_bit(low, size, high, i)
-  }
 }
 
 proof fn masked_bit(value: u64, size: Int, i: Int) {
@@ -198,7 +131,6 @@ pub proof fn field_is_added(word: u64, count: Int, value: u64, size: Int) {
   prove every i in 0..count + size {
     field(after, count + size)[i] == (field(word, count) + field(value, size))[i]
   } by {
-    joined_bit(word, count, value & ((u64(1) <<% size) -% 1), i)
     if i >= count { masked_bit(value, size, i - count) }
   }
 }

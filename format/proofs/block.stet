@@ -188,7 +188,6 @@ proof fn opens_as_month(block: Block, contents: Contents, month: Month) {
   claim block.is_of(month)
 
   prove every gauge in 0..block.entries.size { block.stores(gauge, month.tracks) } by {
-    prove contents.has_gauge(gauge, block.network.nodes[gauge], block.entries[gauge])
     section.same_encoding(
       contents.network.nodes[gauge].model,
       month.tracks[gauge],

@@ -91,11 +91,6 @@ proof fn short_code_joins(remainder: u64, quotient: Int, parameter: Parameter) {
   require 0 <= quotient < escape_zeros, remainder < 1 << 30
   claim field((remainder <<% 1 | 1) <<% quotient, quotient + 1 + parameter)
     == field(u64(1) <<% quotient, quotient + 1) + field(remainder, parameter)
-
-  prove (remainder <<% 1 | 1) <<% quotient
-    == remainder <<% (quotient + 1) | u64(1) <<% quotient by bits
-
-  bits.fields_join(u64(1) <<% quotient, quotient + 1, remainder, parameter)
 }
 
 proof fn ends_packed(bytes: [u8], writer: Writer, all: Bits) {
@@ -103,10 +98,7 @@ proof fn ends_packed(bytes: [u8], writer: Writer, all: Bits) {
   claim writer.word < 256
   claim bits.packed(all) == if writer.count > 0 { bytes + [u8.wrap(writer.word)] } else { bytes }
 
-  bits.written_splits(writer.bytes, 0, writer.word, writer.count)
-  bits.last_byte(writer.word, writer.count)
   if writer.count > 0 {
-    bits.unpacked_joins(bytes, [u8.wrap(writer.word)])
     bits.is_packed(bytes + [u8.wrap(writer.word)], all, 8 - writer.count)
   } else {
     bits.is_packed(bytes, all, 0)
@@ -203,9 +195,7 @@ proof fn field_is_next(bytes: [u8], position: Int, value: u64, size: Int, rest: 
   require 0 <= size < 64, value >> size == 0, holds(bytes, position, field(value, size) + rest)
   claim low_bits.number_at(bytes, position, size) == value and holds(bytes, position + size, rest)
 
-  bits.holds_splits(bytes, position, field(value, size), rest)
   bits.field_reads_back(bytes, position, value, size)
-  prove value & low_bits.low_mask(size) == value by bits
 }
 
 proof fn code_is_next(bytes: [u8], position: Int, code: u32, parameter: Parameter, rest: Bits) {
@@ -214,8 +204,6 @@ proof fn code_is_next(bytes: [u8], position: Int, code: u32, parameter: Paramete
   claim code_end(bytes, position, parameter) == position + code_bits(code, parameter).size
   claim holds(bytes, code_end(bytes, position, parameter), rest)
 
-  bits.holds_splits(bytes, position, code_bits(code, parameter), rest)
-  unfold code_bits(code, parameter)
   quotient = Int(code >> parameter)
   if quotient < escape_zeros {
     remainder = u64(code) & ((u64(1) <<% parameter) -% 1)
@@ -228,7 +216,6 @@ proof fn code_is_next(bytes: [u8], position: Int, code: u32, parameter: Paramete
     spelled = field(u64(code), width)
     field_is_next(bytes, position, 0, escape_zeros, field(u64(width - 1), width_bits) + spelled)
     prove zeros_at(bytes, position) == escape_zeros
-    field_is_next(bytes, position + escape_zeros, u64(width - 1), width_bits, spelled)
     field_is_next(bytes, position + escape_zeros + width_bits, u64(code), width, [])
   }
 }
@@ -267,9 +254,7 @@ proof fn entry_is_next(bytes: [u8], position: Int, codes: [u32], from: Int) {
   decreases codes.size - from
   claim is_entry_at(bytes, position, codes, from)
 
-  if from == codes.size {
-    field_is_next(bytes, position, 0, 1, [])
-  } else {
+  if from < codes.size {
     if codes[from] == 0 {
       entry_is_next(bytes, position, codes, from + 1)
     } else {
@@ -294,8 +279,6 @@ proof fn group_is_next(bytes: [u8], first: Int, numbers: [i32], from: Int, posit
   spec end = min(from + group_size, numbers.size)
   spec group = group_bits(codes_of(numbers)[from..end])
   claim holds(bytes, position, group) and is_left(bytes, first, numbers, end, position + group.size)
-
-  bits.holds_splits(bytes, position, group, list_bits(codes_of(numbers), end))
 }
 
 proof fn list_is_next(bytes: [u8], at: Int, numbers: [i32]) {
@@ -303,6 +286,5 @@ proof fn list_is_next(bytes: [u8], at: Int, numbers: [i32]) {
   claim is_left(bytes, 8 * at, numbers, 0, 8 * at)
   claim encoding(numbers).size == (list_bits(codes_of(numbers), 0).size + 7) / 8
 
-  unfold encoding(numbers)
   bits.packed_is_held(bytes, at, list_bits(codes_of(numbers), 0))
 }

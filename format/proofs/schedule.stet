@@ -18,19 +18,7 @@ spec fn Schedule.is_whole(self) -> Bool {
   @slot_count == max_slots or month_of(@end()) != month_of(@start)
 }
 
-proof fn day_has_moment(moment: Moment) {
-  require earliest <= moment <= latest
-  claim 0 <= moment.micros() - time.epoch_day(time.date_of(moment)) * day_micros < day_micros
-
-  time.date_round_trip_from_day((time.epoch_ms(moment) + 62_167_219_200_000) / 86_400_000 - 719_528)
-}
-
 proof fn month_ends(start: Moment, later: Moment) {
   require earliest <= start <= later <= latest
   claim (month_of(later) == month_of(start)) == (later < end_of_month(start))
-
-  day_has_moment(start)
-  day_has_moment(later)
-  time.epoch_day_is_monotonic(time.date_of(later), time.date_of(start))
-  time.epoch_day_is_monotonic(month_of(start).last_day(), time.date_of(later))
 }

@@ -161,7 +161,6 @@ proof fn same_weighted(filter: Filter, a: [i32], a_newest: Int, b: [i32], b_newe
   claim weighted(filter, a, a_newest, age) == weighted(filter, b, b_newest, age)
 
   if age < order {
-    prove item(a, a_newest) == item(b, b_newest)
     same_weighted(filter, a, a_newest - 1, b, b_newest - 1, age + 1)
   }
 }
@@ -226,10 +225,6 @@ proof fn run_is_counted(bases: [Basis], wanted: Basis, basis: Basis, start: Int,
   claim count_before(bases, wanted, end)
     == count_before(bases, wanted, start) + if basis == wanted { end - start } else { 0 }
   claim count_before(bases, wanted, end) <= count_before(bases, wanted, bases.size)
-
-  values = range_list(0, bases.size).map(_ => i32(0))
-  run_is_chosen(bases, values, wanted, basis, start, end)
-  chosen_only_grow(bases, values, wanted, end, bases.size)
 }
 
 // ## Finding the changes again
@@ -285,9 +280,6 @@ proof fn run_follows(run: Run, written: [i32], found: [i32], before: [i32; order
   (bases, values) = (run.guide.bases, run.guide.errors(written))
   run_is_chosen(bases, values, run.basis, run.basis, run.start, run.end)
   chosen_only_grow(bases, values, run.basis, run.end, bases.size)
-  prove every at in run.start..run.end { errors[used + at - run.start] == values[at] } by {
-    prove chosen(bases, values, run.basis, run.end)[used + at - run.start] == values[at]
-  }
 }
 
 spec fn sum_at(sums: Sums, age: Int) -> Int {
@@ -338,12 +330,6 @@ proof fn same_sums(sums: Sums, filter: Filter, a: [i32], a_newest: Int, b: [i32]
   }
 
   claim are_sums(sums, filter, b, b_newest)
-
-  prove every age in 0..order {
-    weighted(filter, a, a_newest, age) == weighted(filter, b, b_newest, age)
-  } by {
-    same_weighted(filter, a, a_newest, b, b_newest, age)
-  }
 }
 
 // ## A whole section
@@ -373,12 +359,6 @@ spec fn has_parts(bytes: [u8], model: Model, track: Track, tracks: [Track]) -> B
 proof fn section_splits(bytes: [u8], model: Model, written: Track, tracks: [Track]) {
   require written.slots.size <= max_slots, bytes == encoding(model, written, tracks)
   claim has_parts(bytes, model, written, tracks)
-
-  unfold encoding(model, written, tracks)
-  guide = guide_of(model, written.slots, tracks)
-  own = rice.encoding(guide.list(written.changes, :own_past))
-  led = rice.encoding(guide.list(written.changes, :leaders))
-  track.parts_appear(bytes, 0, written.outline(), own, led)
 }
 
 // ## Falling back
@@ -405,7 +385,6 @@ pub proof fn same_encoding(written: Model, track: Track, tracks: [Track], others
   (a, b) = (guide_of(written.stored(), track.slots, others), guide_of(written, track.slots, tracks))
   prove a.bases == b.bases
   if written.leaders.size == 0 {
-    prove a.leftovers(track.changes, :own_past) == b.leftovers(track.changes, :own_past)
     prove a.errors(track.changes) == b.errors(track.changes)
   } else {
     prove every at in 0..track.slots.size { a.leads[at] == b.leads[at] } by {

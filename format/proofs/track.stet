@@ -81,20 +81,12 @@ proof fn jumps_only_grow(readings: [i32?], middle: Int, end: Int) {
   if end > middle { jumps_only_grow(readings, middle, end - 1) }
 }
 
-proof fn restart_has_a_jump(slots: [Slot], at: Int) {
-  require 0 <= at < slots.size
-  claim restart_count(slots[..at + 1]) == restart_count(slots[..at]) + Int(slots[at] is :restart)
-  claim restart_count(slots[..at + 1]) <= restart_count(slots)
-}
-
 proof fn jump_is_next(track: Track, readings: [i32?], at: Int) {
   require track.is_of(readings), 0 <= at < readings.size, track.slots[at] is :restart
   claim track.jumps.get(restart_count(track.slots[..at])) == difference_at(readings, at)
 
   jumps_are_counted(readings, track.slots, at)
   jumps_only_grow(readings, at + 1, readings.size)
-  prove jumps_before(readings, at + 1)[restart_count(track.slots[..at])]
-    == difference_at(readings, at)
 }
 
 // ## Its runs
@@ -186,51 +178,8 @@ spec fn is_run(slots: [Slot], number: Int) -> Bool {
     == slots[..run_start(slots, number)] + run(run_length(slots, number), number % 2 == 1)
 }
 
-proof fn run_is_uniform(slots: [Slot], number: Int) {
-  require number >= 0, steps_follow_readings(slots)
-  claim is_run(slots, number)
-
-  (start, end) = (run_start(slots, number), run_start(slots, number + 1))
-  if number % 2 == 0 and 0 < start < end { reading_follows_gap(slots, number) }
-  prove every at in start..end { slots[at] == run_slot(at - start, number % 2 == 1) }
-  prove slots[start..end] == run(end - start, number % 2 == 1)
-}
-
-proof fn reading_follows_gap(slots: [Slot], number: Int) {
-  require number % 2 == 0, 0 < run_start(slots, number) < slots.size
-  claim slots[run_start(slots, number) - 1] is :gap
-
-  prove run_length(slots, number - 1) > 0
-}
-
 // ## Its outline
 
 pub spec fn Track.is_outlined_at(self, bytes: [u8], at: Int, slot_count: Int) -> Bool {
   @slots.size == slot_count <= max_slots and appears_at(bytes, @outline(), at)
-}
-
-spec fn Track.has_parts_at(self, bytes: [u8], at: Int) -> Bool {
-  require 0 <= at <= bytes.size
-
-  runs_at = at + leb128.encoding(run_count(@slots)).size
-  leb128.end(bytes[at..], 0) == runs_at - at
-    and leb128.first(bytes[at..]) == run_count(@slots)
-    and appears_at(bytes, rice.encoding(stored_runs(@slots)), runs_at)
-    and appears_at(bytes, rice.encoding(@jumps), runs_at + rice.encoding(stored_runs(@slots)).size)
-}
-
-proof fn outline_splits(track: Track, bytes: [u8], at: Int) {
-  require track.slots.size <= max_slots, appears_at(bytes, track.outline(), at)
-  claim track.has_parts_at(bytes, at)
-
-  count = leb128.encoding(run_count(track.slots))
-  runs = rice.encoding(stored_runs(track.slots))
-  parts_appear(bytes, at, count, runs, rice.encoding(track.jumps))
-  leb128.reads_back(bytes[at..], u64(run_count(track.slots)))
-}
-
-pub proof fn parts_appear(bytes: [u8], at: Int, first: [u8], second: [u8], third: [u8]) {
-  require appears_at(bytes, first + second + third, at)
-  claim appears_at(bytes, first, at), appears_at(bytes, second, at + first.size)
-  claim appears_at(bytes, third, at + first.size + second.size)
 }

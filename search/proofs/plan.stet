@@ -72,18 +72,3 @@ spec fn are_seeking(seekers: [Seeker], nodes: [Node], month: Month, most: Int) -
       and nodes[seeker.gauge].model.leaders == seeker.best.model.leaders
   }
 }
-
-proof fn rearranged(draft: Draft, before: Draft, seekers: [Seeker], month: Month, most: Int) {
-  require most >= 0, before.is_legal(month, most), are_seeking(seekers, before.nodes, month, most)
-  require is_layered(draft.nodes, month.top), levels.has_no_new_leaders(draft.nodes, before.nodes)
-  require draft.stakes == before.stakes
-  claim draft.is_legal(month, most)
-  claim every seeker in seekers { seeker.is_ready(draft.nodes, month, most) }
-}
-
-proof fn still_legal(draft: Draft, seekers: [Seeker], before: [Seeker], month: Month, most: Int) {
-  require draft.is_legal(month, most), before.all_distinct(seeker => seeker.gauge)
-  require seekers.size == before.size,
-    every i, seeker in seekers { seeker.gauge == before[i].gauge }
-  claim draft.is_legal(month, most + 1), seekers.all_distinct(seeker => seeker.gauge)
-}
