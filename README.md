@@ -67,17 +67,42 @@ of the number of gauges. It's greedy: a leader is kept only if it saves bytes, b
 might save more. Leaders help least where a gauge's own noise is most of what changes between readings.
 
 ## What's proved
-- Each block's leaders go through a check when it's written and when it's opened. In any that passes,
-  no gauge depends on itself, and no chain is longer than the block's limit (proved.stet). That the
-  search always passes it, and that the block's limit is the caller's, is only tested.
-- The list of gauges to decode for one gauge has that gauge and all that it depends on, and no
-  others. That only those are then decoded is tested, by ruining the rest of the block.
-- No bytes can make the reader of a block's header panic.
+These hold for every input, unless memory runs out. They rest on the claims of Stet's own libraries.
+
+- **Every reading and gap comes back.** Whatever blocks `compress` returns, `decompress` gives that
+  very series, and `read_gauge` gives any one of its gauges, if `max_readings` allows for the whole
+  series. A block that's read alone gives a stretch of the series, at its true times. The proof runs
+  from the public calls down to the bits (proofs/lagged_gauge.stet).
+- **Chains keep the caller's limit.** Each block from `compress` opens, and has the caller's
+  `max_chain`. In any block that opens, no gauge depends on itself, and no chain is longer than the
+  block's limit (proved.stet).
+- **Reading one gauge decodes just that gauge and those that it depends on,** each after its leaders.
+  Once a block has opened, a gauge comes back from it whatever has happened to the other sections.
+- **A missing leader leaves the gauge's own past.** Where a leader lacks its reading at the delay, or
+  the one before that, the error that's stored is the one for a gauge with no leaders and the same
+  own filter. Where every leader has both, the leaders are used (proved.stet).
+- **No bytes can make a reader panic or run forever.** That covers `decompress`, `read_gauge`,
+  `describe` and `dependencies`. It doesn't limit their time or memory.
+- **A header or a section is refused unless its checksum matches,** and blocks are only joined if each
+  starts where the one before it ends.
+- **`compress` refuses just the series that NOTES.md lists.** Its loops end, and its search always
+  finds legal leaders. Its one possible panic is an overflow in search/levels.stet, which by our
+  reckoning would take a billion gauges.
+- **A schedule is cut at the ends of calendar months,** and elsewhere only where a block is full.
+- **No sum in a prediction wraps,** apart from the 32-bit result, which FORMAT.md says does.
+
+A program that adds the package redoes some of these proofs, which takes a minute or two the first
+time. slow/import.sh checks that they pass there.
 
 ## What's only tested
-- Every reading and gap comes back. This is tried on generated dams with spikes, outages and the
-  extremes of 32 bits, and against a slow reader that's written from FORMAT.md (tests/).
-- A missing leader makes prediction fall back to the gauge's own past.
-- Planted leaders, delays and weights are found, month by month.
-- Damage is refused, by checksums that are checked on every read. Every single flipped bit of a
-  sample block is tried. Forged sections with valid checksums are tried for panics.
+- The bytes are those of FORMAT.md, and saved blocks stay readable. The proofs show that the writer
+  and the reader agree with each other, so a change to both could pass them. tests/ has a slow reader
+  that's written from FORMAT.md, and a saved block. The reader is tried on generated dams over several
+  months, with spikes, outages and the extremes of 32 bits.
+- `compress` makes one block for each month, which is the same without the months around it.
+- Planted leaders, delays and weights are found, and leaders never make a block larger.
+- `max_delay`, `max_leaders` and `max_readings` are kept. The search and the count are proved to keep
+  the limits that they're given, but passing them the right numbers is only tested.
+- `describe` and `dependencies` report what a block holds.
+- Damage changes a checksum. Every single flipped bit of a sample block is tried. A CRC-32 misses
+  about one in four billion larger faults, and doesn't stop a forger.
