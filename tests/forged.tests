@@ -5,9 +5,14 @@ import crc
 import cursor
 import lagged_gauge
 import leb128
+import random
 import tasks
 
 data Forged { name: Text, leaders: List<Size> }
+
+type LeaderCount = Int where 1 <= it <= 8
+type Shape = chain | star | tree | scattered
+type Reader = decompress | read_gauge | describe | dependencies
 
 // Writes a block of one slot, which is a gap, by FORMAT.md. Every delay, weight and filter is 0,
 // and each gauge has a level of its own, so its leaders have to come before it.
@@ -37,6 +42,40 @@ fn forge(gauges: [Forged]) -> List<u8> {
   bytes.put_le32(crc.crc32(0, bytes))
   for _ in gauges { bytes.extend(section) }
   bytes
+}
+
+// The first gauge's name is about as long as the rest of the header.
+fn gauges_of(shape: Shape, count: Size, leader_count: LeaderCount, seed: Int) -> List<Forged> {
+  var rng = random.new(seed)
+  List.filled_by(count, at => {
+    if at == 0 { return Forged { name: "x".repeat(20 * count), leaders: [] } }
+    leaders = List<Size>.filled_by(leader_count, i => match shape {
+      :chain => max(at - 1 - i, 0)
+      :star => 0
+      :tree => at / (2 + i)
+      :scattered => at - 1 - rng.below(min(at, 50))
+    })
+
+    Forged { name: "{at}", leaders }
+  })
+}
+
+// The name is the last gauge's. Each reader has to give its answer, and not just give up.
+fn check_reader(reader: Reader, block: List<u8>, name: Str) {
+  match reader {
+    :decompress => expect lagged_gauge.decompress([block]).gauges.last()?.name == name
+    :read_gauge => expect lagged_gauge.read_gauge([block], name).readings == [none]
+    :describe => expect lagged_gauge.describe(block).gauges.last()?.name == name
+    :dependencies => expect lagged_gauge.dependencies(block, name).any(other => other[0] == 'x')
+  }
+}
+
+test "each reader's memory is in proportion to the header" (leader_count: LeaderCount, seed: u32) {
+  count = 2000
+  block = forge(gauges_of(each(Shape.all), count, leader_count, seed))
+  reader = each(Reader.all)
+  limits = tasks.Limits { memory: 64 * block.size }
+  tasks.isolated(limits: limits, () => check_reader(reader, block, "{count - 1}"))
 }
 
 test "a long name with many followers doesn't fill the memory" {
