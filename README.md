@@ -33,7 +33,7 @@ fn main() {
 | `compress(series, options)` | Returns a block of bytes for each calendar month, in UTC. |
 | `decompress(blocks)` | Returns the whole series, from one block or from consecutive ones. |
 | `read_gauge(blocks, name)` | Returns one gauge, and decodes only what that one depends on. |
-| `describe(block)` | Lists each gauge's leaders, delays, weights and size. |
+| `describe(block)` | Lists each gauge's leaders, delays, weights and size. The leaders' names are borrowed from the block. |
 | `dependencies(block, name)` | Names the other gauges that `read_gauge` would decode. |
 
 | Option | Default | Meaning |

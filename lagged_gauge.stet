@@ -62,8 +62,9 @@ pub data Summary { start: Moment, interval: Duration, slot_count: Size, gauges: 
 // The size is in bytes, and leaves out the gauge's part of the header.
 pub data GaugeSummary { name: Text, size: Size, leaders: List<Leader> }
 
-// The follower is predicted to change by `weight` times what this gauge did, `delay` earlier.
-pub data Leader { name: Text, delay: Duration, weight: F64 }
+// The follower is predicted to change by `weight` times what this gauge did, `delay` earlier. The
+// name is borrowed from the block, since a copy for each follower could dwarf the block itself.
+pub data Leader { name: Str, delay: Duration, weight: F64 }
 
 pub type InvalidSeries = bad_interval | bad_dates | repeated_name(Text) | uneven_length(Text)
 
