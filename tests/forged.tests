@@ -85,3 +85,10 @@ test "a long name with many followers doesn't fill the memory" {
     expect lagged_gauge.describe(block).gauges[1000].leaders[0].name == pond.name
   })
 }
+
+test "a block with a huge chain is soon found to be over max_readings" {
+  block = forge(gauges_of(:chain, 20_000, 1, 0))
+  tasks.isolated(limits: tasks.Limits { cpu: :total(100ms) }, () => {
+    expect lagged_gauge.read_gauge([block], "19999", max_readings: 1000) fails :too_large
+  })
+}
