@@ -70,11 +70,15 @@ fn check_reader(reader: Reader, block: List<u8>, name: Str) {
   }
 }
 
-test "each reader's memory is in proportion to the header" (leader_count: LeaderCount, seed: u32) {
+// A test counts steps in place of time, so the limit is the same on every machine.
+test "each reader's time and memory are in proportion to the header" (
+  leader_count: LeaderCount,
+  seed: u32,
+) {
   count = 2000
   block = forge(gauges_of(each(Shape.all), count, leader_count, seed))
   reader = each(Reader.all)
-  limits = tasks.Limits { memory: 64 * block.size }
+  limits = tasks.Limits { cpu: :total(1us * block.size / 10), memory: 64 * block.size }
   tasks.isolated(limits: limits, () => check_reader(reader, block, "{count - 1}"))
 }
 
