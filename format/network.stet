@@ -64,22 +64,32 @@ pub fn Network.needed_for(self, gauge: Size) -> List<Size> {
   }
 
   var found: List<Size> = [gauge]
+  var is_found = List.filled_by(@nodes.size, other => other == gauge)
   for done in 0..@nodes.size {
     invariant done <= found.size, @is_search_from(gauge, found, done)
+    invariant @marks(is_found, found)
 
     if done == found.size { break }
     follower = found[done]
     for i, leader in @nodes[follower].model.leaders {
       invariant done < found.size, found[done] == follower, @is_search_from(gauge, found, done)
       invariant every k in 0..i { found.has(@nodes[follower].model.leaders[k].gauge) }
+      invariant @marks(is_found, found)
 
       prove @follows(follower, leader.gauge)
-      if not found.has(leader.gauge) { found.push(leader.gauge) }
+      if is_found[leader.gauge] { continue }
+      is_found[leader.gauge] = true
+      found.push(leader.gauge)
     }
   }
 
   proof pigeonhole_in_range(found, needed => needed, 0, @nodes.size)
   found
+}
+
+spec fn Network.marks(self, is_found: [Bool], found: [Size]) -> Bool {
+  is_found.size == @nodes.size
+    and every gauge, is_marked in is_found { is_marked == found.has(gauge) }
 }
 
 // The leaders of the first `done` gauges are already in the list, and nothing needless is.
