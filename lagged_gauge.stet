@@ -132,6 +132,7 @@ pub fn decompress(blocks: [List<u8>], max_readings: Size = system.default_decode
     fails ReadError {
   claim never panics
   claim terminates
+  claim if succeeds { open_consecutive(blocks) succeeds }
   claim every archive: Archive {
     if archive.is_in(blocks) and archive.fits(max_readings) {
       succeeds and archive.is_read_as(result)
@@ -190,6 +191,7 @@ pub fn read_gauge(
 ) -> History fails ReadError {
   claim never panics
   claim terminates
+  claim if succeeds { open_consecutive(blocks) succeeds }
   claim every archive: Archive {
     every gauge, original in archive.series.gauges {
       if archive.is_in(blocks) and archive.fits(max_readings) and original.name == name {

@@ -41,6 +41,9 @@ pub fn Schedule.of(start: Moment, interval: Duration, slot_count: Size) -> Sched
 pub fn Schedule.end(self) -> Moment { @start + @interval * @slot_count }
 
 pub fn Schedule.leads_into(self, next: Schedule) -> Bool {
+  spec end = @start.micros() + @interval.micros() * @slot_count
+  claim result == (next.start.micros() == end and next.interval == @interval)
+
   next.start == @end() and next.interval == @interval
 }
 
