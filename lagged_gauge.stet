@@ -14,6 +14,7 @@ import system
 import ./format/block { Block, Month }
 import ./format/model
 import ./format/schedule { Schedule }
+import ./format/section
 import ./format/track { Track }
 import ./search/plan
 
@@ -199,6 +200,9 @@ pub fn read_gauge(
       }
     }
   }
+
+  // `Block.read_one` claims that it decodes only what its gauge depends on.
+  claim never uses section.decode except [Block.read_one]
 
   months = open_consecutive(blocks)
   positions = find_everywhere(months, name)
