@@ -64,7 +64,8 @@ dam's readings have been tried.
 
 The search compares every pair of gauges at every delay, so its time and memory grow with the square
 of the number of gauges. It's greedy: a leader is kept only if it saves bytes, but some other choice
-might save more. Leaders help least where a gauge's own noise is most of what changes between readings.
+might save more. Leaders help least where a gauge's own noise is most of what changes between readings,
+where a leader has many spikes, or where its steady drift is far larger than its other changes.
 
 ## What's proved
 These hold for every input, unless memory runs out. They rest on the claims of Stet's own libraries.
@@ -77,22 +78,26 @@ These hold for every input, unless memory runs out. They rest on the claims of S
   `max_chain`. In any block that opens, no gauge depends on itself, and no chain is longer than the
   block's limit (proved.stet).
 - **Reading one gauge decodes just that gauge and those that it depends on,** each after its leaders.
-  Once a block has opened, a gauge comes back from it whatever has happened to the other sections.
+  Damage to the readings of any other gauge doesn't stop it. That's proved for one open block, and so
+  is that `read_gauge` decodes in no other way. That it asks each block for just the one gauge is
+  only tested.
 - **A missing leader leaves the gauge's own past.** Where a leader lacks its reading at the delay, or
   the one before that, the error that's stored is the one for a gauge with no leaders and the same
   own filter. Where every leader has both, the leaders are used (proved.stet).
 - **No bytes can make a reader panic or run forever.** That covers `decompress`, `read_gauge`,
-  `describe` and `dependencies`. It doesn't limit their time or memory.
-- **A header or a section is refused unless its checksum matches,** and blocks are only joined if each
-  starts where the one before it ends.
-- **`compress` refuses just the series that NOTES.md lists.** Its loops end, and its search always
-  finds legal leaders. Its one possible panic is an overflow in search/levels.stet, which by our
-  reckoning would take a billion gauges.
+  `describe` and `dependencies`. How much time and memory they take is only tested.
+- **A header is refused unless its checksum matches, and so are the readings of each gauge that's
+  decoded.** `describe` and `dependencies` decode none, so use `decompress` to check a whole block.
+- **Blocks are only joined if each starts where the one before it ends,** at the same interval.
+- **`compress` refuses just the series that NOTES.md lists,** and its search always finds legal
+  leaders. Its one possible panic is an overflow in search/levels.stet, which by our reckoning would
+  take a billion gauges.
 - **A schedule is cut at the ends of calendar months,** and elsewhere only where a block is full.
 - **No sum in a prediction wraps,** apart from the 32-bit result, which FORMAT.md says does.
 
 A program that adds the package redoes some of these proofs, which takes a minute or two the first
-time. slow/import.sh checks that they pass there.
+time. slow/import.sh checks that they pass there. It also checks that Stet finds no loop in `compress`
+that may run forever, which no claim says.
 
 ## What's only tested
 - The bytes are those of FORMAT.md, and saved blocks stay readable. The proofs show that the writer
@@ -104,5 +109,7 @@ time. slow/import.sh checks that they pass there.
 - `max_delay`, `max_leaders` and `max_readings` are kept. The search and the count are proved to keep
   the limits that they're given, but passing them the right numbers is only tested.
 - `describe` and `dependencies` report what a block holds.
+- A reader's time and memory are in proportion to the header, apart from the readings that it decodes.
+  That's tried on forged headers with long chains, many followers and long names.
 - Damage changes a checksum. Every single flipped bit of a sample block is tried. A CRC-32 misses
   about one in four billion larger faults, and doesn't stop a forger.
