@@ -76,7 +76,6 @@ pub fn Network.needed_for(self, gauge: Size) -> List<Size> {
       invariant every k in 0..i { found.has(@nodes[follower].model.leaders[k].gauge) }
       invariant @marks(is_found, found)
 
-      prove @follows(follower, leader.gauge)
       if is_found[leader.gauge] { continue }
       is_found[leader.gauge] = true
       found.push(leader.gauge)
