@@ -78,9 +78,9 @@ These hold for every input, unless memory runs out. They rest on the claims of S
   `max_chain`. In any block that opens, no gauge depends on itself, and no chain is longer than the
   block's limit (proved.stet).
 - **Reading one gauge decodes just that gauge and those that it depends on,** each after its leaders.
-  Damage to the readings of any other gauge doesn't stop it. That's proved for one open block, and so
-  is that `read_gauge` decodes in no other way. That it asks each block for just the one gauge is
-  only tested.
+  Damage to any other gauge's readings doesn't stop it. That's proved of the step that reads a gauge
+  from one block, which is the only way that `read_gauge` decodes. That it takes this step for no
+  other gauge is only tested.
 - **A missing leader leaves the gauge's own past.** Where a leader lacks its reading at the delay, or
   the one before that, the error that's stored is the one for a gauge with no leaders and the same
   own filter. Where every leader has both, the leaders are used (proved.stet).
