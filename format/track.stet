@@ -5,15 +5,20 @@ must not panic
 part proofs/track
 
 import leb128
+import ./pace { Pace }
 import ./rice
 
 // The length of a run of slots is stored in 32 bits.
 pub const max_slots = (1 << 31) - 1
 
-// A `restart` is a reading with none just before it, so only a `step` has a change.
+// A `restart` is a reading with none in the due slot before it, so only a `step` has a change.
 pub type Slot = gap | restart | step
 
 pub type Track {
+  pub readonly pace: Pace = Pace {},
+
+  // This counts all the month's slots, and `slots` and `changes` have an item for each that's due.
+  pub readonly slot_count: Size,
   pub readonly slots: List<Slot> = [],
 
   // At a step, this is the reading less the one before it, and elsewhere it's 0. Differences wrap,
@@ -22,11 +27,34 @@ pub type Track {
 
   // For each restart, this is the reading less the last one before the gap, or less 0.
   pub readonly jumps: List<i32> = [],
+
+  // The readings that weren't due. This has an item for every slot, or else it's empty.
+  pub readonly extras: List<i32?> = [],
 } where changes.size == slots.size
   claim steps_follow_readings(@slots), @jumps.size == restart_count(@slots)
+  claim @slots.size == @pace.due_count(@slot_count), can_be_extras(@extras, @pace, @slot_count)
 
+pub fn Track.at_pace(readings: [i32?], pace: Pace) -> Track {
+  claim result.is_of(readings), result.changes_only_at_steps(), result.pace == pace
+
+  if pace.stride == 1 { return Track.of(readings) }
+  var track = Track.of(pace.due_readings(readings))
+  track.spread_out(pace, readings.size, pace.extra_readings(readings))
+  track
+}
+
+// Makes the track's slots the due ones among `slot_count`.
+pub fn Track.spread_out(edit self, pace: Pace, slot_count: Size, take extras: List<i32?>) {
+  proved require @slots.size == pace.due_count(slot_count), can_be_extras(extras, pace, slot_count)
+  claim @slots == old @slots, @changes == old @changes, @jumps == old @jumps
+  claim @pace == pace, @slot_count == slot_count, @extras == extras
+
+  (@pace, @slot_count, @extras) = (pace, slot_count, extras)
+}
+
+// Returns a track with a pace of one slot.
 pub fn Track.of(readings: [i32?]) -> Track {
-  claim result.is_of(readings), result.changes_only_at_steps()
+  claim result.is_of(readings), result.changes_only_at_steps(), result.pace == Pace {}
 
   var slots = List.filled(readings.size, Slot.gap), changes = List.filled(readings.size, i32(0))
   var jumps = List<i32>(), last = i32(0), follows_reading = false
@@ -52,26 +80,37 @@ pub fn Track.of(readings: [i32?]) -> Track {
     follows_reading = reading is not none
   }
 
-  Track { slots, changes, jumps }
+  Track { slot_count: readings.size, slots, changes, jumps }
 }
 
+// Returns a reading or a gap for every slot of the month.
 pub fn Track.readings(self) -> List<i32?> {
-  claim result.size == @slots.size
+  claim result.size == @slot_count
   claim every original: List<i32?> {
     if @is_of(original) { result == original }
+  }
+
+  due = @due_readings()
+  if @pace.stride == 1 { due } else { @pace.join(due, @extras, @slot_count) }
+}
+
+pub fn Track.due_readings(self) -> List<i32?> {
+  claim result.size == @slots.size
+  claim every original: List<i32?> {
+    if @has_due(original) { result == original }
   }
 
   var readings = List<i32?>.filled(@slots.size, none), last = i32(0), restarts = 0
   for at, slot in @slots {
     invariant readings.size == @slots.size, restarts == restart_count(@slots[..at])
     invariant every original: List<i32?> {
-      if @is_of(original) {
+      if @has_due(original) {
         last == last_before(original, at) and every k in 0..at { readings[k] == original[k] }
       }
     }
 
     prove every original: List<i32?> {
-      if @is_of(original) and slot is :restart {
+      if @has_due(original) and slot is :restart {
         last +% @jumps[restarts] == last_before(original, at + 1)
       }
     } by {
@@ -93,7 +132,7 @@ pub fn Track.readings(self) -> List<i32?> {
   readings
 }
 
-// The bytes of the track's outline, which is everything but its changes.
+// The bytes of the track's outline, which says which due slots have readings, and gives the jumps.
 pub spec fn Track.outline(self) -> List<u8> {
   leb128.encoding(run_count(@slots)) + rice.encoding(stored_runs(@slots)) + rice.encoding(@jumps)
 }
@@ -108,7 +147,8 @@ pub fn Track.put_outline(self, edit out: List<u8>) {
   rice.put(edit out, @jumps)
 }
 
-// Reads an outline from the byte `at`, and moves `at` past it. The track's changes are all 0.
+// Reads an outline from the byte `at`, and moves `at` past it. The track's changes are all 0, and
+// its pace is one slot.
 pub fn Track.read_outline(bytes: [u8], edit at: Int, slot_count: Size) -> Track? {
   claim if result is some(track) {
     0 <= at <= bytes.size
@@ -131,7 +171,7 @@ pub fn Track.read_outline(bytes: [u8], edit at: Int, slot_count: Size) -> Track?
 
   (slots, restarts) = try slots_of_runs(stored, slot_count)
   jumps = try rice.read_numbers(bytes, edit at, restarts)
-  Track { changes: List.filled(slots.size, 0), slots, jumps }
+  Track { slot_count, changes: List.filled(slots.size, 0), slots, jumps }
 }
 
 // Runs of readings and of gaps alternate. The first may be empty, and the last isn't stored.

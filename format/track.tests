@@ -13,6 +13,7 @@ fn outline_of_runs(stored: [i32]) -> List<u8> {
 
 test "readings become gaps, jumps and changes" {
   expect Track.of([none, 10, 12, 11, none, none, 20]) == Track {
+    slot_count: 7,
     slots: [:gap, :restart, :step, :step, :gap, :gap, :restart],
     changes: [0, 0, 2, -1, 0, 0, 0],
     jumps: [10, 9],
@@ -21,6 +22,24 @@ test "readings become gaps, jumps and changes" {
 
 test "a track gives back its readings" (readings: List<i32?>) {
   expect Track.of(readings).readings() == readings
+}
+
+test "at a slower pace, only the due slots have changes" {
+  pace = Pace { stride: 2, first: 1 }
+  expect Track.at_pace([none, 10, 99, 12, none, none, none, 20], pace) == Track {
+    pace,
+    slot_count: 8,
+    slots: [:restart, :step, :gap, :restart],
+    changes: [0, 2, 0, 0],
+    jumps: [10, 8],
+    extras: [none, none, 99, none, none, none, none, none],
+  }
+}
+
+test "a track gives back its readings at any pace" (readings: List<i32?>, drawn: u8) {
+  stride = each(1, 2, 3, 50)
+  pace = Pace { stride, first: Int(drawn) % stride }
+  expect Track.at_pace(readings, pace).readings() == readings
 }
 
 test "an outline has everything but the changes" (readings: List<i32?>) {

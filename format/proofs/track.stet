@@ -6,6 +6,20 @@ part of track
 
 // Whether this is what the readings are taken apart into.
 pub spec fn Track.is_of(self, readings: [i32?]) -> Bool {
+  @slot_count == readings.size
+    and if @pace.stride == 1 {
+      @has_due(readings)
+    } else {
+      @has_due(@pace.due_of(readings)) and @pace.has_extras(readings, @extras)
+    }
+}
+
+pub spec fn can_be_extras(extras: [i32?], pace: Pace, slot_count: Int) -> Bool {
+  extras.size == 0 or pace.stride > 1 and extras.size == slot_count
+}
+
+// Whether these are the readings of the due slots.
+pub spec fn Track.has_due(self, readings: [i32?]) -> Bool {
   @slots.size == readings.size
     and @jumps == jumps_before(readings, readings.size)
     and every at in 0..readings.size {
@@ -82,7 +96,7 @@ proof fn jumps_only_grow(readings: [i32?], middle: Int, end: Int) {
 }
 
 proof fn jump_is_next(track: Track, readings: [i32?], at: Int) {
-  require track.is_of(readings), 0 <= at < readings.size, track.slots[at] is :restart
+  require track.has_due(readings), 0 <= at < readings.size, track.slots[at] is :restart
   claim track.jumps.get(restart_count(track.slots[..at])) == difference_at(readings, at)
 
   jumps_are_counted(readings, track.slots, at)
