@@ -7,6 +7,8 @@ must not panic
 part proofs/section
 
 import ./model { Filter, Leader, Model, fraction_bits, order }
+import ./movement { movements }
+import ./pace { Pace }
 import ./rice
 import ./track { Slot, Track, max_slots }
 
@@ -15,21 +17,28 @@ const one = 1 << fraction_bits
 // Says what each slot's change is predicted from. Only a step has a change.
 pub type Basis = nothing | own_past | leaders
 
-// Both lists have an item for each slot. An error is a change less its prediction.
+// Both lists have an item for each due slot. An error is a change less its prediction.
 pub data Errors { bases: List<Basis>, values: List<i32> } where values.size == bases.size
 
 // Whether every leader's track is there, with that many slots.
 pub spec fn has_leaders(model: Model, slot_count: Int, tracks: [Track]) -> Bool {
   every leader in model.leaders {
-    leader.gauge < tracks.size and tracks[leader.gauge].slots.size == slot_count
+    leader.gauge < tracks.size and tracks[leader.gauge].slot_count == slot_count
   }
 }
 
-// A step is predicted from the leaders only if every one of them has a step at its delay.
+// If so, the leader's movements are just its changes, which is far quicker than working them out.
+pub inline fn are_in_step(follower: Pace, leader: Pace) -> Bool {
+  follower.stride == 1 and leader.stride == 1
+}
+
+// A step is predicted from the leaders only if every one of them has a movement at its delay.
 pub simd fn bases(model: Model, track: Track, tracks: [Track]) -> List<Basis> {
-  proved require has_leaders(model, track.slots.size, tracks)
+  proved require has_leaders(model, track.slot_count, tracks)
   claim result.size == track.slots.size
-  claim every at in 0..result.size { result[at] == basis_at(model, track.slots[at], tracks, at) }
+  claim every at in 0..result.size {
+    result[at] == basis_at(model, track.pace, track.slots[at], tracks, at)
+  }
 
   size = track.slots.size
   best: Basis = if model.leaders.is_empty() { :own_past } else { :leaders }
@@ -40,6 +49,14 @@ pub simd fn bases(model: Model, track: Track, tracks: [Track]) -> List<Basis> {
 
   for leader in model.leaders {
     invariant bases.size == size
+
+    if not are_in_step(track.pace, tracks[leader.gauge].pace) {
+      for at, moved in movements(tracks[leader.gauge], leader.delay, track) {
+        if moved is none { bases[at] = fall_back(bases[at]) }
+      }
+
+      continue
+    }
 
     delay = min(leader.delay, size)
     for edit basis in bases[..delay] { basis = fall_back(basis) }
@@ -58,13 +75,13 @@ inline fn fall_back(basis: Basis) -> Basis {
 }
 
 pub simd fn errors(model: Model, track: Track, tracks: [Track]) -> Errors {
-  spec guide = guide_of(model, track.slots, tracks)
-  proved require has_leaders(model, track.slots.size, tracks)
+  spec guide = guide_of(model, track.pace, track.slots, tracks)
+  proved require has_leaders(model, track.slot_count, tracks)
   claim result.bases == guide.bases, result.values == guide.errors(track.changes)
 
   size = track.slots.size
   slot_bases = bases(model, track, tracks)
-  leads = lead_changes(model, size, tracks)
+  leads = lead_changes(model, track, tracks)
   prove slot_bases == guide.bases, leads == guide.leads
 
   // Each list starts with zeros for the slots before the first.
@@ -140,7 +157,7 @@ inline fn Errors.with_basis(self, wanted: Basis) -> List<i32> {
 // The bytes of a section, as FORMAT.md describes them.
 pub spec fn encoding(model: Model, track: Track, tracks: [Track]) -> List<u8> {
   opaque
-  guide = guide_of(model, track.slots, tracks)
+  guide = guide_of(model, track.pace, track.slots, tracks)
   track.outline()
     + list_bytes(guide.bases, guide.errors(track.changes), :own_past)
     + list_bytes(guide.bases, guide.errors(track.changes), :leaders)
@@ -148,7 +165,7 @@ pub spec fn encoding(model: Model, track: Track, tracks: [Track]) -> List<u8> {
 
 pub fn encode(model: Model, track: Track, tracks: [Track]) -> List<u8> {
   require track.slots.size <= max_slots
-  proved require has_leaders(model, track.slots.size, tracks)
+  proved require has_leaders(model, track.slot_count, tracks)
   claim result == encoding(model, track, tracks)
 
   var bytes = List<u8>()
@@ -175,12 +192,12 @@ pub simd fn decode(bytes: [u8], slot_count: Size, model: Model, tracks: [Track])
 
   var at = 0
   var track = try Track.read_outline(bytes, edit at, slot_count)
-  spec guide = guide_of(model, track.slots, tracks)
+  spec guide = guide_of(model, track.pace, track.slots, tracks)
   slot_bases = bases(model, track, tracks)
   prove slot_bases == guide.bases
   prove every written: Track {
     if is_section_of(bytes, slot_count, model, written, tracks) {
-      guide_of(model, written.slots, tracks) == guide
+      guide_of(model, written.pace, written.slots, tracks) == guide
     }
   }
 
@@ -188,7 +205,7 @@ pub simd fn decode(bytes: [u8], slot_count: Size, model: Model, tracks: [Track])
   led_errors = try rice.read_numbers(bytes, edit at, slot_bases.count(basis => basis is :leaders))
   if at != bytes.size { return none }
 
-  leads = lead_changes(model, slot_count, tracks)
+  leads = lead_changes(model, track, tracks)
   prove leads == guide.leads
   prove every written: Track {
     if is_section_of(bytes, slot_count, model, written, tracks) {
@@ -320,18 +337,28 @@ inline fn restore_run(
   )
 }
 
-// Returns the change that the leaders predict for each slot, in 64ths.
+// Returns the change that the leaders predict for each due slot, in 64ths.
 //
 // This and the sums below are written with wrapping operators because a guard would stop the loops
 // from being vectorized. Each claims to equal the exact sum, so none of them does wrap.
-simd fn lead_changes(model: Model, size: Size, tracks: [Track]) -> List<Int> {
-  proved require has_leaders(model, size, tracks)
-  claim result.size == size, every at in 0..size { result[at] == lead_at(model, tracks, at) }
+simd fn lead_changes(model: Model, track: Track, tracks: [Track]) -> List<Int> {
+  proved require has_leaders(model, track.slot_count, tracks)
+  claim result.size == track.slots.size
+  claim every at in 0..result.size { result[at] == lead_at(model, track.pace, tracks, at) }
 
+  size = track.slots.size
   var leads = List.filled(size, 0)
   for i, leader in model.leaders {
     invariant leads.size == size,
-      every at in 0..size { leads[at] == lead_sum(model, i, tracks, at) }
+      every at in 0..size { leads[at] == lead_sum(model, i, track.pace, tracks, at) }
+
+    if not are_in_step(track.pace, tracks[leader.gauge].pace) {
+      for at, moved in movements(tracks[leader.gauge], leader.delay, track) {
+        if moved is some(amount) { leads[at] +%= leader.weight * amount }
+      }
+
+      continue
+    }
 
     edit later = leads[min(leader.delay, size)..]
     changes = tracks[leader.gauge].changes[..later.size]

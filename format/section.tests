@@ -36,6 +36,22 @@ test "where the leader's reading is missing, the gauge's own past is used" {
   }
 }
 
+test "at a slower pace, a missed reading falls back and the slots that weren't due don't" {
+  leader =
+    Track.at_pace([0, none, 5, 77, 3, none, none, none, 9, none, 2, none, 4], Pace { stride: 2 })
+
+  follower = Track.at_pace(
+    [100, none, 100, none, 110, none, 106, none, 112, none, 118, none, 104],
+    Pace { stride: 2 },
+  )
+
+  // The changes of 6 and 6 are predicted to repeat those of -4 and 6.
+  expect errors(doubling, follower, [leader]) == Errors {
+    bases: [:nothing, :own_past, :leaders, :leaders, :own_past, :own_past, :leaders],
+    values: [0, 0, 0, 0, 10, 0, 0],
+  }
+}
+
 test "a leader with no readings is the same as no leader" (readings: List<i32?>) {
   track = Track.of(readings)
   silent = Track.of(List<i32?>.filled(readings.size, none))

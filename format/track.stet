@@ -95,7 +95,7 @@ pub fn Track.readings(self) -> List<i32?> {
 }
 
 pub fn Track.due_readings(self) -> List<i32?> {
-  claim result.size == @slots.size
+  claim @are_due_readings(result)
   claim every original: List<i32?> {
     if @has_due(original) { result == original }
   }
@@ -103,6 +103,11 @@ pub fn Track.due_readings(self) -> List<i32?> {
   var readings = List<i32?>.filled(@slots.size, none), last = i32(0), restarts = 0
   for at, slot in @slots {
     invariant readings.size == @slots.size, restarts == restart_count(@slots[..at])
+    invariant last == @sum_before(at)
+    invariant every k, reading in readings {
+      reading == if k < at { @due_reading(k) } else { none }
+    }
+
     invariant every original: List<i32?> {
       if @has_due(original) {
         last == last_before(original, at) and every k in 0..at { readings[k] == original[k] }

@@ -5,26 +5,37 @@ part of section
 
 // ## What the leaders say
 
-// Whether the leader has a step, its delay before this slot.
-pub spec fn has_step(leader: Leader, tracks: [Track], at: Int) -> Bool {
-  leader.gauge < tracks.size and tracks[leader.gauge].slots.get(at - leader.delay) is some(:step)
+// Whether the leader has a movement, its delay before this due slot of a follower with that pace.
+pub spec fn has_moved(leader: Leader, pace: Pace, tracks: [Track], at: Int) -> Bool {
+  if leader.gauge >= tracks.size { return false }
+  source = tracks[leader.gauge]
+  if are_in_step(pace, source.pace) { return source.slots.get(at - leader.delay) is some(:step) }
+  movement.movement(source, leader.delay, pace, at) is not none
 }
 
-pub spec fn basis_at(model: Model, slot: Slot, tracks: [Track], at: Int) -> Basis {
-  basis_after(model, model.leaders.size, slot, tracks, at)
+pub spec fn basis_at(model: Model, pace: Pace, slot: Slot, tracks: [Track], at: Int) -> Basis {
+  basis_after(model, model.leaders.size, pace, slot, tracks, at)
 }
 
 // The basis, going by just the first few leaders.
-spec fn basis_after(model: Model, count: Int, slot: Slot, tracks: [Track], at: Int) -> Basis {
+spec fn basis_after(
+  model: Model,
+  count: Int,
+  pace: Pace,
+  slot: Slot,
+  tracks: [Track],
+  at: Int,
+) -> Basis {
   require 0 <= count <= model.leaders.size
 
   if slot is not :step { return :nothing }
-  is_led = model.leaders.size > 0 and every i in 0..count { has_step(model.leaders[i], tracks, at) }
+  is_led = model.leaders.size > 0
+    and every i in 0..count { has_moved(model.leaders[i], pace, tracks, at) }
   if is_led { :leaders } else { :own_past }
 }
 
 // These follow from the ranges in a Model.
-const max_share = 1 << 50
+const max_share = 1 << 52
 const max_product = 1 << 40
 
 spec fn is_lead(lead: Int) -> Bool { lead.abs() <= model.max_leaders * max_share }
@@ -33,26 +44,31 @@ spec fn item(values: [i32], at: Int) -> i32 {
   if 0 <= at < values.size { values[at] } else { 0 }
 }
 
-spec fn share(leader: Leader, tracks: [Track], at: Int) -> Int {
+spec fn share(leader: Leader, pace: Pace, tracks: [Track], at: Int) -> Int {
   claim result.abs() <= max_share
 
   if leader.gauge >= tracks.size { return 0 }
-  leader.weight * one * item(tracks[leader.gauge].changes, at - leader.delay)
+  source = tracks[leader.gauge]
+  if are_in_step(pace, source.pace) {
+    leader.weight * one * item(source.changes, at - leader.delay)
+  } else {
+    leader.weight * (movement.movement(source, leader.delay, pace, at) else 0)
+  }
 }
 
-spec fn lead_sum(model: Model, count: Int, tracks: [Track], at: Int) -> Int {
+spec fn lead_sum(model: Model, count: Int, pace: Pace, tracks: [Track], at: Int) -> Int {
   require 0 <= count <= model.leaders.size
   decreases count
   claim result.abs() <= count * max_share
 
   if count == 0 { return 0 }
-  lead_sum(model, count - 1, tracks, at) + share(model.leaders[count - 1], tracks, at)
+  lead_sum(model, count - 1, pace, tracks, at) + share(model.leaders[count - 1], pace, tracks, at)
 }
 
-spec fn lead_at(model: Model, tracks: [Track], at: Int) -> Int {
+spec fn lead_at(model: Model, pace: Pace, tracks: [Track], at: Int) -> Int {
   claim is_lead(result)
 
-  lead_sum(model, model.leaders.size, tracks, at) >> model.shift
+  lead_sum(model, model.leaders.size, pace, tracks, at) >> model.shift
 }
 
 // All that the predictions depend on, apart from the gauge's own changes.
@@ -62,19 +78,22 @@ spec fn Guide.is_valid(self) -> Bool {
   @leads.size == @bases.size and every lead in @leads { is_lead(lead) }
 }
 
-pub spec fn guide_of(model: Model, slots: [Slot], tracks: [Track]) -> Guide {
+pub spec fn guide_of(model: Model, pace: Pace, slots: [Slot], tracks: [Track]) -> Guide {
   opaque
 
   claim result.own == model.own, result.led == model.led
   claim result.bases.size == slots.size, result.is_valid()
-  claim every at in 0..slots.size { result.bases[at] == basis_at(model, slots[at], tracks, at) }
-  claim every at in 0..slots.size { result.leads[at] == lead_at(model, tracks, at) }
+  claim every at in 0..slots.size {
+    result.bases[at] == basis_at(model, pace, slots[at], tracks, at)
+  }
+
+  claim every at in 0..slots.size { result.leads[at] == lead_at(model, pace, tracks, at) }
 
   Guide {
     own: model.own,
     led: model.led,
-    bases: range_list(0, slots.size).map(at => basis_at(model, slots[at], tracks, at)),
-    leads: range_list(0, slots.size).map(at => lead_at(model, tracks, at)),
+    bases: range_list(0, slots.size).map(at => basis_at(model, pace, slots[at], tracks, at)),
+    leads: range_list(0, slots.size).map(at => lead_at(model, pace, tracks, at)),
   }
 }
 
@@ -347,7 +366,7 @@ pub spec fn is_section_of(
 }
 
 spec fn has_parts(bytes: [u8], model: Model, track: Track, tracks: [Track]) -> Bool {
-  guide = guide_of(model, track.slots, tracks)
+  guide = guide_of(model, track.pace, track.slots, tracks)
   own = rice.encoding(guide.list(track.changes, :own_past))
   led = rice.encoding(guide.list(track.changes, :leaders))
   track.is_outlined_at(bytes, 0, track.slots.size)
@@ -364,10 +383,11 @@ proof fn section_splits(bytes: [u8], model: Model, written: Track, tracks: [Trac
 // ## Falling back
 
 pub proof fn own_past_ignores_leaders(model: Model, track: Track, tracks: [Track], at: Int) {
-  require 0 <= at < track.slots.size, basis_at(model, track.slots[at], tracks, at) is not :leaders
+  require 0 <= at < track.slots.size,
+    basis_at(model, track.pace, track.slots[at], tracks, at) is not :leaders
 
-  spec led = guide_of(model, track.slots, tracks)
-  spec alone = guide_of(Model { own: model.own }, track.slots, [])
+  spec led = guide_of(model, track.pace, track.slots, tracks)
+  spec alone = guide_of(Model { own: model.own }, track.pace, track.slots, [])
   claim led.errors(track.changes)[at] == alone.errors(track.changes)[at]
 
   prove led.leftovers(track.changes, :own_past) == alone.leftovers(track.changes, :own_past)
@@ -382,13 +402,16 @@ pub proof fn same_encoding(written: Model, track: Track, tracks: [Track], others
 
   claim encoding(written.stored(), track, others) == encoding(written, track, tracks)
 
-  (a, b) = (guide_of(written.stored(), track.slots, others), guide_of(written, track.slots, tracks))
+  (a, b) = (
+    guide_of(written.stored(), track.pace, track.slots, others),
+    guide_of(written, track.pace, track.slots, tracks),
+  )
   prove a.bases == b.bases
   if written.leaders.size == 0 {
     prove a.errors(track.changes) == b.errors(track.changes)
   } else {
     prove every at in 0..track.slots.size { a.leads[at] == b.leads[at] } by {
-      same_lead_sum(written, written.leaders.size, tracks, others, at)
+      same_lead_sum(written, written.leaders.size, track.pace, tracks, others, at)
     }
 
     prove a == b
@@ -398,14 +421,21 @@ pub proof fn same_encoding(written: Model, track: Track, tracks: [Track], others
   unfold encoding(written, track, tracks)
 }
 
-proof fn same_lead_sum(written: Model, count: Int, tracks: [Track], others: [Track], at: Int) {
+proof fn same_lead_sum(
+  written: Model,
+  count: Int,
+  pace: Pace,
+  tracks: [Track],
+  others: [Track],
+  at: Int,
+) {
   require 0 <= count <= written.leaders.size, others.size == tracks.size
   require every leader in written.leaders {
     leader.gauge < tracks.size and others[leader.gauge] == tracks[leader.gauge]
   }
 
   decreases count
-  claim lead_sum(written, count, others, at) == lead_sum(written, count, tracks, at)
+  claim lead_sum(written, count, pace, others, at) == lead_sum(written, count, pace, tracks, at)
 
-  if count > 0 { same_lead_sum(written, count - 1, tracks, others, at) }
+  if count > 0 { same_lead_sum(written, count - 1, pace, tracks, others, at) }
 }

@@ -27,6 +27,32 @@ pub spec fn Track.has_due(self, readings: [i32?]) -> Bool {
     }
 }
 
+pub spec fn Track.due_reading(self, number: Int) -> i32? {
+  if 0 <= number < @slots.size and @slots[number] is not :gap {
+    @sum_before(number + 1)
+  } else {
+    none
+  }
+}
+
+pub spec fn Track.are_due_readings(self, readings: [i32?]) -> Bool {
+  readings.size == @slots.size
+    and every number, reading in readings { reading == @due_reading(number) }
+}
+
+// Adds up the jumps and the changes.
+spec fn Track.sum_before(self, end: Int) -> i32 {
+  require 0 <= end <= @slots.size
+  decreases end
+
+  if end == 0 { return 0 }
+  @sum_before(end - 1) +% match @slots[end - 1] {
+    :gap => 0
+    :restart => @jumps.get(restart_count(@slots[..end - 1])) else 0
+    :step => @changes[end - 1]
+  }
+}
+
 pub spec fn Track.changes_only_at_steps(self) -> Bool {
   every at in 0..@slots.size { @slots[at] is :step or @changes[at] == 0 }
 }

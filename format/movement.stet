@@ -1,0 +1,74 @@
+// Says how far a leader moved between a follower's due slots, whatever their paces are.
+//
+// A leader is taken to move in a straight line from each due reading to the next.
+
+must not panic
+
+import ./model { fraction_bits }
+import ./pace { Pace }
+import ./track { Track }
+
+const one = 1 << fraction_bits
+
+// A movement is a change and up to two parts of one, in 64ths.
+pub const max_movement = 3 * (one << 31)
+
+// Where a gauge stands in some slot: its last due reading, and how many 64ths it has moved since.
+data Level { reading: i32, beyond: Int } where beyond.abs() <= one << 31
+
+// Returns, for each of the follower's due slots, how far the leader moved over the follower's
+// pace, a delay earlier. It's none where that needs a reading that's missing.
+pub fn movements(leader: Track, delay: Size, follower: Track) -> List<Int?> {
+  claim result.size == follower.slots.size
+  claim every number, moved in result { moved == movement(leader, delay, follower.pace, number) }
+
+  readings = leader.due_readings()
+  var found = List<Int?>.filled(follower.slots.size, none), before: Level? = none
+  for number in 0..found.size {
+    invariant before == exact_level(leader, follower.pace.slot(number - 1) - delay)
+    invariant every k in 0..number { found[k] == movement(leader, delay, follower.pace, k) }
+
+    at = follower.pace.first + number * follower.pace.stride - delay
+    now = level(readings, leader.pace, at, proof_only(leader))
+    found[number] = distance(before, now)
+    before = now
+  }
+
+  found
+}
+
+pub spec fn movement(leader: Track, delay: Int, pace: Pace, number: Int) -> Int? {
+  opaque
+
+  claim if result is some(moved) { moved.abs() <= max_movement }
+
+  end = pace.slot(number) - delay
+  distance(exact_level(leader, end - pace.stride), exact_level(leader, end))
+}
+
+inline fn distance(start: Level?, end: Level?) -> Int? {
+  (from, to) = (try start, try end)
+  Int(to.reading -% from.reading) * one + to.beyond - from.beyond
+}
+
+inline fn level(readings: [i32?], pace: Pace, at: Int, leader: ProofOnly<Track>) -> Level? {
+  proved require pace == leader.pace, leader.are_due_readings(readings)
+  claim result == exact_level(leader, at)
+
+  if at < pace.first { return none }
+  (number, since) = ((at - pace.first) / pace.stride, (at - pace.first) % pace.stride)
+  reading = try try readings.get(number)
+  if since == 0 { return Level { reading, beyond: 0 } }
+  change = (try try readings.get(number + 1)) -% reading
+  Level { reading, beyond: (Int(change) * one).mul_div(since, pace.stride, :floor) else never }
+}
+
+spec fn exact_level(leader: Track, at: Int) -> Level? {
+  pace = leader.pace
+  if at < pace.first { return none }
+  (number, since) = ((at - pace.first) / pace.stride, (at - pace.first) % pace.stride)
+  reading = try leader.due_reading(number)
+  if since == 0 { return Level { reading, beyond: 0 } }
+  change = (try leader.due_reading(number + 1)) -% reading
+  Level { reading, beyond: (change * one * since).floor_div(pace.stride) }
+}
