@@ -11,6 +11,7 @@ import leb128
 import parallel
 import ./model { Model }
 import ./network { Network, Node }
+import ./pace { Pace }
 import ./schedule { Schedule }
 import ./section
 import ./track { Track, max_slots }
@@ -413,6 +414,7 @@ fn Block.decode_section(self, gauge: Size, tracks: [Track]) -> Track? {
       section.is_section_of(
         @entries[gauge].section,
         @schedule.slot_count,
+        Pace {},
         @network.nodes[gauge].model,
         written[gauge],
         tracks,
@@ -424,5 +426,5 @@ fn Block.decode_section(self, gauge: Size, tracks: [Track]) -> Track? {
 
   entry = @entries[gauge]
   if crc.crc32(0, entry.section) != entry.checksum { return none }
-  section.decode(entry.section, @schedule.slot_count, @network.nodes[gauge].model, tracks)
+  section.decode(entry.section, @schedule.slot_count, Pace {}, @network.nodes[gauge].model, tracks)
 }

@@ -1,4 +1,5 @@
-// Writes and reads a section, which holds one gauge's outline and the errors of its predictions.
+// Writes and reads a section, which holds one gauge's outline and the errors of its predictions,
+// and any readings that weren't due.
 //
 // Wherever a function takes `tracks`, they're indexed by gauge, and only the leaders' are read.
 
@@ -6,11 +7,13 @@ must not panic
 
 part proofs/section
 
+import cursor
+import leb128
 import ./model { Filter, Leader, Model, fraction_bits, order }
 import ./movement { movements }
 import ./pace { Pace }
 import ./rice
-import ./track { Slot, Track, max_slots }
+import ./track { Slot, Track, can_be_extras, max_slots }
 
 const one = 1 << fraction_bits
 
@@ -157,6 +160,19 @@ inline fn Errors.with_basis(self, wanted: Basis) -> List<i32> {
 // The bytes of a section, as FORMAT.md describes them.
 pub spec fn encoding(model: Model, track: Track, tracks: [Track]) -> List<u8> {
   opaque
+  if track.pace.stride == 1 { return part_bytes(model, track, tracks) }
+  extras = extra_bytes(track.extras)
+  leb128.encoding(extras.size) + extras + part_bytes(model, track, tracks)
+}
+
+spec fn extra_bytes(extras: [i32?]) -> List<u8> {
+  opaque
+  if extras.size == 0 { [] } else { part_bytes(Model {}, Track.of(extras), []) }
+}
+
+// A part holds a track's due readings.
+spec fn part_bytes(model: Model, track: Track, tracks: [Track]) -> List<u8> {
+  opaque
   guide = guide_of(model, track.pace, track.slots, tracks)
   track.outline()
     + list_bytes(guide.bases, guide.errors(track.changes), :own_past)
@@ -164,39 +180,97 @@ pub spec fn encoding(model: Model, track: Track, tracks: [Track]) -> List<u8> {
 }
 
 pub fn encode(model: Model, track: Track, tracks: [Track]) -> List<u8> {
-  require track.slots.size <= max_slots
+  require track.slot_count <= max_slots
   proved require has_leaders(model, track.slot_count, tracks)
   claim result == encoding(model, track, tracks)
 
   var bytes = List<u8>()
-  track.put_outline(edit bytes)
-  errors(model, track, tracks).put(edit bytes)
+  if track.pace.stride > 1 {
+    cursor.put_length_prefixed(edit bytes, encode_extras(track.extras))
+  }
+
+  put_part(edit bytes, model, track, tracks)
   bytes
 }
 
-// Returns none if the bytes aren't exactly a section of that many slots.
-pub simd fn decode(bytes: [u8], slot_count: Size, model: Model, tracks: [Track]) -> Track? {
+// They're coded as a gauge of their own, which is read at every slot and has gaps in most.
+fn encode_extras(extras: [i32?]) -> List<u8> {
+  require extras.size <= max_slots
+  claim result == extra_bytes(extras)
+
+  var bytes = List<u8>()
+  if not extras.is_empty() { put_part(edit bytes, Model {}, Track.of(extras), []) }
+  bytes
+}
+
+fn put_part(edit out: List<u8>, model: Model, track: Track, tracks: [Track]) {
+  require track.slot_count <= max_slots
+  proved require has_leaders(model, track.slot_count, tracks)
+  claim out == old out + part_bytes(model, track, tracks)
+
+  track.put_outline(edit out)
+  errors(model, track, tracks).put(edit out)
+}
+
+// Returns none if the bytes aren't exactly a section of that many slots, at that pace.
+pub fn decode(bytes: [u8], slot_count: Size, pace: Pace, model: Model, tracks: [Track]) -> Track? {
   proved require has_leaders(model, slot_count, tracks)
-  claim if result is some(track) { track.slots.size == slot_count }
+  claim if result is some(track) { track.slot_count == slot_count }
   claim every written: Track {
-    if is_section_of(bytes, slot_count, model, written, tracks) { result == some(written) }
+    if is_section_of(bytes, slot_count, pace, model, written, tracks) { result == some(written) }
+  }
+
+  if pace.stride == 1 {
+    return decode_part(bytes, slot_count, pace, [], model, tracks)
+  }
+
+  var input = cursor.new(bytes)
+  extras = try decode_extras(input.length_prefixed() catch _ { return none }, slot_count)
+  decode_part(input.rest, slot_count, pace, extras, model, tracks)
+}
+
+fn decode_extras(bytes: [u8], slot_count: Size) -> List<i32?>? {
+  claim if result is some(extras) { extras.size == 0 or extras.size == slot_count }
+  claim every written: List<i32?> {
+    if (written.size == 0 or written.size == slot_count <= max_slots)
+        and bytes == extra_bytes(written) {
+      result == some(written)
+    }
+  }
+
+  if bytes.is_empty() { return List<i32?>() }
+  (try decode_part(bytes, slot_count, Pace {}, [], Model {}, [])).readings()
+}
+
+simd fn decode_part(
+  bytes: [u8],
+  slot_count: Size,
+  pace: Pace,
+  take extras: List<i32?>,
+  model: Model,
+  tracks: [Track],
+) -> Track? {
+  spec part = Part { bytes, slot_count, pace, extras: old extras, model, tracks }
+  proved require has_leaders(model, slot_count, tracks), can_be_extras(extras, pace, slot_count)
+  claim if result is some(track) { track.slot_count == slot_count }
+  claim every written: Track {
+    if part.is_of(written) { result == some(written) }
   }
 
   prove every written: Track {
-    if is_section_of(bytes, slot_count, model, written, tracks) {
-      has_parts(bytes, model, written, tracks)
-    }
+    if part.is_of(written) { has_lists(bytes, model, written, tracks) }
   } by {
-    section_splits(bytes, model, written, tracks)
+    part_splits(bytes, model, written, tracks)
   }
 
   var at = 0
-  var track = try Track.read_outline(bytes, edit at, slot_count)
+  var track = try Track.read_outline(bytes, edit at, pace.due_count(slot_count))
+  track.spread_out(pace, slot_count, extras)
   spec guide = guide_of(model, track.pace, track.slots, tracks)
   slot_bases = bases(model, track, tracks)
   prove slot_bases == guide.bases
   prove every written: Track {
-    if is_section_of(bytes, slot_count, model, written, tracks) {
+    if part.is_of(written) {
       guide_of(model, written.pace, written.slots, tracks) == guide
     }
   }
@@ -208,9 +282,7 @@ pub simd fn decode(bytes: [u8], slot_count: Size, model: Model, tracks: [Track])
   leads = lead_changes(model, track, tracks)
   prove leads == guide.leads
   prove every written: Track {
-    if is_section_of(bytes, slot_count, model, written, tracks) {
-      guide.gives(written.changes, own_errors, led_errors)
-    }
+    if part.is_of(written) { guide.gives(written.changes, own_errors, led_errors) }
   }
 
   restore_all(model, slot_bases, leads, own_errors, led_errors, edit track.changes)

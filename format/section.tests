@@ -8,12 +8,16 @@ const doubling = Model {
   shift: 1,
 }
 
-fn random_track(edit rng: random.Rng, size: Size) -> Track {
-  gap_share = [0.0, 0.05, 0.5][rng.below(3)]
+fn random_track(edit rng: random.Rng, size: Size, stride: pace.Stride = 1) -> Track {
+  pace = Pace { stride, first: rng.below(stride) }
+  (gap_share, extra_share) = ([0.0, 0.05, 0.5][rng.below(3)], [0.0, 0.05, 1.0][rng.below(3)])
   unused_bits = rng.below(32)
-  Track.of(List<i32?>.filled_by(size, _ => {
-    if rng.chance(gap_share) { none } else { i32.wrap(rng.next()) >> unused_bits }
-  }))
+  readings = List<i32?>.filled_by(size, at => {
+    is_read = rng.chance(if at % stride == pace.first { 1.0 - gap_share } else { extra_share })
+    if is_read { i32.wrap(rng.next()) >> unused_bits } else { none }
+  })
+
+  Track.at_pace(readings, pace)
 }
 
 test "a gauge that follows its leader exactly has no errors once the delay has passed" {
@@ -58,15 +62,16 @@ test "a leader with no readings is the same as no leader" (readings: List<i32?>)
   expect encode(doubling, track, [silent]) == encode(Model { own: doubling.own }, track, [])
 }
 
-test "a track comes back under any model" (drawn: Model, size: u8, seed: u32) {
+test "a track comes back under any model, at any paces" (drawn: Model, size: u8, seed: u32) {
+  slowest = each(1, 6)
   var rng = random.new(seed), model = drawn
   for edit leader in model.leaders {
     (leader.gauge, leader.delay) = (rng.below(3), leader.delay % 300)
   }
 
-  tracks = List.filled_by(3, _ => random_track(edit rng, size))
-  track = random_track(edit rng, size)
-  expect decode(encode(model, track, tracks), size, model, tracks) == track
+  tracks = List.filled_by(3, _ => random_track(edit rng, size, 1 + rng.below(slowest)))
+  track = random_track(edit rng, size, 1 + rng.below(slowest))
+  expect decode(encode(model, track, tracks), size, track.pace, model, tracks) == track
 }
 
 test "the wildest readings come back under the largest weights" {
@@ -74,14 +79,20 @@ test "the wildest readings come back under the largest weights" {
   filter = Filter { weights: [i32(511 * sign); 8], limit_bits: 30 }
   leaders = List.filled(8, Leader { gauge: 0, delay: 0, weight: 8191 * sign })
   model = Model { own: filter, leaders, led: filter }
-  track = Track.of(List<i32?>.filled_by(40, i => if i % 2 == 0 { 0 } else { i32.min_value() }))
-  expect decode(encode(model, track, [track]), 40, model, [track]) == track
+  readings = List<i32?>.filled_by(40, i => if i % 2 == 0 { 0 } else { i32.min_value() })
+  track = Track.at_pace(readings, Pace { stride: each(1, 3, 5) })
+  leader = Track.at_pace(readings, Pace { stride: each(1, 3, 5) })
+  expect decode(encode(model, track, [leader]), 40, track.pace, model, [leader]) == track
 }
 
 test "a section that's too short or too long is refused" {
   var rng = random.new(2)
   tracks = [random_track(edit rng, 90)]
-  bytes = encode(doubling, random_track(edit rng, 90), tracks)
-  for size in 0..bytes.size { expect decode(bytes[..size], 90, doubling, tracks) is none }
-  expect decode(bytes + [0], 90, doubling, tracks) is none
+  track = random_track(edit rng, 90, each(1, 2, 3, 4))
+  bytes = encode(doubling, track, tracks)
+  for size in 0..bytes.size {
+    expect decode(bytes[..size], 90, track.pace, doubling, tracks) is none
+  }
+
+  expect decode(bytes + [0], 90, track.pace, doubling, tracks) is none
 }

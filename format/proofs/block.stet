@@ -158,6 +158,7 @@ pub spec fn Block.stores(self, gauge: Int, tracks: [Track]) -> Bool {
     and section.is_section_of(
       @entries[gauge].section,
       @schedule.slot_count,
+      Pace {},
       @network.nodes[gauge].model,
       tracks[gauge],
       tracks,

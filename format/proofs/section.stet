@@ -356,16 +356,36 @@ proof fn same_sums(sums: Sums, filter: Filter, a: [i32], a_newest: Int, b: [i32]
 pub spec fn is_section_of(
   bytes: [u8],
   slot_count: Int,
+  pace: Pace,
   model: Model,
   track: Track,
   tracks: [Track],
 ) -> Bool {
-  track.slots.size == slot_count <= max_slots
+  track.slot_count == slot_count <= max_slots
+    and track.pace == pace
     and track.changes_only_at_steps()
     and bytes == encoding(model, track, tracks)
 }
 
-spec fn has_parts(bytes: [u8], model: Model, track: Track, tracks: [Track]) -> Bool {
+// A part's bytes, and all that's known before it's read.
+spec data Part {
+  bytes: List<u8>,
+  slot_count: Int,
+  pace: Pace,
+  extras: List<i32?>,
+  model: Model,
+  tracks: List<Track>,
+}
+
+spec fn Part.is_of(self, track: Track) -> Bool {
+  track.slot_count == @slot_count <= max_slots
+    and track.pace == @pace
+    and track.extras == @extras
+    and track.changes_only_at_steps()
+    and @bytes == part_bytes(@model, track, @tracks)
+}
+
+spec fn has_lists(bytes: [u8], model: Model, track: Track, tracks: [Track]) -> Bool {
   guide = guide_of(model, track.pace, track.slots, tracks)
   own = rice.encoding(guide.list(track.changes, :own_past))
   led = rice.encoding(guide.list(track.changes, :leaders))
@@ -375,9 +395,9 @@ spec fn has_parts(bytes: [u8], model: Model, track: Track, tracks: [Track]) -> B
     and bytes.size == track.outline().size + own.size + led.size
 }
 
-proof fn section_splits(bytes: [u8], model: Model, written: Track, tracks: [Track]) {
-  require written.slots.size <= max_slots, bytes == encoding(model, written, tracks)
-  claim has_parts(bytes, model, written, tracks)
+proof fn part_splits(bytes: [u8], model: Model, written: Track, tracks: [Track]) {
+  require written.slots.size <= max_slots, bytes == part_bytes(model, written, tracks)
+  claim has_lists(bytes, model, written, tracks)
 }
 
 // ## Falling back
@@ -417,6 +437,8 @@ pub proof fn same_encoding(written: Model, track: Track, tracks: [Track], others
     prove a == b
   }
 
+  unfold part_bytes(written.stored(), track, others)
+  unfold part_bytes(written, track, tracks)
   unfold encoding(written.stored(), track, others)
   unfold encoding(written, track, tracks)
 }
