@@ -1,10 +1,12 @@
-# The block format, version 1
+# The block format, version 2
+Version 1 is the same, except that it has no paces. A block in which every gauge has a pace of one
+slot is written in version 1.
 
 A *number* is an unsigned LEB128. A *signed* number is first given its zigzag code, which turns
 0, -1, 1, -2… into 0, 1, 2, 3…. A *checksum* is a CRC-32 in four bytes, lowest first.
 
 ## Block
-1. The letters `LGC`, and the byte 1.
+1. The letters `LGC`, and the version (byte).
 2. The header's size in bytes (number), and the header.
 3. The checksum of all of the above.
 4. Each gauge's section, in the header's order, with nothing after the last.
@@ -15,7 +17,10 @@ A *number* is an unsigned LEB128. A *signed* number is first given its zigzag co
    (numbers).
 3. For each gauge:
    - Its name's size (number), and its name in UTF-8. No two names are the same.
-   - Its level (number), which is at most the limit on chains.
+   - Twice its level, plus 1 if its pace is more than one slot (number). In version 1, this is just
+     the level. The level is at most the limit on chains.
+   - If its pace is more than one slot, the pace in slots, which is less than the count of slots, and
+     its first due slot, which is less than the pace (numbers).
    - Its *own* filter.
    - Its count of leaders (byte, at most 8). If that isn't 0:
      - For each leader, its position in the header and its delay in slots (numbers), and its weight
@@ -28,22 +33,40 @@ A filter is a limit's exponent (byte, at most 30), a count of weights (byte, at 
 weights (signed, at most 511 either way).
 
 ## Section
-A *step* is a slot that has a reading, just after another that has one. Its *change* is the
-difference between the two. Any other slot with a reading is a *restart*. Readings, changes and
-predictions are 32-bit integers whose sums wrap.
+Slots count from 0. A gauge is *due* in its first due slot, and once in each pace after that. With a
+pace of one slot, every slot is due, and the section is one part. Otherwise it has:
+
+1. The size of the next item in bytes (number), which is 0 if there are no extra readings.
+2. A part with the readings that weren't due. It's that of a gauge with a pace of one slot, no leaders
+   and a filter with no weights. It has gaps in the due slots, which a reader ignores.
+3. A part with the readings that were due.
+
+## Part
+A part only covers the due slots. A *step* is one that has a reading, as does the due slot before it.
+Its *change* is the difference between the two. Any other with a reading is a *restart*. Readings,
+changes and predictions are 32-bit integers whose sums and differences wrap.
 
 1. A count of runs (number), and a list of that many. Runs of readings and of gaps alternate,
-   starting with readings, and one more run fills the remaining slots. Only the first may be empty.
+   starting with readings, and one more run fills the remaining due slots. Only the first may be empty.
    From the third on, the list holds a run's length less that of the run two before it.
-2. A list with each restart's reading, less the gauge's last reading before it, or less 0.
+2. A list with each restart's reading, less the gauge's last due reading before it, or less 0.
 3. A list of the errors of the steps that aren't led.
 4. A list of the errors of the steps that are led.
 
-The step in slot `t` is *led* if the gauge has leaders, and each has a step in slot `t - delay`. Its
-change is its error plus its prediction. Here `>>` rounds down:
+A leader's *level* in slot `u` is a reading and an amount *beyond* it, in 64ths. If the leader is due
+in `u`, that's its reading there, and 0. Otherwise it's the reading in its last due slot, `s` slots
+before `u`, and `64 * c * s / its pace`, where `c` is the change in its next due slot. It has no level
+if one of those readings is a gap, or is outside the block.
 
-    lead(t)       = (64 * sum of weight * the leader's change(t - delay)) >> shift
-    prediction(t) = (64 * lead(t) + 2048 + sum of the filter's k-th weight * leftover(t - k)) >> 12
+The step in slot `t`, of a gauge whose pace is `p`, is *led* if the gauge has leaders, and each has a
+level in slots `t - p - delay` and `t - delay`. A leader's *movement* is 64 times the difference
+between those levels' readings, plus the difference between their amounts beyond. So where both paces
+are one slot, it's 64 times the leader's change in slot `t - delay`.
+
+A step's change is its error plus its prediction. Here `/` and `>>` round down:
+
+    lead(t)       = (sum of weight * the leader's movement) >> shift
+    prediction(t) = (64 * lead(t) + 2048 + sum of the filter's k-th weight * leftover(t - k * p)) >> 12
     leftover(u)   = 64 * change(u) - lead(u), held to within 2^exponent of 0
 
 `k` counts from 1. A led step uses the led filter, and takes the leftover of any slot that isn't led

@@ -11,13 +11,16 @@ import leb128
 import parallel
 import ./model { Model }
 import ./network { Network, Node }
-import ./pace { Pace }
+import ./pace { Pace, Stride }
 import ./schedule { Schedule }
 import ./section
 import ./track { Track, max_slots }
 
 const magic = "LGC"
-const version = 1
+
+// Version 2 adds paces. A block that needs none is still written in version 1.
+const newest_version = 2
+type Version = u8 where 1 <= it <= newest_version
 
 pub type Damage =
   | not_a_block
@@ -30,7 +33,7 @@ Damage is Shown {
   fn text(self) -> Text {
     match self {
       :not_a_block => "this isn't a block of gauge readings"
-      :unknown_version(number) => "the block is in version {number} of the format, not {version}"
+      :unknown_version(number) => "the block is in version {number} of the format, not 1 or 2"
       :bad_header => "the block's header is damaged"
       :wrong_size => "the block is cut short, or has bytes after its end"
       :bad_section(name) => "the readings of {name} are damaged"
@@ -38,7 +41,7 @@ Damage is Shown {
   }
 }
 
-pub data Entry { name: Str, section: [u8], checksum: u32 }
+pub data Entry { name: Str, pace: Pace, section: [u8], checksum: u32 }
 
 // A block whose header has been checked. Its sections haven't been looked at yet.
 pub type Block {
@@ -46,6 +49,7 @@ pub type Block {
   pub readonly network: Network,
   pub readonly entries: List<Entry>,
 } where entries.size == network.nodes.size
+  claim every entry in @entries { entry.pace.fits(@schedule.slot_count) }
 
 // What a block is made from. The lists are indexed by gauge.
 pub spec data Month { schedule: Schedule, max_chain: Size, names: List<Text>, tracks: List<Track> }
@@ -55,7 +59,9 @@ pub spec fn Month.is_valid(self) -> Bool {
     and @names.all_distinct(name => name)
     and @tracks.size == @names.size
     and every track in @tracks {
-      track.slots.size == @schedule.slot_count and track.changes_only_at_steps()
+      track.slot_count == @schedule.slot_count
+        and track.pace.fits(track.slot_count)
+        and track.changes_only_at_steps()
     }
 }
 
@@ -65,7 +71,7 @@ pub fn encode(schedule: Schedule, names: [Str], network: Network, tracks: [Track
   require names.size == network.nodes.size,
     tracks.size == names.size,
     schedule.slot_count <= max_slots
-  proved require every each_track in tracks { each_track.slots.size == schedule.slot_count }
+  proved require every each_track in tracks { each_track.slot_count == schedule.slot_count }
   claim if month.is_valid() and has_delays_within(network, schedule.slot_count) {
     is_block_of(result, month)
   }
@@ -74,16 +80,24 @@ pub fn encode(schedule: Schedule, names: [Str], network: Network, tracks: [Track
     section.encode(network.nodes[gauge].model, tracks[gauge], tracks)
   })
 
-  spec contents = Contents { schedule, network, names, sections }
+  paces = tracks.map(each_track => each_track.pace)
+  spec contents = Contents { schedule, network, names, paces, sections }
   prove if month.is_valid() { contents.is_of(month) }
-  assemble(schedule, names, network, sections)
+  assemble(schedule, names, paces, network, sections)
 }
 
-fn assemble(schedule: Schedule, names: [Str], network: Network, sections: [List<u8>]) -> List<u8> {
-  spec contents = Contents { schedule, network, names, sections }
-  require names.size == network.nodes.size, sections.size == names.size
+fn assemble(
+  schedule: Schedule,
+  names: [Str],
+  paces: [Pace],
+  network: Network,
+  sections: [List<u8>],
+) -> List<u8> {
+  spec contents = Contents { schedule, network, names, paces, sections }
+  require names.size == network.nodes.size, paces.size == names.size, sections.size == names.size
   claim result == contents.bytes()
 
+  version: Version = if paces.any(pace => pace.stride > 1) { 2 } else { 1 }
   var header = List<u8>()
   leb128.put_zigzag(edit header, schedule.start.micros())
   leb128.put(edit header, u64(schedule.interval.micros()))
@@ -93,7 +107,7 @@ fn assemble(schedule: Schedule, names: [Str], network: Network, sections: [List<
   for gauge, node in network.nodes {
     invariant header + contents.entries_from(gauge) == contents.header()
 
-    put_entry(edit header, names[gauge], node, sections[gauge])
+    put_entry(edit header, version, names[gauge], paces[gauge], node, sections[gauge])
   }
 
   var bytes = concat([magic, [version]])
@@ -108,14 +122,37 @@ fn assemble(schedule: Schedule, names: [Str], network: Network, sections: [List<
   bytes
 }
 
-fn put_entry(edit header: List<u8>, name: Str, node: Node, bytes: [u8]) {
-  claim header == old header + entry_bytes(name, node, bytes)
+fn put_entry(
+  edit header: List<u8>,
+  version: Version,
+  name: Str,
+  pace: Pace,
+  node: Node,
+  bytes: [u8],
+) {
+  claim header == old header + entry_bytes(version, name, pace, node, bytes)
 
   cursor.put_length_prefixed(edit header, name)
-  leb128.put(edit header, u64(node.level))
+  put_level_and_pace(edit header, version, node.level, pace)
   node.model.put(edit header)
   leb128.put(edit header, u64(bytes.size))
   header.put_le32(crc.crc32(0, bytes))
+}
+
+// A bit of the level's number says whether a pace follows, so that one slow gauge doesn't cost
+// every other gauge a byte.
+fn put_level_and_pace(edit header: List<u8>, version: Version, level: Size, pace: Pace) {
+  claim header == old header + level_and_pace_bytes(version, level, pace)
+
+  if version == 1 {
+    leb128.put(edit header, u64(level))
+  } else if pace.stride == 1 {
+    leb128.put(edit header, u64(2 * level))
+  } else {
+    leb128.put(edit header, u64(2 * level + 1))
+    leb128.put(edit header, u64(pace.stride))
+    leb128.put(edit header, u64(pace.first))
+  }
 }
 
 pub fn Block.open(bytes: [u8]) -> Block fails Damage {
@@ -125,8 +162,8 @@ pub fn Block.open(bytes: [u8]) -> Block fails Damage {
     if is_block_of(bytes, month) { succeeds and result.is_of(month) }
   }
 
-  (header, sections) = split(bytes) catch cursor.Error(_) { fail :wrong_size }
-  block = (parse(header, sections) catch cursor.Error(_) { none }) else fail :bad_header
+  (version, header, sections) = split(bytes) catch cursor.Error(_) { fail :wrong_size }
+  block = (parse(version, header, sections) catch cursor.Error(_) { none }) else fail :bad_header
   prove every month: Month {
     every contents: Contents {
       if block.has(contents) and contents.is_of(month) { block.is_of(month) }
@@ -138,12 +175,12 @@ pub fn Block.open(bytes: [u8]) -> Block fails Damage {
   block
 }
 
-// Returns the header, once its checksum has matched, and the bytes after that.
-fn split(bytes: [u8]) -> ([u8], [u8]) {
-  claim if succeeds { is_sealed(bytes, result.0, result.1) }
+// Returns the version and the header, once their checksum has matched, and the bytes after that.
+fn split(bytes: [u8]) -> (Version, [u8], [u8]) {
+  claim if succeeds { is_sealed(bytes, result.1, result.2) }
   claim every contents: Contents {
     if contents.is_valid() and bytes == contents.bytes() {
-      succeeds and result.0 == contents.header() and result.1 == contents.sections_from(0)
+      succeeds and contents.are_in(result.0, result.1, result.2)
     }
   }
 
@@ -151,7 +188,7 @@ fn split(bytes: [u8]) -> ([u8], [u8]) {
   var input = cursor.new(bytes)
   _ = input.bytes(magic.size)
   found_version = input.u8()
-  if found_version != version { fail Damage.unknown_version(found_version) }
+  version = Version.of(found_version) else fail Damage.unknown_version(found_version)
   header = input.length_prefixed()
   prove every contents: Contents {
     if contents.is_valid() and bytes == contents.bytes() {
@@ -161,13 +198,13 @@ fn split(bytes: [u8]) -> ([u8], [u8]) {
 
   checksum = crc.crc32(0, bytes[..input.position()])
   if input.le32() != checksum { fail Damage.bad_header }
-  (header, input.rest)
+  (version, header, input.rest)
 }
 
 // Returns none if the header says something impossible.
-fn parse(header: [u8], sections: [u8]) -> Block? {
+fn parse(version: Version, header: [u8], sections: [u8]) -> Block? {
   claim every contents: Contents {
-    if contents.are_in(header, sections) {
+    if contents.are_in(version, header, sections) {
       succeeds and result is some(block) and block.has(contents)
     }
   }
@@ -180,12 +217,13 @@ fn parse(header: [u8], sections: [u8]) -> Block? {
   var nodes = List<Node>(), entries = List<Entry>(), names = Set<Text>(), rest = sections
   for gauge in 0..gauge_count {
     invariant nodes.size == gauge, entries.size == gauge
+    invariant every entry in entries { entry.pace.fits(schedule.slot_count) }
     invariant every name in names {
       any entry in entries { entry.name == name }
     }
 
     invariant every contents: Contents {
-      if contents.are_in(header, sections) {
+      if contents.are_in(version, header, sections) {
         schedule == contents.schedule
           and max_chain == contents.network.max_chain
           and gauge_count == contents.names.size
@@ -197,11 +235,13 @@ fn parse(header: [u8], sections: [u8]) -> Block? {
 
     spec (unread, unused) = (input.rest, rest)
     prove every contents: Contents {
-      if contents.are_in(header, sections) { contents.is_next(gauge, unread, unused) }
+      if contents.are_in(version, header, sections) {
+        contents.is_next(version, gauge, unread, unused)
+      }
     }
 
-    (node, entry) = try parse_entry(edit input, rest, proof_only(gauge))
-    if names.has(entry.name) { return none }
+    (node, entry) = try parse_entry(edit input, version, rest, proof_only(gauge))
+    if names.has(entry.name) or not entry.pace.fits(schedule.slot_count) { return none }
     if node.model.leaders.any(leader => leader.delay >= schedule.slot_count) { return none }
     names.add(entry.name)
     nodes.push(node)
@@ -212,7 +252,7 @@ fn parse(header: [u8], sections: [u8]) -> Block? {
   if not input.is_at_end() { return none }
   if not rest.is_empty() { fail Damage.wrong_size }
   prove every contents: Contents {
-    if contents.are_in(header, sections) { network.is_layered(nodes, max_chain) }
+    if contents.are_in(version, header, sections) { network.is_layered(nodes, max_chain) }
   }
 
   Block { schedule, network: try Network.of(nodes, max_chain), entries }
@@ -235,10 +275,15 @@ fn parse_schedule(edit input: Cursor) -> Schedule? {
 }
 
 // The gauge's section is at the start of `sections`.
-fn parse_entry(edit input: Cursor, sections: [u8], gauge: ProofOnly<Int>) -> (Node, Entry)? {
+fn parse_entry(
+  edit input: Cursor,
+  version: Version,
+  sections: [u8],
+  gauge: ProofOnly<Int>,
+) -> (Node, Entry)? {
   claim if succeeds and result is some((_, entry)) { entry.section.size <= sections.size }
   claim every contents: Contents {
-    if contents.is_next(gauge, old input.rest, sections) {
+    if contents.is_next(version, gauge, old input.rest, sections) {
       succeeds
         and result is some((node, entry))
         and contents.has_gauge(gauge, node, entry)
@@ -247,11 +292,32 @@ fn parse_entry(edit input: Cursor, sections: [u8], gauge: ProofOnly<Int>) -> (No
   }
 
   name = try input.length_prefixed().utf8()
-  level = input.varint_size()
+  (level, pace) = try parse_level_and_pace(edit input, version)
   node = Node { level, model: try Model.parse(edit input) }
   size = input.varint_size()
   if size > sections.size { fail Damage.wrong_size }
-  (node, Entry { name, section: sections[..size], checksum: input.le32() })
+  (node, Entry { name, pace, section: sections[..size], checksum: input.le32() })
+}
+
+fn parse_level_and_pace(edit input: Cursor, version: Version) -> (Size, Pace)? {
+  claim every level: Size {
+    every pace: Pace {
+      if (version == 2 or pace.stride == 1)
+          and (old input.rest).starts_with(level_and_pace_bytes(version, level, pace)) {
+        succeeds
+          and result == some((level, pace))
+          and old input.rest == level_and_pace_bytes(version, level, pace) + input.rest
+      }
+    }
+  }
+
+  if version == 1 { return (input.varint_size(), Pace {}) }
+  number = input.varint()
+  level = try Size.of(number / 2)
+  if number % 2 == 0 { return (level, Pace {}) }
+  (stride, first) = (try Stride.of(input.varint_size()), input.varint_size())
+  if stride == 1 or first >= stride { return none }
+  (level, Pace { stride, first })
 }
 
 pub fn Block.find(self, name: Str) -> Size? {
@@ -315,7 +381,7 @@ fn Block.decode(self, gauges: [Size]) -> List<Track> fails Damage {
   }
 
   claim if succeeds {
-    every gauge, track in result { gauges.has(gauge) or track.slots.size == 0 }
+    every gauge, track in result { gauges.has(gauge) or track.slot_count == 0 }
   }
 
   claim if succeeds {
@@ -388,7 +454,7 @@ fn Block.decode_layer(self, layer: [Size], tracks: [Track]) -> List<Track> fails
 pub spec fn Entry.is_intact(self) -> Bool { crc.crc32(0, @section) == @checksum }
 
 spec fn Block.is_decoded(self, gauge: Size, track: Track) -> Bool {
-  gauge < @entries.size and @entries[gauge].is_intact() and track.slots.size == @schedule.slot_count
+  gauge < @entries.size and @entries[gauge].is_intact() and track.slot_count == @schedule.slot_count
 }
 
 spec fn Block.are_decoded(self, gauges: [Size], tracks: [Track]) -> Bool {
@@ -414,7 +480,7 @@ fn Block.decode_section(self, gauge: Size, tracks: [Track]) -> Track? {
       section.is_section_of(
         @entries[gauge].section,
         @schedule.slot_count,
-        Pace {},
+        @entries[gauge].pace,
         @network.nodes[gauge].model,
         written[gauge],
         tracks,
@@ -426,5 +492,11 @@ fn Block.decode_section(self, gauge: Size, tracks: [Track]) -> Track? {
 
   entry = @entries[gauge]
   if crc.crc32(0, entry.section) != entry.checksum { return none }
-  section.decode(entry.section, @schedule.slot_count, Pace {}, @network.nodes[gauge].model, tracks)
+  section.decode(
+    entry.section,
+    @schedule.slot_count,
+    entry.pace,
+    @network.nodes[gauge].model,
+    tracks,
+  )
 }

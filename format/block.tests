@@ -15,14 +15,22 @@ fn following(level: Size, gauge: Size) -> Node {
   Node { level, model: Model { own: filter, leaders, shift: 2, led: filter } }
 }
 
-// The toe follows the crest, and the crest and the weir follow the pond.
-fn sample() -> List<u8> {
+// The toe follows the crest, and the crest and the weir follow the pond. In version 2, the toe and
+// the pond have slower paces, so most of their readings are extra.
+fn sample(version: Version) -> List<u8> {
+  paces = [Pace { stride: 5, first: 4 }, Pace { stride: 2 }, Pace {}, Pace {}]
   nodes = [following(2, 2), Node { level: 0, model: Model {} }, following(1, 1), following(1, 1)]
   encode(
     Schedule.of(Moment.epoch(), 1h, slot_count) else panic("the sample's schedule is valid"),
     names,
     Network.of(nodes, 2) else panic("the sample's network is valid"),
-    List.filled_by(4, gauge => Track.of(sample_readings(gauge))),
+    List.filled_by(
+      4,
+      gauge => Track.at_pace(
+        sample_readings(gauge),
+        if version == 2 { paces[gauge] } else { Pace {} },
+      ),
+    ),
   )
 }
 
@@ -40,7 +48,7 @@ fn reseal(edit bytes: [u8], header_end: Int) {
 }
 
 test "a block gives back every gauge, together or one at a time" {
-  bytes = sample()
+  bytes = sample(each(1, 2))
   block = Block.open(bytes)
   expect block.read_all() == List.filled_by(4, sample_readings)
   for gauge, name in names {
@@ -50,7 +58,7 @@ test "a block gives back every gauge, together or one at a time" {
 
 test "a ruined section stops just its gauge and those that depend on it" {
   (ruined, stopped) = each<(Int, List<Int>)>((0, [0]), (1, [0, 1, 2, 3]), (2, [0, 2]), (3, [3]))
-  var bytes = sample()
+  var bytes = sample(each(1, 2))
   bounds = section_bounds(bytes)
   bytes[bounds[ruined]..bounds[ruined + 1]].fill(0xff)
 
@@ -65,7 +73,7 @@ test "a ruined section stops just its gauge and those that depend on it" {
 }
 
 test "any flipped bit is noticed" {
-  var bytes = sample()
+  var bytes = sample(each(1, 2))
   for bit in 0..bytes.size * 8 {
     bytes[bit / 8] ^= u8(1) << (bit % 8)
     expect all_readings(bytes) fails _
@@ -74,15 +82,16 @@ test "any flipped bit is noticed" {
 }
 
 test "a failure says what's wrong" {
-  bytes = sample()
+  bytes = sample(each(1, 2))
   for size in 3..bytes.size { expect Block.open(bytes[..size]) fails :wrong_size }
   expect Block.open(bytes + [0]) fails :wrong_size
   expect Block.open("time,toe,pond") fails :not_a_block
-  expect Block.open(concat(["LGC", [2]])) fails :unknown_version(2)
+  expect Block.open(concat(["LGC", [3]])) fails :unknown_version(3)
+  expect Block.open(concat(["LGC", [0]])) fails :unknown_version(0)
 }
 
 test "a forged header with a cycle, a long chain or a repeated name is refused" {
-  var bytes = sample()
+  var bytes = sample(1)
   header_end = section_bounds(bytes)[0]
   toe = try bytes.find_bytes("toe")
 
@@ -99,10 +108,27 @@ test "a forged header with a cycle, a long chain or a repeated name is refused" 
   expect Block.open(bytes) fails :bad_header
 }
 
+test "a block is only in version 2 if a gauge has a slower pace" {
+  expect sample(1).starts_with("LGC\u{1}") and sample(2).starts_with("LGC\u{2}")
+  expect Block.open(sample(2)).entries.map(entry => entry.pace.stride) == [5, 2, 1, 1]
+}
+
+test "a forged pace that's too fast, too slow or first due too late is refused" {
+  var bytes = sample(2)
+  header_end = section_bounds(bytes)[0]
+
+  // The toe's name is followed by its level, its stride and its first due slot.
+  at = (try bytes.find_bytes("toe")) + 4
+  expect bytes[at..at + 2] == [5, 4]
+  bytes[at..at + 2].copy_from(each<[u8; 2]>([0, 0], [1, 0], [slot_count, 4], [5, 5]))
+  reseal(edit bytes, header_end)
+  expect Block.open(bytes) fails :bad_header
+}
+
 test "a forged block is refused, or gives a reading or a gap for every slot" (
   edits: List<(u16, u8)>,
 ) {
-  original = sample()
+  original = sample(each(1, 2))
   bounds = section_bounds(original)
   var bytes = copy original
   for (at, value) in edits.first_items(3) { bytes[Int(at) * 7 % bytes.size] = value }

@@ -9,6 +9,9 @@ pub type Stride = Int where 1 <= it <= max_slots
 // A reading is due in the slot `first`, and every `stride` slots from there on.
 pub data Pace { stride: Stride = 1, first: Size = 0 } where first < stride
 
+// Whether a block of that many slots can have this pace.
+pub fn Pace.fits(self, slot_count: Size) -> Bool { @stride == 1 or @stride < slot_count }
+
 pub spec fn Pace.is_due(self, at: Int) -> Bool { at % @stride == @first }
 
 // The due slots are numbered from 0.

@@ -9,11 +9,18 @@ spec data Contents {
   schedule: Schedule,
   network: Network,
   names: List<Text>,
+  paces: List<Pace>,
   sections: List<List<u8>>,
 }
 
 spec fn Contents.has_every_gauge(self) -> Bool {
-  @names.size == @network.nodes.size and @sections.size == @names.size
+  @names.size == @network.nodes.size
+    and @paces.size == @names.size
+    and @sections.size == @names.size
+}
+
+spec fn Contents.version(self) -> Version {
+  if any pace in @paces { pace.stride > 1 } { 2 } else { 1 }
 }
 
 // Whether a reader would accept these.
@@ -22,6 +29,7 @@ spec fn Contents.is_valid(self) -> Bool {
     and @schedule.slot_count <= max_slots
     and @names.all_distinct(name => name)
     and has_delays_within(@network, @schedule.slot_count)
+    and every pace in @paces { pace.fits(@schedule.slot_count) }
 }
 
 pub spec fn has_delays_within(network: Network, slot_count: Int) -> Bool {
@@ -41,10 +49,17 @@ spec fn schedule_bytes(schedule: Schedule) -> List<u8> {
     + leb128.encoding(schedule.slot_count)
 }
 
-spec fn entry_bytes(name: [u8], node: Node, bytes: [u8]) -> List<u8> {
+spec fn level_and_pace_bytes(version: Version, level: Size, pace: Pace) -> List<u8> {
+  opaque
+  if version == 1 { return leb128.encoding(level) }
+  if pace.stride == 1 { return leb128.encoding(2 * level) }
+  leb128.encoding(2 * level + 1) + leb128.encoding(pace.stride) + leb128.encoding(pace.first)
+}
+
+spec fn entry_bytes(version: Version, name: [u8], pace: Pace, node: Node, bytes: [u8]) -> List<u8> {
   leb128.encoding(name.size)
     + name
-    + leb128.encoding(node.level)
+    + level_and_pace_bytes(version, node.level, pace)
     + node.model.encoding()
     + leb128.encoding(bytes.size)
     + checksum_bytes(bytes)
@@ -54,7 +69,8 @@ spec fn Contents.entries_from(self, gauge: Int) -> List<u8> {
   decreases @names.size - gauge
 
   if not (@has_every_gauge() and 0 <= gauge < @names.size) { return [] }
-  entry_bytes(@names[gauge], @network.nodes[gauge], @sections[gauge]) + @entries_from(gauge + 1)
+  entry_bytes(@version(), @names[gauge], @paces[gauge], @network.nodes[gauge], @sections[gauge])
+    + @entries_from(gauge + 1)
 }
 
 spec fn Contents.sections_from(self, gauge: Int) -> List<u8> {
@@ -72,7 +88,7 @@ spec fn Contents.header(self) -> List<u8> {
 
 // What the header's checksum covers.
 spec fn Contents.checked_part(self) -> List<u8> {
-  magic.bytes + [version] + leb128.encoding(@header().size) + @header()
+  magic.bytes + [@version()] + leb128.encoding(@header().size) + @header()
 }
 
 // The bytes of a block, as FORMAT.md describes them.
@@ -89,14 +105,15 @@ spec fn is_sealed(bytes: [u8], header: [u8], sections: [u8]) -> Bool {
     and bytes.le32(end) == crc.crc32_of(0, bytes[..end])
 }
 
-spec fn Contents.are_in(self, header: [u8], sections: [u8]) -> Bool {
-  @is_valid() and header == @header() and sections == @sections_from(0)
+spec fn Contents.are_in(self, version: Version, header: [u8], sections: [u8]) -> Bool {
+  @is_valid() and version == @version() and header == @header() and sections == @sections_from(0)
 }
 
 // Whether these are what's left of the header and the sections, when it's this gauge's turn.
-spec fn Contents.is_next(self, gauge: Int, header: [u8], sections: [u8]) -> Bool {
+spec fn Contents.is_next(self, version: Version, gauge: Int, header: [u8], sections: [u8]) -> Bool {
   @has_every_gauge()
     and 0 <= gauge < @names.size
+    and version == @version()
     and header == @entries_from(gauge)
     and sections == @sections_from(gauge)
 }
@@ -107,6 +124,7 @@ spec fn Contents.has_gauge(self, gauge: Int, node: Node, entry: Entry) -> Bool {
     and node.level == @network.nodes[gauge].level
     and node.model == @network.nodes[gauge].model.stored()
     and entry.name == @names[gauge]
+    and entry.pace == @paces[gauge]
     and entry.section == @sections[gauge]
     and entry.is_intact()
 }
@@ -135,7 +153,8 @@ spec fn Contents.is_of(self, month: Month) -> Bool {
     and @names == month.names
     and @network.max_chain == month.max_chain
     and every gauge, track in month.tracks {
-      @sections[gauge] == section.encoding(@network.nodes[gauge].model, track, month.tracks)
+      @paces[gauge] == track.pace
+        and @sections[gauge] == section.encoding(@network.nodes[gauge].model, track, month.tracks)
     }
 }
 
@@ -158,7 +177,7 @@ pub spec fn Block.stores(self, gauge: Int, tracks: [Track]) -> Bool {
     and section.is_section_of(
       @entries[gauge].section,
       @schedule.slot_count,
-      Pace {},
+      @entries[gauge].pace,
       @network.nodes[gauge].model,
       tracks[gauge],
       tracks,
