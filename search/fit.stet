@@ -3,7 +3,8 @@
 must only panic explicitly
 
 import ../format/model { Filter, Leader, LimitBits, Model, Shift, fraction_bits, order }
-import ../format/section { Basis, Errors }
+import ../format/movement { movements }
+import ../format/section { Basis, Errors, are_in_step }
 import ../format/track { Track }
 import ./regression { Problem }
 
@@ -19,19 +20,25 @@ pub data Spread { usual: F32, rare: F32 }
 // The size counts the bytes of the model and of its errors.
 pub data Fit { model: Model, size: Size, errors: Errors } where size <= 1 << 48
 
-// A gauge's changes, with a column for each leader's, moved later by its delay.
+// A gauge's changes, with a column for each leader's movements, a delay earlier.
 type Aligned { target: List<F32>, columns: List<List<F32>>, mask: List<F32> }
   where columns.size <= model.max_leaders, mask.size == target.size
   claim every column in @columns { column.size == @target.size }
 
-pub spec fn have_slots(samples: [Samples], slot_count: Int) -> Bool {
-  every each_gauge in samples { each_gauge.changes.size == slot_count }
+// Whether the tracks are of one month, and the samples have an item for each of their due slots.
+pub spec fn have_slots(tracks: [Track], samples: [Samples], slot_count: Int) -> Bool {
+  samples.size == tracks.size and every gauge, track in tracks {
+    track.slot_count == slot_count and samples[gauge].changes.size == track.slots.size
+  }
 }
 
-// Whether each of these has samples, and a delay that's within them.
-pub spec fn can_align(leaders: [Leader], samples: [Samples], slot_count: Int) -> Bool {
-  have_slots(samples, slot_count)
-    and every leader in leaders { leader.gauge < samples.size and leader.delay <= slot_count }
+// Whether the gauge and each of these has samples, and each delay is within the month.
+pub spec fn can_align(gauge: Size, leaders: [Leader], tracks: [Track], samples: [Samples]) -> Bool {
+  gauge < tracks.size
+    and have_slots(tracks, samples, tracks[gauge].slot_count)
+    and every leader in leaders {
+      leader.gauge < tracks.size and leader.delay <= tracks[gauge].slot_count
+    }
 }
 
 pub fn Samples.of(track: Track) -> Samples {
@@ -73,14 +80,12 @@ pub fn alone(track: Track, samples: Samples) -> Fit {
 // The best weights depend on the filter that follows them, and the filter on the weights, so this
 // takes turns between the two.
 pub fn with_leaders(gauge: Size, start: Model, tracks: [Track], samples: [Samples]) -> Fit {
-  require gauge < tracks.size, samples.size == tracks.size
-  spec slot_count = tracks[gauge].slots.size
-  proved require section.has_leaders(start, slot_count, tracks),
-    can_align(start.leaders, samples, slot_count)
-  claim have_same_links(result.model.leaders, start.leaders), result.errors.bases.size == slot_count
+  proved require can_align(gauge, start.leaders, tracks, samples)
+  claim have_same_links(result.model.leaders, start.leaders)
+  claim result.errors.bases.size == tracks[gauge].slots.size
 
   led = section.bases(start, tracks[gauge], tracks).map(basis => F32(Int(basis is :leaders)))
-  aligned = Aligned.of(gauge, start.leaders, led, samples)
+  aligned = Aligned.of(gauge, start.leaders, led, tracks, samples)
   var weights = real_weights(start)
   _ = regression.improve(aligned.through(start.led).problem(), edit weights)
   filter = fit_filter(
@@ -105,19 +110,25 @@ pub spec fn have_same_links(a: [Leader], b: [Leader]) -> Bool {
 
 // Estimates how many bits each candidate would save, if it joined the present leaders. That can be
 // far more than its match suggests, when it's the difference between it and one of them that helps.
-pub fn screen(gauge: Size, current: Fit, candidates: [Leader], samples: [Samples]) -> List<F64> {
-  require gauge < samples.size, current.model.leaders.size < model.max_leaders
-  proved require can_align(current.model.leaders, samples, current.errors.bases.size)
-  proved require can_align(candidates, samples, current.errors.bases.size)
+pub fn screen(
+  gauge: Size,
+  current: Fit,
+  candidates: [Leader],
+  tracks: [Track],
+  samples: [Samples],
+) -> List<F64> {
+  require current.model.leaders.size < model.max_leaders
+  proved require can_align(gauge, current.model.leaders, tracks, samples)
+  proved require can_align(gauge, candidates, tracks, samples)
+  proved require current.errors.bases.size == tracks[gauge].slots.size
   claim result.size == candidates.size
 
   (basis, filter) = (current.basis(), current.filter())
   used = current.errors.bases.map(each_basis => F32(Int(each_basis == basis)))
-  present = Aligned.of(gauge, current.model.leaders, used, samples).through(filter)
+  present = Aligned.of(gauge, current.model.leaders, used, tracks, samples).through(filter)
   candidates.map(candidate => {
-    source = samples[candidate.gauge]
-    column = unpredicted(filter, delayed(source.changes, candidate.delay, used))
-    mask = delayed(source.mask, candidate.delay, present.mask)
+    (moved, mask) = column_of(gauge, candidate, used, present.mask, tracks, samples)
+    column = unpredicted(filter, moved)
     var problem = Problem { ..present.problem(), mask }, weights = real_weights(current.model)
     problem.columns.push(column)
     weights.push(0.0)
@@ -137,22 +148,53 @@ pub fn Fit.filter(self) -> Filter {
 }
 
 // `used` is 1 in the slots to keep, and 0 in the others.
-fn Aligned.of(gauge: Size, leaders: [Leader], used: [F32], samples: [Samples]) -> Aligned {
-  require gauge < samples.size, leaders.size <= model.max_leaders
-  proved require can_align(leaders, samples, used.size)
+fn Aligned.of(
+  gauge: Size,
+  leaders: [Leader],
+  used: [F32],
+  tracks: [Track],
+  samples: [Samples],
+) -> Aligned {
+  require leaders.size <= model.max_leaders
+  proved require can_align(gauge, leaders, tracks, samples), used.size == tracks[gauge].slots.size
   claim result.columns.size == leaders.size, result.target.size == used.size
 
-  // A leader's spike would pull its weight to 0.
-  var mask = delayed(samples[gauge].mask, 0, used)
+  var columns = List<List<F32>>(), mask = delayed(samples[gauge].mask, 0, used)
   for leader in leaders {
-    mask = delayed(samples[leader.gauge].mask, leader.delay, mask)
+    (column, narrower) = column_of(gauge, leader, used, mask, tracks, samples)
+    columns.push(column)
+    mask = narrower
   }
 
-  Aligned {
-    target: delayed(samples[gauge].changes, 0, used),
-    columns: leaders.map(leader => delayed(samples[leader.gauge].changes, leader.delay, used)),
-    mask,
+  Aligned { target: delayed(samples[gauge].changes, 0, used), columns, mask }
+}
+
+// Returns the leader's movement for each of the gauge's due slots that's used. It also returns the
+// mask without the leader's spikes, which would pull its weight to 0.
+fn column_of(
+  gauge: Size,
+  leader: Leader,
+  used: [F32],
+  mask: [F32],
+  tracks: [Track],
+  samples: [Samples],
+) -> (List<F32>, List<F32>) {
+  proved require can_align(gauge, [leader], tracks, samples)
+  proved require used.size == tracks[gauge].slots.size, mask.size == used.size
+  claim result.0.size == used.size, result.1.size == used.size
+
+  if are_in_step(tracks[gauge].pace, tracks[leader.gauge].pace) {
+    source = samples[leader.gauge]
+    return (delayed(source.changes, leader.delay, used), delayed(source.mask, leader.delay, mask))
   }
+
+  moved = movements(tracks[leader.gauge], leader.delay, tracks[gauge])
+  source = Samples.new(
+    moved.map(amount => F32(amount else 0) / F32(1 << fraction_bits)),
+    moved.map(amount => F32(Int(amount is not none))),
+  )
+
+  (delayed(source.changes, 0, used), delayed(source.mask, 0, mask))
 }
 
 // Leaves only what the filter wouldn't predict, since the leaders' weights should be fitted to
@@ -179,7 +221,7 @@ fn real_weights(of: Model) -> List<F64> {
 }
 
 fn measure(take model: Model, track: Track, tracks: [Track]) -> Fit {
-  proved require section.has_leaders(model, track.slots.size, tracks)
+  proved require section.has_leaders(model, track.slot_count, tracks)
   claim result.model == model, result.errors.bases.size == track.slots.size
 
   var bytes = List<u8>()

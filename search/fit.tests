@@ -1,4 +1,5 @@
 import random
+import ../format/pace { Pace, Stride }
 
 const size = 1000
 
@@ -52,6 +53,26 @@ test "two leaders get their true weights, despite a spike in each gauge" {
   fit = fit_first([toe, pond, air], [12, 0])
   expect (weight_of(fit, 0) - 0.625).abs() < 0.002 and (weight_of(fit, 1) + 3.0).abs() < 0.01
   expect fit.size * 2 < fit_alone(toe).size
+}
+
+fn paced(values: [F64], stride: Stride, first: Size) -> Track {
+  Track.at_pace(track_of(values).readings(), Pace { stride, first })
+}
+
+test "a weight is the share of the leader's movement, whichever of them is slower" {
+  (toe_stride, pond_stride) = each<(Stride, Stride)>((1, 4), (4, 1), (4, 4), (6, 4))
+
+  // The pond moves in straight lines between every fourth slot.
+  corners = random_walk(1, 400.0)
+  pond = List.filled_by(size, at => {
+    corners[at / 4] + F64(at % 4) / 4.0 * (corners[at / 4 + 1] - corners[at / 4])
+  })
+
+  toe = List.filled_by(size, at => -1.5 * pond[max(at - 7, 0)])
+  tracks = [paced(toe, toe_stride, toe_stride / 2), paced(pond, pond_stride, 0)]
+  start = Model { leaders: [Leader { gauge: 1, delay: 7, weight: 0 }] }
+  fit = with_leaders(0, start, tracks, tracks.map(track => Samples.of(track)))
+  expect (weight_of(fit, 0) + 1.5).abs() < 0.002
 }
 
 test "a leader may be in much larger or much smaller units" {

@@ -285,7 +285,7 @@ fn Seeker.try_candidates(edit self, nodes: ProofOnly<List<Node>>, month: Month) 
   proved require @fits(nodes, month, most), @can_follow(@candidates, nodes, month)
   claim @fits(nodes, month, most), @gauge == old @gauge
 
-  savings = fit.screen(@gauge, @best, @candidates, month.samples)
+  savings = fit.screen(@gauge, @best, @candidates, month.tracks, month.samples)
   ranked = List
     .filled_by(savings.size, i => i)
     .filter(i => savings[i] > leader_cost)

@@ -6,11 +6,9 @@ spec fn Month.is_valid(self) -> Bool {
   @top <= @tracks.size
     and @max_delay < @slot_count
     and @alone.size == @tracks.size
-    and @samples.size == @tracks.size
-    and (every each_track in @tracks { each_track.slots.size == @slot_count })
-    and fit.have_slots(@samples, @slot_count)
-    and every each_fit in @alone {
-      each_fit.model.leaders.size == 0 and each_fit.errors.bases.size == @slot_count
+    and fit.have_slots(@tracks, @samples, @slot_count)
+    and every gauge, each_fit in @alone {
+      each_fit.model.leaders.size == 0 and each_fit.errors.bases.size == @tracks[gauge].slots.size
     }
 }
 
@@ -44,9 +42,9 @@ spec fn Seeker.can_follow(self, leaders: [Leader], nodes: [Node], month: Month) 
 
 // What's true of a seeker whatever the levels are.
 spec fn Seeker.is_sound(self, month: Month, most: Int) -> Bool {
-  @gauge < month.alone.size
+  @gauge < month.alone.size == month.tracks.size
     and @best.size <= month.alone[@gauge].size
-    and @best.errors.bases.size == month.slot_count
+    and @best.errors.bases.size == month.tracks[@gauge].slots.size
     and @best.model.leaders.size <= most
     and month.can_link(@best.model.leaders)
     and month.can_link(@candidates)
