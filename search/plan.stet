@@ -25,6 +25,10 @@ const new_candidates = 6
 const trials = 2
 const kept_candidates = 6
 
+// This is enough to halve the slowest pace down to a slot, with a move at each size. Stopping early
+// would only cost bytes.
+const max_tuning_steps = 64
+
 // A leader takes about this many bits to store. Chance seldom makes a match seem to save as many.
 const leader_cost = 40.0
 
@@ -53,7 +57,7 @@ type Seeker { gauge: Size, best: Fit, candidates: List<Leader> = [], has_gained:
 // The tracks are indexed by gauge, and each has `slot_count` slots.
 pub fn search(tracks: [Track], slot_count: Size, limits: Limits) -> Network {
   proved require slot_count <= track.max_slots,
-    every each_track in tracks { each_track.slots.size == slot_count }
+    every each_track in tracks { each_track.slot_count == slot_count }
   claim result.max_chain == limits.max_chain, result.nodes.size == tracks.size
   claim every node in result.nodes {
     node.model.leaders.size <= limits.max_leaders and every leader in node.model.leaders {
@@ -80,7 +84,7 @@ pub fn search(tracks: [Track], slot_count: Size, limits: Limits) -> Network {
     }
 
     var seekers = List.filled_by(tracks.size, gauge => Seeker { gauge, best: alone[gauge] })
-    var signals = parallel.filled_by(tracks.size, gauge => surprises(alone[gauge], samples[gauge]))
+    var signals = parallel.filled_by(tracks.size, gauge => month.signal(gauge, alone[gauge]))
     leaders = Leaders.new(signals, slot_count, month.max_delay)
     for round in 0..limits.max_leaders {
       invariant draft.is_legal(month, round), are_seeking(seekers, draft.nodes, month, round)
@@ -88,7 +92,7 @@ pub fn search(tracks: [Track], slot_count: Size, limits: Limits) -> Network {
         or signals.size == seekers.size and every signal in signals { signal.size == slot_count }
 
       if round > 0 {
-        signals = parallel.map(seekers, seeker => surprises(seeker.best, samples[seeker.gauge]))
+        signals = parallel.map(seekers, seeker => month.signal(seeker.gauge, seeker.best))
       }
 
       draft.play_round(month, leaders.best_matches(signals), edit seekers, proof_only(round))
@@ -114,19 +118,23 @@ fn Draft.play_round(
   proved require matches.size == seekers.size, every row in matches { month.is_row(row) }
   claim @is_legal(month, round + 1), are_seeking(seekers, @nodes, month, round + 1)
 
-  savings = savings_of(seekers, matches, @nodes.size)
+  savings = savings_of(seekers, matches, month)
   levels.arrange(edit @nodes, savings, @stakes, month.top)
   seek_all(edit seekers, matches, savings, @nodes, month, round)
   @adopt(month, seekers, proof_only(round + 1))
 }
 
-fn savings_of(seekers: [Seeker], matches: [List<Match>], gauge_count: Size) -> levels.Savings {
+fn savings_of(seekers: [Seeker], matches: [List<Match>], month: Month) -> levels.Savings {
+  spec gauge_count = month.tracks.size
   proved require matches.size == seekers.size, every row in matches { row.size == gauge_count }
   proved require every seeker in seekers { seeker.gauge < gauge_count }
   claim result.size == gauge_count, levels.is_square(result)
 
-  var savings = List.filled(gauge_count, List<i32>())
-  for i, seeker in seekers { savings[seeker.gauge] = seeker.expected_savings(matches[i]) }
+  var savings = List.filled(month.tracks.size, List<i32>())
+  for i, seeker in seekers {
+    savings[seeker.gauge] = seeker.expected_savings(matches[i], month)
+  }
+
   savings
 }
 
@@ -192,6 +200,42 @@ fn Draft.adopt(edit self, month: Month, seekers: [Seeker], most: ProofOnly<Int>)
   }
 }
 
+// Returns a gauge's surprises, each shared among the slots since the due slot before it. That puts
+// every gauge on the month's own slots, where a match can be at any delay.
+fn Month.signal(self, gauge: Size, current: Fit) -> List<F32> {
+  proved require @is_valid(), gauge < @tracks.size
+  proved require current.errors.bases.size == @tracks[gauge].slots.size
+  claim result.size == @slot_count
+
+  values = surprises(current, @samples[gauge])
+  pace = @tracks[gauge].pace
+  if pace.stride == 1 { return values }
+
+  var shared = List.filled(@slot_count, F32(0))
+  share = 1.0 / F32(pace.stride).sqrt()  // The squares still add up to 1.
+  for number in 1..values.size {
+    due = pace.first + number * pace.stride
+    shared[due - pace.stride + 1..due + 1].fill(share * values[number])
+  }
+
+  shared
+}
+
+// Returns how many of the leader's changes make up one of the follower's, or 1 if it's no faster.
+fn Month.slowness(self, follower: Size, leader: Size) -> F64 {
+  require follower < @tracks.size, leader < @tracks.size
+
+  max(F64(@tracks[follower].pace.stride) / F64(@tracks[leader].pace.stride), 1.0)
+}
+
+// Returns the bits that a leader has to seem to save, to be worth a closer look. To a follower with
+// a slower pace, even a perfect leader can look poor until its delay has been tuned.
+fn Month.least_saving(self, follower: Size) -> F64 {
+  require follower < @tracks.size
+
+  if @tracks[follower].pace.stride > 1 { 0.0 } else { leader_cost }
+}
+
 // Returns the errors that a new leader could explain, without spikes, and scaled so that
 // their squares add up to 1. Matching these and not the readings gives a sharp peak at the true
 // delay.
@@ -222,15 +266,17 @@ simd fn surprises(current: Fit, samples: Samples) -> List<F32> {
 }
 
 // Each match's strength is a correlation, whose square is the share of the variance it explains.
-fn Seeker.expected_savings(self, matches: [Match]) -> List<i32> {
-  require @gauge < matches.size
+// A faster leader also varies within the follower's pace, which weakens the match but does no harm.
+fn Seeker.expected_savings(self, matches: [Match], month: Month) -> List<i32> {
+  require @gauge < matches.size, matches.size == month.tracks.size
   claim result.size == matches.size
 
   basis = @best.basis()
   steps = F64(@best.errors.bases.count(each_basis => each_basis == basis))
-  var savings = matches.map(found => {
-    unexplained = max(1.0 - F64(found.strength).powi(2), min_unexplained)
-    i32((-steps / 2.0 * unexplained.log2() - leader_cost).to_int_clamped(0, i32.max_value()))
+  var savings = List.filled_by(matches.size, leader => {
+    explained = F64(matches[leader].strength).powi(2) * month.slowness(@gauge, leader)
+    bits = -steps / 2.0 * max(1.0 - explained, min_unexplained).log2()
+    i32((bits - month.least_saving(@gauge)).to_int_clamped(0, i32.max_value()))
   })
 
   savings[@gauge] = 0
@@ -267,11 +313,12 @@ fn Seeker.gather_candidates(
   }
 
   // These are too like a present leader to match what it leaves, but they often help: the same
-  // gauge a slot earlier or later, and its own leaders.
+  // gauge a reading earlier or later, and its own leaders.
   for leader in copy @best.model.leaders {
     further = nodes[leader.gauge].model.leaders.map(its => (its.gauge, leader.delay + its.delay))
+    stride = month.tracks[leader.gauge].pace.stride
     for (gauge, delay) in further
-        + [(leader.gauge, leader.delay - 1), (leader.gauge, leader.delay + 1)] {
+        + [(leader.gauge, leader.delay - stride), (leader.gauge, leader.delay + stride)] {
       if 0 <= delay <= month.max_delay {
         @candidates.push_unique(Leader { gauge, delay, weight: 0 })
       }
@@ -288,18 +335,46 @@ fn Seeker.try_candidates(edit self, nodes: ProofOnly<List<Node>>, month: Month) 
   savings = fit.screen(@gauge, @best, @candidates, month.tracks, month.samples)
   ranked = List
     .filled_by(savings.size, i => i)
-    .filter(i => savings[i] > leader_cost)
+    .filter(i => savings[i] > month.least_saving(@gauge))
     .sorted_by(i => -savings[i])
     .map(i => @candidates[i])
 
   start = Model { ..@best.model, led: @best.filter() }
+  chosen = ranked.first_items(trials).map(candidate => @tuned(candidate, month))
   @has_gained = false
-  for candidate in ranked.first_items(trials) {
+  for candidate in chosen {
     @try_model(Model { ..start, leaders: copy start.leaders + [candidate] }, nodes, month)
   }
 
   @candidates = copy ranked.first_items(kept_candidates)
   if @has_gained { @drop_idle_leaders(nodes, month) }
+}
+
+// Between gauges with slower paces, a match only gives the delay to within about a pace. So this
+// moves it while that helps, by smaller and smaller steps.
+fn Seeker.tuned(self, candidate: Leader, month: Month) -> Leader {
+  proved require month.is_valid(), @is_sound(month, model.max_leaders - 1)
+  proved require month.can_link([candidate])
+  claim result.gauge == candidate.gauge, result.delay <= month.max_delay
+
+  var best = candidate
+  var step = max(month.tracks[@gauge].pace.stride, month.tracks[best.gauge].pace.stride) / 2
+  for _ in 0..max_tuning_steps {
+    invariant best.gauge == candidate.gauge, best.delay <= month.max_delay
+
+    if step == 0 { break }
+    near: List<Leader> = [
+      best,
+      Leader { ..best, delay: max(best.delay - step, 0) },
+      Leader { ..best, delay: min(best.delay + step, month.max_delay) },
+    ]
+
+    savings = fit.screen(@gauge, @best, near, month.tracks, month.samples)
+    better = if savings[1] >= savings[2] { 1 } else { 2 }
+    if savings[better] > savings[0] { best = near[better] } else { step /= 2 }
+  }
+
+  best
 }
 
 // A new leader can leave an earlier one with nothing to add.

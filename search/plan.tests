@@ -1,4 +1,5 @@
 import random
+import ../format/pace { Pace, Stride }
 
 const slot_count = 400
 const roomy = Limits { max_chain: 9, max_delay: 30, max_leaders: 4 }
@@ -99,4 +100,36 @@ test "a follower whose readings are 3% spikes still finds its leader" {
   var toe = follower_of(edit rng, pond, 7, 2.0)
   for at in 10..slot_count by 33 { toe[at] = 1e9 }
   expect links(search([track_of(pond), track_of(toe)], slot_count, roomy)) == [[], [(0, 7)]]
+}
+
+fn paced(values: [F64], stride: Stride, first: Size) -> Track {
+  Track.at_pace(track_of(values).readings(), Pace { stride, first })
+}
+
+test "a slow follower finds a fast leader's exact delay" {
+  var rng = random.new(each(0..10))
+  (stride, delay) = (each<Stride>(2, 5, 12), rng.below(31))
+  pond = random_walk(edit rng, 100.0).map(level => level.round())
+  toe = List.filled_by(slot_count, at => 2.0 * pond[max(at - delay, 0)])
+  tracks = [track_of(pond), paced(toe, stride, rng.below(stride))]
+  expect links(search(tracks, slot_count, roomy)) == [[], [(0, delay)]]
+}
+
+test "a slow leader is found at a delay that's no multiple of either pace" {
+  var rng = random.new(7)
+  (stride, delay) = (each<Stride>(1, 3, 4, 6), each(13, 14, 15))
+  corners = random_walk(edit rng, 100.0).map(level => level.round())
+  pond = List.filled_by(slot_count, at => {
+    4.0 * corners[at / 4] + F64(at % 4) * (corners[at / 4 + 1] - corners[at / 4])
+  })
+
+  toe = List.filled_by(slot_count, at => pond[max(at - delay, 0)])
+  tracks = [paced(pond, 4, 0), paced(toe, stride, 0)]
+  expect links(search(tracks, slot_count, roomy)) == [[], [(0, delay)]]
+}
+
+test "unrelated gauges get no leaders at any paces" {
+  var rng = random.new(8)
+  tracks = List.filled_by(12, i => paced(random_walk(edit rng, 50.0), 1 + i, rng.below(1 + i)))
+  expect links(search(tracks, slot_count, roomy)) == List.filled(12, [])
 }
