@@ -13,9 +13,11 @@ import parallel
 import system
 import ./format/block { Block, Month }
 import ./format/model
+import ./format/pace { Pace }
 import ./format/schedule { Schedule }
 import ./format/section
 import ./format/track { Track }
+import ./search/paces
 import ./search/plan
 
 // There's an item for each slot, which is none for a gap.
@@ -52,18 +54,29 @@ pub data Options {
 
   // The most leaders for one gauge. A leader that's used at two delays counts twice.
   max_leaders: LeaderCount = 4,
+
+  // The slowest pace to look for, rounded down to whole slots. Under two slots turns paces off.
+  max_pace: PaceLimit = 24h,
 }
 
 pub type Delay = Duration where it >= 0s
+pub type PaceLimit = Duration where it >= 0s
 pub type LeaderCount = model.LeaderCount
 
 // What a block's header says.
 pub data Summary { start: Moment, interval: Duration, slot_count: Size, gauges: List<GaugeSummary> }
 
-// The size is in bytes, and leaves out the gauge's part of the header.
-pub data GaugeSummary { name: Text, size: Size, leaders: List<Leader> }
+// The size is in bytes, and leaves out the gauge's part of the header. A reading is due at
+// `first_due`, and once in each `pace` after that.
+pub data GaugeSummary {
+  name: Text,
+  size: Size,
+  leaders: List<Leader>,
+  pace: Duration,
+  first_due: Moment,
+}
 
-// The follower is predicted to change by `weight` times what this gauge did, `delay` earlier. The
+// The follower is predicted to move by `weight` times what this gauge did, `delay` earlier. The
 // name is borrowed from the block, since a copy for each follower could dwarf the block itself.
 pub data Leader { name: Str, delay: Duration, weight: F64 }
 
@@ -105,7 +118,7 @@ ReadError is Shown {
 }
 
 // Returns a block for each calendar month (UTC) that has a slot, or one block if none has. Each
-// month's leaders, delays and weights are found afresh.
+// month's paces, leaders, delays and weights are found afresh.
 pub fn compress(series: Series, options: Options = Options {}) -> List<List<u8>>
     fails InvalidSeries {
   claim succeeds == series.is_valid()
@@ -119,7 +132,8 @@ pub fn compress(series: Series, options: Options = Options {}) -> List<List<u8>>
     max_leaders: options.max_leaders,
   }
 
-  blocks = compress_months(series, months, limits)
+  max_stride = min(options.max_pace / series.interval, track.max_slots)
+  blocks = compress_months(series, months, limits, max_stride)
   spec archive = Archive { series, max_chain: options.max_chain, parts: months }
   prove archive.is_whole(), archive.is_in(blocks)
   blocks
@@ -232,7 +246,7 @@ pub fn read_gauge(
   History { start: months[0].schedule.start, interval: months[0].schedule.interval, readings }
 }
 
-// Says which leaders were found for a block's month, without decoding any readings.
+// Says which paces and leaders were found for a block's month, without decoding any readings.
 pub fn describe(bytes: [u8]) -> Summary fails ReadError {
   claim never panics
   claim terminates
@@ -248,7 +262,13 @@ pub fn describe(bytes: [u8]) -> Summary fails ReadError {
     })
 
     entry = month.entries[gauge]
-    GaugeSummary { name: entry.name, size: entry.section.size, leaders }
+    GaugeSummary {
+      name: entry.name,
+      size: entry.section.size,
+      leaders,
+      pace: times.interval * entry.pace.stride,
+      first_due: times.start + times.interval * entry.pace.first,
+    }
   })
 
   Summary { start: times.start, interval: times.interval, slot_count: times.slot_count, gauges }
@@ -270,6 +290,7 @@ fn compress_months(
   series: Series,
   months: [(Size, Schedule)],
   limits: plan.Limits,
+  max_stride: Size,
 ) -> List<List<u8>> {
   proved require series.is_valid(), every (first, times) in months { series.has_part(first, times) }
   claim result.size == months.size
@@ -277,16 +298,50 @@ fn compress_months(
     is_written(result[at], series, first, times, limits.max_chain)
   }
 
-  parallel.filled_by(months.size, at => compress_month(series, months[at].0, months[at].1, limits))
+  parallel.filled_by(
+    months.size,
+    at => compress_month(series, months[at].0, months[at].1, limits, max_stride),
+  )
 }
 
-fn compress_month(series: Series, first: Size, times: Schedule, limits: plan.Limits) -> List<u8> {
+// The search is greedy, so only writing the month both ways makes sure that paces cost nothing.
+fn compress_month(
+  series: Series,
+  first: Size,
+  times: Schedule,
+  limits: plan.Limits,
+  max_stride: Size,
+) -> List<u8> {
   proved require series.is_valid(), series.has_part(first, times)
   claim is_written(result, series, first, times, limits.max_chain)
 
+  unpaced = write_month(series, first, times, List.filled(series.gauges.size, Pace {}), limits)
+  found = parallel.map(series.gauges, gauge => {
+    paces.find(gauge.readings[first..first + times.slot_count], max_stride)
+  })
+
+  if found.all(pace => pace.stride == 1) { return unpaced }
+  paced = write_month(series, first, times, found, limits)
+  if paced.size <= unpaced.size { paced } else { unpaced }
+}
+
+fn write_month(
+  series: Series,
+  first: Size,
+  times: Schedule,
+  gauge_paces: [Pace],
+  limits: plan.Limits,
+) -> List<u8> {
+  proved require series.is_valid(), series.has_part(first, times)
+  proved require gauge_paces.size == series.gauges.size,
+    every pace in gauge_paces { pace.fits(times.slot_count) }
+  claim is_written(result, series, first, times, limits.max_chain)
+
   names = series.gauges.map(gauge => gauge.name[..])
-  tracks =
-    parallel.map(series.gauges, gauge => Track.of(gauge.readings[first..first + times.slot_count]))
+  tracks = parallel.filled_by(names.size, at => {
+    Track.at_pace(series.gauges[at].readings[first..first + times.slot_count], gauge_paces[at])
+  })
+
   spec month = Month { schedule: times, max_chain: limits.max_chain, names, tracks }
   prove month.is_valid(), series.has_month(first, times, month)
   block.encode(times, names, plan.search(tracks, times.slot_count, limits), tracks)

@@ -8,8 +8,14 @@ type Input { bytes: [u8], bit: Int = 0 }
 data PlainFilter { limit: Int, weights: List<Int> }
 data PlainLeader { gauge: Int, delay: Int, weight: Int }
 
+data PlainPace { slots: Int = 1, first: Int = 0 }
+
+// A gauge that has been read.
+data Known { pace: PlainPace, readings: List<i32?> }
+
 data PlainGauge {
   level: Int,
+  pace: PlainPace,
   own: PlainFilter,
   leaders: List<PlainLeader>,
   shift: Int,
@@ -20,7 +26,7 @@ data PlainGauge {
 
 // Returns each gauge's readings. It panics if the block isn't as FORMAT.md says.
 pub fn read_block(bytes: [u8]) -> List<List<i32?>> {
-  require bytes.starts_with("LGC\u{1}")
+  require bytes.starts_with("LGC\u{1}") or bytes.starts_with("LGC\u{2}")
 
   var input = Input { bytes, bit: 32 }
   header_size = input.number()
@@ -28,23 +34,24 @@ pub fn read_block(bytes: [u8]) -> List<List<i32?>> {
   check(bytes.le32(header_end) == crc.crc32(0, bytes[..header_end]))
   _ = [input.signed(), input.number()]
   (slot_count, max_chain) = (input.number(), input.number())
-  gauges = List.filled_by(input.number(), _ => input.gauge())
+  gauges = List.filled_by(input.number(), _ => input.gauge(version: bytes[3]))
   check(input.bit == 8 * header_end)
   check(bytes.size == header_end + 4 + gauges.sum(gauge => gauge.size))
   check(gauges.all(gauge => gauge.level <= max_chain))
+  check(gauges.any(gauge => gauge.pace.slots > 1) == (bytes[3] == 2))
 
-  var readings = List.filled(gauges.size, List<i32?>())
+  var known = gauges.map(gauge => Known { pace: gauge.pace, readings: [] })
   for level in 0..gauges.size {
     for at, gauge in gauges {
       if gauge.level != level { continue }
       section =
         bytes[header_end + 4 + gauges[..at].sum(each_gauge => each_gauge.size)..][..gauge.size]
       check(Int(crc.crc32(0, section)) == gauge.checksum)
-      readings[at] = read_section(section, gauge, slot_count, readings)
+      known[at].readings = read_section(section, gauge, slot_count, known)
     }
   }
 
-  readings
+  known.map(gauge => gauge.readings)
 }
 
 fn check(holds: Bool) {
@@ -56,12 +63,31 @@ fn change(readings: [i32?], slot: Int) -> Int? {
   Int((try readings[slot]) -% (try readings[slot - 1]))
 }
 
-fn read_section(
-  bytes: [u8],
-  gauge: PlainGauge,
-  slot_count: Int,
-  others: [List<i32?>],
-) -> List<i32?> {
+fn PlainPace.is_due(self, slot: Int) -> Bool { slot >= @first and (slot - @first) % @slots == 0 }
+
+fn read_section(bytes: [u8], gauge: PlainGauge, slot_count: Int, others: [Known]) -> List<i32?> {
+  every_slot = List.filled_by(slot_count, t => t)
+  if gauge.pace.slots == 1 { return read_part(bytes, gauge, every_slot, others) }
+
+  var input = Input { bytes }
+  size = input.number()
+  (extras, rest) = (bytes[input.bit / 8..][..size], bytes[input.bit / 8 + size..])
+  bare = PlainGauge { ..gauge, own: PlainFilter { limit: 1, weights: [] }, leaders: [] }
+  var readings = List<i32?>.filled(slot_count, none)
+  if size > 0 { readings = read_part(extras, bare, every_slot, []) }
+
+  due = every_slot.filter(t => gauge.pace.is_due(t))
+  for i, reading in read_part(rest, gauge, due, others) {
+    check(readings[due[i]] is none)
+    readings[due[i]] = reading
+  }
+
+  readings
+}
+
+// Returns an item for each of the due slots, and `t` counts just those.
+fn read_part(bytes: [u8], gauge: PlainGauge, due: [Int], others: [Known]) -> List<i32?> {
+  slot_count = due.size
   var input = Input { bytes }
   run_count = input.number()
   var runs = input.list(run_count), present = List<Bool>()
@@ -70,7 +96,7 @@ fn read_section(
 
   slots = List.filled_by(slot_count, t => t)
   is_step = slots.map(t => t > 0 and present[t] and present[t - 1])
-  leads = slots.map(t => if is_step[t] { lead(gauge, others, t) } else { none })
+  leads = slots.map(t => if is_step[t] { lead(gauge, others, due[t]) } else { none })
   var jumps = input.list(slots.count(t => present[t] and not is_step[t])).reversed()
   var own_errors = input.list(slots.count(t => is_step[t] and leads[t] is none)).reversed()
   var led_errors = input.list(slots.count(t => leads[t] is not none)).reversed()
@@ -109,20 +135,38 @@ fn read_section(
 }
 
 // Returns none unless the step is led.
-fn lead(gauge: PlainGauge, others: [List<i32?>], slot: Int) -> Int? {
+fn lead(gauge: PlainGauge, others: [Known], slot: Int) -> Int? {
   if gauge.leaders.is_empty() { return none }
   var sum = 0
   for leader in gauge.leaders {
-    sum += leader.weight * try change(others[leader.gauge], slot - leader.delay)
+    start = try level_of(others[leader.gauge], slot - gauge.pace.slots - leader.delay)
+    end = try level_of(others[leader.gauge], slot - leader.delay)
+    sum += leader.weight * (64 * Int(end.0 -% start.0) + end.1 - start.1)
   }
 
-  (64 * sum).floor_div(1 << gauge.shift)
+  sum.floor_div(1 << gauge.shift)
 }
 
-fn Input.gauge(edit self) -> PlainGauge {
+// Returns a reading, and the amount beyond it.
+fn level_of(leader: Known, slot: Int) -> (i32, Int)? {
+  var last_due = slot
+  while last_due >= 0 and not leader.pace.is_due(last_due) { last_due -= 1 }
+  reading = try try leader.readings.get(last_due)
+  if last_due == slot { return (reading, 0) }
+  next = try try leader.readings.get(last_due + leader.pace.slots)
+  (reading, (64 * Int(next -% reading) * (slot - last_due)).floor_div(leader.pace.slots))
+}
+
+fn Input.gauge(edit self, version: u8) -> PlainGauge {
   name_size = @number()
   @bit += 8 * name_size
-  (level, own) = (@number(), @filter())
+  var level = @number(), pace = PlainPace {}
+  if version == 2 {
+    if level % 2 == 1 { pace = PlainPace { slots: @number(), first: @number() } }
+    level /= 2
+  }
+
+  own = @filter()
   leaders = List.filled_by(@bits(8), _ => PlainLeader {
     gauge: @number(),
     delay: @number(),
@@ -130,7 +174,7 @@ fn Input.gauge(edit self) -> PlainGauge {
   })
 
   (shift, led) = if leaders.is_empty() { (0, own) } else { (@bits(8), @filter()) }
-  PlainGauge { level, own, leaders, shift, led, size: @number(), checksum: @bits(32) }
+  PlainGauge { level, pace, own, leaders, shift, led, size: @number(), checksum: @bits(32) }
 }
 
 fn Input.filter(edit self) -> PlainFilter {

@@ -7,7 +7,8 @@ import ./plain
 
 type Kind = wandering | follower | twin | smooth | stuck | silent | sawtooth | wild
 type Fault = flawless | dropouts | outage | half_rate | spikes | huge_units
-type Dam = List<(Kind, Fault)> where it.size <= 7
+type Logger = busy | slow | checked_by_hand | reprogrammed
+type Dam = List<(Kind, Fault, Logger)> where it.size <= 7
 
 fn values_of(edit rng: Rng, kind: Kind, earlier: [List<Int>], slot_count: Size) -> List<Int> {
   leader = rng.choice(earlier) else List.filled(slot_count, 0)
@@ -39,15 +40,30 @@ fn reading_of(edit rng: Rng, fault: Fault, at: Int, value: Int) -> i32? {
   }
 }
 
+// Leaves a gap in each slot in which the gauge wasn't read.
+fn thin_out(edit rng: Rng, logger: Logger, edit readings: [i32?]) {
+  if logger is :busy { return }
+  var stride = 2 + rng.below(5), phase = rng.below(60)
+  for at, edit reading in readings {
+    if logger is :reprogrammed and rng.chance(0.01) {
+      (stride, phase) = (1 + rng.below(6), rng.below(60))
+    }
+
+    is_checked = logger is :checked_by_hand and rng.chance(0.03)
+    if (at + phase) % stride != 0 and not is_checked { reading = none }
+  }
+}
+
 // The first gauge always wanders, so that there's something to follow.
 fn series_of(dam: Dam, slot_count: Size, seed: Int) -> Series {
   var rng = random.new(seed), values = List<List<Int>>(), gauges = List<Gauge>()
-  for (kind, fault) in [(Kind.wandering, Fault.flawless)] + dam {
+  for (kind, fault, logger) in [(Kind.wandering, Fault.flawless, Logger.busy)] + dam {
     own = values_of(edit rng, kind, values, slot_count)
-    readings = List<i32?>.filled_by(slot_count, at => {
+    var readings = List<i32?>.filled_by(slot_count, at => {
       if kind is :silent { none } else { reading_of(edit rng, fault, at, own[at]) }
     })
 
+    thin_out(edit rng, logger, edit readings)
     gauges.push(Gauge { name: "G{gauges.size}", readings })
     values.push(own)
   }
@@ -97,7 +113,13 @@ fn check_block(block: List<u8>, series: Series, options: Options) {
   expect plain.read_block(block) == series.gauges.map(gauge => gauge.readings)
 
   summary = lagged_gauge.describe(block)
+  if summary.gauges.any(gauge => gauge.pace != series.interval) {
+    expect block.size <= lagged_gauge.compress(series, Options { ..options, max_pace: 0s })[0].size
+  }
+
   for at, gauge in summary.gauges {
+    expect gauge.pace == series.interval or gauge.pace <= options.max_pace
+    expect series.start <= gauge.first_due < series.start + gauge.pace
     expect gauge.leaders.size <= options.max_leaders
     expect gauge.leaders.all(leader => leader.delay <= options.max_delay)
 
@@ -131,7 +153,13 @@ test "the rules hold for any dam and any options" (
 ) {
   set_time_limit(120s)
   var rng = random.new(seed)
-  options = Options { max_chain: rng.below(4), max_delay: 1h * rng.below(12), max_leaders }
+  options = Options {
+    max_chain: rng.below(4),
+    max_delay: 1h * rng.below(12),
+    max_leaders,
+    max_pace: 30m * rng.below(20),
+  }
+
   check_rules(series_of(dam, rng.below(150), seed), options)
 }
 
@@ -151,7 +179,11 @@ test "the rules hold for any dam over several months" (
 
 test "the rules hold for every kind of gauge over a long month, between two of one slot" {
   set_time_limit(120s)
-  dam = List.filled_by(7, at => (Kind.all[at + 1], Fault.all[(at + 1) % Fault.all.size]))
+  loggers = each<List<Logger>>([:busy], Logger.all)
+  dam = List.filled_by(7, at => {
+    (Kind.all[at + 1], Fault.all[(at + 1) % Fault.all.size], loggers[at % loggers.size])
+  })
+
   start = time.parse("2028-01-31T23:45:00Z") else panic("the time is valid")
   series = Series { ..series_of(dam, 29 * 96 + 2, 1), start, interval: 15m }
   expect months_of(series).map(month => month.gauges[0].readings.size) == [1, 29 * 96, 1]
@@ -159,7 +191,11 @@ test "the rules hold for every kind of gauge over a long month, between two of o
 }
 
 test "the rules hold for a dam of followers, under each limit" {
-  dam = List.filled_by(7, at => (Kind.follower, Fault.all[at % Fault.all.size]))
+  loggers = each<List<Logger>>([:busy], Logger.all)
+  dam = List.filled_by(7, at => {
+    (Kind.follower, Fault.all[at % Fault.all.size], loggers[at % loggers.size])
+  })
+
   max_chain = each(0, 1, 2, 1 << 56)
   check_rules(series_of(dam, 300, 1), Options { max_chain, max_delay: 24h * 9999, max_leaders: 8 })
 }
