@@ -1,6 +1,6 @@
 // Compresses a wide dam, and a long record at one minute. bench/ runs larger ones, optimized.
 
-import lagged_gauge { Options, Series }
+import lagged_gauge { Gauge, Options, Series }
 import ../demo/dam
 
 fn main() {
@@ -11,6 +11,25 @@ fn main() {
   }
 
   _ = checked_size(dam.simulate(gauge_count: 12, days: 31, interval: 1m), Options {})
+  check_hourly_readings()
+}
+
+// Hourly readings should cost about the same on a schedule of 15 minutes as on one of an hour.
+fn check_hourly_readings() {
+  var sparse = dam.simulate(gauge_count: 40, days: 90, interval: 15m)
+  var hourly = Series { start: sparse.start, interval: 1h, gauges: [] }
+  for edit gauge in sparse.gauges {
+    readings = List<i32?>.filled_by(90 * 24, hour => gauge.readings[4 * hour])
+    hourly.gauges.push(Gauge { name: gauge.name, readings })
+    for at, edit reading in gauge.readings {
+      if at % 4 != 0 { reading = none }
+    }
+  }
+
+  (size, hourly_size) = (checked_size(sparse, Options {}), checked_size(hourly, Options {}))
+  if size * 100 > hourly_size * 105 {
+    panic("the gaps should cost at most 5%, but {hourly_size} bytes became {size}")
+  }
 }
 
 // Returns the compressed size in bytes, once every reading has come back.

@@ -27,6 +27,10 @@ fn saved_series() -> Series {
 test "a saved block still gives its readings" {
   block = try codec.from_hex(saved_block.join(""))
   expect lagged_gauge.dependencies(block, "toe") == ["pond"]
+  for gauge in lagged_gauge.describe(block).gauges {
+    expect gauge.pace == 15m and gauge.first_due == saved_series().start
+  }
+
   expect lagged_gauge.decompress([block]) == saved_series()
   expect plain.read_block(block) == saved_series().gauges.map(gauge => gauge.readings)
 }
