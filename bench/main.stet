@@ -1,17 +1,22 @@
 // Times the package on a simulated dam, and checks that every reading comes back.
 //
-// The arguments are the count of gauges, the days, and the minutes between readings.
+// The arguments are the count of gauges, the days, and the minutes between slots. With `mixed`
+// after them, most gauges are read less often than that.
 
 import lagged_gauge { Options }
 import ../demo/dam
 
 fn main() -> u8 {
-  [gauge_count, days, minutes] = Env.args().map(arg => arg.to_int() else 0) else return usage()
+  var args = Env.args()
+  is_mixed = args.last() is some(last) and last == "mixed"
+  if is_mixed { _ = args.pop() }
+  [gauge_count, days, minutes] = args.map(arg => arg.to_int() else 0) else return usage()
   if not (2 <= gauge_count <= u32.max_value() and 1 <= days <= u32.max_value() and minutes >= 1) {
     return usage()
   }
 
-  series = dam.simulate(gauge_count, days, 1m * minutes)
+  var series = dam.simulate(gauge_count, days, 1m * minutes)
+  if is_mixed { dam.mix_paces(edit series) }
   readings = series.gauges.sum(gauge => gauge.readings.count(reading => reading is not none))
   last = series.gauges[gauge_count - 1]
   Console.print("{readings.with_commas()} readings")
@@ -43,6 +48,6 @@ fn main() -> u8 {
 }
 
 fn usage() -> u8 {
-  Log.line("usage: bench GAUGES DAYS MINUTES, with at least 2 gauges, 1 day and 1 minute")
+  Log.line("usage: bench GAUGES DAYS MINUTES [mixed], with at least 2 gauges, 1 day and 1 minute")
   2
 }

@@ -38,6 +38,25 @@ pub fn simulate(gauge_count: Size, days: Size, interval: Duration) -> Series {
   Series { start: new_year, interval, gauges }
 }
 
+// Leaves just the readings that loggers with paces of their own would take. The pond is still read
+// at every slot, one line in four every six hours, and the rest hourly. Each line has its own
+// logger, as does the barometer, and each gauge is checked by hand about once a month.
+pub fn mix_paces(edit series: Series) {
+  var rng = random.new(2028), stride = 1, first = 0
+  check_chance = series.interval.float_seconds() / (24h * 30).float_seconds()
+  for at, edit gauge in series.gauges {
+    if at == 1 or at % line_length == 2 {
+      pace = if at / line_length % 4 == 3 { 6h } else { 1h }
+      stride = max(pace / series.interval, 1)
+      first = rng.below(stride)
+    }
+
+    for slot, edit reading in gauge.readings {
+      if slot % stride != first and not rng.chance(check_chance) { reading = none }
+    }
+  }
+}
+
 fn pond_levels(edit rng: Rng, slot_count: Size, hours: F64) -> List<F64> {
   var levels = wander(edit rng, slot_count, 8.0 * hours.sqrt()), rain = 0.0, stored = 0.0
   for edit level in levels {
