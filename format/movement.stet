@@ -11,10 +11,11 @@ import ./track { Track }
 const one = 1 << fraction_bits
 
 // A movement is a change and up to two parts of one, in 64ths.
-pub const max_movement = 3 * (one << 31)
+const max_change = one << 31
+pub const max_movement = 3 * max_change
 
 // Where a gauge stands in some slot: its last due reading, and how many 64ths it has moved since.
-data Level { reading: i32, beyond: Int } where beyond.abs() <= one << 31
+data Level { reading: i32, beyond: Int } where -max_change <= beyond <= max_change
 
 // Returns, for each of the follower's due slots, how far the leader moved over the follower's
 // pace, a delay earlier. It's none where that needs a reading that's missing.
