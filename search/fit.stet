@@ -110,9 +110,11 @@ pub spec fn have_same_links(a: [Leader], b: [Leader]) -> Bool {
 
 // Estimates how many bits each candidate would save, if it joined the present leaders. That can be
 // far more than its match suggests, when it's the difference between it and one of them that helps.
+// Only what the filter wouldn't predict is counted.
 pub fn screen(
   gauge: Size,
   current: Fit,
+  filter: Filter,
   candidates: [Leader],
   tracks: [Track],
   samples: [Samples],
@@ -123,7 +125,7 @@ pub fn screen(
   proved require current.errors.bases.size == tracks[gauge].slots.size
   claim result.size == candidates.size
 
-  (basis, filter) = (current.basis(), current.filter())
+  basis = current.basis()
   used = current.errors.bases.map(each_basis => F32(Int(each_basis == basis)))
   present = Aligned.of(gauge, current.model.leaders, used, tracks, samples).through(filter)
   candidates.map(candidate => {

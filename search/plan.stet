@@ -10,7 +10,7 @@ part proofs/plan
 
 import math
 import parallel
-import ../format/model { Leader, Model }
+import ../format/model { Filter, Leader, Model }
 import ../format/network { Network, Node, is_layered }
 import ../format/section
 import ../format/track { Track }
@@ -228,12 +228,12 @@ fn Month.slowness(self, follower: Size, leader: Size) -> F64 {
   max(F64(@tracks[follower].pace.stride) / F64(@tracks[leader].pace.stride), 1.0)
 }
 
-// Returns the bits that a leader has to seem to save, to be worth a closer look. To a follower with
-// a slower pace, even a perfect leader can look poor until its delay has been tuned.
-fn Month.least_saving(self, follower: Size) -> F64 {
-  require follower < @tracks.size
+// Returns the bits that a leader has to seem to save, to be worth a closer look. If either gauge
+// has a slower pace, even a perfect leader can look poor until its delay has been tuned.
+fn Month.least_saving(self, follower: Size, leader: Size) -> F64 {
+  require follower < @tracks.size, leader < @tracks.size
 
-  if @tracks[follower].pace.stride > 1 { 0.0 } else { leader_cost }
+  if section.are_in_step(@tracks[follower].pace, @tracks[leader].pace) { leader_cost } else { 0.0 }
 }
 
 // Returns the errors that a new leader could explain, without spikes, and scaled so that
@@ -276,7 +276,7 @@ fn Seeker.expected_savings(self, matches: [Match], month: Month) -> List<i32> {
   var savings = List.filled_by(matches.size, leader => {
     explained = F64(matches[leader].strength).powi(2) * month.slowness(@gauge, leader)
     bits = -steps / 2.0 * max(1.0 - explained, min_unexplained).log2()
-    i32((bits - month.least_saving(@gauge)).to_int_clamped(0, i32.max_value()))
+    i32((bits - month.least_saving(@gauge, leader)).to_int_clamped(0, i32.max_value()))
   })
 
   savings[@gauge] = 0
@@ -332,10 +332,10 @@ fn Seeker.try_candidates(edit self, nodes: ProofOnly<List<Node>>, month: Month) 
   proved require @fits(nodes, month, most), @can_follow(@candidates, nodes, month)
   claim @fits(nodes, month, most), @gauge == old @gauge
 
-  savings = fit.screen(@gauge, @best, @candidates, month.tracks, month.samples)
+  savings = fit.screen(@gauge, @best, @best.filter(), @candidates, month.tracks, month.samples)
   ranked = List
     .filled_by(savings.size, i => i)
-    .filter(i => savings[i] > month.least_saving(@gauge))
+    .filter(i => savings[i] >= month.least_saving(@gauge, @candidates[i].gauge))
     .sorted_by(i => -savings[i])
     .map(i => @candidates[i])
 
@@ -357,8 +357,12 @@ fn Seeker.tuned(self, candidate: Leader, month: Month) -> Leader {
   proved require month.can_link([candidate])
   claim result.gauge == candidate.gauge, result.delay <= month.max_delay
 
-  var best = candidate
-  var step = max(month.tracks[@gauge].pace.stride, month.tracks[best.gauge].pace.stride) / 2
+  (own, its) = (month.tracks[@gauge].pace.stride, month.tracks[candidate.gauge].pace.stride)
+
+  // Of a leader that's no faster, a filter leaves mostly the corners between its straight lines.
+  // Those match at one delay, with no hint of it at the next.
+  filter = if its >= own { Filter {} } else { @best.filter() }
+  var best = candidate, step = max(own, its) / 2
   for _ in 0..max_tuning_steps {
     invariant best.gauge == candidate.gauge, best.delay <= month.max_delay
 
@@ -369,7 +373,7 @@ fn Seeker.tuned(self, candidate: Leader, month: Month) -> Leader {
       Leader { ..best, delay: min(best.delay + step, month.max_delay) },
     ]
 
-    savings = fit.screen(@gauge, @best, near, month.tracks, month.samples)
+    savings = fit.screen(@gauge, @best, filter, near, month.tracks, month.samples)
     better = if savings[1] >= savings[2] { 1 } else { 2 }
     if savings[better] > savings[0] { best = near[better] } else { step /= 2 }
   }

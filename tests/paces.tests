@@ -105,14 +105,26 @@ test "so does a daily toe, at whatever time it's read" {
   expect links(block) == ["toe = 2.000 pond after 180m"]
 }
 
-// This moves in a straight line from each hour to the next.
-fn ramp(u: Int) -> Int { 4 * walk[u / 4] + u % 4 * (walk[u / 4 + 1] - walk[u / 4]) }
+// This moves in a straight line from each multiple of `span` to the next.
+fn ramp(u: Int, span: Int = 4) -> Int {
+  span * walk[u / span] + u % span * (walk[u / span + 1] - walk[u / span])
+}
 
 test "a toe that's read at every slot follows an hourly pond" {
   series = series_of(logged(4, 0, t => ramp(t + 100)), logged(1, 0, t => ramp(t + 88)))
   block = compressed(series)[0]
   expect paces(block) == [(1h, 0s), (15m, 0s)]
   expect links(block) == ["toe = 1.000 pond after 180m"] and toe_size(block) <= 500
+}
+
+test "it also follows a pond that's read every six hours" {
+  delay = each(30, 41, 48, 95)
+  series = series_of(
+    logged(24, 0, t => ramp(t + 96, span: 24)),
+    logged(1, 0, t => ramp(t + 96 - delay, span: 24)),
+  )
+
+  expect links(compressed(series)[0]) == ["toe = 1.000 pond after {15 * delay}m"]
 }
 
 test "missed readings and an extra one cost no pace and no leader" {
