@@ -15,17 +15,20 @@ type Shape = chain | star | tree | scattered
 type Reader = decompress | read_gauge | describe | dependencies
 
 // Writes a block of one slot, which is a gap, by FORMAT.md. Every delay, weight and filter is 0,
-// and each gauge has a level of its own, so its leaders have to come before it.
-fn forge(gauges: [Forged]) -> List<u8> {
-  section: [u8; 2] = [1, 31]
+// and each gauge has a level of its own, so its leaders have to come before it. With a slower
+// pace, the block has a slot more than that pace, and they're all gaps.
+fn forge(gauges: [Forged], pace: Size = 1) -> List<u8> {
+  section: List<u8> = if pace == 1 { [1, 31] } else { [0, 1, 31] }
+  slot_count = if pace == 1 { 1 } else { pace + 1 }
   var header = List<u8>()
-  for number in [0, 1h.micros(), 1, gauges.size, gauges.size] {
+  for number in [0, 1h.micros(), slot_count, gauges.size, gauges.size] {
     leb128.put(edit header, u64(number))
   }
 
   for level, gauge in gauges {
     cursor.put_length_prefixed(edit header, gauge.name)
-    leb128.put(edit header, u64(level))
+    numbers: List<Int> = if pace == 1 { [level] } else { [2 * level + 1, pace, 0] }
+    for number in numbers { leb128.put(edit header, u64(number)) }
     header.extend([0, 0, u8(gauge.leaders.size)])
     for leader in gauge.leaders {
       leb128.put(edit header, u64(leader))
@@ -37,7 +40,7 @@ fn forge(gauges: [Forged]) -> List<u8> {
     header.put_le32(crc.crc32(0, section))
   }
 
-  var bytes = copy "LGC\u{1}".bytes
+  var bytes = concat(["LGC", [if pace == 1 { 1 } else { 2 }]])
   cursor.put_length_prefixed(edit bytes, header)
   bytes.put_le32(crc.crc32(0, bytes))
   for _ in gauges { bytes.extend(section) }
@@ -61,10 +64,11 @@ fn gauges_of(shape: Shape, count: Size, leader_count: LeaderCount, seed: Int) ->
 }
 
 // The name is the last gauge's. Each reader has to give its answer, and not just give up.
-fn check_reader(reader: Reader, block: List<u8>, name: Str) {
+fn check_reader(reader: Reader, block: List<u8>, name: Str, slot_count: Size) {
   match reader {
     :decompress => expect lagged_gauge.decompress([block]).gauges.last()?.name == name
-    :read_gauge => expect lagged_gauge.read_gauge([block], name).readings == [none]
+    :read_gauge =>
+      expect lagged_gauge.read_gauge([block], name).readings == List<i32?>.filled(slot_count, none)
     :describe => expect lagged_gauge.describe(block).gauges.last()?.name == name
     :dependencies => expect lagged_gauge.dependencies(block, name).any(other => other[0] == 'x')
   }
@@ -76,10 +80,11 @@ test "each reader's time and memory are in proportion to the header" (
   seed: u32,
 ) {
   count = 2000
-  block = forge(gauges_of(each(Shape.all), count, leader_count, seed))
+  (pace, slot_count) = each<(Size, Size)>((1, 1), (2, 3))
+  block = forge(gauges_of(each(Shape.all), count, leader_count, seed), pace)
   reader = each(Reader.all)
   limits = tasks.Limits { cpu: :total(1us * block.size / 10), memory: 64 * block.size }
-  tasks.isolated(limits: limits, () => check_reader(reader, block, "{count - 1}"))
+  tasks.isolated(limits: limits, () => check_reader(reader, block, "{count - 1}", slot_count))
 }
 
 test "a long name with many followers doesn't fill the memory" {
@@ -95,4 +100,11 @@ test "a block with a huge chain is soon found to be over max_readings" {
   tasks.isolated(limits: tasks.Limits { cpu: :total(100ms) }, () => {
     expect lagged_gauge.read_gauge([block], "19999", max_readings: 1000) fails :too_large
   })
+}
+
+test "max_readings counts the slots that aren't due" {
+  block = forge(gauges_of(:chain, 2, 1, 0), pace: 999)
+  expect lagged_gauge.decompress([block], max_readings: 2000) succeeds
+  expect lagged_gauge.decompress([block], max_readings: 1999) fails :too_large
+  expect lagged_gauge.read_gauge([block], "1", max_readings: 1999) fails :too_large
 }
