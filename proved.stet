@@ -1,7 +1,9 @@
 // This file is only here for its proofs, which are about rules that span several calls.
 
 import ./format/model { Leader, Model }
+import ./format/movement
 import ./format/network { Network }
+import ./format/pace { Pace }
 import ./format/section
 import ./format/track { Track }
 
@@ -36,14 +38,24 @@ proof fn levels_fall(network: Network, chain: [Int], links: Int) {
 
 // ## Falling back to a gauge's own past
 
-// A leader's change needs its reading at the delay, and the one before that.
-spec fn is_missing(readings: [i32?], delay: Int, at: Int) -> Bool {
-  not 1 <= at - delay < readings.size
-    or readings[at - delay] is none
-    or readings[at - delay - 1] is none
+spec fn is_read(readings: [i32?], slot: Int) -> Bool {
+  0 <= slot < readings.size and readings[slot] is not none
 }
 
-// What's stored for such a slot is just what would be if the gauge had no leaders.
+// A gauge's level in a slot needs its reading there if one is due, or else those on either side.
+spec fn lacks_level(readings: [i32?], pace: Pace, slot: Int) -> Bool {
+  last_due = slot - (slot - pace.first).floor_mod(pace.stride)
+  not is_read(readings, last_due)
+    or last_due < slot and not is_read(readings, last_due + pace.stride)
+}
+
+// A follower needs its leader's level a delay before this due slot, and a delay before its last.
+spec fn is_missing(readings: [i32?], pace: Pace, delay: Int, follower: Pace, at: Int) -> Bool {
+  lacks_level(readings, pace, follower.slot(at) - delay)
+    or lacks_level(readings, pace, follower.slot(at) - follower.stride - delay)
+}
+
+// What's stored for such a due slot is just what would be if the gauge had no leaders.
 pub proof fn a_missing_leader_leaves_own_past(
   model: Model,
   follower: Track,
@@ -52,19 +64,20 @@ pub proof fn a_missing_leader_leaves_own_past(
   readings: [i32?],
   at: Int,
 ) {
-  require 0 <= at < follower.slots.size, section.has_leaders(model, follower.slots.size, tracks)
-  require model.leaders.has(leader), tracks[leader.gauge] == Track.of(readings)
-  require is_missing(readings, leader.delay, at)
+  require 0 <= at < follower.slots.size, section.has_leaders(model, follower.slot_count, tracks)
+  require model.leaders.has(leader), tracks[leader.gauge].is_of(readings)
+  require is_missing(readings, tracks[leader.gauge].pace, leader.delay, follower.pace, at)
 
   spec stored = section.errors(model, follower, tracks)
   spec alone = section.errors(Model { own: model.own }, follower, [])
   claim stored.bases[at] == alone.bases[at], stored.values[at] == alone.values[at]
   claim if follower.slots[at] is :step { stored.bases[at] is :own_past }
 
+  moves_unless_missing(leader, follower.pace, tracks, readings, at)
   section.own_past_ignores_leaders(model, follower, tracks, at)
 }
 
-// It doesn't fall back anywhere else.
+// It doesn't fall back anywhere else, so the slots between due readings aren't missing.
 pub proof fn present_leaders_are_used(
   model: Model,
   follower: Track,
@@ -72,12 +85,57 @@ pub proof fn present_leaders_are_used(
   readings: [List<i32?>],
   at: Int,
 ) {
-  require 0 <= at < follower.slots.size, section.has_leaders(model, follower.slots.size, tracks)
+  require 0 <= at < follower.slots.size, section.has_leaders(model, follower.slot_count, tracks)
   require follower.slots[at] is :step, model.leaders.size > 0, readings.size == tracks.size
   require every leader in model.leaders {
     tracks[leader.gauge].is_of(readings[leader.gauge])
-      and not is_missing(readings[leader.gauge], leader.delay, at)
+      and not is_missing(
+        readings[leader.gauge],
+        tracks[leader.gauge].pace,
+        leader.delay,
+        follower.pace,
+        at,
+      )
   }
 
   claim section.errors(model, follower, tracks).bases[at] is :leaders
+
+  prove every leader in model.leaders { section.has_moved(leader, follower.pace, tracks, at) } by {
+    moves_unless_missing(leader, follower.pace, tracks, readings[leader.gauge], at)
+  }
+}
+
+proof fn moves_unless_missing(
+  leader: Leader,
+  follower: Pace,
+  tracks: [Track],
+  readings: [i32?],
+  at: Int,
+) {
+  require leader.gauge < tracks.size, tracks[leader.gauge].is_of(readings)
+
+  spec source = tracks[leader.gauge]
+  claim section.has_moved(leader, follower, tracks, at)
+    == not is_missing(readings, source.pace, leader.delay, follower, at)
+
+  end = follower.slot(at) - leader.delay
+  level_needs_due_readings(source, readings, end)
+  level_needs_due_readings(source, readings, end - follower.stride)
+}
+
+proof fn level_needs_due_readings(track: Track, readings: [i32?], slot: Int) {
+  require track.is_of(readings)
+  claim movement.has_level(track, slot) == not lacks_level(readings, track.pace, slot)
+
+  if slot >= track.pace.first {
+    number = (slot - track.pace.first) / track.pace.stride
+    prove track.pace.slot(number) == slot - (slot - track.pace.first).floor_mod(track.pace.stride)
+    due_slot_is_read(track, readings, number)
+    due_slot_is_read(track, readings, number + 1)
+  }
+}
+
+proof fn due_slot_is_read(track: Track, readings: [i32?], number: Int) {
+  require track.is_of(readings), number >= 0
+  claim (track.due_reading(number) is not none) == is_read(readings, track.pace.slot(number))
 }

@@ -49,7 +49,6 @@ pub type Block {
   pub readonly network: Network,
   pub readonly entries: List<Entry>,
 } where entries.size == network.nodes.size
-  claim every entry in @entries { entry.pace.fits(@schedule.slot_count) }
 
 // What a block is made from. The lists are indexed by gauge.
 pub spec data Month { schedule: Schedule, max_chain: Size, names: List<Text>, tracks: List<Track> }
@@ -217,7 +216,6 @@ fn parse(version: Version, header: [u8], sections: [u8]) -> Block? {
   var nodes = List<Node>(), entries = List<Entry>(), names = Set<Text>(), rest = sections
   for gauge in 0..gauge_count {
     invariant nodes.size == gauge, entries.size == gauge
-    invariant every entry in entries { entry.pace.fits(schedule.slot_count) }
     invariant every name in names {
       any entry in entries { entry.name == name }
     }

@@ -5,7 +5,7 @@
 must not panic
 
 import ./model { fraction_bits }
-import ./pace { Pace }
+import ./pace { Pace, Stride }
 import ./track { Track }
 
 const one = 1 << fraction_bits
@@ -42,10 +42,15 @@ pub spec fn movement(leader: Track, delay: Int, pace: Pace, number: Int) -> Int?
   opaque
 
   claim if result is some(moved) { moved.abs() <= max_movement }
+  claim (result is not none)
+    == (has_level(leader, pace.slot(number) - delay)
+      and has_level(leader, pace.slot(number) - delay - pace.stride))
 
   end = pace.slot(number) - delay
   distance(exact_level(leader, end - pace.stride), exact_level(leader, end))
 }
+
+pub spec fn has_level(leader: Track, at: Int) -> Bool { exact_level(leader, at) is not none }
 
 inline fn distance(start: Level?, end: Level?) -> Int? {
   (from, to) = (try start, try end)
@@ -61,7 +66,15 @@ inline fn level(readings: [i32?], pace: Pace, at: Int, leader: ProofOnly<Track>)
   reading = try try readings.get(number)
   if since == 0 { return Level { reading, beyond: 0 } }
   change = (try try readings.get(number + 1)) -% reading
-  Level { reading, beyond: (Int(change) * one).mul_div(since, pace.stride, :floor) else never }
+  Level { reading, beyond: share(change, since, pace.stride) }
+}
+
+// Returns how much of a change has happened after some of its slots, in 64ths.
+inline fn share(change: i32, since: Int, stride: Stride) -> Int {
+  require 0 <= since < stride
+  claim result == exact_share(change, since, stride), -max_change <= result <= max_change
+
+  (Int(change) * one).mul_div(since, stride, :floor) else never
 }
 
 spec fn exact_level(leader: Track, at: Int) -> Level? {
@@ -71,5 +84,15 @@ spec fn exact_level(leader: Track, at: Int) -> Level? {
   reading = try leader.due_reading(number)
   if since == 0 { return Level { reading, beyond: 0 } }
   change = (try leader.due_reading(number + 1)) -% reading
-  Level { reading, beyond: (change * one * since).floor_div(pace.stride) }
+  Level { reading, beyond: exact_share(change, since, pace.stride) }
+}
+
+spec fn exact_share(change: i32, since: Int, stride: Int) -> Int {
+  opaque
+
+  require 0 <= since < stride
+  claim -max_change <= result <= max_change
+  claim result * stride <= change * one * since < (result + 1) * stride
+
+  (change * one * since).floor_div(stride)
 }

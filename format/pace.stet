@@ -64,3 +64,17 @@ pub fn Pace.join(self, due: [i32?], extras: [i32?], slot_count: Size) -> List<i3
   for number, reading in due { readings[@first + number * @stride] = reading }
   readings
 }
+
+// Lists with the same due readings and the same extra ones are the same.
+pub proof fn split_loses_nothing(pace: Pace, a: [i32?], b: [i32?], extras: [i32?]) {
+  require a.size == b.size, pace.has_extras(a, extras), pace.has_extras(b, extras)
+  require every number, reading in pace.due_of(b) { reading == a[pace.slot(number)] }
+  claim a == b
+
+  prove every at in 0..a.size { a[at] == b[at] } by {
+    if pace.is_due(at) {
+      prove at == pace.slot(at / pace.stride), 0 <= at / pace.stride < pace.due_of(b).size
+      prove pace.due_of(b)[at / pace.stride] == b[at]
+    }
+  }
+}

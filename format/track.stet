@@ -91,7 +91,15 @@ pub fn Track.readings(self) -> List<i32?> {
   }
 
   due = @due_readings()
-  if @pace.stride == 1 { due } else { @pace.join(due, @extras, @slot_count) }
+  if @pace.stride == 1 { return due }
+  readings = @pace.join(due, @extras, @slot_count)
+  prove every original: List<i32?> {
+    if @is_of(original) { readings == original }
+  } by {
+    pace.split_loses_nothing(@pace, readings, original, @extras)
+  }
+
+  readings
 }
 
 pub fn Track.due_readings(self) -> List<i32?> {

@@ -56,12 +56,15 @@ fn likely_strides(times: [Size], max_stride: Size) -> List<Stride> {
   require max_stride <= max_slots
   claim every stride in result { stride <= max_stride }
 
-  var counts = Map<Stride, Int>()
+  var counts = Map<Stride, Size>()
   for i in 1..times.size {
+    invariant every stride, _ in counts { stride <= max_stride }
+
     distance = times[i] - times[i - 1]
-    if 2 <= distance <= max_stride { counts.increment(distance) }
+    if 2 <= distance <= max_stride { counts.get_or_insert(distance, 0) += 1 }
   }
 
   commonest = counts.entry_list().sorted_by(entry => (-entry.value, entry.key))
+  prove every entry in commonest { entry.key <= max_stride }
   commonest.first_items(tried_strides).map(entry => entry.key).sorted()
 }

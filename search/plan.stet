@@ -84,16 +84,15 @@ pub fn search(tracks: [Track], slot_count: Size, limits: Limits) -> Network {
     }
 
     var seekers = List.filled_by(tracks.size, gauge => Seeker { gauge, best: alone[gauge] })
-    var signals = parallel.filled_by(tracks.size, gauge => month.signal(gauge, alone[gauge]))
+    prove month.is_valid(), are_seeking(seekers, draft.nodes, month, 0)
+    var signals = month.signals(seekers)
     leaders = Leaders.new(signals, slot_count, month.max_delay)
     for round in 0..limits.max_leaders {
       invariant draft.is_legal(month, round), are_seeking(seekers, draft.nodes, month, round)
       invariant round > 0
         or signals.size == seekers.size and every signal in signals { signal.size == slot_count }
 
-      if round > 0 {
-        signals = parallel.map(seekers, seeker => month.signal(seeker.gauge, seeker.best))
-      }
+      if round > 0 { signals = month.signals(seekers) }
 
       draft.play_round(month, leaders.best_matches(signals), edit seekers, proof_only(round))
       seekers.retain(seeker => seeker.has_gained)
@@ -198,6 +197,13 @@ fn Draft.adopt(edit self, month: Month, seekers: [Seeker], most: ProofOnly<Int>)
     @nodes[seeker.gauge].model = seeker.best.model
     @stakes[seeker.gauge] = 8 * (month.alone[seeker.gauge].size - seeker.best.size)
   }
+}
+
+fn Month.signals(self, seekers: [Seeker]) -> List<List<F32>> {
+  proved require @is_valid(), every seeker in seekers { seeker.is_sound(self, model.max_leaders) }
+  claim result.size == seekers.size, every signal in result { signal.size == @slot_count }
+
+  parallel.filled_by(seekers.size, i => @signal(seekers[i].gauge, seekers[i].best))
 }
 
 // Returns a gauge's surprises, each shared among the slots since the due slot before it. That puts
@@ -340,7 +346,9 @@ fn Seeker.try_candidates(edit self, nodes: ProofOnly<List<Node>>, month: Month) 
     .map(i => @candidates[i])
 
   start = Model { ..@best.model, led: @best.filter() }
+  prove @can_follow(ranked, nodes, month)
   chosen = ranked.first_items(trials).map(candidate => @tuned(candidate, month))
+  prove @can_follow(chosen, nodes, month)
   @has_gained = false
   for candidate in chosen {
     @try_model(Model { ..start, leaders: copy start.leaders + [candidate] }, nodes, month)
@@ -372,6 +380,10 @@ fn Seeker.tuned(self, candidate: Leader, month: Month) -> Leader {
       Leader { ..best, delay: max(best.delay - step, 0) },
       Leader { ..best, delay: min(best.delay + step, month.max_delay) },
     ]
+
+    prove every i in 0..3 {
+      near[i].gauge == candidate.gauge and near[i].delay <= month.max_delay
+    }
 
     savings = fit.screen(@gauge, @best, filter, near, month.tracks, month.samples)
     better = if savings[1] >= savings[2] { 1 } else { 2 }
