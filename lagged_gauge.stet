@@ -123,6 +123,11 @@ pub fn compress(series: Series, options: Options = Options {}) -> List<List<u8>>
     fails InvalidSeries {
   claim succeeds == series.is_valid()
   claim if succeeds { is_compressed(result, series, options.max_chain) }
+  claim if succeeds {
+    every bytes in result {
+      has_paces_within(bytes, series.interval, options.max_pace.micros() / series.interval.micros())
+    }
+  }
 
   times = checked_schedule(series)
   months = times.months()
@@ -250,6 +255,9 @@ pub fn read_gauge(
 pub fn describe(bytes: [u8]) -> Summary fails ReadError {
   claim never panics
   claim terminates
+  claim every written: Month {
+    if block.is_block_of(bytes, written) { succeeds and result.has_paces_of(written) }
+  }
 
   month = open(bytes, 0)
   times = month.schedule
@@ -298,6 +306,11 @@ fn compress_months(
     is_written(result[at], series, first, times, limits.max_chain)
   }
 
+  claim every bytes in result { has_paces_within(bytes, series.interval, max_stride) }
+  claim every at, (first, times) in months {
+    is_no_larger(result[at], without_paces(series, first, times, limits), max_stride)
+  }
+
   parallel.filled_by(
     months.size,
     at => compress_month(series, months[at].0, months[at].1, limits, max_stride),
@@ -314,8 +327,10 @@ fn compress_month(
 ) -> List<u8> {
   proved require series.is_valid(), series.has_part(first, times)
   claim is_written(result, series, first, times, limits.max_chain)
+  claim has_paces_within(result, series.interval, max_stride)
+  claim is_no_larger(result, without_paces(series, first, times, limits), max_stride)
 
-  unpaced = write_month(series, first, times, List.filled(series.gauges.size, Pace {}), limits)
+  unpaced = without_paces(series, first, times, limits)
   found = parallel.map(series.gauges, gauge => {
     paces.find(gauge.readings[first..first + times.slot_count], max_stride)
   })
@@ -323,6 +338,14 @@ fn compress_month(
   if found.all(pace => pace.stride == 1) { return unpaced }
   paced = write_month(series, first, times, found, limits)
   if paced.size <= unpaced.size { paced } else { unpaced }
+}
+
+fn without_paces(series: Series, first: Size, times: Schedule, limits: plan.Limits) -> List<u8> {
+  proved require series.is_valid(), series.has_part(first, times)
+  claim is_written(result, series, first, times, limits.max_chain)
+  claim has_paces_within(result, series.interval, 1)
+
+  write_month(series, first, times, List.filled(series.gauges.size, Pace {}), limits)
 }
 
 fn write_month(
@@ -336,6 +359,11 @@ fn write_month(
   proved require gauge_paces.size == series.gauges.size,
     every pace in gauge_paces { pace.fits(times.slot_count) }
   claim is_written(result, series, first, times, limits.max_chain)
+  claim every max_stride: Size {
+    if every pace in gauge_paces { pace.stride <= max(max_stride, 1) } {
+      has_paces_within(result, series.interval, max_stride)
+    }
+  }
 
   names = series.gauges.map(gauge => gauge.name[..])
   tracks = parallel.filled_by(names.size, at => {

@@ -30,6 +30,43 @@ pub proof fn blocks_keep_the_limit(series: Series, options: Options) {
   }
 }
 
+// No pace of more than one slot is slower than the caller's limit.
+pub proof fn paces_keep_the_limit(series: Series, options: Options) {
+  claim if compress(series, options) returns blocks {
+    every bytes in blocks { describe(bytes).keeps_to(series.interval, options.max_pace) }
+  }
+
+  prove every summary: Summary {
+    every month: Month {
+      if series.interval > 0s
+          and summary.has_paces_of(month)
+          and has_strides_within(
+            month,
+            series.interval,
+            options.max_pace.micros() / series.interval.micros(),
+          ) {
+        summary.keeps_to(series.interval, options.max_pace)
+      }
+    }
+  } by {
+    whole_slots_keep_the_limit(summary, month, options.max_pace)
+  }
+}
+
+spec fn Summary.keeps_to(self, interval: Duration, max_pace: Duration) -> Bool {
+  every gauge in @gauges { gauge.pace == interval or gauge.pace <= max_pace }
+}
+
+// No block is larger than it would be with paces turned off.
+pub proof fn paces_never_cost_bytes(series: Series, options: Options, off: PaceLimit) {
+  require off.micros() < 2 * series.interval.micros()
+  claim if compress(series, options) returns blocks {
+    if compress(series, Options { ..options, max_pace: off }) returns unpaced {
+      blocks.size == unpaced.size and every at, bytes in blocks { bytes.size <= unpaced[at].size }
+    }
+  }
+}
+
 // A block can be read without the others, and gives a stretch of the series, at its true times.
 // `compress` claims that its blocks meet the first condition.
 pub proof fn a_block_is_read_alone(
@@ -102,6 +139,41 @@ spec fn is_written(
       and month.max_chain == max_chain
       and block.is_block_of(bytes, month)
   }
+}
+
+spec fn has_paces_within(bytes: [u8], interval: Duration, max_stride: Int) -> Bool {
+  any month: Month {
+    block.is_block_of(bytes, month) and has_strides_within(month, interval, max_stride)
+  }
+}
+
+spec fn has_strides_within(month: Month, interval: Duration, max_stride: Int) -> Bool {
+  month.schedule.interval == interval
+    and every track in month.tracks { track.pace.stride <= max(max_stride, 1) }
+}
+
+spec fn Summary.has_paces_of(self, month: Month) -> Bool {
+  @gauges.size == month.tracks.size and every at, gauge in @gauges {
+    gauge.pace == month.schedule.interval * month.tracks[at].pace.stride
+  }
+}
+
+proof fn whole_slots_keep_the_limit(summary: Summary, month: Month, max_pace: PaceLimit) {
+  spec interval = month.schedule.interval
+
+  require summary.has_paces_of(month)
+  require has_strides_within(month, interval, max_pace.micros() / interval.micros())
+
+  claim summary.keeps_to(interval, max_pace)
+
+  prove every track in month.tracks {
+    track.pace.stride == 1 or interval.micros() * track.pace.stride <= max_pace.micros()
+  }
+}
+
+// With paces turned off, it's the very same block.
+spec fn is_no_larger(bytes: [u8], unpaced: [u8], max_stride: Int) -> Bool {
+  bytes.size <= unpaced.size and (max_stride >= 2 or bytes == unpaced)
 }
 
 // The number of a part's first slot, or of the slot after the last part.
