@@ -118,6 +118,7 @@ proof fn moves_unless_missing(
   claim section.has_moved(leader, follower, tracks, at)
     == not is_missing(readings, source.pace, leader.delay, follower, at)
 
+  // A movement needs a level at each of its ends.
   end = follower.slot(at) - leader.delay
   level_needs_due_readings(source, readings, end)
   level_needs_due_readings(source, readings, end - follower.stride)
@@ -127,9 +128,9 @@ proof fn level_needs_due_readings(track: Track, readings: [i32?], slot: Int) {
   require track.is_of(readings)
   claim movement.has_level(track, slot) == not lacks_level(readings, track.pace, slot)
 
+  // These are the due slots on either side.
   if slot >= track.pace.first {
     number = (slot - track.pace.first) / track.pace.stride
-    prove track.pace.slot(number) == slot - (slot - track.pace.first).floor_mod(track.pace.stride)
     due_slot_is_read(track, readings, number)
     due_slot_is_read(track, readings, number + 1)
   }

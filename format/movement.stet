@@ -27,7 +27,6 @@ pub fn movements(leader: Track, delay: Size, follower: Track) -> List<Int?> {
   var found = List<Int?>.filled(follower.slots.size, none), before: Level? = none
   for number in 0..found.size {
     invariant before == exact_level(leader, follower.pace.slot(number - 1) - delay)
-    invariant every k in 0..number { found[k] == movement(leader, delay, follower.pace, k) }
 
     at = follower.pace.first + number * follower.pace.stride - delay
     now = level(readings, leader.pace, at, proof_only(leader))

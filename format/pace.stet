@@ -74,7 +74,6 @@ pub proof fn split_loses_nothing(pace: Pace, a: [i32?], b: [i32?], extras: [i32?
   prove every at in 0..a.size { a[at] == b[at] } by {
     if pace.is_due(at) {
       prove at == pace.slot(at / pace.stride), 0 <= at / pace.stride < pace.due_of(b).size
-      prove pace.due_of(b)[at / pace.stride] == b[at]
     }
   }
 }

@@ -48,8 +48,6 @@ pub proof fn paces_keep_the_limit(series: Series, options: Options) {
         summary.keeps_to(series.interval, options.max_pace)
       }
     }
-  } by {
-    whole_slots_keep_the_limit(summary, month, options.max_pace)
   }
 }
 
@@ -155,19 +153,6 @@ spec fn has_strides_within(month: Month, interval: Duration, max_stride: Int) ->
 spec fn Summary.has_paces_of(self, month: Month) -> Bool {
   @gauges.size == month.tracks.size and every at, gauge in @gauges {
     gauge.pace == month.schedule.interval * month.tracks[at].pace.stride
-  }
-}
-
-proof fn whole_slots_keep_the_limit(summary: Summary, month: Month, max_pace: PaceLimit) {
-  spec interval = month.schedule.interval
-
-  require summary.has_paces_of(month)
-  require has_strides_within(month, interval, max_pace.micros() / interval.micros())
-
-  claim summary.keeps_to(interval, max_pace)
-
-  prove every track in month.tracks {
-    track.pace.stride == 1 or interval.micros() * track.pace.stride <= max_pace.micros()
   }
 }
 

@@ -65,6 +65,5 @@ fn likely_strides(times: [Size], max_stride: Size) -> List<Stride> {
   }
 
   commonest = counts.entry_list().sorted_by(entry => (-entry.value, entry.key))
-  prove every entry in commonest { entry.key <= max_stride }
   commonest.first_items(tried_strides).map(entry => entry.key).sorted()
 }

@@ -372,18 +372,12 @@ fn Seeker.tuned(self, candidate: Leader, month: Month) -> Leader {
   filter = if its >= own { Filter {} } else { @best.filter() }
   var best = candidate, step = max(own, its) / 2
   for _ in 0..max_tuning_steps {
-    invariant best.gauge == candidate.gauge, best.delay <= month.max_delay
-
     if step == 0 { break }
     near: List<Leader> = [
       best,
       Leader { ..best, delay: max(best.delay - step, 0) },
       Leader { ..best, delay: min(best.delay + step, month.max_delay) },
     ]
-
-    prove every i in 0..3 {
-      near[i].gauge == candidate.gauge and near[i].delay <= month.max_delay
-    }
 
     savings = fit.screen(@gauge, @best, filter, near, month.tracks, month.samples)
     better = if savings[1] >= savings[2] { 1 } else { 2 }

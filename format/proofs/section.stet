@@ -437,8 +437,6 @@ pub proof fn same_encoding(written: Model, track: Track, tracks: [Track], others
     prove a == b
   }
 
-  unfold part_bytes(written.stored(), track, others)
-  unfold part_bytes(written, track, tracks)
   unfold encoding(written.stored(), track, others)
   unfold encoding(written, track, tracks)
 }
