@@ -56,14 +56,16 @@ fn likely_strides(times: [Size], max_stride: Size) -> List<Stride> {
   require max_stride <= max_slots
   claim every stride in result { stride <= max_stride }
 
-  var counts = Map<Stride, Size>()
+  var counts = List.filled(max_stride + 1, Size(0))
   for i in 1..times.size {
-    invariant every stride, _ in counts { stride <= max_stride }
-
     distance = times[i] - times[i - 1]
-    if 2 <= distance <= max_stride { counts.get_or_insert(distance, 0) += 1 }
+    if 2 <= distance <= max_stride { counts[distance] += 1 }
   }
 
-  commonest = counts.entry_list().sorted_by(entry => (-entry.value, entry.key))
-  commonest.first_items(tried_strides).map(entry => entry.key).sorted()
+  var seen = List<Stride>()
+  for stride in 2..counts.size {
+    if counts[stride] > 0 { seen.push(stride) }
+  }
+
+  seen.sorted_by(stride => -counts[stride]).first_items(tried_strides).sorted()
 }
