@@ -1,4 +1,5 @@
-// Compresses a wide dam, and a long record at one minute. bench/ runs larger ones, optimized.
+// Compresses a wide dam, a long record at one minute, and dams with slower paces. bench/ runs
+// larger ones, optimized.
 
 import lagged_gauge { Gauge, Options, Series }
 import ../demo/dam
@@ -12,6 +13,19 @@ fn main() {
 
   _ = checked_size(dam.simulate(gauge_count: 12, days: 31, interval: 1m), Options {})
   check_hourly_readings()
+  check_mixed_paces()
+}
+
+fn check_mixed_paces() {
+  var mixed = dam.simulate(gauge_count: 40, days: 59, interval: 15m)
+  dam.mix_paces(edit mixed)
+  paced = checked_size(mixed, Options {})
+  for options in [Options { max_pace: 0s }, Options { max_chain: 0 }] {
+    without = checked_size(mixed, options)
+    if paced * 4 > without * 3 {
+      panic("paces and leaders together should save 25%, but {without} bytes became {paced}")
+    }
+  }
 }
 
 // Hourly readings should cost about the same on a schedule of 15 minutes as on one of an hour.
