@@ -1,8 +1,8 @@
 # lagged_gauge
 A lossless compressor for dam instruments. Pressure gauges follow the pond and one another, often
-hours late. For each month, this package finds each gauge's leaders and delays, fits small integer
-weights, and stores only what they fail to predict. One gauge can be read back by decoding only the
-gauges that it depends on.
+hours late. For each month, this package finds each gauge's pace, leaders and delays, fits small
+integer weights, and stores only what they fail to predict. One gauge can be read back by decoding
+only the gauges that it depends on.
 
 ## Using it
 Add it to a Stet program with `stet add PATH/TO/THIS/FOLDER dams/lagged_gauge`.
@@ -33,7 +33,7 @@ fn main() {
 | `compress(series, options)` | Returns a block of bytes for each calendar month, in UTC. |
 | `decompress(blocks)` | Returns the whole series, from one block or from consecutive ones. |
 | `read_gauge(blocks, name)` | Returns one gauge, and decodes only what that one depends on. |
-| `describe(block)` | Lists each gauge's leaders, delays, weights and size. The leaders' names are borrowed from the block. |
+| `describe(block)` | Lists each gauge's pace, first due time, leaders, delays, weights and size. The leaders' names are borrowed from the block. |
 | `dependencies(block, name)` | Names the other gauges that `read_gauge` would decode. |
 
 | Option | Default | Meaning |
@@ -41,6 +41,13 @@ fn main() {
 | `max_chain` | 3 | The most links in a chain of dependencies. With 0, there are no leaders. |
 | `max_delay` | 48h | The longest delay to look for. |
 | `max_leaders` | 4 | The most leaders for one gauge, up to 8. Each delay of a leader counts as one. |
+| `max_pace` | 24h | The slowest pace to look for, rounded down to whole slots. Under two slots turns paces off. |
+
+Loggers needn't keep step. Put the whole dam in one series, with an interval that fits every reading's
+time, and leave a gap wherever a gauge wasn't read. A gauge's *pace* is the time between the readings
+that are due from it. Any gauge can lead any other, whatever their paces, and a slower leader is taken
+to move in a straight line between its readings. A reading that wasn't due, such as a check by hand,
+comes back like any other.
 
 A few bytes can stand for a month of gaps, so pass `max_readings` to `decompress` and `read_gauge` if
 the blocks come from someone else. [FORMAT.md](FORMAT.md) describes a block's bytes.
@@ -59,21 +66,32 @@ dam's readings have been tried.
 | 200 | A year at 15 minutes | 4.1 | 6.2 | 1.6 s | 40 ms | 2 ms |
 | 200 | A year at one minute | 3.0 | 3.3 | 22 s | 540 ms | 8 ms |
 | 2,000 | A month at 15 minutes | 4.0 | 6.2 | 6.5 s | 35 ms | 1 ms |
+| 200 | A year at 15 minutes, mixed paces | 5.8 | 7.9 | 2.9 s | 53 ms | 2 ms |
 
     stet build bench/main.stet -o tmp/bench && tmp/bench 200 365 15
+    tmp/bench 200 365 15 mixed
+
+In the dam of mixed paces, the pond is read at every slot, a quarter of the pressure gauges every six
+hours, and the rest hourly, each logger at its own minute. The search's time goes by slots and not by
+readings. A month with a slower pace is also compressed without paces, and the smaller block is kept.
 
 The search compares every pair of gauges at every delay, so its time and memory grow with the square
 of the number of gauges. It's greedy: a leader is kept only if it saves bytes, but some other choice
 might save more. Leaders help least where a gauge's own noise is most of what changes between readings,
 where a leader has many spikes, or where its steady drift is far larger than its other changes.
+If a delay is shorter than the leader's pace, the search may link the two the other way, or not at all.
 
 ## What's proved
 These hold for every input, unless memory runs out. They rest on the claims of Stet's own libraries.
 
-- **Every reading and gap comes back.** Whatever blocks `compress` returns, `decompress` gives that
-  very series, and `read_gauge` gives any one of its gauges, if `max_readings` allows for the whole
-  series. A block that's read alone gives a stretch of the series, at its true times. The proof runs
-  from the public calls down to the bits (proofs/lagged_gauge.stet).
+- **Every reading and gap comes back,** in its own slot, whether or not it was due. Whatever blocks
+  `compress` returns, `decompress` gives that very series, and `read_gauge` gives any one of its
+  gauges, if `max_readings` allows for the whole series. A block that's read alone gives a stretch of
+  the series, at its true times. The proof runs from the public calls down to the bits
+  (proofs/lagged_gauge.stet).
+- **No block is larger than it would be with paces turned off,** and the other options the same.
+- **Paces keep the caller's limit.** In each block from `compress`, every pace that `describe` reports
+  is one slot, or at most `max_pace`. That the right paces are found is only tested.
 - **Chains keep the caller's limit.** Each block from `compress` opens, and has the caller's
   `max_chain`. In any block that opens, no gauge depends on itself, and no chain is longer than the
   block's limit (proved.stet).
@@ -81,9 +99,10 @@ These hold for every input, unless memory runs out. They rest on the claims of S
   Damage to any other gauge's readings doesn't stop it. That's proved of the step that reads a gauge
   from one block, which is the only way that `read_gauge` decodes. That it takes this step for no
   other gauge is only tested.
-- **A missing leader leaves the gauge's own past.** Where a leader lacks its reading at the delay, or
-  the one before that, the error that's stored is the one for a gauge with no leaders and the same
-  own filter. Where every leader has both, the leaders are used (proved.stet).
+- **A missing leader leaves the gauge's own past.** Where a leader lacks a due reading that the
+  prediction needs, as NOTES.md lists them, the error that's stored is the one for a gauge with no
+  leaders, at the same pace and with the same own filter. Where no leader lacks one, and the gauge has
+  its own last due reading, the leaders are used. That holds for any paces (proved.stet).
 - **No bytes can make a reader panic or run forever.** That covers `decompress`, `read_gauge`,
   `describe` and `dependencies`. How much time and memory they take is only tested.
 - **A header is refused unless its checksum matches, and so are the readings of each gauge that's
@@ -93,22 +112,26 @@ These hold for every input, unless memory runs out. They rest on the claims of S
   leaders. Its one possible panic is an overflow in search/levels.stet, which by our reckoning would
   take a billion gauges.
 - **A schedule is cut at the ends of calendar months,** and elsewhere only where a block is full.
-- **No sum in a prediction wraps,** apart from the 32-bit result, which FORMAT.md says does.
+- **No sum in a prediction wraps,** apart from the 32-bit result and the differences between
+  readings, which FORMAT.md says do.
 
-A program that adds the package redoes some of these proofs, which takes a minute or two the first
+A program that adds the package redoes some of these proofs, which takes a few minutes the first
 time. slow/import.sh checks that they pass there. It also checks that Stet finds no loop in `compress`
 that may run forever, which no claim says.
 
 ## What's only tested
 - The bytes are those of FORMAT.md, and saved blocks stay readable. The proofs show that the writer
   and the reader agree with each other, so a change to both could pass them. tests/ has a slow reader
-  that's written from FORMAT.md, and a saved block. The reader is tried on generated dams over several
-  months, with spikes, outages and the extremes of 32 bits.
+  that's written from FORMAT.md, and a saved block in each version. The reader is tried on generated
+  dams over several months, with mixed paces, extra readings, spikes, outages and the extremes of 32
+  bits. It's what checks the straight line between a slower leader's readings.
 - `compress` makes one block for each month, which is the same without the months around it.
-- Planted leaders, delays and weights are found, and leaders never make a block larger.
+- Planted paces, leaders, delays and weights are found, despite a few extra or missed readings, and
+  leaders never make a block larger.
+- Dropouts don't give a gauge a slower pace, and a month with no slower pace is written in version 1.
 - `max_delay`, `max_leaders` and `max_readings` are kept. The search and the count are proved to keep
   the limits that they're given, but passing them the right numbers is only tested.
-- `describe` and `dependencies` report what a block holds.
+- `describe` and `dependencies` report what a block holds. Of that, only the paces are proved.
 - A reader's time and memory are in proportion to the header, apart from the readings that it decodes.
   That's tried on forged headers with long chains, many followers and long names.
 - Damage changes a checksum. Every single flipped bit of a sample block is tried. A CRC-32 misses
