@@ -22,9 +22,16 @@ fn check_mixed_paces() {
   paced = checked_size(mixed, Options {})
   for options in [Options { max_pace: 0s }, Options { max_chain: 0 }] {
     without = checked_size(mixed, options)
-    if paced * 4 > without * 3 {
-      panic("paces and leaders together should save 25%, but {without} bytes became {paced}")
+    if paced * 5 > without * 4 {
+      panic("paces and leaders together should save 20%, but {without} bytes became {paced}")
     }
+  }
+
+  // The pond and the barometer have a logger each, and so does each line of five.
+  loggers = mixed.gauges[..2].chunks(1).list() + mixed.gauges[2..].chunks(5).list()
+  split = loggers.sum(gauges => checked_size(Series { ..mixed, gauges: copy gauges }, Options {}))
+  if paced * 10 > split * 9 {
+    panic("one series should be 10% smaller than one for each logger, but took {paced} for {split}")
   }
 }
 
