@@ -22,8 +22,9 @@
 
 ## Other rules that a user would notice
 - A gauge's pace is the one, within `max_pace`, at which the most readings come one pace after
-  another. A tie goes to the faster. A pace of more than one slot needs at least two such readings,
-  and a quarter of all the gauge's.
+  another. One slot is tried, and the three commonest longer distances between its readings. A tie
+  goes to the faster. A pace of more than one slot needs at least two such readings, and a quarter of
+  all the gauge's.
 - A pace's first due slot is within one pace of the block's start, whether or not it has a reading.
 - If paces would make a month's block larger, every gauge in it has a pace of one slot.
 - A leader is taken to move in a straight line from each due reading to the next. Its extra readings
