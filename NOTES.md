@@ -1,9 +1,7 @@
 # Notes
 
 ## Open questions about the spec
-- **What if a logger is reprogrammed in the middle of a month?** A gauge has one pace for the month.
-  Here it's the one that suits the most readings, and the others are kept as extra readings, which
-  neither lead nor follow.
+None.
 
 ## Rules that must always hold
 1. Every reading and every gap comes back exactly, in its own slot, however unusual a spike is, and
@@ -16,9 +14,12 @@
 6. Each month is fitted by itself, paces too, and its block can be read without any other.
 7. A damaged block is refused. It doesn't give wrong readings or crash the reader.
 8. A reader's time and memory are in proportion to the blocks' size and the slots that it decodes,
-   whoever wrote the blocks.
+   whoever wrote the blocks. The gaps that it returns where a block lacks a gauge count as decoded.
 9. No block is larger than it would be with paces turned off.
 10. No pace of more than one slot is slower than the caller's limit.
+11. When blocks are read together, every stored reading comes back under its own gauge's name, at its
+    own time, and every other slot is a gap. Blocks may have different gauges, in any order.
+12. An archive that could be read before gives the same answer, under the same `max_readings`.
 
 ## Other rules that a user would notice
 - A gauge's pace is the one, within `max_pace`, at which the most readings come one pace after
@@ -39,13 +40,15 @@
 - A delay may be 0, and is a whole number of the series' slots, whatever the paces. `max_delay` is
   rounded down to one.
 - `max_readings` has no default, so that no honest archive is refused. It counts every slot, due or
-  not. Unless the caller sets it, a forged block of about 40 bytes can ask for over 16 GB.
+  not, and a gauge's gaps in a block that lacks it. Unless the caller sets it, a forged block of
+  about 40 bytes can ask for over 16 GB.
 - `compress` refuses gauges with the same name or different lengths, an interval that isn't
   positive, and slots outside the years 0 to 9999.
 - A series with no slots gets one block. A month with 2^31 slots or more gets several.
 - Blocks are only joined if each starts where the one before it ends, at the same interval.
-  `decompress` also needs the same gauges in the same order, but `read_gauge` doesn't. Their paces
-  and their versions of the format may differ.
+  Their gauges, their paces and their versions of the format may differ.
+- A block with no slots still adds its gauges to an archive.
+- Blocks that don't join are refused as such, even if none of them has the gauge that was asked for.
 - `read_gauge` doesn't notice damage to the readings of a gauge that it doesn't need, and `describe`
   and `dependencies` need none. All three refuse a block whose header is damaged, or that's been cut
   short.

@@ -49,6 +49,10 @@ that are due from it. Any gauge can lead any other, whatever their paces, and a 
 to move in a straight line between its readings. A reading that wasn't due, such as a check by hand,
 comes back like any other.
 
+A gauge keeps one pace for a month, even if its logger is reprogrammed partway through. It's the pace
+that suits the most readings. The others still come back exactly, but they neither lead nor follow, so
+they take more bytes.
+
 A few bytes can stand for a month of gaps, so pass `max_readings` to `decompress` and `read_gauge` if
 the blocks come from someone else. [FORMAT.md](FORMAT.md) describes a block's bytes.
 
