@@ -101,7 +101,7 @@ pub type ReadError =
   | damaged(Size, Damage)
   | not_consecutive(Size)
   | different_gauges(Size)
-  | no_such_gauge(Size, Text)
+  | no_such_gauge(Text)
   | too_large
 
 ReadError is Shown {
@@ -111,7 +111,7 @@ ReadError is Shown {
       :damaged(at, damage) => "block {at}: {damage}"
       :not_consecutive(at) => "block {at} doesn't carry on the schedule of the one before it"
       :different_gauges(at) => "block {at} doesn't have the same gauges as the first"
-      :no_such_gauge(at, name) => "block {at} has no gauge named {name}"
+      :no_such_gauge(name) => "there's no gauge named {name}"
       :too_large => "the blocks have more slots to decode than max_readings allows"
     }
   }
@@ -202,7 +202,7 @@ pub fn decompress(blocks: [List<u8>], max_readings: Size = system.default_decode
   Series { start: months[0].schedule.start, interval: months[0].schedule.interval, gauges }
 }
 
-// Returns one gauge from consecutive blocks, whose other gauges may differ. It doesn't look at the
+// Returns one gauge from consecutive blocks, with gaps in any that lack it. It doesn't look at the
 // readings of a gauge that this one doesn't depend on, so those may even be damaged.
 pub fn read_gauge(
   blocks: [List<u8>],
@@ -224,9 +224,14 @@ pub fn read_gauge(
   claim never uses section.decode except [Block.read_one]
 
   months = open_consecutive(blocks)
-  positions = find_everywhere(months, name)
-  gauge_counts =
-    List<Size>.filled_by(months.size, at => months[at].network.needed_for(positions[at]).size)
+  positions = months.map(month => month.find(name))
+  if positions.all(position => position is none) { fail :no_such_gauge(name) }
+
+  // Where a block lacks the gauge, its gaps take as much memory as one gauge's readings.
+  gauge_counts = List<Size>.filled_by(months.size, at => {
+    if positions[at] is some(gauge) { months[at].network.needed_for(gauge).size } else { 1 }
+  })
+
   prove every archive: Archive {
     if archive.is_opened_as(months) and archive.fits(max_readings) {
       readings_in(months, gauge_counts, months.size) <= max_readings
@@ -288,7 +293,7 @@ pub fn dependencies(bytes: [u8], name: Str) -> List<Text> fails ReadError {
   claim terminates
 
   month = open(bytes, 0)
-  needed = month.network.needed_for(find_gauge(month, 0, name))
+  needed = month.network.needed_for(month.find(name) else fail :no_such_gauge(name))
   needed[1..].map(gauge => "{month.entries[gauge].name}")
 }
 
@@ -452,16 +457,18 @@ fn try_all_gauges(month: Block) -> Attempt<List<List<i32?>>> {
   :done(month.read_all() catch damage { return :failed(damage) })
 }
 
-fn try_one_gauge(month: Block, gauge: Size) -> Attempt<List<i32?>> {
-  require gauge < month.entries.size
+// The position is none if the month lacks the gauge.
+fn try_one_gauge(month: Block, position: Size?) -> Attempt<List<i32?>> {
+  require if position is some(gauge) { gauge < month.entries.size }
   claim every archive: Archive {
     every at in 0..archive.parts.size {
-      if archive.has_block(at, month) {
+      if archive.has_block(at, month) and position is some(gauge) {
         result is :done(readings) and readings == archive.part(at, gauge)
       }
     }
   }
 
+  gauge = position else return :done(List.filled(month.schedule.slot_count, none))
   :done(month.read_one(gauge) catch damage { return :failed(damage) })
 }
 
@@ -505,35 +512,6 @@ fn joined(months: [List<List<i32?>>], gauge: Size, slot_count: Size) -> List<i32
   readings.reserve(slot_count)
   for month in months { readings.extend(month[gauge]) }
   readings
-}
-
-// Returns the gauge's position in each month.
-fn find_everywhere(months: [Block], name: Str) -> List<Size> fails ReadError {
-  claim if succeeds {
-    result.size == months.size and every at, month in months { result[at] < month.entries.size }
-  }
-
-  claim every archive: Archive {
-    every gauge, original in archive.series.gauges {
-      if archive.is_opened_as(months) and original.name == name {
-        succeeds and every position in result { position == gauge }
-      }
-    }
-  }
-
-  var positions = List<Size>()
-  for at, month in months { positions.push(find_gauge(month, at, name)) }
-
-  positions
-}
-
-fn find_gauge(month: Block, at: Size, name: Str) -> Size fails ReadError {
-  claim succeeds == (month.find(name) is not none)
-  claim if succeeds {
-    result < month.entries.size and month.entries[result].name == name
-  }
-
-  month.find(name) else fail :no_such_gauge(at, name)
 }
 
 // Returns how many slots would be decoded, given how many gauges would be in each month.

@@ -67,7 +67,8 @@ test "one gauge can be read across a month in which another was installed" {
     + compress(daily(new_year + 24h * 31, ["weir", "toe"], 28))
 
   expect read_gauge(blocks, "toe").readings.size == 59
-  expect read_gauge(blocks, "weir") fails :no_such_gauge(0, "weir")
+  expect read_gauge(blocks, "weir").readings
+    == List<i32?>.filled(31, none) + read_gauge(blocks[1..], "weir").readings
   expect decompress(blocks) fails :different_gauges(1)
 }
 

@@ -1,0 +1,80 @@
+// Reads across months whose gauges differ.
+
+import lagged_gauge { Gauge, History, ReadError, Series }
+
+const new_year = Moment.from_seconds(1_798_761_600)  // This is the start of 2027.
+const ten_days = 24h * 10
+const january_12 = new_year + 24h * 11
+const february_1 = new_year + 24h * 31
+const march_3 = new_year + 24h * 61
+
+fn gauge(name: Text, readings: List<i32?>) -> Gauge { Gauge { name, readings } }
+
+fn series_from(start: Moment, gauges: List<Gauge>) -> Series {
+  Series { start, interval: ten_days, gauges }
+}
+
+fn january() -> List<List<u8>> {
+  lagged_gauge.compress(series_from(january_12, [
+    gauge("pond", [10, 11]),
+    gauge("toe", [20, none]),
+  ]))
+}
+
+fn february() -> List<List<u8>> {
+  gauges = [gauge("crest", [30, 31, 32]), gauge("pond", [12, 13, 14])]
+  lagged_gauge.compress(series_from(february_1, gauges))
+}
+
+fn march() -> List<List<u8>> {
+  gauges = [gauge("weir", [40, 41]), gauge("toe", [25, 26]), gauge("crest", [33, -2_147_483_648])]
+  lagged_gauge.compress(series_from(march_3, gauges))
+}
+
+fn quarter() -> List<List<u8>> { january() + february() + march() }
+
+fn quarter_gauges() -> List<Gauge> {
+  [
+    gauge("pond", [10, 11, 12, 13, 14, none, none]),
+    gauge("toe", [20, none, none, none, none, 25, 26]),
+    gauge("crest", [none, none, 30, 31, 32, 33, -2_147_483_648]),
+    gauge("weir", [none, none, none, none, none, 40, 41]),
+  ]
+}
+
+test "one gauge runs from the first block's start to the last one's end" {
+  for expected in quarter_gauges() {
+    expect lagged_gauge.read_gauge(quarter(), expected.name)
+      == History { start: january_12, interval: ten_days, readings: expected.readings }
+  }
+}
+
+test "a gauge is unknown if none of the blocks has its exact name" {
+  expect lagged_gauge.read_gauge(quarter(), "Toe") fails :no_such_gauge("Toe")
+  expect lagged_gauge.read_gauge(january() + february(), "weir") fails :no_such_gauge("weir")
+  expect "{ReadError.no_such_gauge("weir")}" == "there's no gauge named weir"
+}
+
+test "a block only knows its own gauges" {
+  expect lagged_gauge.dependencies(january()[0], "crest") fails :no_such_gauge("crest")
+  expect lagged_gauge.describe(january()[0]).gauges.map(each => each.name) == ["pond", "toe"]
+}
+
+test "a missing month isn't taken for gaps" {
+  blocks = january() + march()
+  expect lagged_gauge.decompress(blocks) fails :not_consecutive(1)
+  expect lagged_gauge.read_gauge(blocks, each("weir", "Toe")) fails :not_consecutive(1)
+}
+
+test "max_readings counts one gauge's gaps in the blocks that lack it" {
+  expect lagged_gauge.read_gauge(quarter(), "weir", max_readings: 7) succeeds
+  expect lagged_gauge.read_gauge(quarter(), "weir", max_readings: 6) fails :too_large
+}
+
+test "a block that lacks the gauge needs a sound header, but not sound readings" {
+  var blocks = quarter()
+  blocks[0][blocks[0].size - 1] ^= 1
+  expect lagged_gauge.read_gauge(blocks, "weir").readings == quarter_gauges()[3].readings
+  blocks[1][10] ^= 1
+  expect lagged_gauge.read_gauge(blocks, "weir") fails :damaged(1, :bad_header)
+}
