@@ -100,7 +100,6 @@ pub type ReadError =
   | no_blocks
   | damaged(Size, Damage)
   | not_consecutive(Size)
-  | different_gauges(Size)
   | no_such_gauge(Text)
   | too_large
 
@@ -110,7 +109,6 @@ ReadError is Shown {
       :no_blocks => "there are no blocks to read"
       :damaged(at, damage) => "block {at}: {damage}"
       :not_consecutive(at) => "block {at} doesn't carry on the schedule of the one before it"
-      :different_gauges(at) => "block {at} doesn't have the same gauges as the first"
       :no_such_gauge(name) => "there's no gauge named {name}"
       :too_large => "the blocks have more slots to decode than max_readings allows"
     }
@@ -144,10 +142,11 @@ pub fn compress(series: Series, options: Options = Options {}) -> List<List<u8>>
   blocks
 }
 
-// Returns the series in one block, or in several consecutive ones that have the same gauges.
+// Returns the series in one block, or in several consecutive ones. It has each gauge that's in any
+// of them, in the order that they first appear, with gaps in the blocks that lack it.
 //
 // A few bytes can stand for a month of gaps, so set `max_readings` if the blocks come from someone
-// else. It limits the slots of all the gauges that would be decoded.
+// else. It limits the slots of all the gauges that would be returned.
 pub fn decompress(blocks: [List<u8>], max_readings: Size = system.default_decode_limit) -> Series
     fails ReadError {
   claim never panics
@@ -160,44 +159,13 @@ pub fn decompress(blocks: [List<u8>], max_readings: Size = system.default_decode
   }
 
   months = open_consecutive(blocks)
-  names = months[0].entries.map(entry => entry.name)
-  prove every archive: Archive {
-    if archive.is_opened_as(months) {
-      every month in months {
-        month.entries.map(entry => entry.name) == archive.series.names()
-      }
-    }
-  }
-
-  for at, month in months {
-    invariant every k in 0..at { months[k].entries.map(entry => entry.name) == names }
-
-    if month.entries.map(entry => entry.name) != names { fail :different_gauges(at) }
-  }
-
-  gauge_counts = List<Size>.filled(months.size, names.size)
-  prove every archive: Archive {
-    if archive.is_opened_as(months) and archive.fits(max_readings) {
-      readings_in(months, gauge_counts, months.size) <= max_readings
-    }
-  } by {
-    readings_are_bounded(archive, months, gauge_counts, months.size)
-  }
-
-  reading_count = count_readings(months, gauge_counts, max_readings)
+  places = find_places(months)
+  reading_count = count_readings(months, List<Size>.filled(months.size, places.size), max_readings)
   decoded = results(parallel.map(months, month => try_all_gauges(month)))
-  prove every at, month in decoded {
-    month.size == months[at].entries.size and month.size == names.size
-  }
-
-  gauges = join_gauges(names, decoded, reading_count)
-  prove every archive: Archive {
-    every at, gauge in gauges {
-      if archive.is_opened_as(months) { gauge.readings == archive.readings(at) }
-    }
-  } by {
-    months_join(archive, at, decoded)
-  }
+  gauges = parallel.filled_by(places.size, at => Gauge {
+    name: places.key_at(at),
+    readings: joined(months, decoded, places.value_at(at), reading_count / places.size),
+  })
 
   Series { start: months[0].schedule.start, interval: months[0].schedule.interval, gauges }
 }
@@ -491,26 +459,38 @@ fn results<T: Owned>(take attempts: List<Attempt<T>>) -> List<T> fails ReadError
   values
 }
 
-fn join_gauges(names: [Str], months: [List<List<i32?>>], reading_count: Size) -> List<Gauge> {
-  proved require every month in months { month.size == names.size }
-  claim result.size == names.size
-  claim every at, gauge in result {
-    gauge.name == names[at] and gauge.readings == months.flat_map(month => month[at])
+// Where some of a gauge's readings are: a month's position, and the gauge's in that month.
+data Place { month: Size, gauge: Size }
+
+// Lists each gauge's places by its name. Looking for every gauge in every month would take far
+// longer, if there were many blocks with no slots.
+fn find_places(months: [Block]) -> Map<Text, List<Place>> {
+  var places = Map<Text, List<Place>>()
+  for at, month in months {
+    for gauge, entry in month.entries {
+      places.get_or_insert(entry.name, []).push(Place { month: at, gauge })
+    }
   }
 
-  parallel.filled_by(names.size, gauge => {
-    Gauge { name: names[gauge], readings: joined(months, gauge, reading_count / names.size) }
-  })
+  places
 }
 
-// Returns one gauge's readings from every month.
-fn joined(months: [List<List<i32?>>], gauge: Size, slot_count: Size) -> List<i32?> {
-  proved require every month in months { gauge < month.size }
-  claim result == months.flat_map(month => month[gauge])
-
+// Returns one gauge's readings from each of its places, with gaps everywhere else.
+fn joined(
+  months: [Block],
+  decoded: [List<List<i32?>>],
+  places: [Place],
+  slot_count: Size,
+) -> List<i32?> {
   var readings = List<i32?>()
   readings.reserve(slot_count)
-  for month in months { readings.extend(month[gauge]) }
+  for place in places {
+    times = months[place.month].schedule
+    readings.grow_to((times.start - months[0].schedule.start) / times.interval, none)
+    readings.extend(decoded[place.month][place.gauge])
+  }
+
+  readings.grow_to(slot_count, none)
   readings
 }
 

@@ -69,7 +69,7 @@ test "one gauge can be read across a month in which another was installed" {
   expect read_gauge(blocks, "toe").readings.size == 59
   expect read_gauge(blocks, "weir").readings
     == List<i32?>.filled(31, none) + read_gauge(blocks[1..], "weir").readings
-  expect decompress(blocks) fails :different_gauges(1)
+  expect decompress(blocks).gauges.map(gauge => gauge.name) == ["toe", "weir"]
 }
 
 test "a failure names the damaged block and gauge" {

@@ -42,6 +42,27 @@ fn quarter_gauges() -> List<Gauge> {
   ]
 }
 
+test "an archive has each gauge once, with gaps where a block lacks it" {
+  expect lagged_gauge.decompress(quarter()) == series_from(january_12, quarter_gauges())
+}
+
+test "the first block's gauges come first, and then each later block's new ones" {
+  gauges = [
+    gauge("crest", [30, 31, 32, 33, -2_147_483_648]),
+    gauge("pond", [12, 13, 14, none, none]),
+    gauge("weir", [none, none, none, 40, 41]),
+    gauge("toe", [none, none, none, 25, 26]),
+  ]
+  expect lagged_gauge.decompress(february() + march()) == series_from(february_1, gauges)
+}
+
+test "blocks may list the same gauges in different orders" {
+  swapped = series_from(february_1, [gauge("toe", [21, 22, 23]), gauge("pond", [12, 13, 14])])
+  gauges = [gauge("pond", [10, 11, 12, 13, 14]), gauge("toe", [20, none, 21, 22, 23])]
+  expect lagged_gauge.decompress(january() + lagged_gauge.compress(swapped))
+    == series_from(january_12, gauges)
+}
+
 test "one gauge runs from the first block's start to the last one's end" {
   for expected in quarter_gauges() {
     expect lagged_gauge.read_gauge(quarter(), expected.name)
@@ -64,6 +85,11 @@ test "a missing month isn't taken for gaps" {
   blocks = january() + march()
   expect lagged_gauge.decompress(blocks) fails :not_consecutive(1)
   expect lagged_gauge.read_gauge(blocks, each("weir", "Toe")) fails :not_consecutive(1)
+}
+
+test "max_readings counts every gauge in every block's slots" {
+  expect lagged_gauge.decompress(quarter(), max_readings: 28) succeeds
+  expect lagged_gauge.decompress(quarter(), max_readings: 27) fails :too_large
 }
 
 test "max_readings counts one gauge's gaps in the blocks that lack it" {
