@@ -1,6 +1,7 @@
 // Reads across months whose gauges differ.
 
 import lagged_gauge { Gauge, History, ReadError, Series }
+import random
 
 const new_year = Moment.from_seconds(1_798_761_600)  // This is the start of 2027.
 const ten_days = 24h * 10
@@ -78,7 +79,7 @@ test "a gauge is unknown if none of the blocks has its exact name" {
 
 test "a block only knows its own gauges" {
   expect lagged_gauge.dependencies(january()[0], "crest") fails :no_such_gauge("crest")
-  expect lagged_gauge.describe(january()[0]).gauges.map(each => each.name) == ["pond", "toe"]
+  expect lagged_gauge.describe(january()[0]).gauges.map(listed => listed.name) == ["pond", "toe"]
 }
 
 test "a missing month isn't taken for gaps" {
@@ -103,4 +104,81 @@ test "a block that lacks the gauge needs a sound header, but not sound readings"
   expect lagged_gauge.read_gauge(blocks, "weir").readings == quarter_gauges()[3].readings
   blocks[1][10] ^= 1
   expect lagged_gauge.read_gauge(blocks, "weir") fails :damaged(1, :bad_header)
+}
+
+// A slow model of the ticket's words, which looks each reading up by its name and its time.
+fn lined_up(months: [Series]) -> Series {
+  var names = List<Text>(), stored = Map<(Text, Int), i32?>(), slot_count = 0
+  for month in months {
+    for each_gauge in month.gauges {
+      names.push_unique(each_gauge.name)
+      for slot, reading in each_gauge.readings {
+        stored[(each_gauge.name, (month.start + month.interval * slot).micros())] = reading
+      }
+    }
+
+    slot_count += month.gauges.first()?.readings.size else 0
+  }
+
+  (start, interval) = (months[0].start, months[0].interval)
+  gauges = names.map(name => gauge(name, List<i32?>.filled_by(slot_count, slot => {
+    stored.get((name, (start + interval * slot).micros())) else none
+  })))
+
+  Series { start, interval, gauges }
+}
+
+const known_names: List<Text> = ["pond", "toe", "Toe", "toe ", "", "weir"]
+type GaugeCount = Int where 0 <= it <= 6
+type Shapes = List<(GaugeCount, u8)> where 1 <= it.size <= 6
+
+// Each shape is a count of gauges and of slots. The gauges move together, so that some have
+// leaders, and some are only read in every third slot.
+fn pieces_of(shapes: Shapes, interval: Duration, seed: Int) -> List<Series> {
+  var rng = random.new(seed), names = copy known_names, start = january_12, pieces = List<Series>()
+  for (gauge_count, size) in shapes {
+    slot_count = if gauge_count == 0 { 0 } else { Int(size) % 60 }
+    level = List.filled_by(slot_count, _ => rng.between(-9999, 9999))
+    rng.shuffle(edit names)
+    gauges = names[..gauge_count].map(name => {
+      (stride, offset) = (1 + 2 * rng.below(2), rng.below(1_000_000))
+      gauge(name, List<i32?>.filled_by(slot_count, slot => {
+        if slot % stride != 0 or rng.chance(0.05) { none } else { i32(level[slot] + offset) }
+      }))
+    })
+
+    pieces.push(Series { start, interval, gauges })
+    start += interval * slot_count
+  }
+
+  pieces
+}
+
+test "any gauges can come, go and come back, in any order" (shapes: Shapes, seed: u32) {
+  set_time_limit(120s)
+  pieces = pieces_of(shapes, [1us, 1h, 7h + 1us, 24h][seed % 4], seed)
+  blocks = pieces.flat_map(piece => lagged_gauge.compress(piece))
+  expected = lined_up(pieces)
+  size = expected.gauges.sum(each_gauge => each_gauge.readings.size)
+  expect lagged_gauge.decompress(blocks, max_readings: size) == expected
+  if size > 0 {
+    expect lagged_gauge.decompress(blocks, max_readings: size - 1) fails :too_large
+  }
+
+  for name in known_names {
+    if expected.gauges.first_where(each_gauge => each_gauge.name == name) is some(found) {
+      expect lagged_gauge.read_gauge(blocks, name, max_readings: size)
+        == History { start: expected.start, interval: expected.interval, readings: found.readings }
+    } else {
+      expect lagged_gauge.read_gauge(blocks, name) fails :no_such_gauge(_)
+    }
+  }
+}
+
+test "a block with no slots adds its gauges, and one with no gauges adds nothing" {
+  empty = lagged_gauge.compress(series_from(february_1, [gauge("weir", [])]))
+  bare = lagged_gauge.compress(series_from(january_12, []))
+  found = lagged_gauge.decompress(bare + january() + empty + february())
+  expect found.gauges.map(each_gauge => each_gauge.name) == ["pond", "toe", "weir", "crest"]
+  expect found.gauges[2].readings == [none, none, none, none, none]
 }
