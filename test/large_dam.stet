@@ -1,7 +1,7 @@
-// Compresses a wide dam, a long record at one minute, and dams with slower paces. bench/ runs
-// larger ones, optimized.
+// Compresses a wide dam, a long record at one minute, dams with slower paces, and one whose gauges
+// change. bench/ runs larger ones, optimized.
 
-import lagged_gauge { Gauge, Options, Series }
+import lagged_gauge { Gauge, History, Options, Series }
 import ../demo/dam
 
 fn main() {
@@ -14,6 +14,31 @@ fn main() {
   _ = checked_size(dam.simulate(gauge_count: 12, days: 31, interval: 1m), Options {})
   check_hourly_readings()
   check_mixed_paces()
+  check_changing_gauges()
+}
+
+// January lacks the last ten gauges, and February lacks the pond.
+fn check_changing_gauges() {
+  var series = dam.simulate(gauge_count: 40, days: 90, interval: 15m)
+  dam.mix_paces(edit series)
+  (february, march, april) = (31 * 96, 59 * 96, 90 * 96)
+  blocks = compress_stretch(series, series.gauges[..30], 0, february)
+    + compress_stretch(series, series.gauges[1..], february, march)
+    + compress_stretch(series, series.gauges, march, april)
+  if blocks.size != 3 { panic("three months took {blocks.size} blocks") }
+
+  for edit gauge in series.gauges[30..] { gauge.readings[..february].fill(none) }
+  series.gauges[0].readings[february..march].fill(none)
+  check_comes_back(blocks, series)
+}
+
+// Compresses just these gauges of the series, in just these slots.
+fn compress_stretch(series: Series, gauges: [Gauge], first: Size, end: Size) -> List<List<u8>> {
+  lagged_gauge.compress(Series {
+    start: series.start + series.interval * first,
+    interval: series.interval,
+    gauges: gauges.map(gauge => Gauge { name: gauge.name, readings: gauge.readings[first..end] }),
+  })
 }
 
 fn check_mixed_paces() {
@@ -56,12 +81,16 @@ fn check_hourly_readings() {
 // Returns the compressed size in bytes, once every reading has come back.
 fn checked_size(series: Series, options: Options) -> Int {
   blocks = lagged_gauge.compress(series, options)
+  check_comes_back(blocks, series)
+  blocks.sum(block => block.size)
+}
+
+fn check_comes_back(blocks: [List<u8>], series: Series) {
   if lagged_gauge.decompress(blocks) != series { panic("the series didn't come back") }
   for gauge in series.gauges {
-    if lagged_gauge.read_gauge(blocks, gauge.name).readings != gauge.readings {
+    history = History { start: series.start, interval: series.interval, readings: gauge.readings }
+    if lagged_gauge.read_gauge(blocks, gauge.name) != history {
       panic("{gauge.name} didn't come back")
     }
   }
-
-  blocks.sum(block => block.size)
 }

@@ -3,7 +3,7 @@
 
 import crc
 import cursor
-import lagged_gauge
+import lagged_gauge { Gauge, Series }
 import leb128
 import random
 import tasks
@@ -107,4 +107,27 @@ test "max_readings counts the slots that aren't due" {
   expect lagged_gauge.decompress([block], max_readings: 2000) succeeds
   expect lagged_gauge.decompress([block], max_readings: 1999) fails :too_large
   expect lagged_gauge.read_gauge([block], "1", max_readings: 1999) fails :too_large
+}
+
+// Returns a block that has these gauges and no slots, which a forged block can come after.
+fn empty_block(names: [Text]) -> List<u8> {
+  gauges = names.map(name => Gauge { name, readings: [] })
+  lagged_gauge.compress(Series { start: Moment.epoch(), interval: 1h, gauges })[0]
+}
+
+test "one block's gauges and another's slots are soon found to be over max_readings" {
+  blocks = [empty_block(List.filled_by(100, at => "{at}")), forge([], pace: 50_000_000)]
+  tasks.isolated(limits: tasks.Limits { cpu: :total(100ms), memory: 1 << 20 }, () => {
+    expect lagged_gauge.decompress(blocks, max_readings: 100_000_000) fails :too_large
+    expect lagged_gauge.read_gauge(blocks, "0", max_readings: 1_000_000) fails :too_large
+  })
+}
+
+test "many blocks with no slots, each with a new gauge, are read in proportion to their size" {
+  blocks = List.filled_by(4000, at => empty_block(["{at}"]))
+  size = blocks.sum(block => block.size)
+  tasks.isolated(limits: tasks.Limits { cpu: :total(1us * size / 10), memory: 64 * size }, () => {
+    expect lagged_gauge.decompress(blocks, max_readings: 0).gauges.size == blocks.size
+    expect lagged_gauge.read_gauge(blocks, "3999", max_readings: 0).readings == []
+  })
 }
