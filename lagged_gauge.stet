@@ -7,7 +7,7 @@ pub module
 
 must only panic explicitly
 
-part proofs/lagged_gauge
+part proofs/lagged_gauge, proofs/patchwork
 
 import parallel
 import system
@@ -152,16 +152,40 @@ pub fn decompress(blocks: [List<u8>], max_readings: Size = system.default_decode
   claim never panics
   claim terminates
   claim if succeeds { open_consecutive(blocks) succeeds }
-  claim every archive: Archive {
-    if archive.is_in(blocks) and archive.fits(max_readings) {
-      succeeds and archive.is_read_as(result)
+  claim every work: Patchwork {
+    if work.is_in(blocks) {
+      if work.fits(max_readings) { succeeds and work.is_read_as(result) } else { fails }
     }
   }
 
   months = open_consecutive(blocks)
   places = find_places(months)
-  reading_count = count_readings(months, List<Size>.filled(months.size, places.size), max_readings)
+  gauge_counts = List<Size>.filled(months.size, places.size)
+  prove every work: Patchwork {
+    if work.is_opened_as(months) {
+      readings_in(months, gauge_counts, months.size) == places.size * work.slot_count()
+    }
+  } by {
+    readings_are_bounded(work, months, gauge_counts, places.size, months.size)
+  }
+
+  reading_count = count_readings(months, gauge_counts, max_readings)
   decoded = results(parallel.map(months, month => try_all_gauges(month)))
+  prove every at, month in decoded { month.size == months[at].entries.size }
+  prove every work: Patchwork {
+    if work.is_opened_as(months) { work.is_decoded_as(decoded) }
+  }
+
+  prove every work: Patchwork {
+    every name, found in places {
+      if work.is_opened_as(months) {
+        padded(work.laid_out(found), work.slot_count()) == work.readings(name)
+      }
+    }
+  } by {
+    places_have_the_readings(work, name, months.size)
+  }
+
   gauges = parallel.filled_by(places.size, at => Gauge {
     name: places.key_at(at),
     readings: joined(months, decoded, places.value_at(at), reading_count / places.size),
@@ -180,11 +204,15 @@ pub fn read_gauge(
   claim never panics
   claim terminates
   claim if succeeds { open_consecutive(blocks) succeeds }
-  claim every archive: Archive {
-    every gauge, original in archive.series.gauges {
-      if archive.is_in(blocks) and archive.fits(max_readings) and original.name == name {
-        succeeds and archive.has_history(gauge, result)
-      }
+  claim every work: Patchwork {
+    if work.is_in(blocks) and work.names().has(name) and work.fits(max_readings) {
+      succeeds and work.has_history(name, result)
+    }
+  }
+
+  claim every work: Patchwork {
+    if work.is_in(blocks) {
+      (fails :no_such_gauge(unknown) and unknown == name) == not work.names().has(name)
     }
   }
 
@@ -193,6 +221,20 @@ pub fn read_gauge(
 
   months = open_consecutive(blocks)
   positions = months.map(month => month.find(name))
+  prove every work: Patchwork {
+    if work.is_opened_as(months) {
+      every at, position in positions { position == work.patches[at].position(name) }
+    }
+  }
+
+  prove every work: Patchwork {
+    if work.is_opened_as(months) {
+      work.names().has(name) == any position in positions { position is not none }
+    }
+  } by {
+    names_are_the_patches(work, months.size)
+  }
+
   if positions.all(position => position is none) { fail :no_such_gauge(name) }
 
   // Where a block lacks the gauge, its gaps take as much memory as one gauge's readings.
@@ -200,25 +242,22 @@ pub fn read_gauge(
     if positions[at] is some(gauge) { months[at].network.needed_for(gauge).size } else { 1 }
   })
 
-  prove every archive: Archive {
-    if archive.is_opened_as(months) and archive.fits(max_readings) {
+  prove every work: Patchwork {
+    if work.is_opened_as(months) and work.fits(max_readings) {
       readings_in(months, gauge_counts, months.size) <= max_readings
     }
   } by {
-    readings_are_bounded(archive, months, gauge_counts, months.size)
+    no_patch_is_wider(work)
+    readings_are_bounded(work, months, gauge_counts, work.names().size, months.size)
   }
 
   _ = count_readings(months, gauge_counts, max_readings)
   parts = results(parallel.filled_by(months.size, at => try_one_gauge(months[at], positions[at])))
   readings = parts.flatten()
-  prove every archive: Archive {
-    every gauge, original in archive.series.gauges {
-      if archive.is_opened_as(months) and original.name == name {
-        readings == archive.readings(gauge)
-      }
-    }
+  prove every work: Patchwork {
+    if work.is_opened_as(months) { readings == work.readings(name) }
   } by {
-    parts_join(archive, gauge, parts, months.size)
+    parts_join(work, name, parts, months.size)
   }
 
   History { start: months[0].schedule.start, interval: months[0].schedule.interval, readings }
@@ -383,17 +422,17 @@ fn open_consecutive(blocks: [List<u8>]) -> List<Block> fails ReadError {
     every at in 1..result.size { result[at - 1].schedule.leads_into(result[at].schedule) }
   }
 
-  claim every archive: Archive {
-    if archive.is_in(blocks) { succeeds and archive.is_opened_as(result) }
+  claim every work: Patchwork {
+    if work.is_in(blocks) { succeeds and work.is_opened_as(result) }
   }
 
   if blocks.is_empty() { fail :no_blocks }
   var months = List<Block>()
   for at, bytes in blocks {
     invariant months.size == at
-    invariant every archive: Archive {
-      if archive.is_in(blocks) {
-        every k in 0..at { archive.has_block(k, months[k]) }
+    invariant every work: Patchwork {
+      if work.is_in(blocks) {
+        every k in 0..at { work.patches[k].is_opened_as(months[k]) }
       }
     }
 
@@ -414,12 +453,8 @@ type Attempt<T> = done(T) | failed(Damage)
 
 fn try_all_gauges(month: Block) -> Attempt<List<List<i32?>>> {
   claim if result is :done(gauges) { gauges.size == month.entries.size }
-  claim every archive: Archive {
-    every at in 0..archive.parts.size {
-      if archive.has_block(at, month) {
-        result is :done(gauges) and archive.has_readings(at, gauges)
-      }
-    }
+  claim every patch: Patch {
+    if patch.is_opened_as(month) { result is :done(gauges) and patch.is_decoded_as(gauges) }
   }
 
   :done(month.read_all() catch damage { return :failed(damage) })
@@ -428,11 +463,9 @@ fn try_all_gauges(month: Block) -> Attempt<List<List<i32?>>> {
 // The position is none if the month lacks the gauge.
 fn try_one_gauge(month: Block, position: Size?) -> Attempt<List<i32?>> {
   require if position is some(gauge) { gauge < month.entries.size }
-  claim every archive: Archive {
-    every at in 0..archive.parts.size {
-      if archive.has_block(at, month) and position is some(gauge) {
-        result is :done(readings) and readings == archive.part(at, gauge)
-      }
+  claim every patch: Patch {
+    if patch.is_opened_as(month) {
+      result is :done(readings) and readings == patch.readings_at(position)
     }
   }
 
@@ -465,10 +498,33 @@ data Place { month: Size, gauge: Size }
 // Lists each gauge's places by its name. Looking for every gauge in every month would take far
 // longer, if there were many blocks with no slots.
 fn find_places(months: [Block]) -> Map<Text, List<Place>> {
+  claim every _, found in result { are_in(found, months) }
+  claim every work: Patchwork {
+    if work.is_opened_as(months) { work.has_places(result) }
+  }
+
   var places = Map<Text, List<Place>>()
   for at, month in months {
+    invariant every _, found in places { are_in(found, months) }
+    invariant every work: Patchwork {
+      if work.is_opened_as(months) { work.has_places_before(places, at) }
+    }
+
     for gauge, entry in month.entries {
+      invariant every _, found in places { are_in(found, months) }
+      invariant every work: Patchwork {
+        if work.is_opened_as(months) { work.has_places_within(places, at, gauge) }
+      }
+
+      spec earlier = places
       places.get_or_insert(entry.name, []).push(Place { month: at, gauge })
+      prove places.keys()
+        == earlier.keys() + if earlier.has(entry.name) { [] } else { [entry.name] }
+      prove every work: Patchwork {
+        if work.is_opened_as(months) { places.keys() == work.names_within(at, gauge + 1) }
+      } by {
+        one_more_name(work, at, gauge)
+      }
     }
   }
 
@@ -476,17 +532,41 @@ fn find_places(months: [Block]) -> Map<Text, List<Place>> {
 }
 
 // Returns one gauge's readings from each of its places, with gaps everywhere else.
+// allow(slow-guard): it goes through the places anyway.
 fn joined(
   months: [Block],
   decoded: [List<List<i32?>>],
   places: [Place],
   slot_count: Size,
 ) -> List<i32?> {
+  require decoded.size == months.size
+  require places.all(
+    place => place.month < decoded.size and place.gauge < decoded[place.month].size
+  )
+  claim every work: Patchwork {
+    if work.is_opened_as(months) and work.is_decoded_as(decoded) {
+      result == padded(work.laid_out(places), slot_count)
+    }
+  }
+
   var readings = List<i32?>()
   readings.reserve(slot_count)
-  for place in places {
+  for i, place in places {
+    invariant every work: Patchwork {
+      if work.is_opened_as(months) and work.is_decoded_as(decoded) {
+        readings == work.laid_out(places[..i])
+      }
+    }
+
     times = months[place.month].schedule
-    readings.grow_to((times.start - months[0].schedule.start) / times.interval, none)
+    first = (times.start - months[0].schedule.start) / times.interval
+    prove every work: Patchwork {
+      if work.is_opened_as(months) { first == work.slots_before(place.month) }
+    } by {
+      patches_keep_time(work, place.month)
+    }
+
+    readings.grow_to(first, none)
     readings.extend(decoded[place.month][place.gauge])
   }
 

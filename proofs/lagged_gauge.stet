@@ -8,6 +8,8 @@ part of lagged_gauge
 pub proof fn a_series_comes_back(series: Series, options: Options, max_readings: Size) {
   require series.gauges.size * series.slot_count() <= max_readings
   claim if compress(series, options) returns blocks { decompress(blocks, max_readings) == series }
+
+  archives_are_patchworks()
 }
 
 pub proof fn one_gauge_comes_back(
@@ -21,6 +23,8 @@ pub proof fn one_gauge_comes_back(
     read_gauge(blocks, gauge.name, max_readings)
       == History { start: series.start, interval: series.interval, readings: gauge.readings }
   }
+
+  archives_are_patchworks()
 }
 
 // Each block can be opened, and has the caller's limit on chains.
@@ -79,6 +83,7 @@ pub proof fn a_block_is_read_alone(
   claim series.has_stretch(decompress([blocks[at]], max_readings))
 
   one_part_is_an_archive(series, blocks, at, max_readings)
+  archives_are_patchworks()
 }
 
 spec fn Series.has_stretch(self, found: Series) -> Bool {
@@ -197,40 +202,9 @@ spec fn Archive.is_in(self, blocks: [List<u8>]) -> Bool {
 
 // ## Reading it back
 
-spec fn Archive.has_block(self, at: Int, opened: Block) -> Bool {
-  opaque
-
-  claim if result {
-    0 <= at < @parts.size
-      and opened.schedule == @parts[at].1
-      and opened.entries.size == @series.gauges.size
-      and every gauge, entry in opened.entries { entry.name == @series.gauges[gauge].name }
-  }
-
-  0 <= at < @parts.size and any month: Month {
-    @series.has_month(@parts[at].0, @parts[at].1, month) and opened.is_of(month)
-  }
-}
-
-spec fn Archive.is_opened_as(self, months: [Block]) -> Bool {
-  @is_valid() and months.size == @parts.size and every at, month in months { @has_block(at, month) }
-}
-
-// A gauge's readings in one part.
-spec fn Archive.part(self, at: Int, gauge: Int) -> List<i32?> {
-  if not 0 <= at < @parts.size { return [] }
-  (first, times) = @parts[at]
-  @series.slice(gauge, first, first + times.slot_count)
-}
-
 // A gauge's readings in all the parts.
 spec fn Archive.readings(self, gauge: Int) -> List<i32?> {
   @series.slice(gauge, @start_of(0), @start_of(@parts.size))
-}
-
-spec fn Archive.has_readings(self, at: Int, gauges: [List<i32?>]) -> Bool {
-  gauges.size == @series.gauges.size
-    and every gauge, readings in gauges { readings == @part(at, gauge) }
 }
 
 spec fn Archive.has_times(self, start: Moment, interval: Duration) -> Bool {
@@ -246,47 +220,53 @@ spec fn Archive.is_read_as(self, found: Series) -> Bool {
     }
 }
 
-spec fn Archive.has_history(self, gauge: Int, found: History) -> Bool {
-  @has_times(found.start, found.interval) and found.readings == @readings(gauge)
+spec fn Archive.patchwork(self) -> Patchwork {
+  Patchwork {
+    patches: @parts.map(((first, times)) => {
+      Patch { series: @series, first, times, max_chain: @max_chain }
+    }),
+  }
 }
 
-proof fn parts_join(archive: Archive, gauge: Int, parts: [List<i32?>], count: Int) {
-  require archive.is_valid(), 0 <= gauge < archive.series.gauges.size
-  require 0 <= count <= parts.size, parts.size == archive.parts.size
-  require every at, part in parts { part == archive.part(at, gauge) }
+// Whether reading the patchwork gives the archive's stretch of its series.
+spec fn Archive.is_like(self, work: Patchwork) -> Bool {
+  work.names() == @series.names()
+    and work.slot_count() == @start_of(@parts.size) - @start_of(0)
+    and work.patches.size > 0
+    and @has_times(work.patches[0].times.start, work.patches[0].times.interval)
+    and every at, gauge in @series.gauges { work.readings(gauge.name) == @readings(at) }
+}
+
+// The readers' claims are about patchworks, and an archive is one whose patches share a series.
+proof fn archives_are_patchworks() {
+  claim every archive: Archive {
+    every blocks: List<List<u8>> {
+      if archive.is_in(blocks) {
+        archive.patchwork().is_in(blocks) and archive.is_like(archive.patchwork())
+      }
+    }
+  }
+
+  prove every archive: Archive {
+    if archive.is_valid() { archive.is_like(archive.patchwork()) }
+  } by {
+    patches_of_one_series(archive, archive.parts.size)
+  }
+}
+
+proof fn patches_of_one_series(archive: Archive, count: Int) {
+  require archive.is_valid(), 0 <= count <= archive.parts.size
   decreases count
-  claim archive.start_of(0) <= archive.start_of(count) <= archive.series.slot_count()
-  claim parts[..count].flat_map(part => part)
-    == archive.series.slice(gauge, archive.start_of(0), archive.start_of(count))
 
-  if count > 0 { parts_join(archive, gauge, parts, count - 1) }
-}
-
-proof fn months_join(archive: Archive, gauge: Int, months: [List<List<i32?>>]) {
-  require archive.is_valid(),
-    0 <= gauge < archive.series.gauges.size,
-    months.size == archive.parts.size
-  require every at, month in months { archive.has_readings(at, month) }
-  claim months.flat_map(month => month[gauge]) == archive.readings(gauge)
-
-  parts = months.map(month => month[gauge])
-  parts_join(archive, gauge, parts, parts.size)
-  prove every count in 0..months.size + 1 {
-    months[..count].flat_map(month => month[gauge]) == parts[..count].flat_map(part => part)
+  spec work = archive.patchwork()
+  spec (first, end) = (archive.start_of(0), archive.start_of(count))
+  claim first <= end <= archive.series.slot_count(), work.slots_before(count) == end - first
+  claim if count > 0 { work.names_before(count) == archive.series.names() }
+  claim every at, gauge in archive.series.gauges {
+    work.readings_before(gauge.name, count) == archive.series.slice(at, first, end)
   }
-}
 
-proof fn readings_are_bounded(archive: Archive, months: [Block], gauge_counts: [Size], end: Int) {
-  require archive.is_opened_as(months), 0 <= end <= months.size, gauge_counts.size == months.size
-  require every at, count in gauge_counts { count <= months[at].entries.size }
-  decreases end
-  claim readings_in(months, gauge_counts, end)
-    <= archive.series.gauges.size * (archive.start_of(end) - archive.start_of(0))
-
-  if end > 0 {
-    readings_are_bounded(archive, months, gauge_counts, end - 1)
-    prove archive.start_of(end) == archive.start_of(end - 1) + months[end - 1].schedule.slot_count
-  }
+  if count > 0 { patches_of_one_series(archive, count - 1) }
 }
 
 proof fn one_part_is_an_archive(series: Series, blocks: [List<u8>], at: Size, max_readings: Size) {

@@ -1,0 +1,279 @@
+// Says what's read from blocks that each have gauges of their own, and proves that it is.
+
+part of lagged_gauge
+
+// ## Blocks of any series
+
+// What one block holds, which is some slots of every gauge of a series.
+spec data Patch { series: Series, first: Size, times: Schedule, max_chain: Size }
+
+// Consecutive blocks, which may all have come from different calls of `compress`.
+spec data Patchwork { patches: List<Patch> }
+
+spec fn Patch.is_valid(self) -> Bool { @series.is_valid() and @series.has_part(@first, @times) }
+
+spec fn Patchwork.is_valid(self) -> Bool {
+  @patches.size > 0
+    and (every patch in @patches { patch.is_valid() })
+    and every at in 1..@patches.size { @patches[at - 1].times.leads_into(@patches[at].times) }
+}
+
+spec fn Patchwork.is_in(self, blocks: [List<u8>]) -> Bool {
+  @is_valid() and blocks.size == @patches.size and every at, patch in @patches {
+    is_written(blocks[at], patch.series, patch.first, patch.times, patch.max_chain)
+  }
+}
+
+spec fn gaps(count: Int) -> List<i32?> {
+  claim result.size == max(count, 0), every reading in result { reading is none }
+
+  if count <= 0 { [] } else { gaps(count - 1) + [none] }
+}
+
+spec fn Patch.position(self, name: Str) -> Int? {
+  @series.gauges.find_where(gauge => gauge.name == name)
+}
+
+spec fn Patch.readings_at(self, position: Int?) -> List<i32?> {
+  gauge = position else return gaps(@times.slot_count)
+  @series.slice(gauge, @first, @first + @times.slot_count)
+}
+
+// Each patch adds the gauges that are new, in its own order.
+spec fn Patchwork.names_before(self, end: Int) -> List<Text> {
+  decreases end
+
+  if not 0 < end <= @patches.size { return [] }
+  known = @names_before(end - 1)
+  known + @patches[end - 1].series.names().filter(name => not known.has(name))
+}
+
+spec fn Patchwork.slots_before(self, end: Int) -> Int {
+  claim result >= 0
+  decreases end
+
+  if 0 < end <= @patches.size {
+    @slots_before(end - 1) + @patches[end - 1].times.slot_count
+  } else {
+    0
+  }
+}
+
+spec fn Patchwork.readings_before(self, name: Str, end: Int) -> List<i32?> {
+  decreases end
+
+  if not 0 < end <= @patches.size { return [] }
+  patch = @patches[end - 1]
+  @readings_before(name, end - 1) + patch.readings_at(patch.position(name))
+}
+
+spec fn Patchwork.names(self) -> List<Text> { @names_before(@patches.size) }
+spec fn Patchwork.slot_count(self) -> Int { @slots_before(@patches.size) }
+
+spec fn Patchwork.readings(self, name: Str) -> List<i32?> { @readings_before(name, @patches.size) }
+
+spec fn Patchwork.fits(self, max_readings: Size) -> Bool {
+  @names().size * @slot_count() <= max_readings
+}
+
+spec fn Patchwork.has_times(self, start: Moment, interval: Duration) -> Bool {
+  @patches.size > 0 and start == @patches[0].times.start and interval == @patches[0].times.interval
+}
+
+spec fn Patchwork.has_gauges(self, gauges: [Gauge]) -> Bool {
+  gauges.size == @names().size and every at, gauge in gauges {
+    gauge.name == @names()[at] and gauge.readings == @readings(gauge.name)
+  }
+}
+
+spec fn Patchwork.is_read_as(self, found: Series) -> Bool {
+  @has_times(found.start, found.interval) and @has_gauges(found.gauges)
+}
+
+spec fn Patchwork.has_history(self, name: Str, found: History) -> Bool {
+  @has_times(found.start, found.interval) and found.readings == @readings(name)
+}
+
+// ## Opening and decoding them
+
+spec fn Patch.is_opened_as(self, opened: Block) -> Bool {
+  opaque
+
+  claim if result {
+    opened.schedule == @times
+      and opened.entries.size == @series.gauges.size
+      and every gauge, entry in opened.entries { entry.name == @series.gauges[gauge].name }
+  }
+
+  any month: Month {
+    @series.has_month(@first, @times, month) and opened.is_of(month)
+  }
+}
+
+spec fn Patchwork.is_opened_as(self, months: [Block]) -> Bool {
+  @is_valid()
+    and months.size == @patches.size
+    and every at, month in months { @patches[at].is_opened_as(month) }
+}
+
+spec fn Patch.is_decoded_as(self, gauges: [List<i32?>]) -> Bool {
+  gauges.size == @series.gauges.size
+    and every gauge, readings in gauges { readings == @readings_at(gauge) }
+}
+
+spec fn Patchwork.is_decoded_as(self, decoded: [List<List<i32?>>]) -> Bool {
+  decoded.size == @patches.size
+    and every at, gauges in decoded { @patches[at].is_decoded_as(gauges) }
+}
+
+proof fn names_are_the_patches(work: Patchwork, end: Int) {
+  require 0 <= end <= work.patches.size
+  decreases end
+  claim every name: Text {
+    work.names_before(end).has(name)
+      == any at in 0..end { work.patches[at].position(name) is not none }
+  }
+
+  if end > 0 { names_are_the_patches(work, end - 1) }
+}
+
+proof fn no_patch_is_wider(work: Patchwork) {
+  require work.is_valid()
+  claim every patch in work.patches { patch.series.gauges.size <= work.names().size }
+
+  names_are_the_patches(work, work.patches.size)
+  prove every patch in work.patches { patch.series.gauges.size <= work.names().size } by {
+    pigeonhole(patch.series.gauges, gauge => gauge.name, work.names())
+  }
+}
+
+proof fn readings_are_bounded(
+  work: Patchwork,
+  months: [Block],
+  gauge_counts: [Size],
+  most: Int,
+  end: Int,
+) {
+  require work.is_opened_as(months), 0 <= end <= months.size, gauge_counts.size == months.size
+  require every count in gauge_counts { count <= most }
+  decreases end
+  claim readings_in(months, gauge_counts, end) <= most * work.slots_before(end)
+  claim if every count in gauge_counts { count == most } {
+    readings_in(months, gauge_counts, end) == most * work.slots_before(end)
+  }
+
+  if end > 0 {
+    readings_are_bounded(work, months, gauge_counts, most, end - 1)
+    prove work.slots_before(end) == work.slots_before(end - 1) + months[end - 1].schedule.slot_count
+  }
+}
+
+proof fn parts_join(work: Patchwork, name: Str, parts: [List<i32?>], count: Int) {
+  require 0 <= count <= parts.size, parts.size == work.patches.size
+  require every at, patch in work.patches { parts[at] == patch.readings_at(patch.position(name)) }
+  decreases count
+  claim parts[..count].flat_map(part => part) == work.readings_before(name, count)
+
+  if count > 0 { parts_join(work, name, parts, count - 1) }
+}
+
+proof fn patches_keep_time(work: Patchwork, at: Int) {
+  require work.is_valid(), 0 <= at < work.patches.size
+  decreases at
+
+  spec (first, times) = (work.patches[0].times, work.patches[at].times)
+  claim times.interval == first.interval
+  claim times.start.micros()
+    == first.start.micros() + first.interval.micros() * work.slots_before(at)
+
+  if at > 0 { patches_keep_time(work, at - 1) }
+}
+
+// ## Each gauge's places
+
+spec fn are_in(places: [Place], months: [Block]) -> Bool {
+  every place in places {
+    place.month < months.size and place.gauge < months[place.month].entries.size
+  }
+}
+
+// Has the gauge's place in one patch, if it's among that patch's first `count` gauges.
+spec fn Patchwork.place_in(self, name: Str, at: Int, count: Int) -> List<Place> {
+  if not 0 <= at < @patches.size { return [] }
+  gauge = @patches[at].position(name) else return []
+  if gauge < count and at <= Size.largest() and gauge <= Size.largest() {
+    [Place { month: at, gauge }]
+  } else {
+    []
+  }
+}
+
+spec fn Patchwork.places_before(self, name: Str, end: Int) -> List<Place> {
+  decreases end
+
+  if not 0 < end <= @patches.size { return [] }
+  @places_before(name, end - 1) + @place_in(name, end - 1, @patches[end - 1].series.gauges.size)
+}
+
+spec fn places_of(places: Map<Text, List<Place>>, name: Str) -> List<Place> {
+  places.get(name) else []
+}
+
+spec fn Patchwork.has_places_before(self, places: Map<Text, List<Place>>, end: Int) -> Bool {
+  places.keys() == @names_before(end)
+    and every name: Text { places_of(places, name) == @places_before(name, end) }
+}
+
+spec fn Patchwork.has_places(self, places: Map<Text, List<Place>>) -> Bool {
+  @has_places_before(places, @patches.size)
+}
+
+// The same, with the first `count` gauges of one more patch.
+spec fn Patchwork.has_places_within(
+  self,
+  places: Map<Text, List<Place>>,
+  at: Int,
+  count: Int,
+) -> Bool {
+  places.keys() == @names_within(at, count) and every name: Text {
+    places_of(places, name) == @places_before(name, at) + @place_in(name, at, count)
+  }
+}
+
+spec fn Patchwork.names_within(self, at: Int, count: Int) -> List<Text> {
+  if not (0 <= at < @patches.size and 0 <= count <= @patches[at].series.gauges.size) { return [] }
+  known = @names_before(at)
+  known + @patches[at].series.names()[..count].filter(name => not known.has(name))
+}
+
+proof fn one_more_name(work: Patchwork, at: Int, count: Int) {
+  require work.is_valid(), 0 <= at < work.patches.size
+  require 0 <= count < work.patches[at].series.gauges.size
+
+  spec (known, name) = (work.names_within(at, count), work.patches[at].series.gauges[count].name)
+  claim work.names_within(at, count + 1) == known + if known.has(name) { [] } else { [name] }
+
+  names = work.patches[at].series.names()
+  prove names[..count + 1] == names[..count] + [name], not names[..count].has(name)
+}
+
+spec fn padded(readings: [i32?], size: Int) -> List<i32?> { readings + gaps(size - readings.size) }
+
+// The readings in each place, after as many gaps as bring them to their patch's first slot.
+spec fn Patchwork.laid_out(self, places: [Place]) -> List<i32?> {
+  last = places.last() else return []
+  if last.month >= @patches.size { return [] }
+  padded(@laid_out(places[..places.size - 1]), @slots_before(last.month))
+    + @patches[last.month].readings_at(last.gauge)
+}
+
+proof fn places_have_the_readings(work: Patchwork, name: Str, end: Size) {
+  require work.is_valid(), end <= work.patches.size
+  decreases end
+
+  spec laid_out = work.laid_out(work.places_before(name, end))
+  claim laid_out.size <= work.slots_before(end)
+  claim padded(laid_out, work.slots_before(end)) == work.readings_before(name, end)
+
+  if end > 0 { places_have_the_readings(work, name, end - 1) }
+}
