@@ -2,6 +2,61 @@
 
 part of lagged_gauge
 
+// ## What's promised
+
+// No reading is lost, made up, moved to another time or put under another name. `compress` claims
+// that each of its blocks is written from a patch.
+pub proof fn readings_keep_their_names_and_times(
+  blocks: [List<u8>],
+  max_readings: Size,
+  name: Text,
+  time: Moment,
+  value: i32,
+) {
+  claim every work: Patchwork {
+    if work.is_in(blocks) and work.fits(max_readings) {
+      decompress(blocks, max_readings).has_reading(name, time, value)
+        == any patch in work.patches { patch.has_reading(name, time, value) }
+    }
+  }
+
+  prove every work: Patchwork {
+    every found: Series {
+      if work.is_valid() and work.is_read_as(found) {
+        found.has_reading(name, time, value)
+          == any patch in work.patches { patch.has_reading(name, time, value) }
+      }
+    }
+  } by {
+    read_as_stored(work, found, name, time, value)
+  }
+}
+
+spec fn Series.has_reading(self, name: Str, time: Moment, value: i32) -> Bool {
+  any gauge in @gauges {
+    gauge.name == name and has_reading_at(gauge.readings, @start, @interval, time, value)
+  }
+}
+
+spec fn Patch.has_reading(self, name: Str, time: Moment, value: i32) -> Bool {
+  any at, gauge in @series.gauges {
+    gauge.name == name
+      and has_reading_at(@readings_at(at), @times.start, @times.interval, time, value)
+  }
+}
+
+spec fn has_reading_at(
+  readings: [i32?],
+  start: Moment,
+  interval: Duration,
+  time: Moment,
+  value: i32,
+) -> Bool {
+  any slot, reading in readings {
+    reading == some(value) and time.micros() == start.micros() + interval.micros() * slot
+  }
+}
+
 // ## Blocks of any series
 
 // What one block holds, which is some slots of every gauge of a series.
@@ -276,4 +331,64 @@ proof fn places_have_the_readings(work: Patchwork, name: Str, end: Size) {
   claim padded(laid_out, work.slots_before(end)) == work.readings_before(name, end)
 
   if end > 0 { places_have_the_readings(work, name, end - 1) }
+}
+
+// ## Names and times
+
+proof fn read_as_stored(work: Patchwork, found: Series, name: Text, time: Moment, value: i32) {
+  require work.is_valid(), work.is_read_as(found)
+  claim found.has_reading(name, time, value)
+    == any patch in work.patches { patch.has_reading(name, time, value) }
+
+  names_are_the_patches(work, work.patches.size)
+  joined_as_stored(work, name, time, value, work.patches.size)
+  prove found.has_reading(name, time, value)
+    == (work.names().has(name)
+      and has_reading_at(work.readings(name), found.start, found.interval, time, value))
+}
+
+proof fn joined_as_stored(work: Patchwork, name: Text, time: Moment, value: i32, end: Int) {
+  require work.is_valid(), 0 <= end <= work.patches.size
+  decreases end
+
+  spec (readings, times) = (work.readings_before(name, end), work.patches[0].times)
+  claim readings.size == work.slots_before(end)
+  claim has_reading_at(readings, times.start, times.interval, time, value)
+    == any at in 0..end { work.patches[at].has_reading(name, time, value) }
+
+  if end > 0 {
+    joined_as_stored(work, name, time, value, end - 1)
+    patches_keep_time(work, end - 1)
+    patch = work.patches[end - 1]
+    last = patch.readings_at(patch.position(name))
+    prove patch.has_reading(name, time, value)
+      == has_reading_at(last, patch.times.start, times.interval, time, value)
+    either_part_has_it(
+      work.readings_before(name, end - 1),
+      last,
+      times.start,
+      patch.times.start,
+      times.interval,
+      time,
+      value,
+    )
+  }
+}
+
+proof fn either_part_has_it(
+  first: [i32?],
+  second: [i32?],
+  start: Moment,
+  middle: Moment,
+  interval: Duration,
+  time: Moment,
+  value: i32,
+) {
+  require middle.micros() == start.micros() + interval.micros() * first.size
+  claim has_reading_at(first + second, start, interval, time, value)
+    == (has_reading_at(first, start, interval, time, value)
+      or has_reading_at(second, middle, interval, time, value))
+
+  prove every slot, reading in first { (first + second)[slot] == reading }
+  prove every slot, reading in second { (first + second)[first.size + slot] == reading }
 }
