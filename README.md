@@ -31,7 +31,7 @@ fn main() {
 | Call | What it does |
 |-|-|
 | `compress(series, options)` | Returns a block of bytes for each calendar month, in UTC. |
-| `decompress(blocks)` | Returns the whole series, from one block or from consecutive ones. |
+| `decompress(blocks)` | Returns the whole series, from one block or from consecutive ones, whose gauges may differ. |
 | `read_gauge(blocks, name)` | Returns one gauge, and decodes only what that one depends on. |
 | `describe(block)` | Lists each gauge's pace, first due time, leaders, delays, weights and size. The leaders' names are borrowed from the block. |
 | `dependencies(block, name)` | Names the other gauges that `read_gauge` would decode. |
@@ -53,8 +53,16 @@ A gauge keeps one pace for a month, even if its logger is reprogrammed partway t
 that suits the most readings. The others still come back exactly, but they neither lead nor follow, so
 they take more bytes.
 
+Gauges may come and go, so compress each month with the ones that it has. `decompress` returns every
+gauge that's in any of the blocks, once, matched by its exact name. The first block's come first, and
+then each later block's new ones, in that block's order. A gauge has gaps in the blocks that lack it.
+`read_gauge` gives the same readings, from the first block's start to the last one's end, and fails
+with `no_such_gauge` only if none of the blocks has the name. `describe` and `dependencies` only know
+their own block's gauges.
+
 A few bytes can stand for a month of gaps, so pass `max_readings` to `decompress` and `read_gauge` if
-the blocks come from someone else. [FORMAT.md](FORMAT.md) describes a block's bytes.
+the blocks come from someone else. It counts the gaps where a block lacks a gauge too.
+[FORMAT.md](FORMAT.md) describes a block's bytes.
 
 demo/main.stet compresses a simulated dam and prints the leaders that it found:
 
@@ -93,6 +101,11 @@ These hold for every input, unless memory runs out. They rest on the claims of S
   gauges, if `max_readings` allows for the whole series. A block that's read alone gives a stretch of
   the series, at its true times. The proof runs from the public calls down to the bits
   (proofs/lagged_gauge.stet).
+- **Months with different gauges line up.** That's for any consecutive blocks that `compress` wrote,
+  in one call or many, if `max_readings` allows for every gauge in every slot. `decompress` lists the
+  gauges in the order above. Each stored reading comes back under its own gauge's name, at its own
+  time, and every other slot is a gap. `read_gauge` gives the same readings, and calls a name unknown
+  just when none of the blocks has it (proofs/patchwork.stet).
 - **No block is larger than it would be with paces turned off,** and the other options the same.
 - **Paces keep the caller's limit.** In each block from `compress`, every pace that `describe` reports
   is one slot, or at most `max_pace`. That the right paces are found is only tested.
@@ -134,9 +147,11 @@ that may run forever, which no claim says.
   leaders never make a block larger.
 - Dropouts don't give a gauge a slower pace, and a month with no slower pace is written in version 1.
 - `max_delay`, `max_leaders` and `max_readings` are kept. The search and the count are proved to keep
-  the limits that they're given, but passing them the right numbers is only tested.
+  the limits that they're given, and `decompress` to keep `max_readings` on blocks that `compress`
+  wrote. Otherwise, passing them the right numbers is only tested.
 - `describe` and `dependencies` report what a block holds. Of that, only the paces are proved.
-- A reader's time and memory are in proportion to the header, apart from the readings that it decodes.
-  That's tried on forged headers with long chains, many followers and long names.
+- A reader's time and memory are in proportion to the header, apart from the slots that it decodes or
+  returns. That's tried on forged headers with long chains, many followers and long names, and on
+  thousands of blocks with no slots that each add a gauge.
 - Damage changes a checksum. Every single flipped bit of a sample block is tried. A CRC-32 misses
   about one in four billion larger faults, and doesn't stop a forger.
