@@ -219,7 +219,6 @@ proof fn readings_are_bounded(
 
   if end > 0 {
     readings_are_bounded(work, months, gauge_counts, most, end - 1)
-    prove work.slots_before(end) == work.slots_before(end - 1) + months[end - 1].schedule.slot_count
   }
 }
 
@@ -307,9 +306,6 @@ proof fn one_more_name(work: Patchwork, at: Int, count: Int) {
 
   spec (known, name) = (work.names_within(at, count), work.patches[at].series.gauges[count].name)
   claim work.names_within(at, count + 1) == known + if known.has(name) { [] } else { [name] }
-
-  names = work.patches[at].series.names()
-  prove names[..count + 1] == names[..count] + [name], not names[..count].has(name)
 }
 
 spec fn padded(readings: [i32?], size: Int) -> List<i32?> { readings + gaps(size - readings.size) }
@@ -363,32 +359,5 @@ proof fn joined_as_stored(work: Patchwork, name: Text, time: Moment, value: i32,
     last = patch.readings_at(patch.position(name))
     prove patch.has_reading(name, time, value)
       == has_reading_at(last, patch.times.start, times.interval, time, value)
-    either_part_has_it(
-      work.readings_before(name, end - 1),
-      last,
-      times.start,
-      patch.times.start,
-      times.interval,
-      time,
-      value,
-    )
   }
-}
-
-proof fn either_part_has_it(
-  first: [i32?],
-  second: [i32?],
-  start: Moment,
-  middle: Moment,
-  interval: Duration,
-  time: Moment,
-  value: i32,
-) {
-  require middle.micros() == start.micros() + interval.micros() * first.size
-  claim has_reading_at(first + second, start, interval, time, value)
-    == (has_reading_at(first, start, interval, time, value)
-      or has_reading_at(second, middle, interval, time, value))
-
-  prove every slot, reading in first { (first + second)[slot] == reading }
-  prove every slot, reading in second { (first + second)[first.size + slot] == reading }
 }
