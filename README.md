@@ -109,28 +109,30 @@ These hold for every input, unless memory runs out. They rest on the claims of S
 - **No block is larger than it would be with paces turned off,** and the other options the same.
 - **Paces keep the caller's limit.** In each block from `compress`, every pace that `describe` reports
   is one slot, or at most `max_pace`. That the right paces are found is only tested.
-- **Chains keep the caller's limit.** Each block from `compress` opens, and has the caller's
-  `max_chain`. In any block that opens, no gauge depends on itself, and no chain is longer than the
-  block's limit (proved.stet).
-- **Reading one gauge decodes just that gauge and those that it depends on,** each after its leaders.
-  Damage to any other gauge's readings doesn't stop it. That's proved of the step that reads a gauge
-  from one block, which is the only way that `read_gauge` decodes. That it takes this step for no
-  other gauge is only tested.
-- **A missing leader leaves the gauge's own past.** Where a leader lacks a due reading that the
-  prediction needs, as NOTES.md lists them, the error that's stored is the one for a gauge with no
-  leaders, at the same pace and with the same own filter. Where no leader lacks one, and the gauge has
-  its own last due reading, the leaders are used. That holds for any paces (proved.stet).
-- **No bytes can make a reader panic or run forever.** That covers `decompress`, `read_gauge`,
-  `describe` and `dependencies`. How much time and memory they take is only tested.
+- **No gauge depends on itself, and chains keep the caller's limit.** Each block from `compress`
+  records the caller's `max_chain`. A block is never accepted if a gauge depends on itself, or a chain
+  is longer than the limit that it records (proved.stet).
+- **Reading one gauge decodes just that gauge and those that it depends on.** Changed bytes in any
+  other gauge's readings don't stop it. †
 - **A header is refused unless its checksum matches, and so are the readings of each gauge that's
-  decoded.** `describe` and `dependencies` decode none, so use `decompress` to check a whole block.
+  decoded.** † `describe` and `dependencies` decode none, so use `decompress` to check a whole block.
+- **When a leader's reading is missing, a gauge is predicted from its own past alone.** NOTES.md says
+  which readings a prediction needs. If the leaders have them all, and the gauge has its own last due
+  reading, the leaders are used. That holds for any paces (proved.stet).
+- **No bytes can make a reader panic or run forever.** That covers `decompress`, `read_gauge`,
+  `describe` and `dependencies`. How much time and memory they take is only tested, and a forged block
+  can fill the memory unless you pass `max_readings`.
 - **Blocks are only joined if each starts where the one before it ends,** at the same interval.
-- **`compress` refuses just the series that NOTES.md lists,** and its search always finds legal
-  leaders. Its one possible panic is an overflow in search/levels.stet, which by our reckoning would
-  take a billion gauges.
-- **A schedule is cut at the ends of calendar months,** and elsewhere only where a block is full.
+- **`compress` refuses just the series that NOTES.md lists.** Its one possible panic is an overflow in
+  search/levels.stet, which by our reckoning would take a billion gauges. That it finds good leaders,
+  or any, is only tested.
+- **A series is cut at the ends of calendar months,** and elsewhere only where a block is full. †
 - **No sum in a prediction wraps,** apart from the 32-bit result and the differences between
   readings, which FORMAT.md says do.
+
+† This is proved of an inner step, and it's only tested that the public calls use that step rightly:
+that `read_gauge` asks for no other gauge, that the readers report the damage that's found and don't
+return gaps for it, and that `compress` makes its blocks at those cuts.
 
 A program that adds the package redoes some of these proofs, which takes a few minutes the first
 time. slow/import.sh checks that they pass there. It also checks that Stet finds no loop in `compress`
