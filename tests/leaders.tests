@@ -1,0 +1,90 @@
+// Tries the search on ponds and toes whose true links are known, through January 2027.
+
+import lagged_gauge { Gauge, Series }
+
+const new_year = Moment.from_seconds(1_798_761_600)  // This is the start of 2027.
+
+fn steps(seed: Int, reach: Int) -> List<Int> {
+  var state = seed
+  List.filled_by(3200, _ => {
+    state = state * 48_271 % 2_147_483_647
+    state % (2 * reach + 1) - reach
+  })
+}
+
+fn walk(seed: Int, reach: Int = 100) -> List<Int> {
+  var level = 0
+  steps(seed, reach).map(step => {
+    level += step
+    level
+  })
+}
+
+expect walk(1)[..5] == [-69, -61, -125, -161, -257]
+
+// The straight line between items that are `span` slots apart, with halves rounded up.
+fn between(x: [Int], t: Int, span: Int) -> Int {
+  (from, to) = (x[t / span], x[t / span + 1])
+  from + (2 * (to - from) * (t % span) + span).floor_div(2 * span)
+}
+
+// A gauge that's read once in every `stride` slots.
+fn logged(name: Str, interval: Duration, stride: Int, value: fn(Int) -> Int) -> Gauge {
+  readings = List<i32?>.filled_by(24h * 31 / interval, t => {
+    if t % stride == 0 { i32(value(t)) } else { none }
+  })
+
+  Gauge { name, readings }
+}
+
+// Returns the block, once every reading has come back from it.
+fn compressed(interval: Duration, take gauges: List<Gauge>) -> List<u8> {
+  series = Series { start: new_year, interval, gauges }
+  blocks = lagged_gauge.compress(series)
+  expect blocks.size == 1 and lagged_gauge.decompress(blocks) == series
+  blocks[0]
+}
+
+// The toe is always the second gauge.
+fn toe_links(block: [u8]) -> List<(Text, Duration)> {
+  lagged_gauge.describe(block).gauges[1].leaders.map(leader => ("{leader.name}", leader.delay))
+}
+
+// ## Unrelated gauges
+
+// The toe repeats an hourly pond, 12 hours later.
+fn with_weirs(seed: Int, weir_count: Size) -> List<Gauge> {
+  x = walk(seed)
+  var gauges: List<Gauge> = [
+    logged("pond", 15m, 4, t => x[t / 4 + 12]),
+    logged("toe", 15m, 1, t => between(x, t, 4)),
+  ]
+
+  for number in 1..=weir_count {
+    flow = walk(seed + 1000 * number)
+    gauges.push(logged("weir {number}", 15m, 4, t => flow[t / 4]))
+  }
+
+  gauges
+}
+
+test "the toe survives damage to an unrelated weir" {
+  gauges = with_weirs(64, 1)
+  var block = compressed(15m, gauges)
+  expect toe_links(block) == [("pond", 12h)]
+  expect lagged_gauge.dependencies(block, "toe") == ["pond"]
+
+  block[block.size - 1] ^= 1
+  expect lagged_gauge.read_gauge([block], "toe").readings == gauges[1].readings
+  expect lagged_gauge.read_gauge([block], "weir 1") fails :damaged(0, :bad_section("weir 1"))
+}
+
+test "none of ten unrelated weirs leads the toe, and no weight is 0" {
+  set_time_limit(120s)
+  block = compressed(15m, with_weirs(each(1..=50), 10))
+  expect toe_links(block).has(("pond", 12h))
+  expect lagged_gauge.dependencies(block, "toe") == ["pond"]
+  for gauge in lagged_gauge.describe(block).gauges {
+    expect gauge.leaders.all(leader => leader.weight != 0.0)
+  }
+}
