@@ -20,6 +20,9 @@ None.
 11. When blocks are read together, every stored reading comes back under its own gauge's name, at its
     own time, and every other slot is a gap. Blocks may have different gauges, in any order.
 12. An archive that could be read before gives the same answer, under the same `max_readings`.
+13. No block that's written has a leader with a weight of 0.
+14. Every leader that's written saves bytes: striking out any one, with the other weights and the
+    filters left as they are, would make the block larger.
 
 ## Other rules that a user would notice
 - A gauge's pace is the one, within `max_pace`, at which the most readings come one pace after

@@ -122,6 +122,10 @@ pub fn compress(series: Series, options: Options = Options {}) -> List<List<u8>>
   claim succeeds == series.is_valid()
   claim if succeeds { is_compressed(result, series, options.max_chain) }
   claim if succeeds {
+    every bytes in result { block.has_real_leaders(bytes) }
+  }
+
+  claim if succeeds {
     every bytes in result {
       has_paces_within(bytes, series.interval, options.max_pace.micros() / series.interval.micros())
     }
@@ -318,6 +322,7 @@ fn compress_months(
     is_written(result[at], series, first, times, limits.max_chain)
   }
 
+  claim every bytes in result { block.has_real_leaders(bytes) }
   claim every bytes in result { has_paces_within(bytes, series.interval, max_stride) }
   claim every at, (first, times) in months {
     is_no_larger(result[at], without_paces(series, first, times, limits), max_stride)
@@ -338,7 +343,7 @@ fn compress_month(
   max_stride: Size,
 ) -> List<u8> {
   proved require series.is_valid(), series.has_part(first, times)
-  claim is_written(result, series, first, times, limits.max_chain)
+  claim is_written(result, series, first, times, limits.max_chain), block.has_real_leaders(result)
   claim has_paces_within(result, series.interval, max_stride)
   claim is_no_larger(result, without_paces(series, first, times, limits), max_stride)
 
@@ -354,7 +359,7 @@ fn compress_month(
 
 fn without_paces(series: Series, first: Size, times: Schedule, limits: plan.Limits) -> List<u8> {
   proved require series.is_valid(), series.has_part(first, times)
-  claim is_written(result, series, first, times, limits.max_chain)
+  claim is_written(result, series, first, times, limits.max_chain), block.has_real_leaders(result)
   claim has_paces_within(result, series.interval, 1)
 
   write_month(series, first, times, List.filled(series.gauges.size, Pace {}), limits)
@@ -370,7 +375,7 @@ fn write_month(
   proved require series.is_valid(), series.has_part(first, times)
   proved require gauge_paces.size == series.gauges.size,
     every pace in gauge_paces { pace.fits(times.slot_count) }
-  claim is_written(result, series, first, times, limits.max_chain)
+  claim is_written(result, series, first, times, limits.max_chain), block.has_real_leaders(result)
   claim every max_stride: Size {
     if every pace in gauge_paces { pace.stride <= max(max_stride, 1) } {
       has_paces_within(result, series.interval, max_stride)

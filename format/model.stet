@@ -56,6 +56,12 @@ pub spec fn Model.stored(self) -> Model {
   if @leaders.size == 0 { Model { own: @own } } else { self }
 }
 
+// The model without the leader at this position, and with all else as it is.
+pub spec fn Model.struck(self, at: Int) -> Model {
+  if not 0 <= at < @leaders.size { return self }
+  Model { ..self, leaders: @leaders[..at] + @leaders[at + 1..] }
+}
+
 // The bytes of a model, as FORMAT.md describes them.
 pub spec fn Model.encoding(self) -> List<u8> {
   opaque

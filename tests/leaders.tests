@@ -1,6 +1,8 @@
 // Tries the search on ponds and toes whose true links are known, through January 2027.
 
 import lagged_gauge { Gauge, Series }
+import random
+import ./striking
 
 const new_year = Moment.from_seconds(1_798_761_600)  // This is the start of 2027.
 
@@ -37,11 +39,12 @@ fn logged(name: Str, interval: Duration, stride: Int, value: fn(Int) -> Int) -> 
   Gauge { name, readings }
 }
 
-// Returns the block, once every reading has come back from it.
+// Returns the block, once every reading has come back from it, and each leader has proved real.
 fn compressed(interval: Duration, take gauges: List<Gauge>) -> List<u8> {
   series = Series { start: new_year, interval, gauges }
   blocks = lagged_gauge.compress(series)
   expect blocks.size == 1 and lagged_gauge.decompress(blocks) == series
+  striking.check_leaders_are_real(blocks[0])
   blocks[0]
 }
 
@@ -87,4 +90,27 @@ test "none of ten unrelated weirs leads the toe, and no weight is 0" {
   for gauge in lagged_gauge.describe(block).gauges {
     expect gauge.leaders.all(leader => leader.weight != 0.0)
   }
+}
+
+test "a toe depends on just its pond, whatever the paces, the share and the noise" (seed: u32) {
+  set_time_limit(120s)
+  var rng = random.new(seed)
+  (pond_stride, toe_stride) = ([1, 2, 4, 24][rng.below(4)], [1, 1, 2, 4][rng.below(4)])
+  (share, noise) = ([1.0, 0.8, -2.5][rng.below(3)], [0.0, 0.5, 3.0][rng.below(3)])
+  delay = rng.between(pond_stride, 96)
+  x = walk(1 + rng.below(1_000_000))
+  var gauges: List<Gauge> = [
+    logged("pond", 15m, pond_stride, t => between(x, t + 96, pond_stride)),
+    logged("toe", 15m, toe_stride, t => {
+      level = share * F64(between(x, t + 96 - delay, pond_stride)) + noise * rng.normal()
+      level.round().to_int_clamped()
+    }),
+  ]
+
+  for number in 1..=4 {
+    (flow, stride) = (walk(1 + rng.below(1_000_000)), [1, 4, 24, 96][rng.below(4)])
+    gauges.push(logged("weir {number}", 15m, stride, t => flow[t / stride]))
+  }
+
+  expect lagged_gauge.dependencies(compressed(15m, gauges), "toe") == ["pond"]
 }

@@ -4,6 +4,7 @@ import lagged_gauge { Gauge, Options, Series, Summary }
 import random { Rng }
 import time
 import ./plain
+import ./striking
 
 type Kind = wandering | follower | twin | smooth | stuck | silent | sawtooth | wild
 type Fault = flawless | dropouts | outage | half_rate | spikes | huge_units
@@ -111,6 +112,7 @@ fn check_rules(series: Series, options: Options) {
 fn check_block(block: List<u8>, series: Series, options: Options) {
   expect lagged_gauge.decompress([block]) == series
   expect plain.read_block(block) == series.gauges.map(gauge => gauge.readings)
+  striking.check_leaders_are_real(block)
 
   summary = lagged_gauge.describe(block)
   if summary.gauges.any(gauge => gauge.pace != series.interval) {

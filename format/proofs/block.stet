@@ -227,3 +227,39 @@ proof fn leaders_are_enough(block: Block, gauge: Size, found: [Track], written: 
   section.same_encoding(fitted, written[gauge], written, found)
   section.same_encoding(fitted, written[gauge], found, found)
 }
+
+// ## What the leaders save
+
+// Whether no leader in the block has a weight of 0, and striking out any one would make it larger.
+pub spec fn has_real_leaders(bytes: [u8]) -> Bool {
+  opaque
+  any contents: Contents {
+    any month: Month {
+      contents.is_valid()
+        and bytes == contents.bytes()
+        and contents.is_of(month)
+        and contents.has_real_leaders(month)
+    }
+  }
+}
+
+spec fn Contents.has_real_leaders(self, month: Month) -> Bool {
+  every gauge, node in @network.nodes {
+    every i, leader in node.model.leaders {
+      leader.weight != 0 and every other: Contents {
+        if other.is_of(month) and other.is_struck(self, gauge, i) {
+          other.bytes().size > @bytes().size
+        }
+      }
+    }
+  }
+}
+
+// Whether these have the levels, weights and filters of `whole`, but lack one leader of one gauge.
+spec fn Contents.is_struck(self, whole: Contents, gauge: Int, leader: Int) -> Bool {
+  @network.nodes.size == whole.network.nodes.size and every at, node in whole.network.nodes {
+    @network.nodes[at].level == node.level
+      and @network.nodes[at].model
+        == if at == gauge { node.model.struck(leader) } else { node.model }
+  }
+}
