@@ -22,6 +22,10 @@ const magic = "LGC"
 const newest_version = 2
 type Version = u8 where 1 <= it <= newest_version
 
+// A leader has to save this many bytes of its gauge's model and errors, to be sure of making the
+// block smaller. It can add a byte to the number that gives the header's size.
+pub const min_saving = 2
+
 pub type Damage =
   | not_a_block
   | unknown_version(u8)

@@ -179,6 +179,14 @@ spec fn part_bytes(model: Model, track: Track, tracks: [Track]) -> List<u8> {
     + list_bytes(guide.bases, guide.errors(track.changes), :leaders)
 }
 
+// The bytes that depend on the model: its own, and its errors'.
+pub spec fn cost(model: Model, track: Track, tracks: [Track]) -> Int {
+  guide = guide_of(model, track.pace, track.slots, tracks)
+  model.encoding().size
+    + list_bytes(guide.bases, guide.errors(track.changes), :own_past).size
+    + list_bytes(guide.bases, guide.errors(track.changes), :leaders).size
+}
+
 pub fn encode(model: Model, track: Track, tracks: [Track]) -> List<u8> {
   require track.slot_count <= max_slots
   proved require has_leaders(model, track.slot_count, tracks)

@@ -2,6 +2,7 @@
 
 must only panic explicitly
 
+import ../format/block
 import ../format/model { Filter, Leader, LimitBits, Model, Shift, fraction_bits, order }
 import ../format/movement { movements }
 import ../format/section { Basis, Errors, are_in_step }
@@ -100,6 +101,34 @@ pub fn with_leaders(gauge: Size, start: Model, tracks: [Track], samples: [Sample
   }
 
   measure(fitted, tracks[gauge], tracks)
+}
+
+// Strikes out leaders, and changes nothing else, until each that's left has a weight and saves
+// bytes.
+pub fn pruned(model: Model, track: Track, tracks: [Track]) -> Fit {
+  proved require section.has_leaders(model, track.slot_count, tracks)
+  claim block.are_worth_storing(result.model, track, tracks)
+  claim result.model.leaders.size <= model.leaders.size,
+    every leader in result.model.leaders { model.leaders.has(leader) }
+
+  var kept = measure(model, track, tracks)
+  loop {
+    decreases kept.model.leaders.size
+
+    kept = without_a_needless_leader(kept, track, tracks) else return kept
+  }
+}
+
+// Returns none if every leader is worth storing. The newest is the first to go.
+fn without_a_needless_leader(current: Fit, track: Track, tracks: [Track]) -> Fit? {
+  for i, leader in reverse current.model.leaders {
+    var fewer = copy current.model
+    _ = fewer.leaders.remove(i)
+    struck = measure(fewer, track, tracks)
+    if leader.weight == 0 or struck.size - current.size < block.min_saving { return struck }
+  }
+
+  none
 }
 
 // Whether the lists differ only in their weights.

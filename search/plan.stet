@@ -100,8 +100,28 @@ pub fn search(tracks: [Track], slot_count: Size, limits: Limits) -> Network {
     }
   }
 
-  levels.settle(edit draft.nodes, top)
-  Network.of(draft.nodes, limits.max_chain) else never
+  var nodes = parallel.filled_by(tracks.size, gauge => {
+    node = draft.nodes[gauge]
+    Node { ..node, model: finished(gauge, node.model, alone[gauge], tracks, samples) }
+  })
+
+  levels.settle(edit nodes, top)
+  Network.of(nodes, limits.max_chain) else never
+}
+
+// Each trial fits all of a gauge's weights afresh, so it can save bytes though its new leader
+// doesn't. This leaves just the leaders that do. It fits them once more first, since a leader's
+// first fit starts from a weight of 0.
+fn finished(gauge: Size, drafted: Model, alone: Fit, tracks: [Track], samples: [Samples]) -> Model {
+  if drafted.leaders.is_empty() { return drafted }
+  refitted = fit.with_leaders(gauge, drafted, tracks, samples).model
+  var best = alone
+  for start in [drafted, refitted] {
+    trial = fit.pruned(start, tracks[gauge], tracks)
+    if trial.size < best.size { best = trial }
+  }
+
+  best.model
 }
 
 // `matches` has a row for each seeker.
@@ -347,7 +367,7 @@ fn Seeker.try_candidates(edit self, nodes: ProofOnly<List<Node>>, month: Month) 
 
   start = Model { ..@best.model, led: @best.filter() }
   prove @can_follow(ranked, nodes, month)
-  chosen = ranked.first_items(trials).map(candidate => @tuned(candidate, month))
+  chosen = ranked.first_items(trials).filter_map(candidate => @tuned(candidate, month))
   prove @can_follow(chosen, nodes, month)
   @has_gained = false
   for candidate in chosen {
@@ -359,11 +379,14 @@ fn Seeker.try_candidates(edit self, nodes: ProofOnly<List<Node>>, month: Month) 
 }
 
 // Between gauges with slower paces, a match only gives the delay to within about a pace. So this
-// moves it while that helps, by smaller and smaller steps.
-fn Seeker.tuned(self, candidate: Leader, month: Month) -> Leader {
+// moves it while that helps, by smaller and smaller steps. It returns none if the leader then seems
+// to save no more than chance could.
+fn Seeker.tuned(self, candidate: Leader, month: Month) -> Leader? {
   proved require month.is_valid(), @is_sound(month, model.max_leaders - 1)
   proved require month.can_link([candidate])
-  claim result.gauge == candidate.gauge, result.delay <= month.max_delay
+  claim if result is some(best) {
+    best.gauge == candidate.gauge and best.delay <= month.max_delay
+  }
 
   (own, its) = (month.tracks[@gauge].pace.stride, month.tracks[candidate.gauge].pace.stride)
 
@@ -382,6 +405,7 @@ fn Seeker.tuned(self, candidate: Leader, month: Month) -> Leader {
     savings = fit.screen(@gauge, @best, filter, near, month.tracks, month.samples)
     better = if savings[1] >= savings[2] { 1 } else { 2 }
     if savings[better] > savings[0] { best = near[better] } else { step /= 2 }
+    if step == 0 and savings[0] < leader_cost { return none }
   }
 
   best

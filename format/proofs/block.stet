@@ -263,3 +263,12 @@ spec fn Contents.is_struck(self, whole: Contents, gauge: Int, leader: Int) -> Bo
         == if at == gauge { node.model.struck(leader) } else { node.model }
   }
 }
+
+// What the writer needs of each gauge's model, for the block's leaders to be real.
+pub spec fn are_worth_storing(model: Model, track: Track, tracks: [Track]) -> Bool {
+  every i, leader in model.leaders {
+    leader.weight != 0
+      and section.cost(model.struck(i), track, tracks)
+        >= section.cost(model, track, tracks) + min_saving
+  }
+}
