@@ -114,3 +114,24 @@ test "a toe depends on just its pond, whatever the paces, the share and the nois
 
   expect lagged_gauge.dependencies(compressed(15m, gauges), "toe") == ["pond"]
 }
+
+// ## Short records
+
+// The gauge has gaps outside these slots.
+fn only_in(take gauge: Gauge, first: Int, end: Int) -> Gauge {
+  readings = List<i32?>.filled_by(gauge.readings.size, t => {
+    if first <= t < end { gauge.readings[t] } else { none }
+  })
+
+  Gauge { name: gauge.name, readings }
+}
+
+fn toe_size(block: [u8]) -> Size { lagged_gauge.describe(block).gauges[1].size }
+
+test "a toe that's installed in the last week, or dies in the first, follows the pond" {
+  (interval, first, end) = each((1h, 576, 744), (1h, 0, 168), (15m, 2592, 2976))
+  x = walk(each(1..=20))
+  pond = logged("pond", interval, 1, t => x[t + 3h / interval])
+  block = compressed(interval, [pond, only_in(logged("toe", interval, 1, t => x[t]), first, end)])
+  expect toe_links(block) == [("pond", 3h)] and toe_size(block) <= 30
+}
