@@ -135,3 +135,28 @@ test "a toe that's installed in the last week, or dies in the first, follows the
   block = compressed(interval, [pond, only_in(logged("toe", interval, 1, t => x[t]), first, end)])
   expect toe_links(block) == [("pond", 3h)] and toe_size(block) <= 30
 }
+
+test "a link that's plain over a few days is found, whatever the rest of the month has" (
+  seed: u32,
+) {
+  set_time_limit(120s)
+  var rng = random.new(seed), level = 0
+  (interval, stride) = [(1h, 1), (15m, 1), (15m, 4)][rng.below(3)]
+  (slot_count, length) = (24h * 31 / interval, 24h * rng.between(3, 8) / interval)
+  (first, delay) = (rng.below(slot_count - length + 1), rng.between(1, 12h / interval))
+
+  // The pond may be far rougher in the slots that no delay can reach from those days.
+  (storm, margin) = ([1, 20][rng.below(2)], 48h / interval)
+  x = List.filled_by(slot_count + delay, n => {
+    is_calm = first - margin <= n < first + length + delay + margin
+    level += rng.between(-100, 100) * if is_calm { 1 } else { storm }
+    level
+  })
+
+  var pond = logged("pond", interval, 1, t => x[t + delay])
+  var toe = logged("toe", interval, stride, t => x[t])
+  (is_pond_short, is_toe_short) = [(false, true), (true, false), (true, true)][rng.below(3)]
+  if is_pond_short { pond = only_in(pond, first, first + length) }
+  if is_toe_short { toe = only_in(toe, first, first + length) }
+  expect toe_links(compressed(interval, [pond, toe])) == [("pond", interval * delay)]
+}
