@@ -10,6 +10,7 @@ must not panic
 import parallel
 import ../format/track { max_slots }
 import ./fourier { Point, Transform, lanes }
+import ./signal { Signal, overlap }
 
 // Followers are matched this many at a time: one as each lane's real part, and one as its
 // imaginary.
@@ -18,17 +19,21 @@ const batch_size = 2 * lanes
 // This many leaders share each load of the followers' spectra.
 const leaders_at_once = 4
 
-// The strength is the size of the sum of `follower[t] * leader[t - delay]`.
-pub data Match { delay: u32 = 0, strength: F32 = 0.0 }
+// The strength is the size of the sum of `follower[t] * leader[t - delay]`, which is a correlation
+// if each signal's squares add up to 1. If either signal is short, it's the correlation in just the
+// slots that both know, and the coverage is the share of the follower's that those are.
+pub data Match { delay: u32 = 0, strength: F32 = 0.0, coverage: F32 = 1.0 }
 
-// Holds the spectra of the signals that may lead.
+// Holds the signals that may lead, and their spectra.
 pub type Leaders {
   cut: Cut,
   pub readonly count: Size,
+  signals: List<Signal>,
 
   // Each item is for `leaders_at_once` leaders, and is laid out as `Cut.spectra` does.
   spectra: List<List<Quartet>>,
 }
+  claim @signals.size == @count, @cut.fits(@signals)
   claim @spectra.size == @count.ceil_div(leaders_at_once)
   claim every group in @spectra { group.size == @cut.point_count() }
 
@@ -49,14 +54,14 @@ type Cut {
 
 spec fn Cut.point_count(self) -> Int { @transform.size * @piece_count }
 
-spec fn Cut.fits(self, signals: [List<F32>]) -> Bool {
-  every signal in signals { signal.size == @slot_count }
+spec fn Cut.fits(self, signals: [Signal]) -> Bool {
+  every signal in signals { signal.values.size == @slot_count }
 }
 
 // Each signal has `slot_count` items.
-pub fn Leaders.new(signals: [List<F32>], slot_count: Size, max_delay: Size) -> Leaders {
+pub fn Leaders.new(signals: [Signal], slot_count: Size, max_delay: Size) -> Leaders {
   require max_delay < slot_count <= max_slots
-  proved require every signal in signals { signal.size == slot_count }
+  proved require every signal in signals { signal.values.size == slot_count }
   claim result.slot_count() == slot_count,
     result.count == signals.size,
     result.max_delay() == max_delay
@@ -72,7 +77,7 @@ pub fn Leaders.new(signals: [List<F32>], slot_count: Size, max_delay: Size) -> L
     signals.size.ceil_div(leaders_at_once),
     groups.size,
   )
-  Leaders { cut, count: signals.size, spectra: groups.flatten() }
+  Leaders { cut, count: signals.size, signals, spectra: groups.flatten() }
 }
 
 pub spec fn Leaders.slot_count(self) -> Size { @cut.slot_count }
@@ -84,8 +89,8 @@ pub spec fn Leaders.is_row(self, row: [Match]) -> Bool {
 }
 
 // Returns each follower's best match with each leader.
-pub fn Leaders.best_matches(self, followers: [List<F32>]) -> List<List<Match>> {
-  proved require every signal in followers { signal.size == @slot_count() }
+pub fn Leaders.best_matches(self, followers: [Signal]) -> List<List<Match>> {
+  proved require every signal in followers { signal.values.size == @slot_count() }
   claim result.size == followers.size, every row in result { @is_row(row) }
 
   batches = parallel.filled_by(followers.size.ceil_div(batch_size), batch => {
@@ -106,7 +111,7 @@ proof fn batches_add_up<T: Exact>(batches: [List<T>], full: Int, total: Int, cou
   if count > 0 { batches_add_up(batches, full, total, count - 1) }
 }
 
-fn Leaders.match_batch(self, followers: [List<F32>]) -> List<List<Match>> {
+fn Leaders.match_batch(self, followers: [Signal]) -> List<List<Match>> {
   require followers.size <= batch_size
   proved require @cut.fits(followers)
   claim result.size == followers.size, every row in result { @is_row(row) }
@@ -122,11 +127,30 @@ fn Leaders.match_batch(self, followers: [List<F32>]) -> List<List<Match>> {
       edit correlations = sums[part * size..(part + 1) * size]
       @cut.transform.inverse(edit correlations)
       best = peaks(correlations[..@cut.max_delay + 1], 1.0 / F32(size))
-      for follower, edit row in matches { row[first + part] = best[follower] }
+      for follower, edit row in matches {
+        row[first + part] =
+          within_overlap(best[follower], followers[follower], @signals[first + part])
+      }
     }
   }
 
   matches
+}
+
+// The slots that one signal lacks would make even an exact copy look like a weak match.
+fn within_overlap(found: Match, follower: Signal, leader: Signal) -> Match {
+  require follower.values.size == leader.values.size
+  claim result.delay == found.delay
+
+  if not follower.is_short() and not leader.is_short() { return found }
+  if follower.known_count == 0 or leader.known_count == 0 { return Match { delay: found.delay } }
+  shared = overlap(follower, leader, found.delay)
+  most = (shared.follower_power * shared.leader_power).sqrt()
+  Match {
+    delay: found.delay,
+    strength: if most > 0.0 { found.strength / most } else { 0.0 },
+    coverage: F32(shared.count) / F32(follower.known_count),
+  }
 }
 
 fn Cut.new(slot_count: Size, max_delay: Size) -> Cut {
@@ -147,7 +171,7 @@ fn Cut.new(slot_count: Size, max_delay: Size) -> Cut {
 
 // Transforms pieces of the given length, for up to `batch_size` signals. The result has every
 // piece's first bin, then every piece's second, and so on.
-fn Cut.spectra(self, signals: [List<F32>], length: Size) -> List<Point> {
+fn Cut.spectra(self, signals: [Signal], length: Size) -> List<Point> {
   require signals.size <= batch_size, length <= @transform.size
   proved require @fits(signals)
   claim result.size == @point_count()
@@ -157,7 +181,7 @@ fn Cut.spectra(self, signals: [List<F32>], length: Size) -> List<Point> {
   for piece in 0..@piece_count {
     points.fill(Point {})
     for lane, signal in signals {
-      values = signal[piece * @stride..].first_items(length)
+      values = signal.values[piece * @stride..].first_items(length)
       if lane < lanes {
         for at, value in values { points[at].real[lane] = value }
       } else {
@@ -173,7 +197,7 @@ fn Cut.spectra(self, signals: [List<F32>], length: Size) -> List<Point> {
 }
 
 // Returns the spectra of up to `lanes` leaders, `leaders_at_once` to an item.
-fn Cut.quartets(self, signals: [List<F32>]) -> List<List<Quartet>> {
+fn Cut.quartets(self, signals: [Signal]) -> List<List<Quartet>> {
   require signals.size <= lanes
   proved require @fits(signals)
   claim result.size == signals.size.ceil_div(leaders_at_once)

@@ -1,7 +1,9 @@
 import random
 
-fn noise(edit rng: random.Rng, count: Size, slot_count: Size) -> List<List<F32>> {
-  List.filled_by(count, _ => List.filled_by(slot_count, _ => F32(rng.normal())))
+fn noise(edit rng: random.Rng, count: Size, slot_count: Size) -> List<Signal> {
+  List.filled_by(count, _ => {
+    Signal.new(List.filled_by(slot_count, _ => F32(rng.normal())), List.filled(slot_count, true))
+  })
 }
 
 fn plain_strength(follower: [F32], leader: [F32], delay: Size) -> F64 {
@@ -28,10 +30,36 @@ test "the matches are those that trying every delay finds" {
 
   for i, follower in followers {
     for j, leader in leaders {
-      strengths = List.filled_by(max_delay + 1, delay => plain_strength(follower, leader, delay))
+      strengths = List.filled_by(
+        max_delay + 1,
+        delay => plain_strength(follower.values, leader.values, delay),
+      )
       delay = try strengths.find_max_by(strength => strength)
       expect Int(matches[i][j].delay) == delay
       expect (F64(matches[i][j].strength) - strengths[delay]).abs() < 0.001
     }
   }
+}
+
+// The signal repeats the values after a delay, but is only known in some slots.
+fn part_of(values: [F32], delay: Size, first: Size, end: Size) -> Signal {
+  is_known = List.filled_by(values.size, at => first <= at < end)
+  Signal.new(
+    List.filled_by(values.size, at => if is_known[at] { values[at - delay] } else { 0.0 }),
+    is_known,
+  )
+}
+
+test "a short copy matches perfectly, in the share of its slots that the leader has" {
+  var rng = random.new(2)
+  values = noise(edit rng, 1, 2000)[0].values
+  leaders: List<Signal> = [
+    part_of(values, 0, 0, 2000),
+    part_of(values, 0, 0, 1193),
+    part_of(values, 0, 0, 100),
+  ]
+
+  row = Leaders.new(leaders, 2000, 20).best_matches([part_of(values, 7, 900, 1500)])[0]
+  expect row.map(found => found.coverage) == [1.0, 0.5, 0.0] and row[2].strength == 0.0
+  expect row[..2].all(found => found.delay == 7 and (found.strength - 1.0).abs() < 0.001)
 }

@@ -17,6 +17,7 @@ import ../format/track { Track }
 import ./delays { Leaders, Match }
 import ./fit { Fit, Samples }
 import ./levels
+import ./signal { Signal }
 
 // Each round adds this many of a gauge's best matches to its candidates.
 const new_candidates = 6
@@ -90,7 +91,8 @@ pub fn search(tracks: [Track], slot_count: Size, limits: Limits) -> Network {
     for round in 0..limits.max_leaders {
       invariant draft.is_legal(month, round), are_seeking(seekers, draft.nodes, month, round)
       invariant round > 0
-        or signals.size == seekers.size and every signal in signals { signal.size == slot_count }
+        or signals.size == seekers.size
+          and every signal in signals { signal.values.size == slot_count }
 
       if round > 0 { signals = month.signals(seekers) }
 
@@ -219,32 +221,35 @@ fn Draft.adopt(edit self, month: Month, seekers: [Seeker], most: ProofOnly<Int>)
   }
 }
 
-fn Month.signals(self, seekers: [Seeker]) -> List<List<F32>> {
+fn Month.signals(self, seekers: [Seeker]) -> List<Signal> {
   proved require @is_valid(), every seeker in seekers { seeker.is_sound(self, model.max_leaders) }
-  claim result.size == seekers.size, every signal in result { signal.size == @slot_count }
+  claim result.size == seekers.size, every signal in result { signal.values.size == @slot_count }
 
   parallel.filled_by(seekers.size, i => @signal(seekers[i].gauge, seekers[i].best))
 }
 
 // Returns a gauge's surprises, each shared among the slots since the due slot before it. That puts
 // every gauge on the month's own slots, where a match can be at any delay.
-fn Month.signal(self, gauge: Size, current: Fit) -> List<F32> {
+fn Month.signal(self, gauge: Size, current: Fit) -> Signal {
   proved require @is_valid(), gauge < @tracks.size
   proved require current.errors.bases.size == @tracks[gauge].slots.size
-  claim result.size == @slot_count
+  claim result.values.size == @slot_count
 
-  values = surprises(current, @samples[gauge])
+  (basis, mask) = (current.basis(), @samples[gauge].mask)
+  is_used = List.filled_by(mask.size, at => current.errors.bases[at] == basis and mask[at] > 0.0)
+  values = surprises(current, is_used)
   pace = @tracks[gauge].pace
-  if pace.stride == 1 { return values }
+  if pace.stride == 1 { return Signal.new(values, is_used) }
 
-  var shared = List.filled(@slot_count, F32(0))
+  var shared = List.filled(@slot_count, F32(0)), is_known = List.filled(@slot_count, false)
   share = 1.0 / F32(pace.stride).sqrt()  // The squares still add up to 1.
   for number in 1..values.size {
     due = pace.first + number * pace.stride
     shared[due - pace.stride + 1..due + 1].fill(share * values[number])
+    is_known[due - pace.stride + 1..due + 1].fill(is_used[number])
   }
 
-  shared
+  Signal.new(shared, is_known)
 }
 
 // Returns how many of the leader's changes make up one of the follower's, or 1 if it's no faster.
@@ -265,19 +270,14 @@ fn Month.least_saving(self, follower: Size, leader: Size) -> F64 {
 // Returns the errors that a new leader could explain, without spikes, and scaled so that
 // their squares add up to 1. Matching these and not the readings gives a sharp peak at the true
 // delay.
-simd fn surprises(current: Fit, samples: Samples) -> List<F32> {
-  require samples.mask.size == current.errors.values.size
-  claim result.size == samples.mask.size
+simd fn surprises(current: Fit, is_used: [Bool]) -> List<F32> {
+  require is_used.size == current.errors.values.size
+  claim result.size == is_used.size
 
-  basis = current.basis()
   errors = current.errors
   var values = List.filled(errors.values.size, F32(0))
   for at in 0..values.size {
-    values[at] = if errors.bases[at] == basis {
-      F32(errors.values[at]) * samples.mask[at]
-    } else {
-      0.0
-    }
+    values[at] = if is_used[at] { F32(errors.values[at]) } else { 0.0 }
   }
 
   spread = fit.Spread.of(values)
@@ -301,7 +301,8 @@ fn Seeker.expected_savings(self, matches: [Match], month: Month) -> List<i32> {
   steps = F64(@best.errors.bases.count(each_basis => each_basis == basis))
   var savings = List.filled_by(matches.size, leader => {
     explained = F64(matches[leader].strength).powi(2) * month.slowness(@gauge, leader)
-    bits = -steps / 2.0 * max(1.0 - explained, min_unexplained).log2()
+    bits =
+      -steps * F64(matches[leader].coverage) / 2.0 * max(1.0 - explained, min_unexplained).log2()
     i32((bits - month.least_saving(@gauge, leader)).to_int_clamped(0, i32.max_value()))
   })
 
