@@ -1,6 +1,7 @@
 // Tries the search on ponds and toes whose true links are known, through January 2027.
 
 import lagged_gauge { Gauge, Series }
+import math { tau }
 import random
 import ./striking
 
@@ -159,4 +160,27 @@ test "a link that's plain over a few days is found, whatever the rest of the mon
   if is_pond_short { pond = only_in(pond, first, first + length) }
   if is_toe_short { toe = only_in(toe, first, first + length) }
   expect toe_links(compressed(interval, [pond, toe])) == [("pond", interval * delay)]
+}
+
+// ## Strong cycles
+
+fn rounded(value: F64) -> Int { (value + 0.5).floor().to_int_clamped() }
+
+// The walk, with a swing that repeats after this many items.
+fn swinging(x: [Int], swing: F64, period: F64) -> List<Int> {
+  List.filled_by(x.size, n => x[n] + rounded(swing * (tau * F64(n) / period).sin()))
+}
+
+test "a toe follows a pond that swings once a day" {
+  y = swinging(walk(each(1..=20), reach: 2), 10_000.0, 24.0)
+  block = compressed(1h, [logged("pond", 1h, 1, t => y[t + 3]), logged("toe", 1h, 1, t => y[t])])
+  expect toe_links(block) == [("pond", 3h)] and toe_size(block) <= 30
+}
+
+test "so does a toe that's no exact copy" {
+  seed = each(1..=20)
+  (y, noise) = (swinging(walk(seed, reach: 5), 10_000.0, 24.0), steps(seed + 1000, 1))
+  toe = logged("toe", 1h, 1, t => rounded(0.8 * F64(y[t])) + noise[t])
+  block = compressed(1h, [logged("pond", 1h, 1, t => y[t + 3]), toe])
+  expect toe_links(block) == [("pond", 3h)] and toe_size(block) <= 300
 }
