@@ -184,3 +184,19 @@ test "so does a toe that's no exact copy" {
   block = compressed(1h, [logged("pond", 1h, 1, t => y[t + 3]), toe])
   expect toe_links(block) == [("pond", 3h)] and toe_size(block) <= 300
 }
+
+test "a copy is found at its true delay, whatever cycles the pond has" (seed: u32) {
+  set_time_limit(120s)
+  var rng = random.new(seed)
+  (interval, stride) = [(1h, 1), (15m, 1), (15m, 4)][rng.below(3)]
+  delay = stride * rng.between(1, 48h / interval / stride)
+  var y = walk(1 + rng.below(1_000_000), reach: rng.between(2, 20))
+  for _ in 0..rng.between(1, 2) {
+    hours = [6.0, 12.0, 12.42, 24.0, 168.0][rng.below(5)]
+    y = swinging(y, 10.0.powi(rng.between(2, 5)), hours * F64(1h / interval))
+  }
+
+  pond = logged("pond", interval, stride, t => y[t + delay])
+  block = compressed(interval, [pond, logged("toe", interval, stride, t => y[t])])
+  expect toe_links(block) == [("pond", interval * delay)]
+}
