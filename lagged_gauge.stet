@@ -137,6 +137,7 @@ pub fn compress(series: Series, options: Options = Options {}) -> List<List<u8>>
     max_chain: options.max_chain,
     max_delay: min(options.max_delay / series.interval, track.max_slots),
     max_leaders: options.max_leaders,
+    day: if 24h.micros() % series.interval.micros() == 0 { 24h / series.interval } else { 0 },
   }
 
   max_stride = min(options.max_pace / series.interval, track.max_slots)

@@ -160,7 +160,7 @@ fn Leader.parse(edit input: Cursor) -> Leader? fails cursor.Error {
 }
 
 // Zeros at the end of the weights aren't stored.
-fn Filter.stored_count(self) -> Int {
+pub fn Filter.stored_count(self) -> Int {
   claim 0 <= result <= order, every i in result..order { @weights[i] == 0 }
 
   @weights.find_last_where(weight => weight != 0).map(last => last + 1) else 0

@@ -160,11 +160,57 @@ pub fn screen(
   candidates.map(candidate => {
     (moved, mask) = column_of(gauge, candidate, used, present.mask, tracks, samples)
     column = unpredicted(filter, moved)
-    var problem = Problem { ..present.problem(), mask }, weights = real_weights(current.model)
+    settled = once_settled(mask, filter.stored_count())
+    var problem = Problem { ..present.problem(), mask: settled }
+    var weights = real_weights(current.model)
     problem.columns.push(column)
     weights.push(0.0)
     regression.improve(problem, edit weights)[weights.size - 1]
   })
+}
+
+// Also masks the slots that look back on a masked one, or past the start, with a filter of this
+// length. There it would turn a strong cycle into a spike.
+pub fn once_settled(mask: [F32], length: Size) -> List<F32> {
+  claim result.size == mask.size
+
+  var settled = copy mask, since = 0
+  for edit weight in settled {
+    since = if weight > 0.0 { since + 1 } else { 0 }
+    if since <= length { weight = 0.0 }
+  }
+
+  settled
+}
+
+// Returns the part of each change that the gauge's leaders don't explain, before any filter. `used`
+// is 1 in the slots to keep, and 0 in the others.
+pub fn leftovers(
+  gauge: Size,
+  current: Model,
+  used: [F32],
+  tracks: [Track],
+  samples: [Samples],
+) -> List<F32> {
+  proved require can_align(gauge, current.leaders, tracks, samples),
+    used.size == tracks[gauge].slots.size
+  claim result.size == used.size
+
+  aligned = Aligned.of(gauge, current.leaders, used, tracks, samples)
+  regression.residuals(aligned.problem().columns, aligned.target, real_weights(current))
+}
+
+// Returns what a filter would fail to predict if its weights weren't rounded, or 0 where the mask
+// is.
+pub fn finely_filtered(values: [F32], mask: [F32]) -> List<F32> {
+  require mask.size == values.size
+  claim result.size == values.size
+
+  past = padded(values)
+  problem = Problem { columns: past_columns(past), target: values, mask }
+  var weights = List.filled(order, 0.0)
+  for _ in 0..2 { _ = regression.improve(problem, edit weights) }
+  delayed(regression.residuals(problem.columns, values, weights), 0, mask)
 }
 
 // Returns the basis of the slots that another leader could help: those that all the present ones,

@@ -8,12 +8,12 @@ must only panic explicitly
 
 part proofs/plan
 
-import math
 import parallel
 import ../format/model { Filter, Leader, Model }
 import ../format/network { Network, Node, is_layered }
 import ../format/section
 import ../format/track { Track }
+import ./cycles
 import ./delays { Leaders, Match }
 import ./fit { Fit, Samples }
 import ./levels
@@ -36,8 +36,8 @@ const leader_cost = 40.0
 // A fit can't do as well as a perfect match suggests, since its readings are rounded.
 const min_unexplained = 1e-4
 
-// The delay is in slots.
-pub data Limits { max_chain: Size, max_delay: Size, max_leaders: model.LeaderCount }
+// The delay and the day are in slots. The day is 0 if it isn't a whole number of them.
+pub data Limits { max_chain: Size, max_delay: Size, max_leaders: model.LeaderCount, day: Size = 0 }
 
 // The lists are indexed by gauge. `alone` has the fits with no leaders.
 type Month {
@@ -45,6 +45,7 @@ type Month {
   samples: [Samples],
   alone: [Fit],
   max_delay: Size,
+  day: Size,
   top: Size,
   slot_count: Size,
 }
@@ -80,6 +81,7 @@ pub fn search(tracks: [Track], slot_count: Size, limits: Limits) -> Network {
       samples,
       alone,
       max_delay: min(limits.max_delay, slot_count - 1),
+      day: limits.day,
       top,
       slot_count,
     }
@@ -91,8 +93,7 @@ pub fn search(tracks: [Track], slot_count: Size, limits: Limits) -> Network {
     for round in 0..limits.max_leaders {
       invariant draft.is_legal(month, round), are_seeking(seekers, draft.nodes, month, round)
       invariant round > 0
-        or signals.size == seekers.size
-          and every signal in signals { signal.values.size == slot_count }
+        or signals.size == seekers.size and every each in signals { each.values.size == slot_count }
 
       if round > 0 { signals = month.signals(seekers) }
 
@@ -223,7 +224,7 @@ fn Draft.adopt(edit self, month: Month, seekers: [Seeker], most: ProofOnly<Int>)
 
 fn Month.signals(self, seekers: [Seeker]) -> List<Signal> {
   proved require @is_valid(), every seeker in seekers { seeker.is_sound(self, model.max_leaders) }
-  claim result.size == seekers.size, every signal in result { signal.values.size == @slot_count }
+  claim result.size == seekers.size, every each in result { each.values.size == @slot_count }
 
   parallel.filled_by(seekers.size, i => @signal(seekers[i].gauge, seekers[i].best))
 }
@@ -237,7 +238,7 @@ fn Month.signal(self, gauge: Size, current: Fit) -> Signal {
 
   (basis, mask) = (current.basis(), @samples[gauge].mask)
   is_used = List.filled_by(mask.size, at => current.errors.bases[at] == basis and mask[at] > 0.0)
-  values = surprises(current, is_used)
+  values = @surprises(gauge, current, is_used)
   pace = @tracks[gauge].pace
   if pace.stride == 1 { return Signal.new(values, is_used) }
 
@@ -270,25 +271,15 @@ fn Month.least_saving(self, follower: Size, leader: Size) -> F64 {
 // Returns the errors that a new leader could explain, without spikes, and scaled so that
 // their squares add up to 1. Matching these and not the readings gives a sharp peak at the true
 // delay.
-simd fn surprises(current: Fit, is_used: [Bool]) -> List<F32> {
+fn Month.surprises(self, gauge: Size, current: Fit, is_used: [Bool]) -> List<F32> {
   require is_used.size == current.errors.values.size
   claim result.size == is_used.size
 
-  errors = current.errors
-  var values = List.filled(errors.values.size, F32(0))
-  for at in 0..values.size {
-    values[at] = if is_used[at] { F32(errors.values[at]) } else { 0.0 }
-  }
-
-  spread = fit.Spread.of(values)
-  limit = min(spread.rare, 2.0 * spread.usual)
-  for edit value in values { value = value.clamp(-limit, limit) }
-  length = math.dot(values, values).sqrt()
-  if length > 0.0 {
-    for edit value in values { value /= length }
-  }
-
-  values
+  used = is_used.map(is_item_used => F32(Int(is_item_used)))
+  leftovers = fit.leftovers(gauge, current.model, used, @tracks, @samples)
+  stride = @tracks[gauge].pace.stride
+  cycles.subdued(leftovers, used, if @day % stride == 0 { @day / stride } else { 0 })
+    else signal.tamed(List.filled_by(used.size, at => F32(current.errors.values[at]) * used[at]))
 }
 
 // Each match's strength is a correlation, whose square is the share of the variance it explains.

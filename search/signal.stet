@@ -3,6 +3,7 @@
 must not panic
 
 import math
+import ./fit { Spread }
 
 // Slots are added up this many at a time, so that they stay in the fastest cache.
 const batch_size = 512
@@ -49,4 +50,20 @@ pub simd fn overlap(follower: Signal, leader: Signal, delay: Size) -> Overlap {
   }
 
   found
+}
+
+// Returns the values without spikes, and scaled so that their squares add up to 1.
+pub simd fn tamed(take values: List<F32>) -> List<F32> {
+  claim result.size == values.size
+
+  spread = Spread.of(values)
+  limit = min(spread.rare, 2.0 * spread.usual)
+  var scaled = values
+  for edit value in scaled { value = value.clamp(-limit, limit) }
+  length = math.dot(scaled, scaled).sqrt()
+  if length > 0.0 {
+    for edit value in scaled { value /= length }
+  }
+
+  scaled
 }

@@ -200,3 +200,20 @@ test "a copy is found at its true delay, whatever cycles the pond has" (seed: u3
   block = compressed(interval, [pond, logged("toe", interval, stride, t => y[t])])
   expect toe_links(block) == [("pond", interval * delay)]
 }
+
+test "a daily cycle may have any shape, and the gauges a few dropouts" (seed: u32) {
+  set_time_limit(120s)
+  var rng = random.new(seed)
+  (shape, delay) = (List.filled_by(24, _ => rng.between(-10_000, 10_000)), rng.between(1, 48))
+  x = walk(1 + rng.below(1_000_000), reach: 5)
+  var gauges: List<Gauge> = [
+    logged("pond", 1h, 1, t => x[t + delay] + shape[(t + delay) % 24]),
+    logged("toe", 1h, 1, t => x[t] + shape[t % 24]),
+  ]
+
+  for edit gauge in gauges {
+    for _ in 0..3 { gauge.readings[rng.below(744)] = none }
+  }
+
+  expect toe_links(compressed(1h, gauges)) == [("pond", 1h * delay)]
+}
