@@ -217,3 +217,13 @@ test "a daily cycle may have any shape, and the gauges a few dropouts" (seed: u3
 
   expect toe_links(compressed(1h, gauges)) == [("pond", 1h * delay)]
 }
+
+// ## Slow leaders
+
+test "a toe that's read at every slot follows a daily pond" {
+  set_time_limit(120s)
+  x = walk(each(1..=20))
+  pond = logged("pond", 15m, 96, t => x[t / 96 + 2])
+  block = compressed(15m, [pond, logged("toe", 15m, 1, t => between(x, t + 48, 96))])
+  expect toe_links(block) == [("pond", 36h)] and toe_size(block) <= 380
+}
