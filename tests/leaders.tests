@@ -227,3 +227,22 @@ test "a toe that's read at every slot follows a daily pond" {
   block = compressed(15m, [pond, logged("toe", 15m, 1, t => between(x, t + 48, 96))])
   expect toe_links(block) == [("pond", 36h)] and toe_size(block) <= 380
 }
+
+test "a slow pond is found among slow weirs, whatever the paces and the delay" (seed: u32) {
+  set_time_limit(120s)
+  var rng = random.new(seed)
+  (pond_stride, toe_stride) = ([24, 48, 96][rng.below(3)], [1, 1, 2, 4][rng.below(4)])
+  delay = rng.between(pond_stride, 192)
+  x = walk(1 + rng.below(1_000_000))
+  var gauges: List<Gauge> = [
+    logged("pond", 15m, pond_stride, t => between(x, t + 192, pond_stride)),
+    logged("toe", 15m, toe_stride, t => between(x, t + 192 - delay, pond_stride)),
+  ]
+
+  for number in 0..rng.below(5) {
+    flow = walk(1 + rng.below(1_000_000))
+    gauges.push(logged("weir {number}", 15m, pond_stride, t => flow[t / pond_stride]))
+  }
+
+  expect toe_links(compressed(15m, gauges)) == [("pond", 15m * delay)]
+}
