@@ -10,7 +10,7 @@ must not panic
 import parallel
 import ../format/track { max_slots }
 import ./fourier { Point, Transform, lanes }
-import ./signal { Signal, overlap }
+import ./signal { Overlap, Signal, overlap, power_at_pace }
 
 // Followers are matched this many at a time: one as each lane's real part, and one as its
 // imaginary.
@@ -20,8 +20,8 @@ const batch_size = 2 * lanes
 const leaders_at_once = 4
 
 // The strength is the size of the sum of `follower[t] * leader[t - delay]`, which is a correlation
-// if each signal's squares add up to 1. If either signal is short, it's the correlation in just the
-// slots that both know, and the coverage is the share of the follower's that those are.
+// if each signal's squares add up to 1. `as_correlation` corrects it for a short signal or a slower
+// follower. The coverage is the share of the follower's known slots that it was measured in.
 pub data Match { delay: u32 = 0, strength: F32 = 0.0, coverage: F32 = 1.0 }
 
 // Holds the signals that may lead, and their spectra.
@@ -129,7 +129,7 @@ fn Leaders.match_batch(self, followers: [Signal]) -> List<List<Match>> {
       best = peaks(correlations[..@cut.max_delay + 1], 1.0 / F32(size))
       for follower, edit row in matches {
         row[first + part] =
-          within_overlap(best[follower], followers[follower], @signals[first + part])
+          as_correlation(best[follower], followers[follower], @signals[first + part])
       }
     }
   }
@@ -137,14 +137,19 @@ fn Leaders.match_batch(self, followers: [Signal]) -> List<List<Match>> {
   matches
 }
 
-// The slots that one signal lacks would make even an exact copy look like a weak match.
-fn within_overlap(found: Match, follower: Signal, leader: Signal) -> Match {
+// Even an exact copy would look like a weak match, because of the slots that one signal lacks, and
+// of a faster leader's moves within the follower's pace. This leaves those out.
+fn as_correlation(found: Match, follower: Signal, leader: Signal) -> Match {
   require follower.values.size == leader.values.size
   claim result.delay == found.delay
 
-  if not follower.is_short() and not leader.is_short() { return found }
   if follower.known_count == 0 or leader.known_count == 0 { return Match { delay: found.delay } }
-  shared = overlap(follower, leader, found.delay)
+  var shared = Overlap { count: follower.known_count, follower_power: 1.0, leader_power: 1.0 }
+  if follower.is_short() or leader.is_short() { shared = overlap(follower, leader, found.delay) }
+  if follower.pace.stride > leader.pace.stride {
+    shared.leader_power = power_at_pace(follower, leader, found.delay)
+  }
+
   most = (shared.follower_power * shared.leader_power).sqrt()
   Match {
     delay: found.delay,

@@ -1,4 +1,5 @@
 import random
+import ../format/pace { Pace }
 
 fn noise(edit rng: random.Rng, count: Size, slot_count: Size) -> List<Signal> {
   List.filled_by(count, _ => {
@@ -62,4 +63,19 @@ test "a short copy matches perfectly, in the share of its slots that the leader 
   row = Leaders.new(leaders, 2000, 20).best_matches([part_of(values, 7, 900, 1500)])[0]
   expect row.map(found => found.coverage) == [1.0, 0.5, 0.0] and row[2].strength == 0.0
   expect row[..2].all(found => found.delay == 7 and (found.strength - 1.0).abs() < 0.001)
+}
+
+test "a slow copy matches a fast leader perfectly, whether that's rough or smooth" {
+  var rng = random.new(3)
+  (draws, run) = (noise(edit rng, 1, 401)[0].values, each(1, 20))
+  fast = signal.tamed(List.filled_by(401, at => draws[at / run]))
+  slow = signal.tamed(List.filled_by(401, at => {
+    due = at.round_up(4)
+    if due < 4 { F32(0) } else { fast[due - 3] + fast[due - 2] + fast[due - 1] + fast[due] }
+  }))
+
+  is_known = List.filled(401, true)
+  follower = Signal.new(slow, is_known, Pace { stride: 4 })
+  found = Leaders.new([Signal.new(fast, is_known)], 401, 0).best_matches([follower])[0][0]
+  expect (found.strength - 1.0).abs() < 0.01
 }

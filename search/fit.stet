@@ -2,9 +2,11 @@
 
 must only panic explicitly
 
+import math
 import ../format/block
 import ../format/model { Filter, Leader, LimitBits, Model, Shift, fraction_bits, order }
 import ../format/movement { movements }
+import ../format/pace { Stride }
 import ../format/section { Basis, Errors, are_in_step }
 import ../format/track { Track }
 import ./regression { Problem }
@@ -139,7 +141,7 @@ pub spec fn have_same_links(a: [Leader], b: [Leader]) -> Bool {
 
 // Estimates how many bits each candidate would save, if it joined the present leaders. That can be
 // far more than its match suggests, when it's the difference between it and one of them that helps.
-// Only what the filter wouldn't predict is counted.
+// Only what the filter wouldn't predict is counted, and each `span` of due slots counts as one.
 pub fn screen(
   gauge: Size,
   current: Fit,
@@ -147,6 +149,7 @@ pub fn screen(
   candidates: [Leader],
   tracks: [Track],
   samples: [Samples],
+  span: Stride = 1,
 ) -> List<F64> {
   require current.model.leaders.size < model.max_leaders
   proved require can_align(gauge, current.model.leaders, tracks, samples)
@@ -165,7 +168,11 @@ pub fn screen(
     var weights = real_weights(current.model)
     problem.columns.push(column)
     weights.push(0.0)
-    regression.improve(problem, edit weights)[weights.size - 1]
+    if span == 1 {
+      return regression.improve(problem, edit weights)[weights.size - 1]
+    }
+
+    regression.improve(Aligned.pooled(problem, span).problem(), edit weights)[weights.size - 1]
   })
 }
 
@@ -174,10 +181,10 @@ pub fn screen(
 pub fn once_settled(mask: [F32], length: Size) -> List<F32> {
   claim result.size == mask.size
 
-  var settled = copy mask, since = 0
-  for edit weight in settled {
-    since = if weight > 0.0 { since + 1 } else { 0 }
-    if since <= length { weight = 0.0 }
+  var settled = copy mask
+  settled[..min(length, mask.size)].fill(0.0)
+  for at, weight in mask {
+    if weight == 0.0 { settled[at..min(at + 1 + length, mask.size)].fill(0.0) }
   }
 
   settled
@@ -281,6 +288,27 @@ fn Aligned.through(self, filter: Filter) -> Aligned {
 
   columns = @columns.map(column => unpredicted(filter, column))
   Aligned { target: unpredicted(filter, @target), columns, mask: @mask }
+}
+
+// Adds up each `span` rows into one, leaving out those that are masked.
+fn Aligned.pooled(rows: Problem, span: Stride) -> Aligned {
+  proved require rows.is_rectangular()
+  claim result.columns.size == rows.columns.size
+
+  Aligned {
+    target: masked_sums(rows.target, rows.mask, span),
+    columns: rows.columns.map(column => masked_sums(column, rows.mask, span)),
+    mask: masked_sums(rows.mask, rows.mask, span).map(count => min(count, 1.0)),
+  }
+}
+
+fn masked_sums(values: [F32], mask: [F32], span: Stride) -> List<F32> {
+  require mask.size == values.size
+  claim result.size == values.size.ceil_div(span)
+
+  List.filled_by(values.size.ceil_div(span), row => {
+    math.dot(values[row * span..].first_items(span), mask[row * span..].first_items(span))
+  })
 }
 
 fn Aligned.problem(self) -> Problem {

@@ -1,5 +1,5 @@
 import random
-import ../format/pace { Pace, Stride }
+import ../format/pace { Pace }
 
 const size = 1000
 

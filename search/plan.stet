@@ -33,6 +33,9 @@ const max_tuning_steps = 64
 // A leader takes about this many bits to store. Chance seldom makes a match seem to save as many.
 const leader_cost = 40.0
 
+// An unrelated gauge seems to save this many bits at fewer than one delay in ten million.
+const chance_saving = 24.0
+
 // A fit can't do as well as a perfect match suggests, since its readings are rounded.
 const min_unexplained = 1e-4
 
@@ -250,14 +253,7 @@ fn Month.signal(self, gauge: Size, current: Fit) -> Signal {
     is_known[due - pace.stride + 1..due + 1].fill(is_used[number])
   }
 
-  Signal.new(shared, is_known)
-}
-
-// Returns how many of the leader's changes make up one of the follower's, or 1 if it's no faster.
-fn Month.slowness(self, follower: Size, leader: Size) -> F64 {
-  require follower < @tracks.size, leader < @tracks.size
-
-  max(F64(@tracks[follower].pace.stride) / F64(@tracks[leader].pace.stride), 1.0)
+  Signal.new(shared, is_known, pace)
 }
 
 // Returns the bits that a leader has to seem to save, to be worth a closer look. If either gauge
@@ -283,17 +279,16 @@ fn Month.surprises(self, gauge: Size, current: Fit, is_used: [Bool]) -> List<F32
 }
 
 // Each match's strength is a correlation, whose square is the share of the variance it explains.
-// A faster leader also varies within the follower's pace, which weakens the match but does no harm.
 fn Seeker.expected_savings(self, matches: [Match], month: Month) -> List<i32> {
   require @gauge < matches.size, matches.size == month.tracks.size
   claim result.size == matches.size
 
   basis = @best.basis()
-  steps = F64(@best.errors.bases.count(each_basis => each_basis == basis))
+  all_steps = F64(@best.errors.bases.count(each_basis => each_basis == basis))
   var savings = List.filled_by(matches.size, leader => {
-    explained = F64(matches[leader].strength).powi(2) * month.slowness(@gauge, leader)
-    bits =
-      -steps * F64(matches[leader].coverage) / 2.0 * max(1.0 - explained, min_unexplained).log2()
+    explained = F64(matches[leader].strength).powi(2)
+    steps = all_steps * F64(matches[leader].coverage)
+    bits = -steps / 2.0 * max(1.0 - explained, min_unexplained).log2()
     i32((bits - month.least_saving(@gauge, leader)).to_int_clamped(0, i32.max_value()))
   })
 
@@ -359,7 +354,9 @@ fn Seeker.try_candidates(edit self, nodes: ProofOnly<List<Node>>, month: Month) 
 
   start = Model { ..@best.model, led: @best.filter() }
   prove @can_follow(ranked, nodes, month)
-  chosen = ranked.first_items(trials).filter_map(candidate => @tuned(candidate, month))
+  chosen = ranked.first_items(trials)
+    .map(candidate => @tuned(candidate, month))
+    .filter(candidate => @is_beyond_chance(candidate, month))
   prove @can_follow(chosen, nodes, month)
   @has_gained = false
   for candidate in chosen {
@@ -371,14 +368,11 @@ fn Seeker.try_candidates(edit self, nodes: ProofOnly<List<Node>>, month: Month) 
 }
 
 // Between gauges with slower paces, a match only gives the delay to within about a pace. So this
-// moves it while that helps, by smaller and smaller steps. It returns none if the leader then seems
-// to save no more than chance could.
-fn Seeker.tuned(self, candidate: Leader, month: Month) -> Leader? {
+// moves it while that helps, by smaller and smaller steps.
+fn Seeker.tuned(self, candidate: Leader, month: Month) -> Leader {
   proved require month.is_valid(), @is_sound(month, model.max_leaders - 1)
   proved require month.can_link([candidate])
-  claim if result is some(best) {
-    best.gauge == candidate.gauge and best.delay <= month.max_delay
-  }
+  claim result.gauge == candidate.gauge, result.delay <= month.max_delay
 
   (own, its) = (month.tracks[@gauge].pace.stride, month.tracks[candidate.gauge].pace.stride)
 
@@ -397,10 +391,25 @@ fn Seeker.tuned(self, candidate: Leader, month: Month) -> Leader? {
     savings = fit.screen(@gauge, @best, filter, near, month.tracks, month.samples)
     better = if savings[1] >= savings[2] { 1 } else { 2 }
     if savings[better] > savings[0] { best = near[better] } else { step /= 2 }
-    if step == 0 and savings[0] < leader_cost { return none }
   }
 
   best
+}
+
+// Whether a tuned candidate seems to save more than chance could. A slower leader is judged at its
+// own pace, since the slots between its readings aren't more evidence.
+fn Seeker.is_beyond_chance(self, candidate: Leader, month: Month) -> Bool {
+  proved require month.is_valid(), @is_sound(month, model.max_leaders - 1)
+  proved require month.can_link([candidate])
+
+  // If they're in step, screening has settled that already.
+  (own, its) = (month.tracks[@gauge].pace, month.tracks[candidate.gauge].pace)
+  if section.are_in_step(own, its) { return true }
+
+  span = max(its.stride / own.stride, 1)
+  savings =
+    fit.screen(@gauge, @best, @best.filter(), [candidate], month.tracks, month.samples, span)
+  savings[0] >= chance_saving
 }
 
 // A new leader can leave an earlier one with nothing to add.

@@ -1,8 +1,9 @@
-// Holds what's matched to find a delay, and says how much of a short record another one overlaps.
+// Holds what's matched to find a delay, and measures how much of two signals could match.
 
 must not panic
 
 import math
+import ../format/pace { Pace }
 import ./fit { Spread }
 
 // Slots are added up this many at a time, so that they stay in the fastest cache.
@@ -13,16 +14,21 @@ pub type Signal {
   pub readonly values: List<F32>,
   is_known: List<Bool>,
   pub readonly known_count: Size,
+  pub readonly pace: Pace,
 } where is_known.size == values.size
 
 // The slots that both signals know, and the sum of each one's squares in those.
 pub data Overlap { count: Size = 0, follower_power: F32 = 0.0, leader_power: F32 = 0.0 }
 
-pub fn Signal.new(take values: List<F32>, take is_known: List<Bool>) -> Signal {
+pub fn Signal.new(
+  take values: List<F32>,
+  take is_known: List<Bool>,
+  pace: Pace = Pace {},
+) -> Signal {
   require is_known.size == values.size
   claim result.values.size == values.size
 
-  Signal { values, known_count: is_known.count(each_slot => each_slot), is_known }
+  Signal { values, known_count: is_known.count(each_slot => each_slot), is_known, pace }
 }
 
 // Whether over a quarter of the month is missing.
@@ -50,6 +56,22 @@ pub simd fn overlap(follower: Signal, leader: Signal, delay: Size) -> Overlap {
   }
 
   found
+}
+
+// Returns how much of a faster leader's power is left once it's averaged over each of the
+// follower's paces that's known.
+pub simd fn power_at_pace(follower: Signal, leader: Signal, delay: Size) -> F32 {
+  require follower.values.size == leader.values.size
+
+  stride = follower.pace.stride
+  var power = F32(0)
+  for due in follower.pace.first..follower.values.size by stride {
+    if due < delay or not follower.is_known[due] { continue }
+    end = due + 1 - delay
+    power += math.sum(leader.values[max(end - stride, 0)..end]).powi(2)
+  }
+
+  power / F32(stride)
 }
 
 // Returns the values without spikes, and scaled so that their squares add up to 1.

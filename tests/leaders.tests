@@ -246,3 +246,17 @@ test "a slow pond is found among slow weirs, whatever the paces and the delay" (
 
   expect toe_links(compressed(15m, gauges)) == [("pond", 15m * delay)]
 }
+
+// A month of daily readings is so few that some weir always looks a little like the pond.
+test "a toe whose slow pond isn't in the series follows no weir" {
+  set_time_limit(120s)
+  (stride, seed) = (each(24, 96), each(1..=10))
+  x = walk(seed)
+  var gauges = List.filled_by(10, number => {
+    flow = walk(seed + 1000 * (number + 1))
+    logged("weir {number}", 15m, stride, t => flow[t / stride])
+  })
+
+  gauges.insert(1, logged("toe", 15m, 1, t => between(x, t, stride)))
+  expect toe_links(compressed(15m, gauges)) == []
+}
