@@ -79,6 +79,12 @@ pub fn encode(schedule: Schedule, names: [Str], network: Network, tracks: [Track
     is_block_of(result, month)
   }
 
+  claim if month.is_valid()
+      and has_delays_within(network, schedule.slot_count)
+      and has_models_worth_storing(network.nodes, tracks) {
+    has_real_leaders(result)
+  }
+
   sections = parallel.filled_by(names.size, gauge => {
     section.encode(network.nodes[gauge].model, tracks[gauge], tracks)
   })
@@ -86,6 +92,12 @@ pub fn encode(schedule: Schedule, names: [Str], network: Network, tracks: [Track
   paces = tracks.map(each_track => each_track.pace)
   spec contents = Contents { schedule, network, names, paces, sections }
   prove if month.is_valid() { contents.is_of(month) }
+  prove if month.is_valid() and has_models_worth_storing(network.nodes, tracks) {
+    contents.has_real_leaders(month)
+  } by {
+    leaders_are_real(contents, month)
+  }
+
   assemble(schedule, names, paces, network, sections)
 }
 

@@ -3,6 +3,8 @@
 
 must not panic
 
+part proofs/model
+
 import cursor { Cursor }
 import leb128
 

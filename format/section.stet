@@ -181,6 +181,7 @@ spec fn part_bytes(model: Model, track: Track, tracks: [Track]) -> List<u8> {
 
 // The bytes that depend on the model: its own, and its errors'.
 pub spec fn cost(model: Model, track: Track, tracks: [Track]) -> Int {
+  opaque
   guide = guide_of(model, track.pace, track.slots, tracks)
   model.encoding().size
     + list_bytes(guide.bases, guide.errors(track.changes), :own_past).size

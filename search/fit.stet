@@ -115,6 +115,9 @@ pub fn pruned(model: Model, track: Track, tracks: [Track]) -> Fit {
 
   var kept = measure(model, track, tracks)
   loop {
+    invariant kept.size == section.cost(kept.model, track, tracks)
+    invariant kept.model.leaders.size <= model.leaders.size,
+      every leader in kept.model.leaders { model.leaders.has(leader) }
     decreases kept.model.leaders.size
 
     kept = without_a_needless_leader(kept, track, tracks) else return kept
@@ -123,9 +126,24 @@ pub fn pruned(model: Model, track: Track, tracks: [Track]) -> Fit {
 
 // Returns none if every leader is worth storing. The newest is the first to go.
 fn without_a_needless_leader(current: Fit, track: Track, tracks: [Track]) -> Fit? {
+  proved require section.has_leaders(current.model, track.slot_count, tracks)
+  proved require current.size == section.cost(current.model, track, tracks)
+  claim if result is some(struck) {
+    struck.size == section.cost(struck.model, track, tracks)
+      and struck.model.leaders.size < current.model.leaders.size
+      and every leader in struck.model.leaders { current.model.leaders.has(leader) }
+  } else {
+    block.are_worth_storing(current.model, track, tracks)
+  }
+
   for i, leader in reverse current.model.leaders {
+    invariant every k in i..current.model.leaders.size {
+      block.is_worth_storing(current.model, k, track, tracks)
+    }
+
     var fewer = copy current.model
     _ = fewer.leaders.remove(i)
+    prove fewer == current.model.struck(i)
     struck = measure(fewer, track, tracks)
     if leader.weight == 0 or struck.size - current.size < block.min_saving { return struck }
   }
@@ -328,6 +346,7 @@ fn real_weights(of: Model) -> List<F64> {
 fn measure(take model: Model, track: Track, tracks: [Track]) -> Fit {
   proved require section.has_leaders(model, track.slot_count, tracks)
   claim result.model == model, result.errors.bases.size == track.slots.size
+  claim result.size == section.cost(model, track, tracks)
 
   var bytes = List<u8>()
   model.put(edit bytes)

@@ -66,7 +66,8 @@ pub fn arrange(edit nodes: [Node], savings: Savings, stakes: [Size], top: Size) 
 // Moves each gauge to just above its highest leader, so that more can be decoded side by side.
 pub fn settle(edit nodes: [Node], top: Size) {
   proved require is_layered(nodes, top)
-  claim is_layered(nodes, top), has_no_new_leaders(nodes, old nodes)
+  claim is_layered(nodes, top),
+    every gauge, node in nodes { node.model == (old nodes)[gauge].model }
 
   var levels = nodes.map(node => node.level)
   for gauge in List.filled_by(nodes.size, gauge => gauge).sorted_by(gauge => levels[gauge]) {

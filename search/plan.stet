@@ -9,6 +9,7 @@ must only panic explicitly
 part proofs/plan
 
 import parallel
+import ../format/block
 import ../format/model { Filter, Leader, Model }
 import ../format/network { Network, Node, is_layered }
 import ../format/section
@@ -64,6 +65,7 @@ pub fn search(tracks: [Track], slot_count: Size, limits: Limits) -> Network {
   proved require slot_count <= track.max_slots,
     every each_track in tracks { each_track.slot_count == slot_count }
   claim result.max_chain == limits.max_chain, result.nodes.size == tracks.size
+  claim block.has_models_worth_storing(result.nodes, tracks)
   claim every node in result.nodes {
     node.model.leaders.size <= limits.max_leaders and every leader in node.model.leaders {
       leader.delay <= limits.max_delay and leader.delay < slot_count
@@ -119,10 +121,18 @@ pub fn search(tracks: [Track], slot_count: Size, limits: Limits) -> Network {
 // doesn't. This leaves just the leaders that do. It fits them once more first, since a leader's
 // first fit starts from a weight of 0.
 fn finished(gauge: Size, drafted: Model, alone: Fit, tracks: [Track], samples: [Samples]) -> Model {
+  proved require fit.can_align(gauge, drafted.leaders, tracks, samples),
+    alone.model.leaders.size == 0
+  claim block.are_worth_storing(result, tracks[gauge], tracks)
+  claim has_links_of(result, drafted)
+
   if drafted.leaders.is_empty() { return drafted }
   refitted = fit.with_leaders(gauge, drafted, tracks, samples).model
   var best = alone
   for start in [drafted, refitted] {
+    invariant block.are_worth_storing(best.model, tracks[gauge], tracks),
+      has_links_of(best.model, drafted)
+
     trial = fit.pruned(start, tracks[gauge], tracks)
     if trial.size < best.size { best = trial }
   }
@@ -235,7 +245,7 @@ fn Month.signals(self, seekers: [Seeker]) -> List<Signal> {
 // Returns a gauge's surprises, each shared among the slots since the due slot before it. That puts
 // every gauge on the month's own slots, where a match can be at any delay.
 fn Month.signal(self, gauge: Size, current: Fit) -> Signal {
-  proved require @is_valid(), gauge < @tracks.size
+  proved require @is_valid(), gauge < @tracks.size, @can_link(current.model.leaders)
   proved require current.errors.bases.size == @tracks[gauge].slots.size
   claim result.values.size == @slot_count
 
@@ -268,7 +278,8 @@ fn Month.least_saving(self, follower: Size, leader: Size) -> F64 {
 // their squares add up to 1. Matching these and not the readings gives a sharp peak at the true
 // delay.
 fn Month.surprises(self, gauge: Size, current: Fit, is_used: [Bool]) -> List<F32> {
-  require is_used.size == current.errors.values.size
+  proved require @is_valid(), gauge < @tracks.size, @can_link(current.model.leaders)
+  proved require is_used.size == current.errors.values.size == @tracks[gauge].slots.size
   claim result.size == is_used.size
 
   used = is_used.map(is_item_used => F32(Int(is_item_used)))

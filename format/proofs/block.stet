@@ -265,10 +265,97 @@ spec fn Contents.is_struck(self, whole: Contents, gauge: Int, leader: Int) -> Bo
 }
 
 // What the writer needs of each gauge's model, for the block's leaders to be real.
-pub spec fn are_worth_storing(model: Model, track: Track, tracks: [Track]) -> Bool {
-  every i, leader in model.leaders {
-    leader.weight != 0
-      and section.cost(model.struck(i), track, tracks)
-        >= section.cost(model, track, tracks) + min_saving
+pub spec fn are_worth_storing(fitted: Model, track: Track, tracks: [Track]) -> Bool {
+  every i in 0..fitted.leaders.size { is_worth_storing(fitted, i, track, tracks) }
+}
+
+pub spec fn is_worth_storing(fitted: Model, leader: Int, track: Track, tracks: [Track]) -> Bool {
+  0 <= leader < fitted.leaders.size
+    and fitted.leaders[leader].weight != 0
+    and section.cost(fitted.struck(leader), track, tracks)
+      >= section.cost(fitted, track, tracks) + min_saving
+}
+
+pub spec fn has_models_worth_storing(nodes: [Node], tracks: [Track]) -> Bool {
+  nodes.size == tracks.size
+    and every gauge, node in nodes { are_worth_storing(node.model, tracks[gauge], tracks) }
+}
+
+proof fn leaders_are_real(contents: Contents, month: Month) {
+  require contents.is_of(month), has_models_worth_storing(contents.network.nodes, month.tracks)
+  claim contents.has_real_leaders(month)
+
+  prove every gauge, node in contents.network.nodes {
+    every i in 0..node.model.leaders.size {
+      every other: Contents {
+        if other.is_of(month) and other.is_struck(contents, gauge, i) {
+          other.bytes().size > contents.bytes().size
+        }
+      }
+    }
+  } by {
+    striking_costs_bytes(contents, other, month, gauge, i)
   }
+}
+
+// The header may shrink, and so may the number that gives its size, but the section grows by more.
+proof fn striking_costs_bytes(
+  whole: Contents,
+  other: Contents,
+  month: Month,
+  gauge: Int,
+  leader: Int,
+) {
+  require whole.is_of(month), other.is_of(month), other.is_struck(whole, gauge, leader)
+  require 0 <= gauge < whole.names.size
+  require is_worth_storing(
+    whole.network.nodes[gauge].model,
+    leader,
+    month.tracks[gauge],
+    month.tracks,
+  )
+  claim other.bytes().size > whole.bytes().size
+
+  fitted = whole.network.nodes[gauge].model
+  model.striking_shortens(fitted, leader)
+  section.cost_is_all_that_differs(fitted, fitted.struck(leader), month.tracks[gauge], month.tracks)
+  number_grows_slowly(whole.sections[gauge].size, other.sections[gauge].size)
+  one_gauge_differs(whole, other, gauge, 0)
+  number_grows_slowly(other.header().size, whole.header().size)
+  number_grows_slowly(whole.header().size, other.header().size)
+}
+
+proof fn number_grows_slowly(small: Int, large: Int) {
+  require small >= 0, large >= 0
+  decreases small
+  claim if small <= large { leb128.encoding(small).size <= leb128.encoding(large).size }
+  claim if large <= small + 128 {
+    leb128.encoding(large).size <= leb128.encoding(small).size + 1
+  }
+
+  if small >= 128 { number_grows_slowly(small / 128, large / 128) }
+}
+
+spec fn Contents.entry_size(self, gauge: Int) -> Int {
+  require @has_every_gauge(), 0 <= gauge < @names.size
+
+  @network.nodes[gauge].model.encoding().size + leb128.encoding(@sections[gauge].size).size
+}
+
+proof fn one_gauge_differs(a: Contents, b: Contents, gauge: Int, from: Int) {
+  require a.has_every_gauge(), b.has_every_gauge(), a.names == b.names, a.paces == b.paces
+  require 0 <= gauge < a.names.size, 0 <= from <= a.names.size
+  require every at, node in a.network.nodes {
+    node.level == b.network.nodes[at].level
+      and (at == gauge
+        or node.model == b.network.nodes[at].model and a.sections[at] == b.sections[at])
+  }
+
+  decreases a.names.size - from
+  claim b.entries_from(from).size - a.entries_from(from).size
+    == if from <= gauge { b.entry_size(gauge) - a.entry_size(gauge) } else { 0 }
+  claim b.sections_from(from).size - a.sections_from(from).size
+    == if from <= gauge { b.sections[gauge].size - a.sections[gauge].size } else { 0 }
+
+  if from < a.names.size { one_gauge_differs(a, b, gauge, from + 1) }
 }

@@ -459,3 +459,10 @@ proof fn same_lead_sum(
 
   if count > 0 { same_lead_sum(written, count - 1, pace, tracks, others, at) }
 }
+
+// ## What a model costs
+
+pub proof fn cost_is_all_that_differs(a: Model, b: Model, track: Track, tracks: [Track]) {
+  claim a.encoding().size + encoding(a, track, tracks).size - cost(a, track, tracks)
+    == b.encoding().size + encoding(b, track, tracks).size - cost(b, track, tracks)
+}

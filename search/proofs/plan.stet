@@ -70,3 +70,10 @@ spec fn are_seeking(seekers: [Seeker], nodes: [Node], month: Month, most: Int) -
       and nodes[seeker.gauge].model.leaders == seeker.best.model.leaders
   }
 }
+
+// Whether the model has some of the other's leaders, at any weights.
+spec fn has_links_of(fewer: Model, whole: Model) -> Bool {
+  fewer.leaders.size <= whole.leaders.size and every leader in fewer.leaders {
+    any other in whole.leaders { other.gauge == leader.gauge and other.delay == leader.delay }
+  }
+}
