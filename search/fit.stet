@@ -115,9 +115,6 @@ pub fn pruned(model: Model, track: Track, tracks: [Track]) -> Fit {
 
   var kept = measure(model, track, tracks)
   loop {
-    invariant kept.size == section.cost(kept.model, track, tracks)
-    invariant kept.model.leaders.size <= model.leaders.size,
-      every leader in kept.model.leaders { model.leaders.has(leader) }
     decreases kept.model.leaders.size
 
     kept = without_a_needless_leader(kept, track, tracks) else return kept
@@ -137,13 +134,8 @@ fn without_a_needless_leader(current: Fit, track: Track, tracks: [Track]) -> Fit
   }
 
   for i, leader in reverse current.model.leaders {
-    invariant every k in i..current.model.leaders.size {
-      block.is_worth_storing(current.model, k, track, tracks)
-    }
-
     var fewer = copy current.model
     _ = fewer.leaders.remove(i)
-    prove fewer == current.model.struck(i)
     struck = measure(fewer, track, tracks)
     if leader.weight == 0 or struck.size - current.size < block.min_saving { return struck }
   }

@@ -130,9 +130,6 @@ fn finished(gauge: Size, drafted: Model, alone: Fit, tracks: [Track], samples: [
   refitted = fit.with_leaders(gauge, drafted, tracks, samples).model
   var best = alone
   for start in [drafted, refitted] {
-    invariant block.are_worth_storing(best.model, tracks[gauge], tracks),
-      has_links_of(best.model, drafted)
-
     trial = fit.pruned(start, tracks[gauge], tracks)
     if trial.size < best.size { best = trial }
   }

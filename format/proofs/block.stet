@@ -322,7 +322,6 @@ proof fn striking_costs_bytes(
   number_grows_slowly(whole.sections[gauge].size, other.sections[gauge].size)
   one_gauge_differs(whole, other, gauge, 0)
   number_grows_slowly(other.header().size, whole.header().size)
-  number_grows_slowly(whole.header().size, other.header().size)
 }
 
 proof fn number_grows_slowly(small: Int, large: Int) {

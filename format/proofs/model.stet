@@ -2,7 +2,7 @@
 
 part of model
 
-// The last leader takes the shift and the led filter with it.
+// A leader is three numbers, and the last one takes the shift and the led filter with it.
 pub proof fn striking_shortens(whole: Model, at: Int) {
   require 0 <= at < whole.leaders.size
   claim 0 < whole.encoding().size - whole.struck(at).encoding().size <= 128
