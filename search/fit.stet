@@ -114,11 +114,13 @@ pub fn pruned(model: Model, track: Track, tracks: [Track]) -> Fit {
     every leader in result.model.leaders { model.leaders.has(leader) }
 
   var kept = measure(model, track, tracks)
-  loop {
-    decreases kept.model.leaders.size
+  for done in 0..model.leaders.size {
+    invariant kept.model.leaders.size <= model.leaders.size - done
 
     kept = without_a_needless_leader(kept, track, tracks) else return kept
   }
+
+  kept
 }
 
 // Returns none if every leader is worth storing. The newest is the first to go.

@@ -66,11 +66,7 @@ pub fn search(tracks: [Track], slot_count: Size, limits: Limits) -> Network {
     every each_track in tracks { each_track.slot_count == slot_count }
   claim result.max_chain == limits.max_chain, result.nodes.size == tracks.size
   claim block.has_models_worth_storing(result.nodes, tracks)
-  claim every node in result.nodes {
-    node.model.leaders.size <= limits.max_leaders and every leader in node.model.leaders {
-      leader.delay <= limits.max_delay and leader.delay < slot_count
-    }
-  }
+  claim keep_to(result.nodes, limits, slot_count)
 
   samples = parallel.map(tracks, track => Samples.of(track))
   alone = parallel.filled_by(tracks.size, gauge => fit.alone(tracks[gauge], samples[gauge]))
@@ -108,13 +104,43 @@ pub fn search(tracks: [Track], slot_count: Size, limits: Limits) -> Network {
     }
   }
 
+  prove keep_to(draft.nodes, limits, slot_count)
+  nodes = finished_nodes(
+    draft.nodes,
+    top,
+    alone,
+    tracks,
+    samples,
+    proof_only(limits),
+    proof_only(slot_count),
+  )
+  Network.of(nodes, limits.max_chain) else never
+}
+
+// The lists are indexed by gauge.
+fn finished_nodes(
+  drafted: [Node],
+  top: Size,
+  alone: [Fit],
+  tracks: [Track],
+  samples: [Samples],
+  limits: ProofOnly<Limits>,
+  slot_count: ProofOnly<Int>,
+) -> List<Node> {
+  proved require drafted.size == alone.size == tracks.size,
+    fit.have_slots(tracks, samples, slot_count)
+  proved require every each_fit in alone { each_fit.model.leaders.size == 0 }
+  proved require is_layered(drafted, top), keep_to(drafted, limits, slot_count)
+  claim is_layered(result, top), keep_to(result, limits, slot_count)
+  claim block.has_models_worth_storing(result, tracks)
+
   var nodes = parallel.filled_by(tracks.size, gauge => {
-    node = draft.nodes[gauge]
+    node = drafted[gauge]
     Node { ..node, model: finished(gauge, node.model, alone[gauge], tracks, samples) }
   })
 
   levels.settle(edit nodes, top)
-  Network.of(nodes, limits.max_chain) else never
+  nodes
 }
 
 // Each trial fits all of a gauge's weights afresh, so it can save bytes though its new leader

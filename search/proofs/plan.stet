@@ -77,3 +77,12 @@ spec fn has_links_of(fewer: Model, whole: Model) -> Bool {
     any other in whole.leaders { other.gauge == leader.gauge and other.delay == leader.delay }
   }
 }
+
+// No gauge has too many leaders, and each delay is allowed and within the month.
+pub spec fn keep_to(nodes: [Node], limits: Limits, slot_count: Int) -> Bool {
+  every node in nodes {
+    node.model.leaders.size <= limits.max_leaders and every leader in node.model.leaders {
+      leader.delay <= limits.max_delay and leader.delay < slot_count
+    }
+  }
+}
