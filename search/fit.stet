@@ -86,6 +86,7 @@ pub fn with_leaders(gauge: Size, start: Model, tracks: [Track], samples: [Sample
   proved require can_align(gauge, start.leaders, tracks, samples)
   claim have_same_links(result.model.leaders, start.leaders)
   claim result.errors.bases.size == tracks[gauge].slots.size
+  claim result.size == section.cost(result.model, tracks[gauge], tracks)
 
   led = section.bases(start, tracks[gauge], tracks).map(basis => F32(Int(basis is :leaders)))
   aligned = Aligned.of(gauge, start.leaders, led, tracks, samples)
@@ -107,15 +108,16 @@ pub fn with_leaders(gauge: Size, start: Model, tracks: [Track], samples: [Sample
 
 // Strikes out leaders, and changes nothing else, until each that's left has a weight and saves
 // bytes.
-pub fn pruned(model: Model, track: Track, tracks: [Track]) -> Fit {
-  proved require section.has_leaders(model, track.slot_count, tracks)
+pub fn pruned(start: Fit, track: Track, tracks: [Track]) -> Fit {
+  proved require section.has_leaders(start.model, track.slot_count, tracks)
+  proved require start.size == section.cost(start.model, track, tracks)
   claim block.are_worth_storing(result.model, track, tracks)
-  claim result.model.leaders.size <= model.leaders.size,
-    every leader in result.model.leaders { model.leaders.has(leader) }
+  claim result.model.leaders.size <= start.model.leaders.size,
+    every leader in result.model.leaders { start.model.leaders.has(leader) }
 
-  var kept = measure(model, track, tracks)
-  for done in 0..model.leaders.size {
-    invariant kept.model.leaders.size <= model.leaders.size - done
+  var kept = start
+  for done in 0..start.model.leaders.size {
+    invariant kept.model.leaders.size <= start.model.leaders.size - done
 
     kept = without_a_needless_leader(kept, track, tracks) else return kept
   }
@@ -194,11 +196,7 @@ pub fn once_settled(mask: [F32], length: Size) -> List<F32> {
   claim result.size == mask.size
 
   var settled = copy mask
-  settled[..min(length, mask.size)].fill(0.0)
-  for at, weight in mask {
-    if weight == 0.0 { settled[at..min(at + 1 + length, mask.size)].fill(0.0) }
-  }
-
+  for age in 1..=min(length, mask.size) { settled = delayed(mask, age, settled) }
   settled
 }
 
@@ -337,7 +335,7 @@ fn real_weights(of: Model) -> List<F64> {
   of.leaders.map(leader => of.real_weight(leader))
 }
 
-fn measure(take model: Model, track: Track, tracks: [Track]) -> Fit {
+pub fn measure(take model: Model, track: Track, tracks: [Track]) -> Fit {
   proved require section.has_leaders(model, track.slot_count, tracks)
   claim result.model == model, result.errors.bases.size == track.slots.size
   claim result.size == section.cost(model, track, tracks)

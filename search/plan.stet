@@ -153,14 +153,10 @@ fn finished(gauge: Size, drafted: Model, alone: Fit, tracks: [Track], samples: [
   claim has_links_of(result, drafted)
 
   if drafted.leaders.is_empty() { return drafted }
-  refitted = fit.with_leaders(gauge, drafted, tracks, samples).model
-  var best = alone
-  for start in [drafted, refitted] {
-    trial = fit.pruned(start, tracks[gauge], tracks)
-    if trial.size < best.size { best = trial }
-  }
-
-  best.model
+  first = fit.measure(drafted, tracks[gauge], tracks)
+  again = fit.with_leaders(gauge, drafted, tracks, samples)
+  kept = fit.pruned(if again.size < first.size { again } else { first }, tracks[gauge], tracks)
+  if kept.size < alone.size { kept.model } else { alone.model }
 }
 
 // `matches` has a row for each seeker.
