@@ -182,3 +182,12 @@ test "a block with no slots adds its gauges, and one with no gauges adds nothing
   expect found.gauges.map(each_gauge => each_gauge.name) == ["pond", "toe", "weir", "crest"]
   expect found.gauges[2].readings == [none, none, none, none, none]
 }
+
+test "an archive can only span a month with no gauges if that's given one that's all gaps" {
+  bare = lagged_gauge.compress(series_from(february_1, []))
+  expect lagged_gauge.decompress(january() + bare + march()) fails :not_consecutive(2)
+
+  gaps = lagged_gauge.compress(series_from(february_1, [gauge("toe", [none, none, none])]))
+  found = lagged_gauge.read_gauge(january() + gaps + march(), "toe")
+  expect found.readings == [20, none, none, none, none, 25, 26]
+}
