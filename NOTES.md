@@ -38,6 +38,8 @@ None.
   readings on either side. Those in between aren't needed.
 - A reading outside the month counts as missing. So a follower falls back at the start of a month,
   until the delay has passed, and at the end if it has outrun a slower leader's last reading.
+- A gauge only becomes a leader if it matches better than chance would, even if it would save a few
+  bytes. A slower leader's match is judged by its own readings, and not by the slots between them.
 - If any one of a gauge's leaders is missing, none of them is used for that slot.
 - The first due reading after a missed one is predicted to equal the last due reading before it.
 - A delay may be 0, and is a whole number of the series' slots, whatever the paces. `max_delay` is

@@ -47,7 +47,8 @@ Loggers needn't keep step. Put the whole dam in one series, with an interval tha
 time, and leave a gap wherever a gauge wasn't read. A gauge's *pace* is the time between the readings
 that are due from it. Any gauge can lead any other, whatever their paces, and a slower leader is taken
 to move in a straight line between its readings. A reading that wasn't due, such as a check by hand,
-comes back like any other.
+comes back like any other. **A fine interval can take far more time and memory,** so read
+[The cost of a fine interval](#the-cost-of-a-fine-interval) before you choose one under a minute.
 
 A gauge keeps one pace for a month, even if its logger is reprogrammed partway through. It's the pace
 that suits the most readings. The others still come back exactly, but they neither lead nor follow, so
@@ -59,6 +60,9 @@ then each later block's new ones, in that block's order. A gauge has gaps in the
 `read_gauge` gives the same readings, from the first block's start to the last one's end, and fails
 with `no_such_gauge` only if none of the blocks has the name. `describe` and `dependencies` only know
 their own block's gauges.
+
+A month with no gauges has no slots, so an archive that spans it is refused as `not_consecutive`. Give
+such a month one gauge that's all gaps.
 
 A few bytes can stand for a month of gaps, so pass `max_readings` to `decompress` and `read_gauge` if
 the blocks come from someone else. It counts the gaps where a block lacks a gauge too.
@@ -75,10 +79,10 @@ dam's readings have been tried.
 | Gauges | Record | Bits a reading | With no leaders | Compress | Decompress | One gauge |
 |-:|-|-:|-:|-:|-:|-:|
 | 200 | A year, hourly | 5.0 | 7.8 | 0.3 s | 11 ms | 1 ms |
-| 200 | A year at 15 minutes | 4.1 | 6.2 | 1.6 s | 40 ms | 2 ms |
-| 200 | A year at one minute | 3.0 | 3.3 | 22 s | 540 ms | 8 ms |
-| 2,000 | A month at 15 minutes | 4.0 | 6.2 | 6.5 s | 35 ms | 1 ms |
-| 200 | A year at 15 minutes, mixed paces | 5.8 | 7.9 | 2.9 s | 53 ms | 2 ms |
+| 200 | A year at 15 minutes | 4.1 | 6.2 | 1.8 s | 40 ms | 2 ms |
+| 200 | A year at one minute | 3.0 | 3.3 | 32 s | 540 ms | 8 ms |
+| 2,000 | A month at 15 minutes | 4.0 | 6.2 | 7.2 s | 40 ms | 1 ms |
+| 200 | A year at 15 minutes, mixed paces | 5.7 | 7.9 | 2.8 s | 53 ms | 2 ms |
 
     stet build bench/main.stet -o tmp/bench && tmp/bench 200 365 15
     tmp/bench 200 365 15 mixed
@@ -88,10 +92,52 @@ hours, and the rest hourly, each logger at its own minute. The search's time goe
 readings. A month with a slower pace is also compressed without paces, and the smaller block is kept.
 
 The search compares every pair of gauges at every delay, so its time and memory grow with the square
-of the number of gauges. It's greedy: a leader is kept only if it saves bytes, but some other choice
-might save more. Leaders help least where a gauge's own noise is most of what changes between readings,
-where a leader has many spikes, or where its steady drift is far larger than its other changes.
-If a delay is shorter than the leader's pace, the search may link the two the other way, or not at all.
+of the number of gauges.
+
+### The cost of a fine interval
+`compress` takes time and memory for every slot, even a gap, and for every slot of `max_delay`. Hourly
+loggers that keep their own seconds need an interval of one second, which is 2.7 million slots a month
+for 744 readings. These were measured on four cores. The memory is the whole program's at its peak.
+
+| Readings | Interval | Options | Compress | Memory |
+|-|-|-|-:|-:|
+| 4 hourly gauges, for a month | 1 s | The defaults | 5.4 s | 950 MB |
+| The same | 1 s | `max_delay: 6h` | 2.8 s | 810 MB |
+| The same | 1 s | `max_chain: 0` | 0.1 s | 380 MB |
+| The same, filed by the minute | 1 min | The defaults | 0.1 s | 22 MB |
+| 40 hourly gauges, for a month | 1 s | The defaults | 27 s | 6.7 GB |
+| 2 gauges at 100 a second, for two hours | 10 ms | The defaults | 2.9 s | 810 MB |
+| The same | 10 ms | `max_delay: 1m` | 0.5 s | 170 MB |
+| 2 gauges at 100 a second, for a day | 10 ms | The defaults | 52 s | 13 GB |
+| The same | 10 ms | `max_delay: 1m` | 7.1 s | 2.0 GB |
+
+To bring it down:
+- Use the coarsest interval that you can. If each logger keeps to its own second, file its readings
+  under the minute, and note that second yourself, since the block then won't have it.
+- Set `max_delay` to the longest delay that could be real. A longer one then isn't found.
+- Compress fewer gauges in a series, or a shorter stretch in a call. Blocks that follow on still join,
+  but gauges in different series can't lead one another.
+- Set `max_chain` to 0, which skips the search, and finds no leaders.
+
+## Where the search is weak
+It's greedy: every leader saves bytes, but some other choice might save more. So a gauge with no leader
+may still follow one, and a leader may be a gauge that only shares a cause with it.
+
+- Leaders help least where a gauge's own noise is most of what changes between readings, or where a
+  leader has many spikes or gaps.
+- A leader's steady drift or strong cycle can hide it, if that's far larger than its other changes and
+  the follower doesn't repeat it. So can the follower's own, mostly where either has a slower pace.
+- A cycle that both gauges have is seen through if it's smooth, or repeats each day. Any other can put
+  the delay out by a whole period. A strong one still hides a leader if over about 5% of the readings
+  are missed, or the record has under about 50.
+- If a cycle is all that two gauges share, they may be linked either way round, at any delay that fits
+  it, and with either sign.
+- A short record needs a close match: a day of hourly readings is enough for an exact copy, but not for
+  a noisy one. It can be missed if its leader is far rougher just before or after it.
+- A daily leader has only 31 readings in a month, so it's only found if it explains most of how its
+  follower moves from day to day. With noise, a slow leader's delay can be a few slots out.
+- If a delay is shorter than the leader's pace, the search may link the two the other way, or not at all.
+- A higher `max_chain` needn't lengthen a chain, even where that would save bytes.
 
 ## What's proved
 These hold for every input, unless memory runs out. They rest on the claims of Stet's own libraries.
@@ -106,6 +152,10 @@ These hold for every input, unless memory runs out. They rest on the claims of S
   gauges in the order above. Each stored reading comes back under its own gauge's name, at its own
   time, and every other slot is a gap. `read_gauge` gives the same readings, and calls a name unknown
   just when none of the blocks has it (proofs/patchwork.stet).
+- **Every leader has a weight, and saves bytes.** In each block from `compress`, no leader's weight is
+  0, and striking out any one, with the levels, the other weights and the filters left as they are,
+  would make the block larger (format/proofs/block.stet). That an unrelated gauge doesn't save a few
+  bytes by luck, and so become a leader, is only tested.
 - **No block is larger than it would be with paces turned off,** and the other options the same.
 - **Paces keep the caller's limit.** In each block from `compress`, every pace that `describe` reports
   is one slot, or at most `max_pace`. That the right paces are found is only tested.
@@ -146,7 +196,8 @@ that may run forever, which no claim says.
   bits. It's what checks the straight line between a slower leader's readings.
 - `compress` makes one block for each month, which is the same without the months around it.
 - Planted paces, leaders, delays and weights are found, despite a few extra or missed readings, and
-  leaders never make a block larger.
+  leaders never make a block larger. Leaders are also found for records of a few days, behind strong
+  cycles and at a daily pace, and unrelated gauges beside them are left out (tests/leaders.tests).
 - Dropouts don't give a gauge a slower pace, and a month with no slower pace is written in version 1.
 - `max_delay`, `max_leaders` and `max_readings` are kept. The search and the count are proved to keep
   the limits that they're given, and `decompress` to keep `max_readings` on blocks that `compress`
