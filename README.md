@@ -129,7 +129,7 @@ may still follow one, and a leader may be a gauge that only shares a cause with 
   the follower doesn't repeat it. So can the follower's own, mostly where either has a slower pace.
 - A cycle that both gauges have is seen through if it's smooth, or repeats each day. Any other can put
   the delay out by a whole period. A strong one still hides a leader if over about 5% of the readings
-  are missed, or the record has under about 50.
+  are missed, or the record has under about 70.
 - If a cycle is all that two gauges share, they may be linked either way round, at any delay that fits
   it, and with either sign.
 - A short record needs a close match: a day of hourly readings is enough for an exact copy, but not for
