@@ -1,7 +1,7 @@
 import random
 import time
-
-const new_year = Moment.from_seconds(1_798_761_600)  // This is the start of 2027.
+import ./demo/dam { new_year }
+import ./tests/helpers { links }
 
 fn daily(start: Moment, names: [Str], days: Size) -> Series {
   gauges = List.filled_by(names.size, gauge => {
@@ -116,17 +116,11 @@ fn two_months() -> Series {
   Series { start: new_year, interval: 1h, gauges }
 }
 
-fn links(bytes: [u8]) -> List<Text> {
-  describe(bytes).gauges.flat_map(gauge => gauge.leaders.map(leader => {
-    "{gauge.name} = {leader.weight.to_fixed(1)} {leader.name} after {leader.delay / 1h}"
-  }))
-}
-
 test "each month gets its own leaders, delays and weights" {
   series = two_months()
   blocks = compress(series)
-  expect links(blocks[0]) == ["toe = 0.5 pond after 6"]
-  expect links(blocks[1]) == ["toe = 1.0 pond after 2", "weir = 1.0 toe after 3"]
+  expect links(blocks[0], places: 1) == ["toe = 0.5 pond after 360m"]
+  expect links(blocks[1], places: 1) == ["toe = 1.0 pond after 120m", "weir = 1.0 toe after 180m"]
   expect dependencies(blocks[1], "weir") == ["toe", "pond"]
   expect dependencies(blocks[1], "crest") == []
   expect decompress(blocks) == series

@@ -1,20 +1,11 @@
 import random
-import ../format/pace { Pace }
+import ./helpers { paced, random_walk, track_of }
 
 const size = 1000
 
-fn track_of(values: [F64]) -> Track {
-  Track.of(values.map(value => some(i32(value.round().to_int_clamped()))))
-}
-
-fn random_walk(seed: Int, step: F64) -> List<F64> {
-  var rng = random.new(seed), level = 0.0, values = List<F64>()
-  for _ in 0..size {
-    level += step * rng.normal()
-    values.push(level)
-  }
-
-  values
+fn seeded_walk(seed: Int, step: F64) -> List<F64> {
+  var rng = random.new(seed)
+  random_walk(edit rng, size, step)
 }
 
 fn tide() -> List<F64> { List.filled_by(size, at => 2000.0 * (F64(at) / 20.0).sin()) }
@@ -35,7 +26,7 @@ test "a smooth gauge is predicted from its own past" {
 }
 
 test "a random walk gets no weights" {
-  expect fit_alone(random_walk(1, 30.0)).model.own.weights == [0; order]
+  expect fit_alone(seeded_walk(1, 30.0)).model.own.weights == [0; order]
 }
 
 test "spikes cost only a few bytes each" {
@@ -46,7 +37,7 @@ test "spikes cost only a few bytes each" {
 }
 
 test "two leaders get their true weights, despite a spike in each gauge" {
-  var pond = random_walk(1, 200.0), air = random_walk(2, 50.0)
+  var pond = seeded_walk(1, 200.0), air = seeded_walk(2, 50.0)
   var toe = List.filled_by(size, at => 0.625 * pond[max(at - 12, 0)] - 3.0 * air[at])
   (pond[300], air[500], toe[700]) = (2e9, -2e9, 1e6)
 
@@ -55,15 +46,11 @@ test "two leaders get their true weights, despite a spike in each gauge" {
   expect fit.size * 2 < fit_alone(toe).size
 }
 
-fn paced(values: [F64], stride: Stride, first: Size) -> Track {
-  Track.at_pace(track_of(values).readings(), Pace { stride, first })
-}
-
 test "a weight is the share of the leader's movement, whichever of them is slower" {
   (toe_stride, pond_stride) = each<(Stride, Stride)>((1, 4), (4, 1), (4, 4), (6, 4))
 
   // The pond moves in straight lines between every fourth slot.
-  corners = random_walk(1, 400.0)
+  corners = seeded_walk(1, 400.0)
   pond = List.filled_by(size, at => {
     corners[at / 4] + F64(at % 4) / 4.0 * (corners[at / 4 + 1] - corners[at / 4])
   })
@@ -77,7 +64,7 @@ test "a weight is the share of the leader's movement, whichever of them is slowe
 
 test "a leader may be in much larger or much smaller units" {
   ratio = each(0.0001, 1000.0)
-  pond = random_walk(1, 300.0 / ratio.sqrt()).map(level => level.round())
+  pond = seeded_walk(1, 300.0 / ratio.sqrt()).map(level => level.round())
   fit = fit_first([pond.map(level => level * ratio), pond], [0])
   expect (weight_of(fit, 0) / ratio - 1.0).abs() < 0.02
 }

@@ -1,27 +1,14 @@
 import random
-import ../format/pace { Pace, Stride }
+import ../format/pace { Stride }
+import ./helpers { paced, random_walk, track_of }
 
 const slot_count = 400
 const roomy = Limits { max_chain: 9, max_delay: 30, max_leaders: 4 }
 
-fn random_walk(edit rng: random.Rng, step: F64) -> List<F64> {
-  var level = 0.0, values = List<F64>()
-  for _ in 0..slot_count {
-    level += step * rng.normal()
-    values.push(level)
-  }
-
-  values
-}
-
 // The follower also wanders a little by itself.
 fn follower_of(edit rng: random.Rng, leader: [F64], delay: Size, weight: F64) -> List<F64> {
-  drift = random_walk(edit rng, 10.0)
+  drift = random_walk(edit rng, slot_count, 10.0)
   List.filled_by(slot_count, at => weight * leader[max(at - delay, 0)] + drift[at])
-}
-
-fn track_of(values: [F64]) -> Track {
-  Track.of(values.map(value => some(i32(value.round().to_int_clamped()))))
 }
 
 // Returns each gauge's leaders and their delays.
@@ -34,7 +21,7 @@ fn links(network: Network) -> List<List<(Int, Int)>> {
 // The last gauge is the pond, and each of the others follows the next, 5 slots later.
 fn cascade() -> List<Track> {
   var rng = random.new(1)
-  var gauges: List<List<F64>> = [random_walk(edit rng, 100.0)]
+  var gauges: List<List<F64>> = [random_walk(edit rng, slot_count, 100.0)]
   for _ in 0..4 { gauges.insert(0, follower_of(edit rng, gauges[0], 5, 0.9)) }
   gauges.map(values => track_of(values))
 }
@@ -60,20 +47,20 @@ test "a limit of 0, or too short a delay, leaves every gauge alone" {
 
 test "unrelated gauges get no leaders" {
   var rng = random.new(2)
-  tracks = List.filled_by(8, _ => track_of(random_walk(edit rng, 50.0)))
+  tracks = List.filled_by(8, _ => track_of(random_walk(edit rng, slot_count, 50.0)))
   expect links(search(tracks, slot_count, roomy)) == List.filled(8, [])
 }
 
 test "of two identical gauges, just one follows the other" {
   var rng = random.new(3)
-  track = track_of(random_walk(edit rng, 50.0))
+  track = track_of(random_walk(edit rng, slot_count, 50.0))
   expect links(search([track, track], slot_count, roomy)) == [[], [(0, 0)]]
 }
 
 test "a weak second cause is found behind many echoes of the first" {
   var rng = random.new(4)
-  pond = random_walk(edit rng, 200.0)
-  air = random_walk(edit rng, 40.0)
+  pond = random_walk(edit rng, slot_count, 200.0)
+  air = random_walk(edit rng, slot_count, 40.0)
   from_pond = follower_of(edit rng, pond, 20, 1.0)
   toe = List.filled_by(slot_count, at => from_pond[at] - air[max(at - 2, 0)])
   echoes = List.filled_by(6, i => follower_of(edit rng, pond, i + 1, 1.0))
@@ -83,7 +70,7 @@ test "a weak second cause is found behind many echoes of the first" {
 
 test "gaps and spikes don't hide a leader" {
   var rng = random.new(5)
-  pond = random_walk(edit rng, 100.0)
+  pond = random_walk(edit rng, slot_count, 100.0)
   tracks = [pond, follower_of(edit rng, pond, 30, -0.5)].map(values => {
     var readings = track_of(values).readings()
     for _ in 0..20 { readings[rng.below(slot_count)] = none }
@@ -96,20 +83,16 @@ test "gaps and spikes don't hide a leader" {
 
 test "a follower whose readings are 3% spikes still finds its leader" {
   var rng = random.new(6)
-  pond = random_walk(edit rng, 100.0)
+  pond = random_walk(edit rng, slot_count, 100.0)
   var toe = follower_of(edit rng, pond, 7, 2.0)
   for at in 10..slot_count by 33 { toe[at] = 1e9 }
   expect links(search([track_of(pond), track_of(toe)], slot_count, roomy)) == [[], [(0, 7)]]
 }
 
-fn paced(values: [F64], stride: Stride, first: Size) -> Track {
-  Track.at_pace(track_of(values).readings(), Pace { stride, first })
-}
-
 test "a slow follower finds a fast leader's exact delay" {
   var rng = random.new(each(0..10))
   (stride, delay) = (each<Stride>(2, 5, 12), rng.below(31))
-  pond = random_walk(edit rng, 100.0).map(level => level.round())
+  pond = random_walk(edit rng, slot_count, 100.0).map(level => level.round())
   toe = List.filled_by(slot_count, at => 2.0 * pond[max(at - delay, 0)])
   tracks = [track_of(pond), paced(toe, stride, rng.below(stride))]
   expect links(search(tracks, slot_count, roomy)) == [[], [(0, delay)]]
@@ -118,7 +101,7 @@ test "a slow follower finds a fast leader's exact delay" {
 test "a slow leader is found at a delay that's no multiple of either pace" {
   var rng = random.new(7)
   (stride, delay) = (each<Stride>(1, 3, 4, 6), each(13, 14, 15))
-  corners = random_walk(edit rng, 100.0).map(level => level.round())
+  corners = random_walk(edit rng, slot_count, 100.0).map(level => level.round())
   pond = List.filled_by(slot_count, at => {
     4.0 * corners[at / 4] + F64(at % 4) * (corners[at / 4 + 1] - corners[at / 4])
   })
@@ -130,6 +113,7 @@ test "a slow leader is found at a delay that's no multiple of either pace" {
 
 test "unrelated gauges get no leaders at any paces" {
   var rng = random.new(8)
-  tracks = List.filled_by(12, i => paced(random_walk(edit rng, 50.0), 1 + i, rng.below(1 + i)))
+  tracks =
+    List.filled_by(12, i => paced(random_walk(edit rng, slot_count, 50.0), 1 + i, rng.below(1 + i)))
   expect links(search(tracks, slot_count, roomy)) == List.filled(12, [])
 }

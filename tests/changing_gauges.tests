@@ -2,8 +2,8 @@
 
 import lagged_gauge { Gauge, History, ReadError, Series }
 import random
+import ../demo/dam { new_year }
 
-const new_year = Moment.from_seconds(1_798_761_600)  // This is the start of 2027.
 const ten_days = 24h * 10
 const january_12 = new_year + 24h * 11
 const february_1 = new_year + 24h * 31
@@ -106,7 +106,8 @@ test "a block that lacks the gauge needs a sound header, but not sound readings"
   expect lagged_gauge.read_gauge(blocks, "weir") fails :damaged(1, :bad_header)
 }
 
-// A slow model of the ticket's words, which looks each reading up by its name and its time.
+// A slow model of reading blocks together, which looks each reading up by its name and its time.
+// It shares no code with the package.
 fn lined_up(months: [Series]) -> Series {
   var names = List<Text>(), stored = Map<(Text, Int), i32?>(), slot_count = 0
   for month in months {

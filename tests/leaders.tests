@@ -3,9 +3,8 @@
 import lagged_gauge { Gauge, Series }
 import math { tau }
 import random
-import ./striking
-
-const new_year = Moment.from_seconds(1_798_761_600)  // This is the start of 2027.
+import ../demo/dam { new_year }
+import ./helpers { compressed, logged, toe_size }
 
 fn steps(seed: Int, reach: Int) -> List<Int> {
   var state = seed
@@ -31,21 +30,9 @@ fn between(x: [Int], t: Int, span: Int) -> Int {
   from + (2 * (to - from) * (t % span) + span).floor_div(2 * span)
 }
 
-// A gauge that's read once in every `stride` slots.
-fn logged(name: Str, interval: Duration, stride: Int, value: fn(Int) -> Int) -> Gauge {
-  readings = List<i32?>.filled_by(24h * 31 / interval, t => {
-    if t % stride == 0 { i32(value(t)) } else { none }
-  })
-
-  Gauge { name, readings }
-}
-
-// Returns the block, once every reading has come back from it, and each leader has proved real.
-fn compressed(interval: Duration, take gauges: List<Gauge>) -> List<u8> {
-  series = Series { start: new_year, interval, gauges }
-  blocks = lagged_gauge.compress(series)
-  expect blocks.size == 1 and lagged_gauge.decompress(blocks) == series
-  striking.check_leaders_are_real(blocks[0])
+fn january_block(interval: Duration, take gauges: List<Gauge>) -> List<u8> {
+  blocks = compressed(Series { start: new_year, interval, gauges })
+  expect blocks.size == 1
   blocks[0]
 }
 
@@ -74,7 +61,7 @@ fn with_weirs(seed: Int, weir_count: Size) -> List<Gauge> {
 
 test "the toe survives damage to an unrelated weir" {
   gauges = with_weirs(64, 1)
-  var block = compressed(15m, gauges)
+  var block = january_block(15m, gauges)
   expect toe_links(block) == [("pond", 12h)]
   expect lagged_gauge.dependencies(block, "toe") == ["pond"]
 
@@ -85,7 +72,7 @@ test "the toe survives damage to an unrelated weir" {
 
 test "none of ten unrelated weirs leads the toe, and no weight is 0" {
   set_time_limit(120s)
-  block = compressed(15m, with_weirs(each(1..=50), 10))
+  block = january_block(15m, with_weirs(each(1..=50), 10))
   expect toe_links(block).has(("pond", 12h))
   expect lagged_gauge.dependencies(block, "toe") == ["pond"]
   for gauge in lagged_gauge.describe(block).gauges {
@@ -113,7 +100,7 @@ test "a toe depends on just its pond, whatever the paces, the share and the nois
     gauges.push(logged("weir {number}", 15m, stride, t => flow[t / stride]))
   }
 
-  expect lagged_gauge.dependencies(compressed(15m, gauges), "toe") == ["pond"]
+  expect lagged_gauge.dependencies(january_block(15m, gauges), "toe") == ["pond"]
 }
 
 // ## Short records
@@ -127,13 +114,12 @@ fn only_in(take gauge: Gauge, first: Int, end: Int) -> Gauge {
   Gauge { name: gauge.name, readings }
 }
 
-fn toe_size(block: [u8]) -> Size { lagged_gauge.describe(block).gauges[1].size }
-
 test "a toe that's installed in the last week, or dies in the first, follows the pond" {
   (interval, first, end) = each((1h, 576, 744), (1h, 0, 168), (15m, 2592, 2976))
   x = walk(each(1..=20))
   pond = logged("pond", interval, 1, t => x[t + 3h / interval])
-  block = compressed(interval, [pond, only_in(logged("toe", interval, 1, t => x[t]), first, end)])
+  block =
+    january_block(interval, [pond, only_in(logged("toe", interval, 1, t => x[t]), first, end)])
   expect toe_links(block) == [("pond", 3h)] and toe_size(block) <= 30
 }
 
@@ -159,7 +145,7 @@ test "a link that's plain over a few days is found, whatever the rest of the mon
   (is_pond_short, is_toe_short) = [(false, true), (true, false), (true, true)][rng.below(3)]
   if is_pond_short { pond = only_in(pond, first, first + length) }
   if is_toe_short { toe = only_in(toe, first, first + length) }
-  expect toe_links(compressed(interval, [pond, toe])) == [("pond", interval * delay)]
+  expect toe_links(january_block(interval, [pond, toe])) == [("pond", interval * delay)]
 }
 
 // ## Strong cycles
@@ -173,7 +159,7 @@ fn swinging(x: [Int], swing: F64, period: F64) -> List<Int> {
 
 test "a toe follows a pond that swings once a day" {
   y = swinging(walk(each(1..=20), reach: 2), 10_000.0, 24.0)
-  block = compressed(1h, [logged("pond", 1h, 1, t => y[t + 3]), logged("toe", 1h, 1, t => y[t])])
+  block = january_block(1h, [logged("pond", 1h, 1, t => y[t + 3]), logged("toe", 1h, 1, t => y[t])])
   expect toe_links(block) == [("pond", 3h)] and toe_size(block) <= 30
 }
 
@@ -181,7 +167,7 @@ test "so does a toe that's no exact copy" {
   seed = each(1..=20)
   (y, noise) = (swinging(walk(seed, reach: 5), 10_000.0, 24.0), steps(seed + 1000, 1))
   toe = logged("toe", 1h, 1, t => rounded(0.8 * F64(y[t])) + noise[t])
-  block = compressed(1h, [logged("pond", 1h, 1, t => y[t + 3]), toe])
+  block = january_block(1h, [logged("pond", 1h, 1, t => y[t + 3]), toe])
   expect toe_links(block) == [("pond", 3h)] and toe_size(block) <= 300
 }
 
@@ -197,7 +183,7 @@ test "a copy is found at its true delay, whatever cycles the pond has" (seed: u3
   }
 
   pond = logged("pond", interval, stride, t => y[t + delay])
-  block = compressed(interval, [pond, logged("toe", interval, stride, t => y[t])])
+  block = january_block(interval, [pond, logged("toe", interval, stride, t => y[t])])
   expect toe_links(block) == [("pond", interval * delay)]
 }
 
@@ -215,7 +201,7 @@ test "a daily cycle may have any shape, and the gauges a few dropouts" (seed: u3
     for _ in 0..3 { gauge.readings[rng.below(744)] = none }
   }
 
-  expect toe_links(compressed(1h, gauges)) == [("pond", 1h * delay)]
+  expect toe_links(january_block(1h, gauges)) == [("pond", 1h * delay)]
 }
 
 // ## Slow leaders
@@ -224,7 +210,7 @@ test "a toe that's read at every slot follows a daily pond" {
   set_time_limit(120s)
   x = walk(each(1..=20))
   pond = logged("pond", 15m, 96, t => x[t / 96 + 2])
-  block = compressed(15m, [pond, logged("toe", 15m, 1, t => between(x, t + 48, 96))])
+  block = january_block(15m, [pond, logged("toe", 15m, 1, t => between(x, t + 48, 96))])
   expect toe_links(block) == [("pond", 36h)] and toe_size(block) <= 380
 }
 
@@ -244,7 +230,7 @@ test "a slow pond is found among slow weirs, whatever the paces and the delay" (
     gauges.push(logged("weir {number}", 15m, pond_stride, t => flow[t / pond_stride]))
   }
 
-  expect toe_links(compressed(15m, gauges)) == [("pond", 15m * delay)]
+  expect toe_links(january_block(15m, gauges)) == [("pond", 15m * delay)]
 }
 
 // A month of daily readings is so few that some weir always looks a little like the pond.
@@ -258,5 +244,5 @@ test "a toe whose slow pond isn't in the series follows no weir" {
   })
 
   gauges.insert(1, logged("toe", 15m, 1, t => between(x, t, stride)))
-  expect toe_links(compressed(15m, gauges)) == []
+  expect toe_links(january_block(15m, gauges)) == []
 }

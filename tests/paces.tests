@@ -3,9 +3,9 @@
 import codec
 import lagged_gauge { Gauge, Options, Series }
 import sha256
-import ./plain
+import ../demo/dam { new_year }
+import ./helpers { check_comes_back, compressed, links, logged, toe_size }
 
-const new_year = Moment.from_seconds(1_798_761_600)  // This is the start of 2027.
 const january_slots = 2976
 const walk = random_walk()
 
@@ -24,35 +24,12 @@ expect walk[..4] == [100_000, 100_055, 100_085, 100_048]
 fn pond(t: Int) -> Int { walk[t + 100] }
 fn toe(t: Int) -> Int { 2 * walk[t + 88] }
 
-// Returns January's readings, which are taken where `t % stride == first`.
-fn logged(stride: Int, first: Int, value: fn(Int) -> Int) -> List<i32?> {
-  List<i32?>.filled_by(january_slots, t => if t % stride == first { i32(value(t)) } else { none })
-}
-
-fn series_of(pond_readings: List<i32?>, toe_readings: List<i32?>) -> Series {
-  gauges: List<Gauge> = [
-    Gauge { name: "pond", readings: pond_readings },
-    Gauge { name: "toe", readings: toe_readings },
-  ]
-
+fn series_of(take gauges: List<Gauge>) -> Series {
   Series { start: new_year, interval: 15m, gauges }
 }
 
-fn both_hourly() -> Series { series_of(logged(4, 0, pond), logged(4, 0, toe)) }
-
-// Returns the blocks, once the whole series and each gauge alone have come back from them.
-fn compressed(series: Series, options: Options = Options {}) -> List<List<u8>> {
-  blocks = lagged_gauge.compress(series, options)
-  check_comes_back(blocks, series)
-  blocks
-}
-
-fn check_comes_back(blocks: [List<u8>], series: Series) {
-  expect lagged_gauge.decompress(blocks) == series
-  for at, gauge in series.gauges {
-    expect lagged_gauge.read_gauge(blocks, gauge.name).readings == gauge.readings
-    expect blocks.flat_map(block => plain.read_block(block)[at]) == gauge.readings
-  }
+fn both_hourly() -> Series {
+  series_of([logged("pond", 15m, 4, pond), logged("toe", 15m, 4, toe)])
 }
 
 // Returns each gauge's pace, and how long after the block's start it's first due.
@@ -60,14 +37,6 @@ fn paces(block: [u8]) -> List<(Duration, Duration)> {
   summary = lagged_gauge.describe(block)
   summary.gauges.map(gauge => (gauge.pace, gauge.first_due - summary.start))
 }
-
-fn links(block: [u8]) -> List<Text> {
-  lagged_gauge.describe(block).gauges.flat_map(gauge => gauge.leaders.map(leader => {
-    "{gauge.name} = {leader.weight.to_fixed(3)} {leader.name} after {leader.delay / 1m}m"
-  }))
-}
-
-fn toe_size(block: [u8]) -> Size { lagged_gauge.describe(block).gauges[1].size }
 
 test "an hourly toe follows an hourly pond" {
   block = compressed(both_hourly(), each(Options {}, Options { max_pace: 1h }))[0]
@@ -81,7 +50,8 @@ test "a limit that's under the gauges' pace leaves them at one slot" {
 }
 
 test "the toe may be read on another minute" {
-  series = series_of(logged(4, 0, pond), logged(4, 1, t => toe(t - 1)))
+  series =
+    series_of([logged("pond", 15m, 4, pond), logged("toe", 15m, 4, t => toe(t - 1), first: 1)])
   block = compressed(series)[0]
   expect paces(block) == [(1h, 0s), (1h, 15m)]
   expect links(block) == ["toe = 2.000 pond after 195m"] and toe_size(block) <= 100
@@ -93,14 +63,15 @@ test "the toe may be read on another minute" {
 }
 
 test "a toe that's read every six hours follows a faster pond" {
-  block = compressed(series_of(logged(1, 0, pond), logged(24, 0, toe)))[0]
+  block = compressed(series_of([logged("pond", 15m, 1, pond), logged("toe", 15m, 24, toe)]))[0]
   expect paces(block) == [(15m, 0s), (6h, 0s)]
   expect links(block) == ["toe = 2.000 pond after 180m"] and toe_size(block) <= 60
 }
 
 test "so does a daily toe, at whatever time it's read" {
   first = 5 * each(0..20)
-  block = compressed(series_of(logged(1, 0, pond), logged(96, first, toe)))[0]
+  series = series_of([logged("pond", 15m, 1, pond), logged("toe", 15m, 96, toe, first)])
+  block = compressed(series)[0]
   expect paces(block) == [(15m, 0s), (24h, 15m * first)]
   expect links(block) == ["toe = 2.000 pond after 180m"]
 }
@@ -111,7 +82,11 @@ fn ramp(u: Int, span: Int = 4) -> Int {
 }
 
 test "a toe that's read at every slot follows an hourly pond" {
-  series = series_of(logged(4, 0, t => ramp(t + 100)), logged(1, 0, t => ramp(t + 88)))
+  series = series_of([
+    logged("pond", 15m, 4, t => ramp(t + 100)),
+    logged("toe", 15m, 1, t => ramp(t + 88)),
+  ])
+
   block = compressed(series)[0]
   expect paces(block) == [(1h, 0s), (15m, 0s)]
   expect links(block) == ["toe = 1.000 pond after 180m"] and toe_size(block) <= 500
@@ -119,10 +94,10 @@ test "a toe that's read at every slot follows an hourly pond" {
 
 test "it also follows a pond that's read every six hours" {
   delay = each(30, 41, 48, 95)
-  series = series_of(
-    logged(24, 0, t => ramp(t + 96, span: 24)),
-    logged(1, 0, t => ramp(t + 96 - delay, span: 24)),
-  )
+  series = series_of([
+    logged("pond", 15m, 24, t => ramp(t + 96, span: 24)),
+    logged("toe", 15m, 1, t => ramp(t + 96 - delay, span: 24)),
+  ])
 
   expect links(compressed(series)[0]) == ["toe = 1.000 pond after {15 * delay}m"]
 }
@@ -148,8 +123,8 @@ test "each month has its own paces, and an old block joins a new one" {
   expect blocks.map(block => paces(block)) == [[(1h, 0s), (1h, 0s)], [(30m, 0s), (30m, 0s)]]
   expect blocks.all(block => links(block) == ["toe = 2.000 pond after 180m"])
 
-  later = series.gauges.map(gauge => copy gauge.readings[january_slots..])
-  february = Series { ..series_of(later[0], later[1]), start: new_year + 24h * 31 }
+  later = series.gauges.map(gauge => Gauge { ..gauge, readings: gauge.readings[january_slots..] })
+  february = Series { ..series_of(later), start: new_year + 24h * 31 }
   expect compressed(february) == [blocks[1]]
 
   // The digest is of the block that the package wrote before it had paces.
@@ -160,10 +135,10 @@ test "each month has its own paces, and an old block joins a new one" {
 }
 
 test "one slow gauge keeps its pace among many that are read at every slot" {
-  var series = series_of(logged(1, 0, pond), logged(96, 7, t => walk[2 * t]))
-  for at in 0..30 {
-    series.gauges.push(Gauge { name: "P{at}", readings: logged(1, 0, _ => at) })
-  }
+  var series =
+    series_of([logged("pond", 15m, 1, pond), logged("toe", 15m, 96, t => walk[2 * t], first: 7)])
+
+  for at in 0..30 { series.gauges.push(logged("P{at}", 15m, 1, _ => at)) }
 
   block = lagged_gauge.compress(series, Options { max_chain: 0 })[0]
   expect paces(block)[1] == (24h, 105m)
