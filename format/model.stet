@@ -8,11 +8,12 @@ part proofs/model
 import cursor { Cursor }
 import leb128
 
-// How many past slots a filter looks at.
+// How many past due slots a filter looks at.
 pub const order = 8
 
 // A filter's weights, and the amounts that it's applied to, are in 64ths.
 pub const fraction_bits = 6
+pub const scale = 1 << fraction_bits
 
 // These ranges keep every sum in a prediction from wrapping, as format/section.stet claims.
 pub const max_leaders = 8
@@ -29,7 +30,7 @@ pub type LimitBits = Int where 0 <= it <= max_limit_bits
 
 // Predicts a leftover, which is the part of a change that leaders don't explain, from past ones.
 pub data Filter {
-  // The first weight is for the slot just before.
+  // The first weight is for the due slot just before.
   weights: [FilterWeight; order] = [0; order],
 
   // Past leftovers are held to plus or minus 2 to this power, so that a spike is soon forgotten.

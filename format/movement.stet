@@ -4,14 +4,12 @@
 
 must not panic
 
-import ./model { fraction_bits }
+import ./model { scale }
 import ./pace { Pace, Stride }
 import ./track { Track }
 
-const one = 1 << fraction_bits
-
 // A movement is a change and up to two parts of one, in 64ths.
-const max_change = one << 31
+const max_change = scale << 31
 pub const max_movement = 3 * max_change
 
 // Where a gauge stands in some slot: its last due reading, and how many 64ths it has moved since.
@@ -53,7 +51,7 @@ pub spec fn has_level(leader: Track, at: Int) -> Bool { exact_level(leader, at) 
 
 inline fn distance(start: Level?, end: Level?) -> Int? {
   (from, to) = (try start, try end)
-  Int(to.reading -% from.reading) * one + to.beyond - from.beyond
+  Int(to.reading -% from.reading) * scale + to.beyond - from.beyond
 }
 
 inline fn level(readings: [i32?], pace: Pace, at: Int, leader: ProofOnly<Track>) -> Level? {
@@ -73,7 +71,7 @@ inline fn share(change: i32, since: Int, stride: Stride) -> Int {
   require 0 <= since < stride
   claim result == exact_share(change, since, stride), -max_change <= result <= max_change
 
-  (Int(change) * one).mul_div(since, stride, :floor) else never
+  (Int(change) * scale).mul_div(since, stride, :floor) else never
 }
 
 spec fn exact_level(leader: Track, at: Int) -> Level? {
@@ -91,7 +89,7 @@ spec fn exact_share(change: i32, since: Int, stride: Int) -> Int {
 
   require 0 <= since < stride
   claim -max_change <= result <= max_change
-  claim result * stride <= change * one * since < (result + 1) * stride
+  claim result * stride <= change * scale * since < (result + 1) * stride
 
-  (change * one * since).floor_div(stride)
+  (change * scale * since).floor_div(stride)
 }

@@ -9,15 +9,13 @@ part proofs/section
 
 import cursor
 import leb128
-import ./model { Filter, Leader, Model, fraction_bits, order }
+import ./model { Filter, Leader, Model, fraction_bits, order, scale }
 import ./movement { movements }
 import ./pace { Pace }
 import ./rice
 import ./track { Slot, Track, can_be_extras, max_slots }
 
-const one = 1 << fraction_bits
-
-// Says what each slot's change is predicted from. Only a step has a change.
+// Says what each due slot's change is predicted from. Only a step has a change.
 pub type Basis = nothing | own_past | leaders
 
 // Both lists have an item for each due slot. An error is a change less its prediction.
@@ -273,8 +271,7 @@ simd fn decode_part(
   }
 
   var at = 0
-  var track = try Track.read_outline(bytes, edit at, pace.due_count(slot_count))
-  track.spread_out(pace, slot_count, extras)
+  var track = try Track.read_outline(bytes, edit at, slot_count, pace, extras)
   spec guide = guide_of(model, track.pace, track.slots, tracks)
   slot_bases = bases(model, track, tracks)
   prove slot_bases == guide.bases
@@ -443,7 +440,7 @@ simd fn lead_changes(model: Model, track: Track, tracks: [Track]) -> List<Int> {
 
     edit later = leads[min(leader.delay, size)..]
     changes = tracks[leader.gauge].changes[..later.size]
-    weight = i32(leader.weight * one)
+    weight = i32(leader.weight * scale)
     for at in 0..later.size { later[at] +%= Int(weight) * Int(changes[at]) }
   }
 
@@ -456,7 +453,7 @@ inline fn leftover(filter: Filter, change: i32, lead: Int) -> i32 {
   claim result == exact_leftover(filter, change, lead)
 
   limit = 1 << filter.limit_bits
-  i32((Int(change) * one -% lead).clamp(-limit, limit))
+  i32((Int(change) * scale -% lead).clamp(-limit, limit))
 }
 
 // `past` is the filter's weighted sum of leftovers. The result wraps, as a change does.
@@ -464,10 +461,10 @@ inline fn predict(lead: Int, past: Int) -> i32 {
   proved require is_lead(lead), past.abs() <= order * max_product
   claim result == exact_prediction(lead, past)
 
-  i32.wrap((lead *% one +% one * one / 2 +% past) >> (2 * fraction_bits))
+  i32.wrap((lead *% scale +% scale * scale / 2 +% past) >> (2 * fraction_bits))
 }
 
-// Finds a run's errors. `leftovers` starts `order` slots before the run.
+// Finds a run's errors. `leftovers` starts `order` due slots before the run.
 inline fn subtract(
   filter: Filter,
   leftovers: [i32],
@@ -569,7 +566,7 @@ inline fn restore(
   }
 }
 
-// What the leftovers so far add to each of the next `order` slots. An array would be put in a
+// What the leftovers so far add to each of the next `order` due slots. An array would be put in a
 // vector, which is slower to get the first sum out of.
 type Sums = (Int, Int, Int, Int, Int, Int, Int, Int)
 

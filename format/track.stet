@@ -38,18 +38,8 @@ pub fn Track.at_pace(readings: [i32?], pace: Pace) -> Track {
   claim result.is_of(readings), result.changes_only_at_steps(), result.pace == pace
 
   if pace.stride == 1 { return Track.of(readings) }
-  var track = Track.of(pace.due_readings(readings))
-  track.spread_out(pace, readings.size, pace.extra_readings(readings))
-  track
-}
-
-// Makes the track's slots the due ones among `slot_count`.
-pub fn Track.spread_out(edit self, pace: Pace, slot_count: Size, take extras: List<i32?>) {
-  proved require @slots.size == pace.due_count(slot_count), can_be_extras(extras, pace, slot_count)
-  claim @slots == old @slots, @changes == old @changes, @jumps == old @jumps
-  claim @pace == pace, @slot_count == slot_count, @extras == extras
-
-  (@pace, @slot_count, @extras) = (pace, slot_count, extras)
+  due = Track.of(pace.due_readings(readings))
+  Track { ..due, pace, slot_count: readings.size, extras: pace.extra_readings(readings) }
 }
 
 // Returns a track with a pace of one slot.
@@ -160,17 +150,26 @@ pub fn Track.put_outline(self, edit out: List<u8>) {
   rice.put(edit out, @jumps)
 }
 
-// Reads an outline from the byte `at`, and moves `at` past it. The track's changes are all 0, and
-// its pace is one slot.
-pub fn Track.read_outline(bytes: [u8], edit at: Int, slot_count: Size) -> Track? {
+// Reads an outline from the byte `at`, and moves `at` past it. The track is whole but for its
+// changes, which are all 0.
+pub fn Track.read_outline(
+  bytes: [u8],
+  edit at: Int,
+  slot_count: Size,
+  pace: Pace,
+  take extras: List<i32?>,
+) -> Track? {
+  proved require can_be_extras(extras, pace, slot_count)
   claim if result is some(track) {
     0 <= at <= bytes.size
-      and track.slots.size == slot_count
+      and track.slot_count == slot_count
+      and track.pace == pace
+      and track.extras == extras
       and every change in track.changes { change == 0 }
   }
 
   claim every written: Track {
-    if written.is_outlined_at(bytes, old at, slot_count) {
+    if written.is_outlined_at(bytes, old at, pace.due_count(slot_count)) {
       result is some(track)
         and track.slots == written.slots
         and track.jumps == written.jumps
@@ -178,13 +177,14 @@ pub fn Track.read_outline(bytes: [u8], edit at: Int, slot_count: Size) -> Track?
     }
   }
 
+  due_count = pace.due_count(slot_count)
   count = try Size.of(try leb128.read(bytes, edit at))
-  if count > slot_count { return none }
+  if count > due_count { return none }
   stored = try rice.read_numbers(bytes, edit at, count)
 
-  (slots, restarts) = try slots_of_runs(stored, slot_count)
+  (slots, restarts) = try slots_of_runs(stored, due_count)
   jumps = try rice.read_numbers(bytes, edit at, restarts)
-  Track { slot_count, changes: List.filled(slots.size, 0), slots, jumps }
+  Track { pace, slot_count, changes: List.filled(slots.size, 0), slots, jumps, extras }
 }
 
 // Runs of readings and of gaps alternate. The first may be empty, and the last isn't stored.
@@ -222,13 +222,13 @@ fn run_lengths(slots: [Slot]) -> List<i32> {
 }
 
 // Undoes `run_lengths`, and counts the restarts too.
-fn slots_of_runs(stored: [i32], slot_count: Size) -> (List<Slot>, Size)? {
+fn slots_of_runs(stored: [i32], due_count: Size) -> (List<Slot>, Size)? {
   claim if result is some((slots, restarts)) {
-    slots.size == slot_count and steps_follow_readings(slots) and restarts == restart_count(slots)
+    slots.size == due_count and steps_follow_readings(slots) and restarts == restart_count(slots)
   }
 
   claim every written: List<Slot> {
-    if has_runs(written, slot_count, stored) { result is some((slots, _)) and slots == written }
+    if has_runs(written, due_count, stored) { result is some((slots, _)) and slots == written }
   }
 
   var slots = List<Slot>(), restarts: Size = 0, previous = i32(0), before_previous = i32(0)
@@ -237,7 +237,7 @@ fn slots_of_runs(stored: [i32], slot_count: Size) -> (List<Slot>, Size)? {
       restarts == restart_count(slots),
       can_add(slots, i % 2 == 1)
     invariant every written: List<Slot> {
-      if has_runs(written, slot_count, stored) {
+      if has_runs(written, due_count, stored) {
         slots == written[..run_start(written, i)]
           and previous == run_length(written, i - 1)
           and before_previous == run_length(written, i - 2)
@@ -245,7 +245,7 @@ fn slots_of_runs(stored: [i32], slot_count: Size) -> (List<Slot>, Size)? {
     }
 
     prove every written: List<Slot> {
-      if has_runs(written, slot_count, stored) {
+      if has_runs(written, due_count, stored) {
         is_run(written, i) and difference == stored_run(written, i)
       }
     }
@@ -253,16 +253,16 @@ fn slots_of_runs(stored: [i32], slot_count: Size) -> (List<Slot>, Size)? {
     length = try difference.checked_add(before_previous)
     (previous, before_previous) = (length, previous)
     if i == 0 and length == 0 { continue }
-    if not 0 < length < slot_count - slots.size { return none }
+    if not 0 < length < due_count - slots.size { return none }
     restarts += add_run(edit slots, length, is_gap: i % 2 == 1)
   }
 
-  if slot_count > 0 {
+  if due_count > 0 {
     prove every written: List<Slot> {
-      if has_runs(written, slot_count, stored) { is_run(written, stored.size) }
+      if has_runs(written, due_count, stored) { is_run(written, stored.size) }
     }
 
-    restarts += add_run(edit slots, slot_count - slots.size, is_gap: stored.size % 2 == 1)
+    restarts += add_run(edit slots, due_count - slots.size, is_gap: stored.size % 2 == 1)
   }
 
   (slots, restarts)

@@ -45,9 +45,17 @@ test "a track gives back its readings at any pace" (readings: List<i32?>, drawn:
 test "an outline has everything but the changes" (readings: List<i32?>) {
   bytes = outline(readings)
   var at = 0
-  track = try Track.read_outline(bytes, edit at, readings.size)
+  track = try Track.read_outline(bytes, edit at, readings.size, Pace {}, [])
   expect track == Track { ..Track.of(readings), changes: List.filled(readings.size, 0) }
   expect at == bytes.size
+}
+
+test "so does one at a slower pace" (readings: List<i32?>) {
+  written = Track.at_pace(readings, Pace { stride: 3, first: 1 })
+  var bytes = List<u8>(), at = 0
+  written.put_outline(edit bytes)
+  track = try Track.read_outline(bytes, edit at, readings.size, written.pace, written.extras)
+  expect track == Track { ..written, changes: List.filled(written.slots.size, 0) }
 }
 
 test "a regular pattern of gaps costs very little" {
@@ -57,5 +65,5 @@ test "a regular pattern of gaps costs very little" {
 test "runs that are empty, negative or too long are refused" {
   stored = each<List<i32>>([-1], [2, 0], [10], [4, 6], [2, 2, -2], [2, 2, i32.max_value()])
   var at = 0
-  expect Track.read_outline(outline_of_runs(stored), edit at, 10) is none
+  expect Track.read_outline(outline_of_runs(stored), edit at, 10, Pace {}, []) is none
 }

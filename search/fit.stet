@@ -284,7 +284,7 @@ fn column_of(
 
   moved = movements(tracks[leader.gauge], leader.delay, tracks[gauge])
   source = Samples.new(
-    moved.map(amount => F32(amount else 0) / F32(1 << fraction_bits)),
+    moved.map(amount => F32(amount else 0) / F32(model.scale)),
     moved.map(amount => F32(Int(amount is not none))),
   )
 

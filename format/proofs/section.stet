@@ -50,7 +50,7 @@ spec fn share(leader: Leader, pace: Pace, tracks: [Track], at: Int) -> Int {
   if leader.gauge >= tracks.size { return 0 }
   source = tracks[leader.gauge]
   if are_in_step(pace, source.pace) {
-    leader.weight * one * item(source.changes, at - leader.delay)
+    leader.weight * scale * item(source.changes, at - leader.delay)
   } else {
     leader.weight * (movement.movement(source, leader.delay, pace, at) else 0)
   }
@@ -110,12 +110,12 @@ spec fn Guide.lead(self, basis: Basis, at: Int) -> Int {
 spec fn exact_leftover(filter: Filter, change: i32, lead: Int) -> i32 {
   opaque
   limit = 1 << filter.limit_bits
-  i32(max(-limit, min(change * one - lead, limit)))
+  i32(max(-limit, min(change * scale - lead, limit)))
 }
 
 spec fn exact_prediction(lead: Int, past: Int) -> i32 {
   opaque
-  i32.wrap((lead * one + one * one / 2 + past) >> (2 * fraction_bits))
+  i32.wrap((lead * scale + scale * scale / 2 + past) >> (2 * fraction_bits))
 }
 
 // A slot's leftover, as a later slot with this basis sees it.

@@ -189,8 +189,8 @@ spec fn stored_runs(slots: [Slot]) -> List<i32> {
   range_list(0, run_count(slots)).map(i => i32.of(stored_run(slots, i)) else 0)
 }
 
-spec fn has_runs(slots: [Slot], slot_count: Int, stored: [i32]) -> Bool {
-  slots.size == slot_count <= max_slots
+spec fn has_runs(slots: [Slot], due_count: Int, stored: [i32]) -> Bool {
+  slots.size == due_count <= max_slots
     and steps_follow_readings(slots)
     and stored == stored_runs(slots)
 }
@@ -220,6 +220,6 @@ spec fn is_run(slots: [Slot], number: Int) -> Bool {
 
 // ## Its outline
 
-pub spec fn Track.is_outlined_at(self, bytes: [u8], at: Int, slot_count: Int) -> Bool {
-  @slots.size == slot_count <= max_slots and appears_at(bytes, @outline(), at)
+pub spec fn Track.is_outlined_at(self, bytes: [u8], at: Int, due_count: Int) -> Bool {
+  @slots.size == due_count <= max_slots and appears_at(bytes, @outline(), at)
 }
