@@ -11,7 +11,8 @@ must only panic explicitly
 import math
 import ../format/model { order }
 import ./fit
-import ./signal
+import ./masks
+import ./spikes
 
 // A cycle with a larger share of a signal's power than this could outweigh the true match.
 const max_share: F32 = 1.0 / 3.0
@@ -26,12 +27,12 @@ const min_settled = F32(3 * order)
 const min_significance: F32 = 4.0
 
 // Returns a signal's values in which what repeats has a small share, or none if little of them
-// does. `used` is 1 or 0 for each value. `day` is the count of values in a day, or else 0.
+// does. `used` is a mask. `day` is the count of values in a day, or else 0.
 pub fn subdued(values: [F32], used: [F32], day: Size) -> List<F32>? {
   require used.size == values.size
   claim if result is some(mixed) { mixed.size == values.size }
 
-  whole = signal.tamed(values)
+  whole = spikes.tamed(values)
   count = math.sum(used)
 
   // A smooth cycle of any period nearly repeats after one of these lags.
@@ -39,13 +40,13 @@ pub fn subdued(values: [F32], used: [F32], day: Size) -> List<F32>? {
   if not is_smooth and not repeats(whole, count, day) { return none }
 
   // A short record, or one with many gaps, leaves a filter too few slots to work on.
-  settled = math.sum(fit.once_settled(used, passes * order))
+  settled = math.sum(masks.once_settled(used, passes * order))
   if settled < max(count / 4.0, min_settled) { return none }
 
   // What repeats may be all that two gauges share, so some of it is kept.
-  rest = signal.tamed(without_cycles(values, used, day))
+  rest = spikes.tamed(without_cycles(values, used, day))
   (kept, other) = (max_share.sqrt(), (1.0 - max_share).sqrt())
-  signal.tamed(List.filled_by(rest.size, at => kept * whole[at] + other * rest[at]))
+  spikes.tamed(List.filled_by(rest.size, at => kept * whole[at] + other * rest[at]))
 }
 
 // Takes out smooth cycles of any period, and daily ones of any shape.
@@ -55,11 +56,11 @@ fn without_cycles(values: [F32], used: [F32], day: Size) -> List<F32> {
 
   var rest = copy values, mask = copy used
   for _ in 0..passes {
-    mask = fit.once_settled(mask, order)
+    mask = masks.once_settled(mask, order)
     rest = fit.finely_filtered(rest, mask)
   }
 
-  if repeats(signal.tamed(rest), math.sum(mask), day) {
+  if repeats(spikes.tamed(rest), math.sum(mask), day) {
     for phase in 0..day { subtract_median(edit rest, mask, phase, day) }
   }
 

@@ -1,9 +1,10 @@
 import random
 import ../format/pace { Pace }
+import ./spikes
 
 fn noise(edit rng: random.Rng, count: Size, slot_count: Size) -> List<Signal> {
   List.filled_by(count, _ => {
-    Signal.new(List.filled_by(slot_count, _ => F32(rng.normal())), List.filled(slot_count, true))
+    Signal.new(List.filled_by(slot_count, _ => F32(rng.normal())), List.filled(slot_count, F32(1)))
   })
 }
 
@@ -44,10 +45,10 @@ test "the matches are those that trying every delay finds" {
 
 // The signal repeats the values after a delay, but is only known in some slots.
 fn part_of(values: [F32], delay: Size, first: Size, end: Size) -> Signal {
-  is_known = List.filled_by(values.size, at => first <= at < end)
+  mask = List.filled_by(values.size, at => F32(Int(first <= at < end)))
   Signal.new(
-    List.filled_by(values.size, at => if is_known[at] { values[at - delay] } else { 0.0 }),
-    is_known,
+    List.filled_by(values.size, at => if mask[at] > 0.0 { values[at - delay] } else { 0.0 }),
+    mask,
   )
 }
 
@@ -68,14 +69,14 @@ test "a short copy matches perfectly, in the share of its slots that the leader 
 test "a slow copy matches a fast leader perfectly, whether that's rough or smooth" {
   var rng = random.new(3)
   (draws, run) = (noise(edit rng, 1, 401)[0].values, each(1, 20))
-  fast = signal.tamed(List.filled_by(401, at => draws[at / run]))
-  slow = signal.tamed(List.filled_by(401, at => {
+  fast = spikes.tamed(List.filled_by(401, at => draws[at / run]))
+  slow = spikes.tamed(List.filled_by(401, at => {
     due = at.round_up(4)
     if due < 4 { F32(0) } else { fast[due - 3] + fast[due - 2] + fast[due - 1] + fast[due] }
   }))
 
-  is_known = List.filled(401, true)
-  follower = Signal.new(slow, is_known, Pace { stride: 4 })
-  found = Leaders.new([Signal.new(fast, is_known)], 401, 0).best_matches([follower])[0][0]
+  mask = List.filled(401, F32(1))
+  follower = Signal.new(slow, mask, Pace { stride: 4 })
+  found = Leaders.new([Signal.new(fast, mask)], 401, 0).best_matches([follower])[0][0]
   expect (found.strength - 1.0).abs() < 0.01
 }

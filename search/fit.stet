@@ -9,16 +9,15 @@ import ../format/movement { movements }
 import ../format/pace { Stride }
 import ../format/section { Basis, Errors, are_in_step }
 import ../format/track { Track }
+import ./masks { delayed, masked, once_settled }
 import ./regression { Problem }
+import ./spikes
 
 // A filter's weight takes about this many bits to store.
 const weight_cost = 10.0
 
 // A track's changes as floats. The mask is 1 at each step that isn't a spike or just after one.
 pub data Samples { changes: List<F32>, mask: List<F32>, limit: F32 } where mask.size == changes.size
-
-// Of the values that aren't 0, 75% are smaller than `usual`, and 98% than `rare`.
-pub data Spread { usual: F32, rare: F32 }
 
 // The size counts the bytes of the model and of its errors.
 pub data Fit { model: Model, size: Size, errors: Errors } where size <= 1 << 48
@@ -49,7 +48,7 @@ pub fn Samples.of(track: Track) -> Samples {
 
   Samples.new(
     track.changes.map(change => F32(change)),
-    track.slots.map(slot => F32(Int(slot is :step))),
+    masks.of(track.slots, slot => slot is :step),
   )
 }
 
@@ -59,10 +58,7 @@ fn Samples.new(take changes: List<F32>, take mask: List<F32>) -> Samples {
   require mask.size == changes.size
   claim result.changes.size == changes.size
 
-  // A storm can be far larger than the usual change. But in a short or faulty record, even the rare
-  // size may be a spike's.
-  spread = Spread.of(changes)
-  limit = min(2.0 * spread.rare, 128.0 * spread.usual)
+  limit = spikes.fit_limit(changes)
   for at, change in changes {
     if change.abs() > limit { mask[at..min(at + 1 + order, mask.size)].fill(0.0) }
   }
@@ -88,7 +84,7 @@ pub fn with_leaders(gauge: Size, start: Model, tracks: [Track], samples: [Sample
   claim result.errors.bases.size == tracks[gauge].slots.size
   claim result.size == section.cost(result.model, tracks[gauge], tracks)
 
-  led = section.bases(start, tracks[gauge], tracks).map(basis => F32(Int(basis is :leaders)))
+  led = masks.of(section.bases(start, tracks[gauge], tracks), basis => basis is :leaders)
   aligned = Aligned.of(gauge, start.leaders, led, tracks, samples)
   var weights = real_weights(start)
   _ = regression.improve(aligned.through(start.led).problem(), edit weights)
@@ -171,8 +167,7 @@ pub fn screen(
   proved require current.errors.bases.size == tracks[gauge].slots.size
   claim result.size == candidates.size
 
-  basis = current.basis()
-  used = current.errors.bases.map(each_basis => F32(Int(each_basis == basis)))
+  used = current.used()
   present = Aligned.of(gauge, current.model.leaders, used, tracks, samples).through(filter)
   candidates.map(candidate => {
     (moved, mask) = column_of(gauge, candidate, used, present.mask, tracks, samples)
@@ -188,16 +183,6 @@ pub fn screen(
 
     regression.improve(Aligned.pooled(problem, span).problem(), edit weights)[weights.size - 1]
   })
-}
-
-// Also masks the slots that look back on a masked one, or past the start, with a filter of this
-// length. There it would turn a strong cycle into a spike.
-pub fn once_settled(mask: [F32], length: Size) -> List<F32> {
-  claim result.size == mask.size
-
-  var settled = copy mask
-  for age in 1..=min(length, mask.size) { settled = delayed(mask, age, settled) }
-  settled
 }
 
 // Returns the part of each change that the gauge's leaders don't explain, before any filter. `used`
@@ -227,13 +212,21 @@ pub fn finely_filtered(values: [F32], mask: [F32]) -> List<F32> {
   problem = Problem { columns: past_columns(past), target: values, mask }
   var weights = List.filled(order, 0.0)
   for _ in 0..2 { _ = regression.improve(problem, edit weights) }
-  delayed(regression.residuals(problem.columns, values, weights), 0, mask)
+  masked(regression.residuals(problem.columns, values, weights), mask)
 }
 
 // Returns the basis of the slots that another leader could help: those that all the present ones,
 // if any, have readings for.
 pub fn Fit.basis(self) -> Basis {
   if @model.leaders.is_empty() { :own_past } else { :leaders }
+}
+
+// Returns a mask of those slots.
+pub fn Fit.used(self) -> List<F32> {
+  claim result.size == @errors.bases.size
+
+  basis = @basis()
+  masks.of(@errors.bases, each_basis => each_basis == basis)
 }
 
 // Returns the filter that's used in those slots.
@@ -253,14 +246,14 @@ fn Aligned.of(
   proved require can_align(gauge, leaders, tracks, samples), used.size == tracks[gauge].slots.size
   claim result.columns.size == leaders.size, result.target.size == used.size
 
-  var columns = List<List<F32>>(), mask = delayed(samples[gauge].mask, 0, used)
+  var columns = List<List<F32>>(), mask = masked(samples[gauge].mask, used)
   for leader in leaders {
     (column, narrower) = column_of(gauge, leader, used, mask, tracks, samples)
     columns.push(column)
     mask = narrower
   }
 
-  Aligned { target: delayed(samples[gauge].changes, 0, used), columns, mask }
+  Aligned { target: masked(samples[gauge].changes, used), columns, mask }
 }
 
 // Returns the leader's movement for each of the gauge's due slots that's used. It also returns the
@@ -285,10 +278,10 @@ fn column_of(
   moved = movements(tracks[leader.gauge], leader.delay, tracks[gauge])
   source = Samples.new(
     moved.map(amount => F32(amount else 0) / F32(model.scale)),
-    moved.map(amount => F32(Int(amount is not none))),
+    masks.of(moved, amount => amount is not none),
   )
 
-  (delayed(source.changes, 0, used), delayed(source.mask, 0, mask))
+  (masked(source.changes, used), masked(source.mask, mask))
 }
 
 // Leaves only what the filter wouldn't predict, since the leaders' weights should be fitted to
@@ -345,18 +338,6 @@ pub fn measure(take model: Model, track: Track, tracks: [Track]) -> Fit {
   errors = section.errors(model, track, tracks)
   errors.put(edit bytes)
   Fit { model, size: bytes.size, errors }
-}
-
-// Returns the values, moved later by the delay, and multiplied by the mask.
-simd fn delayed(values: [F32], delay: Size, mask: [F32]) -> List<F32> {
-  require values.size == mask.size, delay <= mask.size
-  claim result.size == mask.size
-
-  var moved = List.filled(mask.size, F32(0))
-  edit later = moved[delay..]
-  (kept, factors) = (values[..later.size], mask[delay..])
-  for at in 0..later.size { later[at] = kept[at] * factors[at] }
-  moved
 }
 
 fn unpredicted(filter: Filter, values: [F32]) -> List<F32> {
@@ -417,26 +398,6 @@ fn worthwhile_count(savings: [F64]) -> Size {
   }
 
   count
-}
-
-pub fn Spread.of(values: [F32]) -> Spread {
-  // Zeros are counted first. A float's exponent is 127 more than its logarithm.
-  var counts = [Size(0); 256]
-  for value in values { counts[Int(value.bits() >> 23 & 255)] += 1 }
-
-  nonzero = values.size - counts[0]
-  Spread { usual: size_above(counts, nonzero / 4), rare: size_above(counts, nonzero / 50) }
-}
-
-// Returns the least power of two, from 2 up, that at most `spare` of the counted values reach.
-fn size_above(counts: [Size; 256], spare: Int) -> F32 {
-  var exponent = 255, left = spare
-  while exponent > 127 and counts[exponent] <= left {
-    left -= counts[exponent]
-    exponent -= 1
-  }
-
-  F32(1).ldexp(exponent - 127 + 1)
 }
 
 fn limit_bits(limit: F32) -> LimitBits {

@@ -18,7 +18,9 @@ import ./cycles
 import ./delays { Leaders, Match }
 import ./fit { Fit, Samples }
 import ./levels
+import ./masks { masked }
 import ./signal { Signal }
+import ./spikes
 
 // Each round adds this many of a gauge's best matches to its candidates.
 const new_candidates = 6
@@ -268,21 +270,20 @@ fn Month.signal(self, gauge: Size, current: Fit) -> Signal {
   proved require current.errors.bases.size == @tracks[gauge].slots.size
   claim result.values.size == @slot_count
 
-  (basis, mask) = (current.basis(), @samples[gauge].mask)
-  is_used = List.filled_by(mask.size, at => current.errors.bases[at] == basis and mask[at] > 0.0)
-  values = @surprises(gauge, current, is_used)
+  used = masked(current.used(), @samples[gauge].mask)
+  values = @surprises(gauge, current, used)
   pace = @tracks[gauge].pace
-  if pace.stride == 1 { return Signal.new(values, is_used) }
+  if pace.stride == 1 { return Signal.new(values, used) }
 
-  var shared = List.filled(@slot_count, F32(0)), is_known = List.filled(@slot_count, false)
+  var shared = List.filled(@slot_count, F32(0)), mask = List.filled(@slot_count, F32(0))
   share = 1.0 / F32(pace.stride).sqrt()  // The squares still add up to 1.
   for number in 1..values.size {
     due = pace.first + number * pace.stride
     shared[due - pace.stride + 1..due + 1].fill(share * values[number])
-    is_known[due - pace.stride + 1..due + 1].fill(is_used[number])
+    mask[due - pace.stride + 1..due + 1].fill(used[number])
   }
 
-  Signal.new(shared, is_known, pace)
+  Signal.new(shared, mask, pace)
 }
 
 // Returns the bits that a leader has to seem to save, to be worth a closer look. If either gauge
@@ -296,16 +297,15 @@ fn Month.least_saving(self, follower: Size, leader: Size) -> F64 {
 // Returns the errors that a new leader could explain, without spikes, and scaled so that
 // their squares add up to 1. Matching these and not the readings gives a sharp peak at the true
 // delay.
-fn Month.surprises(self, gauge: Size, current: Fit, is_used: [Bool]) -> List<F32> {
+fn Month.surprises(self, gauge: Size, current: Fit, used: [F32]) -> List<F32> {
   proved require @is_valid(), gauge < @tracks.size, @can_link(current.model.leaders)
-  proved require is_used.size == current.errors.values.size == @tracks[gauge].slots.size
-  claim result.size == is_used.size
+  proved require used.size == current.errors.values.size == @tracks[gauge].slots.size
+  claim result.size == used.size
 
-  used = is_used.map(is_item_used => F32(Int(is_item_used)))
   leftovers = fit.leftovers(gauge, current.model, used, @tracks, @samples)
   stride = @tracks[gauge].pace.stride
   cycles.subdued(leftovers, used, if @day % stride == 0 { @day / stride } else { 0 })
-    else signal.tamed(List.filled_by(used.size, at => F32(current.errors.values[at]) * used[at]))
+    else spikes.tamed(List.filled_by(used.size, at => F32(current.errors.values[at]) * used[at]))
 }
 
 // Each match's strength is a correlation, whose square is the share of the variance it explains.
