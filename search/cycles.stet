@@ -10,8 +10,9 @@ must only panic explicitly
 
 import math
 import ../format/model { order }
-import ./fit
-import ./masks
+import ./filters
+import ./masks { masked }
+import ./regression { Problem }
 import ./spikes
 
 // A cycle with a larger share of a signal's power than this could outweigh the true match.
@@ -57,7 +58,7 @@ fn without_cycles(values: [F32], used: [F32], day: Size) -> List<F32> {
   var rest = copy values, mask = copy used
   for _ in 0..passes {
     mask = masks.once_settled(mask, order)
-    rest = fit.finely_filtered(rest, mask)
+    rest = finely_filtered(rest, mask)
   }
 
   if repeats(spikes.tamed(rest), math.sum(mask), day) {
@@ -65,6 +66,19 @@ fn without_cycles(values: [F32], used: [F32], day: Size) -> List<F32> {
   }
 
   rest
+}
+
+// Returns what a filter would fail to predict if its weights weren't rounded, or 0 where the mask
+// is.
+fn finely_filtered(values: [F32], mask: [F32]) -> List<F32> {
+  require mask.size == values.size
+  claim result.size == values.size
+
+  past = filters.padded(values)
+  problem = Problem { columns: filters.past_columns(past), target: values, mask }
+  var weights = List.filled(order, 0.0)
+  for _ in 0..2 { _ = regression.improve(problem, edit weights) }
+  masked(regression.residuals(problem.columns, values, weights), mask)
 }
 
 // Whether over `max_share` of the values' power repeats after the lag. Their squares add up to 1,

@@ -2,75 +2,25 @@
 
 must only panic explicitly
 
-import math
 import ../format/block
-import ../format/model { Filter, Leader, LimitBits, Model, Shift, fraction_bits, order }
-import ../format/movement { movements }
+import ../format/model { Filter, Leader, Model, Shift }
 import ../format/pace { Stride }
-import ../format/section { Basis, Errors, are_in_step }
+import ../format/section { Basis, Errors }
 import ../format/track { Track }
-import ./masks { delayed, masked, once_settled }
+import ./aligned { Aligned, can_align, column_of }
+import ./filters { unpredicted }
+import ./masks { once_settled }
 import ./regression { Problem }
-import ./spikes
-
-// A filter's weight takes about this many bits to store.
-const weight_cost = 10.0
-
-// A track's changes as floats. The mask is 1 at each step that isn't a spike or just after one.
-pub data Samples { changes: List<F32>, mask: List<F32>, limit: F32 } where mask.size == changes.size
+import ./samples { Samples }
 
 // The size counts the bytes of the model and of its errors.
 pub data Fit { model: Model, size: Size, errors: Errors } where size <= 1 << 48
-
-// A gauge's changes, with a column for each leader's movements, a delay earlier.
-type Aligned { target: List<F32>, columns: List<List<F32>>, mask: List<F32> }
-  where columns.size <= model.max_leaders, mask.size == target.size
-  claim every column in @columns { column.size == @target.size }
-
-// Whether the tracks are of one month, and the samples have an item for each of their due slots.
-pub spec fn have_slots(tracks: [Track], samples: [Samples], slot_count: Int) -> Bool {
-  samples.size == tracks.size and every gauge, track in tracks {
-    track.slot_count == slot_count and samples[gauge].changes.size == track.slots.size
-  }
-}
-
-// Whether the gauge and each of these has samples, and each delay is within the month.
-pub spec fn can_align(gauge: Size, leaders: [Leader], tracks: [Track], samples: [Samples]) -> Bool {
-  gauge < tracks.size
-    and have_slots(tracks, samples, tracks[gauge].slot_count)
-    and every leader in leaders {
-      leader.gauge < tracks.size and leader.delay <= tracks[gauge].slot_count
-    }
-}
-
-pub fn Samples.of(track: Track) -> Samples {
-  claim result.changes.size == track.slots.size
-
-  Samples.new(
-    track.changes.map(change => F32(change)),
-    masks.of(track.slots, slot => slot is :step),
-  )
-}
-
-// The changes have to be 0 wherever the mask is. No weights could predict a spike, or the slots
-// that look back on one, so those are masked too.
-fn Samples.new(take changes: List<F32>, take mask: List<F32>) -> Samples {
-  require mask.size == changes.size
-  claim result.changes.size == changes.size
-
-  limit = spikes.fit_limit(changes)
-  for at, change in changes {
-    if change.abs() > limit { mask[at..min(at + 1 + order, mask.size)].fill(0.0) }
-  }
-
-  Samples { changes, mask, limit }
-}
 
 // Fits a gauge to its own past.
 pub fn alone(track: Track, samples: Samples) -> Fit {
   claim result.model.leaders.size == 0, result.errors.bases.size == track.slots.size
 
-  measure(Model { own: fit_filter(samples) }, track, [])
+  measure(Model { own: filters.fitted_to(samples) }, track, [])
 }
 
 // Fits a gauge to its model's leaders, starting from the weights that they have. The tracks and the
@@ -88,9 +38,7 @@ pub fn with_leaders(gauge: Size, start: Model, tracks: [Track], samples: [Sample
   aligned = Aligned.of(gauge, start.leaders, led, tracks, samples)
   var weights = real_weights(start)
   _ = regression.improve(aligned.through(start.led).problem(), edit weights)
-  filter = fit_filter(
-    Samples.new(regression.residuals(aligned.problem().columns, aligned.target, weights), led)
-  )
+  filter = filters.fitted_to(Samples.new(aligned.leftovers(weights), led))
   _ = regression.improve(aligned.through(filter).problem(), edit weights)
 
   var fitted = Model { ..start, shift: shift_for(weights), led: filter }
@@ -198,21 +146,7 @@ pub fn leftovers(
     used.size == tracks[gauge].slots.size
   claim result.size == used.size
 
-  aligned = Aligned.of(gauge, current.leaders, used, tracks, samples)
-  regression.residuals(aligned.problem().columns, aligned.target, real_weights(current))
-}
-
-// Returns what a filter would fail to predict if its weights weren't rounded, or 0 where the mask
-// is.
-pub fn finely_filtered(values: [F32], mask: [F32]) -> List<F32> {
-  require mask.size == values.size
-  claim result.size == values.size
-
-  past = padded(values)
-  problem = Problem { columns: past_columns(past), target: values, mask }
-  var weights = List.filled(order, 0.0)
-  for _ in 0..2 { _ = regression.improve(problem, edit weights) }
-  masked(regression.residuals(problem.columns, values, weights), mask)
+  Aligned.of(gauge, current.leaders, used, tracks, samples).leftovers(real_weights(current))
 }
 
 // Returns the basis of the slots that another leader could help: those that all the present ones,
@@ -234,94 +168,6 @@ pub fn Fit.filter(self) -> Filter {
   if @model.leaders.is_empty() { @model.own } else { @model.led }
 }
 
-// `used` is 1 in the slots to keep, and 0 in the others.
-fn Aligned.of(
-  gauge: Size,
-  leaders: [Leader],
-  used: [F32],
-  tracks: [Track],
-  samples: [Samples],
-) -> Aligned {
-  require leaders.size <= model.max_leaders
-  proved require can_align(gauge, leaders, tracks, samples), used.size == tracks[gauge].slots.size
-  claim result.columns.size == leaders.size, result.target.size == used.size
-
-  var columns = List<List<F32>>(), mask = masked(samples[gauge].mask, used)
-  for leader in leaders {
-    (column, narrower) = column_of(gauge, leader, used, mask, tracks, samples)
-    columns.push(column)
-    mask = narrower
-  }
-
-  Aligned { target: masked(samples[gauge].changes, used), columns, mask }
-}
-
-// Returns the leader's movement for each of the gauge's due slots that's used. It also returns the
-// mask without the leader's spikes, which would pull its weight to 0.
-fn column_of(
-  gauge: Size,
-  leader: Leader,
-  used: [F32],
-  mask: [F32],
-  tracks: [Track],
-  samples: [Samples],
-) -> (List<F32>, List<F32>) {
-  proved require can_align(gauge, [leader], tracks, samples)
-  proved require used.size == tracks[gauge].slots.size, mask.size == used.size
-  claim result.0.size == used.size, result.1.size == used.size
-
-  if are_in_step(tracks[gauge].pace, tracks[leader.gauge].pace) {
-    source = samples[leader.gauge]
-    return (delayed(source.changes, leader.delay, used), delayed(source.mask, leader.delay, mask))
-  }
-
-  moved = movements(tracks[leader.gauge], leader.delay, tracks[gauge])
-  source = Samples.new(
-    moved.map(amount => F32(amount else 0) / F32(model.scale)),
-    masks.of(moved, amount => amount is not none),
-  )
-
-  (masked(source.changes, used), masked(source.mask, mask))
-}
-
-// Leaves only what the filter wouldn't predict, since the leaders' weights should be fitted to
-// that.
-fn Aligned.through(self, filter: Filter) -> Aligned {
-  claim result.columns.size == @columns.size, result.target.size == @target.size
-
-  columns = @columns.map(column => unpredicted(filter, column))
-  Aligned { target: unpredicted(filter, @target), columns, mask: @mask }
-}
-
-// Adds up each `span` rows into one, leaving out those that are masked.
-fn Aligned.pooled(rows: Problem, span: Stride) -> Aligned {
-  proved require rows.is_rectangular()
-  claim result.columns.size == rows.columns.size
-
-  Aligned {
-    target: masked_sums(rows.target, rows.mask, span),
-    columns: rows.columns.map(column => masked_sums(column, rows.mask, span)),
-    mask: masked_sums(rows.mask, rows.mask, span).map(count => min(count, 1.0)),
-  }
-}
-
-fn masked_sums(values: [F32], mask: [F32], span: Stride) -> List<F32> {
-  require mask.size == values.size
-  claim result.size == values.size.ceil_div(span)
-
-  List.filled_by(values.size.ceil_div(span), row => {
-    math.dot(values[row * span..].first_items(span), mask[row * span..].first_items(span))
-  })
-}
-
-fn Aligned.problem(self) -> Problem {
-  claim result.columns.size == @columns.size,
-    result.target.size == @target.size,
-    result.is_rectangular()
-
-  Problem { columns: @columns.map(column => column[..]), target: @target, mask: @mask }
-}
-
 fn real_weights(of: Model) -> List<F64> {
   claim result.size == of.leaders.size
 
@@ -340,66 +186,8 @@ pub fn measure(take model: Model, track: Track, tracks: [Track]) -> Fit {
   Fit { model, size: bytes.size, errors }
 }
 
-fn unpredicted(filter: Filter, values: [F32]) -> List<F32> {
-  claim result.size == values.size
-
-  past = padded(values)
-  weights = filter.weights.map(weight => F64(weight).ldexp(-fraction_bits))
-  regression.residuals(past_columns(past), values, weights)
-}
-
 // Returns the largest shift that lets every weight fit its range.
 fn shift_for(weights: [F64]) -> Shift {
   largest = weights.map(weight => weight.abs()).max() else 0.0
   (F64(model.max_leader_weight) / largest).log2().floor().to_int_clamped(0, model.max_shift)
-}
-
-// Puts zeros before the values, for the slots that a filter looks back on at the start.
-fn padded(values: [F32]) -> List<F32> { List.filled(order, F32(0)) + values }
-
-// Returns the padded values as they were 1 slot before, 2 slots before, and so on.
-fn past_columns(past: [F32]) -> List<[F32]> {
-  require past.size >= order
-  claim result.size == order, regression.have_size(result, past.size - order)
-
-  List<[F32]>.filled_by(order, age => past[order - 1 - age..past.size - 1 - age])
-}
-
-fn fit_filter(samples: Samples) -> Filter {
-  past = padded(samples.changes)
-  var problem = Problem { columns: past_columns(past), target: samples.changes, mask: samples.mask }
-
-  // The first pass finds how many weights are worth storing.
-  var weights = List.filled(order, 0.0)
-  count = worthwhile_count(regression.improve(problem, edit weights))
-  weights.truncate(count)
-  problem.columns.truncate(count)
-  _ = regression.improve(problem, edit weights)
-
-  // Each rounding error is passed on to the next weight, since their sum matters most.
-  var filter = Filter { limit_bits: limit_bits(samples.limit) }, owed = 0.0
-  for age, weight in weights {
-    owed += weight.ldexp(fraction_bits)
-    rounded = owed.round().to_int_clamped(-model.max_filter_weight, model.max_filter_weight)
-    filter.weights[age] = i32(rounded)
-    owed -= F64(rounded)
-  }
-
-  filter
-}
-
-fn worthwhile_count(savings: [F64]) -> Size {
-  claim result <= savings.size
-
-  var count: Size = 0, best = 0.0, total = 0.0
-  for i, bits in savings {
-    total += bits - weight_cost
-    if total > best { (count, best) = (i + 1, total) }
-  }
-
-  count
-}
-
-fn limit_bits(limit: F32) -> LimitBits {
-  limit.log2().round().to_int_clamped(0, model.max_limit_bits - fraction_bits) + fraction_bits
 }

@@ -26,7 +26,7 @@ test "a smooth gauge is predicted from its own past" {
 }
 
 test "a random walk gets no weights" {
-  expect fit_alone(seeded_walk(1, 30.0)).model.own.weights == [0; order]
+  expect fit_alone(seeded_walk(1, 30.0)).model.own.weights == [0; model.order]
 }
 
 test "spikes cost only a few bytes each" {

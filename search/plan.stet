@@ -16,7 +16,9 @@ import ../format/section
 import ../format/track { Track }
 import ./cycles
 import ./delays { Leaders, Match }
-import ./fit { Fit, Samples }
+import ./aligned { can_align }
+import ./fit { Fit }
+import ./samples { Samples, have_slots }
 import ./levels
 import ./masks { masked }
 import ./signal { Signal }
@@ -129,8 +131,7 @@ fn finished_nodes(
   limits: ProofOnly<Limits>,
   slot_count: ProofOnly<Int>,
 ) -> List<Node> {
-  proved require drafted.size == alone.size == tracks.size,
-    fit.have_slots(tracks, samples, slot_count)
+  proved require drafted.size == alone.size == tracks.size, have_slots(tracks, samples, slot_count)
   proved require every each_fit in alone { each_fit.model.leaders.size == 0 }
   proved require is_layered(drafted, top), keep_to(drafted, limits, slot_count)
   claim is_layered(result, top), keep_to(result, limits, slot_count)
@@ -149,8 +150,7 @@ fn finished_nodes(
 // doesn't. This leaves just the leaders that do. It fits them once more first, since a leader's
 // first fit starts from a weight of 0.
 fn finished(gauge: Size, drafted: Model, alone: Fit, tracks: [Track], samples: [Samples]) -> Model {
-  proved require fit.can_align(gauge, drafted.leaders, tracks, samples),
-    alone.model.leaders.size == 0
+  proved require can_align(gauge, drafted.leaders, tracks, samples), alone.model.leaders.size == 0
   claim block.are_worth_storing(result, tracks[gauge], tracks)
   claim has_links_of(result, drafted)
 

@@ -6,7 +6,7 @@ spec fn Month.is_valid(self) -> Bool {
   @top <= @tracks.size
     and @max_delay < @slot_count
     and @alone.size == @tracks.size
-    and fit.have_slots(@tracks, @samples, @slot_count)
+    and have_slots(@tracks, @samples, @slot_count)
     and every gauge, each_fit in @alone {
       each_fit.model.leaders.size == 0 and each_fit.errors.bases.size == @tracks[gauge].slots.size
     }
