@@ -28,7 +28,7 @@ pub data Match { delay: u32 = 0, strength: F32 = 0.0, coverage: F32 = 1.0 }
 pub type Leaders {
   cut: Cut,
   pub readonly count: Size,
-  signals: List<Signal>,
+  pub readonly signals: List<Signal>,
 
   // Each item is for `leaders_at_once` leaders, and is laid out as `Cut.spectra` does.
   spectra: List<List<Quartet>>,
@@ -59,7 +59,7 @@ spec fn Cut.fits(self, signals: [Signal]) -> Bool {
 }
 
 // Each signal has `slot_count` items.
-pub fn Leaders.new(signals: [Signal], slot_count: Size, max_delay: Size) -> Leaders {
+pub fn Leaders.new(take signals: List<Signal>, slot_count: Size, max_delay: Size) -> Leaders {
   require max_delay < slot_count <= max_slots
   proved require every signal in signals { signal.values.size == slot_count }
   claim result.slot_count() == slot_count,

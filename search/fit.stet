@@ -133,22 +133,6 @@ pub fn screen(
   })
 }
 
-// Returns the part of each change that the gauge's leaders don't explain, before any filter. `used`
-// is 1 in the slots to keep, and 0 in the others.
-pub fn leftovers(
-  gauge: Size,
-  current: Model,
-  used: [F32],
-  tracks: [Track],
-  samples: [Samples],
-) -> List<F32> {
-  proved require can_align(gauge, current.leaders, tracks, samples),
-    used.size == tracks[gauge].slots.size
-  claim result.size == used.size
-
-  Aligned.of(gauge, current.leaders, used, tracks, samples).leftovers(real_weights(current))
-}
-
 // Returns the basis of the slots that another leader could help: those that all the present ones,
 // if any, have readings for.
 pub fn Fit.basis(self) -> Basis {
@@ -168,7 +152,7 @@ pub fn Fit.filter(self) -> Filter {
   if @model.leaders.is_empty() { @model.own } else { @model.led }
 }
 
-fn real_weights(of: Model) -> List<F64> {
+pub fn real_weights(of: Model) -> List<F64> {
   claim result.size == of.leaders.size
 
   of.leaders.map(leader => of.real_weight(leader))

@@ -14,15 +14,13 @@ import ../format/model { Filter, Leader, Model }
 import ../format/network { Network, Node, is_layered }
 import ../format/section
 import ../format/track { Track }
-import ./cycles
 import ./delays { Leaders, Match }
 import ./aligned { can_align }
 import ./fit { Fit }
 import ./samples { Samples, have_slots }
 import ./levels
-import ./masks { masked }
 import ./signal { Signal }
-import ./spikes
+import ./survey { Survey }
 
 // Each round adds this many of a gauge's best matches to its candidates.
 const new_candidates = 6
@@ -47,17 +45,6 @@ const min_unexplained = 1e-4
 // The delay and the day are in slots. The day is 0 if it isn't a whole number of them.
 pub data Limits { max_chain: Size, max_delay: Size, max_leaders: model.LeaderCount, day: Size = 0 }
 
-// The lists are indexed by gauge. `alone` has the fits with no leaders.
-type Month {
-  tracks: [Track],
-  samples: [Samples],
-  alone: [Fit],
-  max_delay: Size,
-  day: Size,
-  top: Size,
-  slot_count: Size,
-}
-
 // What has been chosen so far. A gauge's stake is the bits that its leaders save.
 type Draft { nodes: List<Node>, stakes: List<Size> }
 
@@ -81,31 +68,9 @@ pub fn search(tracks: [Track], slot_count: Size, limits: Limits) -> Network {
   }
 
   if top > 0 and slot_count > 0 and limits.max_leaders > 0 {
-    month = Month {
-      tracks,
-      samples,
-      alone,
-      max_delay: min(limits.max_delay, slot_count - 1),
-      day: limits.day,
-      top,
-      slot_count,
-    }
-
-    var seekers = List.filled_by(tracks.size, gauge => Seeker { gauge, best: alone[gauge] })
-    prove month.is_valid(), are_seeking(seekers, draft.nodes, month, 0)
-    var signals = month.signals(seekers)
-    leaders = Leaders.new(signals, slot_count, month.max_delay)
-    for round in 0..limits.max_leaders {
-      invariant draft.is_legal(month, round), are_seeking(seekers, draft.nodes, month, round)
-      invariant round > 0
-        or signals.size == seekers.size and every each in signals { each.values.size == slot_count }
-
-      if round > 0 { signals = month.signals(seekers) }
-
-      draft.play_round(month, leaders.best_matches(signals), edit seekers, proof_only(round))
-      seekers.retain(seeker => seeker.has_gained)
-      if seekers.is_empty() { break }
-    }
+    max_delay = min(limits.max_delay, slot_count - 1)
+    survey = Survey { tracks, samples, alone, slot_count, max_delay, day: limits.day, top }
+    draft.play_rounds(survey, limits.max_leaders)
   }
 
   prove keep_to(draft.nodes, limits, slot_count)
@@ -161,34 +126,56 @@ fn finished(gauge: Size, drafted: Model, alone: Fit, tracks: [Track], samples: [
   if kept.size < alone.size { kept.model } else { alone.model }
 }
 
+fn Draft.play_rounds(edit self, survey: Survey, max_rounds: model.LeaderCount) {
+  proved require survey.is_valid(), survey.slot_count <= track.max_slots
+  proved require max_rounds > 0, @is_legal(survey, 0)
+  claim @is_legal(survey, max_rounds)
+
+  var seekers =
+    List.filled_by(survey.alone.size, gauge => Seeker { gauge, best: survey.alone[gauge] })
+  prove are_seeking(seekers, @nodes, survey, 0)
+
+  // A gauge always leads by the signal that it starts with, so the first round needs no others.
+  leaders = Leaders.new(signals_of(seekers, survey), survey.slot_count, survey.max_delay)
+  @play_round(survey, leaders.best_matches(leaders.signals), edit seekers, proof_only(0))
+  for round in 1..max_rounds {
+    invariant @is_legal(survey, round), are_seeking(seekers, @nodes, survey, round)
+
+    seekers.retain(seeker => seeker.has_gained)
+    if seekers.is_empty() { break }
+    matches = leaders.best_matches(signals_of(seekers, survey))
+    @play_round(survey, matches, edit seekers, proof_only(round))
+  }
+}
+
 // `matches` has a row for each seeker.
 fn Draft.play_round(
   edit self,
-  month: Month,
+  survey: Survey,
   matches: [List<Match>],
   edit seekers: [Seeker],
   round: ProofOnly<Int>,
 ) {
-  proved require month.is_valid(), 0 <= round < model.max_leaders
-  proved require @is_legal(month, round), are_seeking(seekers, @nodes, month, round)
-  proved require matches.size == seekers.size, every row in matches { month.is_row(row) }
-  claim @is_legal(month, round + 1), are_seeking(seekers, @nodes, month, round + 1)
+  proved require survey.is_valid(), 0 <= round < model.max_leaders
+  proved require @is_legal(survey, round), are_seeking(seekers, @nodes, survey, round)
+  proved require matches.size == seekers.size, every row in matches { is_row(row, survey) }
+  claim @is_legal(survey, round + 1), are_seeking(seekers, @nodes, survey, round + 1)
 
-  savings = savings_of(seekers, matches, month)
-  levels.arrange(edit @nodes, savings, @stakes, month.top)
-  seek_all(edit seekers, matches, savings, @nodes, month, round)
-  @adopt(month, seekers, proof_only(round + 1))
+  savings = savings_of(seekers, matches, survey)
+  levels.arrange(edit @nodes, savings, @stakes, survey.top)
+  seek_all(edit seekers, matches, savings, @nodes, survey, round)
+  @adopt(survey, seekers, proof_only(round + 1))
 }
 
-fn savings_of(seekers: [Seeker], matches: [List<Match>], month: Month) -> levels.Savings {
-  spec gauge_count = month.tracks.size
+fn savings_of(seekers: [Seeker], matches: [List<Match>], survey: Survey) -> levels.Savings {
+  spec gauge_count = survey.tracks.size
   proved require matches.size == seekers.size, every row in matches { row.size == gauge_count }
   proved require every seeker in seekers { seeker.gauge < gauge_count }
   claim result.size == gauge_count, levels.is_square(result)
 
-  var savings = List.filled(month.tracks.size, List<i32>())
+  var savings = List.filled(survey.tracks.size, List<i32>())
   for i, seeker in seekers {
-    savings[seeker.gauge] = seeker.expected_savings(matches[i], month)
+    savings[seeker.gauge] = seeker.expected_savings(matches[i], survey)
   }
 
   savings
@@ -199,23 +186,23 @@ fn seek_all(
   matches: [List<Match>],
   savings: levels.Savings,
   nodes: [Node],
-  month: Month,
+  survey: Survey,
   round: ProofOnly<Int>,
 ) {
-  proved require month.is_valid(), month.has_nodes(nodes), 0 <= round < model.max_leaders
-  proved require matches.size == seekers.size, every row in matches { month.is_row(row) }
+  proved require survey.is_valid(), are_nodes_of(nodes, survey), 0 <= round < model.max_leaders
+  proved require matches.size == seekers.size, every row in matches { is_row(row, survey) }
   proved require savings.size == nodes.size, levels.is_square(savings)
-  proved require every seeker in seekers { seeker.is_ready(nodes, month, round) }
+  proved require every seeker in seekers { seeker.is_ready(nodes, survey, round) }
   claim every i, seeker in seekers {
-    seeker.gauge == (old seekers)[i].gauge and seeker.fits(nodes, month, round + 1)
+    seeker.gauge == (old seekers)[i].gauge and seeker.fits(nodes, survey, round + 1)
   }
 
   seekers.parallel_each((i, edit seeker) => {
     invariant every k in 0..i {
-      seekers[k].gauge == (old seekers)[k].gauge and seekers[k].fits(nodes, month, round + 1)
+      seekers[k].gauge == (old seekers)[k].gauge and seekers[k].fits(nodes, survey, round + 1)
     }
 
-    seeker.seek(matches[i], savings[seeker.gauge], nodes, month, round)
+    seeker.seek(matches[i], savings[seeker.gauge], nodes, survey, round)
   })
 }
 
@@ -225,92 +212,62 @@ fn Seeker.seek(
   matches: [Match],
   savings: [i32],
   nodes: [Node],
-  month: Month,
+  survey: Survey,
   round: ProofOnly<Int>,
 ) {
-  proved require month.is_valid(), month.has_nodes(nodes), 0 <= round < model.max_leaders
-  proved require month.is_row(matches), savings.size <= nodes.size, @is_ready(nodes, month, round)
-  claim @gauge == old @gauge, @fits(nodes, month, round + 1)
+  proved require survey.is_valid(), are_nodes_of(nodes, survey), 0 <= round < model.max_leaders
+  proved require is_row(matches, survey),
+    savings.size <= nodes.size,
+    @is_ready(nodes, survey, round)
+  claim @gauge == old @gauge, @fits(nodes, survey, round + 1)
 
   has_lost_leaders = nodes[@gauge].model.leaders.size < @best.model.leaders.size
-  if has_lost_leaders { @best = month.alone[@gauge] }
+  if has_lost_leaders { @best = survey.alone[@gauge] }
 
-  @gather_candidates(matches, savings, nodes, month)
-  @try_candidates(proof_only(nodes), month)
+  @gather_candidates(matches, savings, nodes, survey)
+  @try_candidates(proof_only(nodes), survey)
 }
 
 // Gives each seeker's gauge its best model so far.
-fn Draft.adopt(edit self, month: Month, seekers: [Seeker], most: ProofOnly<Int>) {
-  proved require month.is_valid(),
-    @is_legal(month, most),
+fn Draft.adopt(edit self, survey: Survey, seekers: [Seeker], most: ProofOnly<Int>) {
+  proved require survey.is_valid(),
+    @is_legal(survey, most),
     seekers.all_distinct(seeker => seeker.gauge)
-  proved require every seeker in seekers { seeker.fits(@nodes, month, most) }
-  claim @is_legal(month, most), are_seeking(seekers, @nodes, month, most)
+  proved require every seeker in seekers { seeker.fits(@nodes, survey, most) }
+  claim @is_legal(survey, most), are_seeking(seekers, @nodes, survey, most)
 
   for seeker in seekers {
     // No level changes, so a model that fitted its node before the loop still does.
     invariant every gauge, node in @nodes { node.level == (old @nodes)[gauge].level }
 
     @nodes[seeker.gauge].model = seeker.best.model
-    @stakes[seeker.gauge] = 8 * (month.alone[seeker.gauge].size - seeker.best.size)
+    @stakes[seeker.gauge] = 8 * (survey.alone[seeker.gauge].size - seeker.best.size)
   }
 }
 
-fn Month.signals(self, seekers: [Seeker]) -> List<Signal> {
-  proved require @is_valid(), every seeker in seekers { seeker.is_sound(self, model.max_leaders) }
-  claim result.size == seekers.size, every each in result { each.values.size == @slot_count }
+fn signals_of(seekers: [Seeker], survey: Survey) -> List<Signal> {
+  proved require survey.is_valid(),
+    every seeker in seekers { survey.has_fit(seeker.gauge, seeker.best) }
+  claim result.size == seekers.size, every each in result { each.values.size == survey.slot_count }
 
-  parallel.filled_by(seekers.size, i => @signal(seekers[i].gauge, seekers[i].best))
-}
-
-// Returns a gauge's surprises, each shared among the slots since the due slot before it. That puts
-// every gauge on the month's own slots, where a match can be at any delay.
-fn Month.signal(self, gauge: Size, current: Fit) -> Signal {
-  proved require @is_valid(), gauge < @tracks.size, @can_link(current.model.leaders)
-  proved require current.errors.bases.size == @tracks[gauge].slots.size
-  claim result.values.size == @slot_count
-
-  used = masked(current.used(), @samples[gauge].mask)
-  values = @surprises(gauge, current, used)
-  pace = @tracks[gauge].pace
-  if pace.stride == 1 { return Signal.new(values, used) }
-
-  var shared = List.filled(@slot_count, F32(0)), mask = List.filled(@slot_count, F32(0))
-  share = 1.0 / F32(pace.stride).sqrt()  // The squares still add up to 1.
-  for number in 1..values.size {
-    due = pace.first + number * pace.stride
-    shared[due - pace.stride + 1..due + 1].fill(share * values[number])
-    mask[due - pace.stride + 1..due + 1].fill(used[number])
-  }
-
-  Signal.new(shared, mask, pace)
+  parallel.filled_by(seekers.size, i => Signal.of(seekers[i].gauge, seekers[i].best, survey))
 }
 
 // Returns the bits that a leader has to seem to save, to be worth a closer look. If either gauge
 // has a slower pace, even a perfect leader can look poor until its delay has been tuned.
-fn Month.least_saving(self, follower: Size, leader: Size) -> F64 {
-  require follower < @tracks.size, leader < @tracks.size
+fn least_saving(follower: Size, leader: Size, survey: Survey) -> F64 {
+  require follower < survey.tracks.size, leader < survey.tracks.size
 
-  if section.are_in_step(@tracks[follower].pace, @tracks[leader].pace) { leader_cost } else { 0.0 }
-}
-
-// Returns the errors that a new leader could explain, without spikes, and scaled so that
-// their squares add up to 1. Matching these and not the readings gives a sharp peak at the true
-// delay.
-fn Month.surprises(self, gauge: Size, current: Fit, used: [F32]) -> List<F32> {
-  proved require @is_valid(), gauge < @tracks.size, @can_link(current.model.leaders)
-  proved require used.size == current.errors.values.size == @tracks[gauge].slots.size
-  claim result.size == used.size
-
-  leftovers = fit.leftovers(gauge, current.model, used, @tracks, @samples)
-  stride = @tracks[gauge].pace.stride
-  cycles.subdued(leftovers, used, if @day % stride == 0 { @day / stride } else { 0 })
-    else spikes.tamed(List.filled_by(used.size, at => F32(current.errors.values[at]) * used[at]))
+  if section.are_in_step(survey.tracks[follower].pace, survey.tracks[leader].pace) {
+    leader_cost
+  } else {
+    0.0
+  }
 }
 
 // Each match's strength is a correlation, whose square is the share of the variance it explains.
-fn Seeker.expected_savings(self, matches: [Match], month: Month) -> List<i32> {
-  require @gauge < matches.size, matches.size == month.tracks.size
+fn Seeker.expected_savings(self, matches: [Match], survey: Survey) -> List<i32> {
+  require @gauge < matches.size, matches.size == survey.tracks.size
   claim result.size == matches.size
 
   basis = @best.basis()
@@ -319,7 +276,7 @@ fn Seeker.expected_savings(self, matches: [Match], month: Month) -> List<i32> {
     explained = F64(matches[leader].strength).powi(2)
     steps = all_steps * F64(matches[leader].coverage)
     bits = -steps / 2.0 * max(1.0 - explained, min_unexplained).log2()
-    i32((bits - month.least_saving(@gauge, leader)).to_int_clamped(0, i32.max_value()))
+    i32((bits - least_saving(@gauge, leader, survey)).to_int_clamped(0, i32.max_value()))
   })
 
   savings[@gauge] = 0
@@ -332,13 +289,13 @@ fn Seeker.gather_candidates(
   matches: [Match],
   savings: [i32],
   nodes: [Node],
-  month: Month,
+  survey: Survey,
 ) {
-  proved require month.has_nodes(nodes), month.is_row(matches), savings.size <= nodes.size
+  proved require are_nodes_of(nodes, survey), is_row(matches, survey), savings.size <= nodes.size
   proved require @gauge < nodes.size,
-    month.can_link(@candidates),
-    @can_follow(@best.model.leaders, nodes, month)
-  claim @can_follow(@candidates, nodes, month)
+    survey.can_link(@candidates),
+    @can_follow(@best.model.leaders, nodes, survey)
+  claim @can_follow(@candidates, nodes, survey)
 
   level = nodes[@gauge].level
   @candidates.retain(candidate => nodes[candidate.gauge].level < level)
@@ -359,52 +316,52 @@ fn Seeker.gather_candidates(
   // gauge a reading earlier or later, and its own leaders.
   for leader in copy @best.model.leaders {
     further = nodes[leader.gauge].model.leaders.map(its => (its.gauge, leader.delay + its.delay))
-    stride = month.tracks[leader.gauge].pace.stride
+    stride = survey.tracks[leader.gauge].pace.stride
     for (gauge, delay) in further
         + [(leader.gauge, leader.delay - stride), (leader.gauge, leader.delay + stride)] {
-      if 0 <= delay <= month.max_delay {
+      if 0 <= delay <= survey.max_delay {
         @candidates.push_unique(Leader { gauge, delay, weight: 0 })
       }
     }
   }
 }
 
-fn Seeker.try_candidates(edit self, nodes: ProofOnly<List<Node>>, month: Month) {
+fn Seeker.try_candidates(edit self, nodes: ProofOnly<List<Node>>, survey: Survey) {
   spec most = old @best.model.leaders.size + 1
-  proved require month.is_valid(), month.has_nodes(nodes), most <= model.max_leaders
-  proved require @fits(nodes, month, most), @can_follow(@candidates, nodes, month)
-  claim @fits(nodes, month, most), @gauge == old @gauge
+  proved require survey.is_valid(), are_nodes_of(nodes, survey), most <= model.max_leaders
+  proved require @fits(nodes, survey, most), @can_follow(@candidates, nodes, survey)
+  claim @fits(nodes, survey, most), @gauge == old @gauge
 
-  savings = fit.screen(@gauge, @best, @best.filter(), @candidates, month.tracks, month.samples)
+  savings = fit.screen(@gauge, @best, @best.filter(), @candidates, survey.tracks, survey.samples)
   ranked = List
     .filled_by(savings.size, i => i)
-    .filter(i => savings[i] >= month.least_saving(@gauge, @candidates[i].gauge))
+    .filter(i => savings[i] >= least_saving(@gauge, @candidates[i].gauge, survey))
     .sorted_by(i => -savings[i])
     .map(i => @candidates[i])
 
   start = Model { ..@best.model, led: @best.filter() }
-  prove @can_follow(ranked, nodes, month)
+  prove @can_follow(ranked, nodes, survey)
   chosen = ranked.first_items(trials)
-    .map(candidate => @tuned(candidate, month))
-    .filter(candidate => @is_beyond_chance(candidate, month))
-  prove @can_follow(chosen, nodes, month)
+    .map(candidate => @tuned(candidate, survey))
+    .filter(candidate => @is_beyond_chance(candidate, survey))
+  prove @can_follow(chosen, nodes, survey)
   @has_gained = false
   for candidate in chosen {
-    @try_model(Model { ..start, leaders: copy start.leaders + [candidate] }, nodes, month)
+    @try_model(Model { ..start, leaders: copy start.leaders + [candidate] }, nodes, survey)
   }
 
   @candidates = copy ranked.first_items(kept_candidates)
-  if @has_gained { @drop_idle_leaders(nodes, month) }
+  if @has_gained { @drop_idle_leaders(nodes, survey) }
 }
 
 // Between gauges with slower paces, a match only gives the delay to within about a pace. So this
 // moves it while that helps, by smaller and smaller steps.
-fn Seeker.tuned(self, candidate: Leader, month: Month) -> Leader {
-  proved require month.is_valid(), @is_sound(month, model.max_leaders - 1)
-  proved require month.can_link([candidate])
-  claim result.gauge == candidate.gauge, result.delay <= month.max_delay
+fn Seeker.tuned(self, candidate: Leader, survey: Survey) -> Leader {
+  proved require survey.is_valid(), @is_sound(survey, model.max_leaders - 1)
+  proved require survey.can_link([candidate])
+  claim result.gauge == candidate.gauge, result.delay <= survey.max_delay
 
-  (own, its) = (month.tracks[@gauge].pace.stride, month.tracks[candidate.gauge].pace.stride)
+  (own, its) = (survey.tracks[@gauge].pace.stride, survey.tracks[candidate.gauge].pace.stride)
 
   // Of a leader that's no faster, a filter leaves mostly the corners between its straight lines.
   // Those match at one delay, with no hint of it at the next.
@@ -415,10 +372,10 @@ fn Seeker.tuned(self, candidate: Leader, month: Month) -> Leader {
     near: List<Leader> = [
       best,
       Leader { ..best, delay: max(best.delay - step, 0) },
-      Leader { ..best, delay: min(best.delay + step, month.max_delay) },
+      Leader { ..best, delay: min(best.delay + step, survey.max_delay) },
     ]
 
-    savings = fit.screen(@gauge, @best, filter, near, month.tracks, month.samples)
+    savings = fit.screen(@gauge, @best, filter, near, survey.tracks, survey.samples)
     better = if savings[1] >= savings[2] { 1 } else { 2 }
     if savings[better] > savings[0] { best = near[better] } else { step /= 2 }
   }
@@ -428,41 +385,43 @@ fn Seeker.tuned(self, candidate: Leader, month: Month) -> Leader {
 
 // Whether a tuned candidate seems to save more than chance could. A slower leader is judged at its
 // own pace, since the slots between its readings aren't more evidence.
-fn Seeker.is_beyond_chance(self, candidate: Leader, month: Month) -> Bool {
-  proved require month.is_valid(), @is_sound(month, model.max_leaders - 1)
-  proved require month.can_link([candidate])
+fn Seeker.is_beyond_chance(self, candidate: Leader, survey: Survey) -> Bool {
+  proved require survey.is_valid(), @is_sound(survey, model.max_leaders - 1)
+  proved require survey.can_link([candidate])
 
   // If they're in step, screening has settled that already.
-  (own, its) = (month.tracks[@gauge].pace, month.tracks[candidate.gauge].pace)
+  (own, its) = (survey.tracks[@gauge].pace, survey.tracks[candidate.gauge].pace)
   if section.are_in_step(own, its) { return true }
 
   span = max(its.stride / own.stride, 1)
   savings =
-    fit.screen(@gauge, @best, @best.filter(), [candidate], month.tracks, month.samples, span)
+    fit.screen(@gauge, @best, @best.filter(), [candidate], survey.tracks, survey.samples, span)
   savings[0] >= chance_saving
 }
 
 // A new leader can leave an earlier one with nothing to add.
-fn Seeker.drop_idle_leaders(edit self, nodes: ProofOnly<List<Node>>, month: Month) {
+fn Seeker.drop_idle_leaders(edit self, nodes: ProofOnly<List<Node>>, survey: Survey) {
   spec most = old @best.model.leaders.size
-  proved require month.is_valid(), month.has_nodes(nodes), @fits(nodes, month, most)
-  claim @fits(nodes, month, most), @gauge == old @gauge
+  proved require survey.is_valid(), are_nodes_of(nodes, survey), @fits(nodes, survey, most)
+  claim @fits(nodes, survey, most), @gauge == old @gauge
 
   for i in reverse 0..@best.model.leaders.size - 1 {
     var fewer = copy @best.model
     _ = fewer.leaders.remove(i)
-    @try_model(fewer, nodes, month)
+    @try_model(fewer, nodes, survey)
   }
 }
 
 // A model is only adopted if it really takes fewer bytes.
-fn Seeker.try_model(edit self, start: Model, nodes: ProofOnly<List<Node>>, month: Month) {
-  proved require month.is_valid(), month.has_nodes(nodes), @fits(nodes, month, model.max_leaders)
-  proved require @can_follow(start.leaders, nodes, month)
-  claim @fits(nodes, month, model.max_leaders), @gauge == old @gauge
+fn Seeker.try_model(edit self, start: Model, nodes: ProofOnly<List<Node>>, survey: Survey) {
+  proved require survey.is_valid(),
+    are_nodes_of(nodes, survey),
+    @fits(nodes, survey, model.max_leaders)
+  proved require @can_follow(start.leaders, nodes, survey)
+  claim @fits(nodes, survey, model.max_leaders), @gauge == old @gauge
   claim @best.model.leaders.size == old @best.model.leaders.size
     or @best.model.leaders.size == start.leaders.size
 
-  trial = fit.with_leaders(@gauge, start, month.tracks, month.samples)
+  trial = fit.with_leaders(@gauge, start, survey.tracks, survey.samples)
   if trial.size < @best.size { (@best, @has_gained) = (trial, true) }
 }

@@ -1,9 +1,15 @@
-// Holds what's matched to find a delay, and measures how much of two signals could match.
+// Makes what's matched to find a delay, and measures how much of two signals could match.
 
 must not panic
 
 import math
 import ../format/pace { Pace }
+import ./aligned { Aligned }
+import ./cycles
+import ./fit { Fit }
+import ./masks { masked }
+import ./spikes
+import ./survey { Survey }
 
 // Slots are added up this many at a time, so that they stay in the fastest cache.
 const batch_size = 512
@@ -25,6 +31,42 @@ pub fn Signal.new(take values: List<F32>, take mask: List<F32>, pace: Pace = Pac
   claim result.values.size == values.size
 
   Signal { values, known_count: mask.count(slot => slot > 0.0), mask, pace }
+}
+
+// Returns a gauge's surprises, each shared among the slots since the due slot before it. That puts
+// every gauge on the month's own slots, where a match can be at any delay.
+pub fn Signal.of(gauge: Size, current: Fit, survey: Survey) -> Signal {
+  proved require survey.is_valid(), survey.has_fit(gauge, current)
+  claim result.values.size == survey.slot_count
+
+  used = masked(current.used(), survey.samples[gauge].mask)
+  values = surprises(gauge, current, used, survey)
+  pace = survey.tracks[gauge].pace
+  if pace.stride == 1 { return Signal.new(values, used) }
+
+  var shared = List.filled(survey.slot_count, F32(0)), mask = List.filled(survey.slot_count, F32(0))
+  share = 1.0 / F32(pace.stride).sqrt()  // The squares still add up to 1.
+  for number in 1..values.size {
+    due = pace.first + number * pace.stride
+    shared[due - pace.stride + 1..due + 1].fill(share * values[number])
+    mask[due - pace.stride + 1..due + 1].fill(used[number])
+  }
+
+  Signal.new(shared, mask, pace)
+}
+
+// Returns the errors that a new leader could explain, without spikes, and scaled so that their
+// squares add up to 1. Matching these and not the readings gives a sharp peak at the true delay.
+fn surprises(gauge: Size, current: Fit, used: [F32], survey: Survey) -> List<F32> {
+  proved require survey.is_valid(), survey.has_fit(gauge, current)
+  proved require used.size == current.errors.values.size
+  claim result.size == used.size
+
+  leftovers = Aligned.of(gauge, current.model.leaders, used, survey.tracks, survey.samples)
+    .leftovers(fit.real_weights(current.model))
+  stride = survey.tracks[gauge].pace.stride
+  cycles.subdued(leftovers, used, if survey.day % stride == 0 { survey.day / stride } else { 0 })
+    else spikes.tamed(List.filled_by(used.size, at => F32(current.errors.values[at]) * used[at]))
 }
 
 // Whether over a quarter of the month is missing.
