@@ -4,13 +4,12 @@ must only panic explicitly
 
 import ../format/block
 import ../format/model { Filter, Leader, Model, Shift }
-import ../format/pace { Stride }
 import ../format/section { Basis, Errors }
 import ../format/track { Track }
-import ./aligned { Aligned, can_align, column_of }
-import ./filters { unpredicted }
-import ./masks { once_settled }
-import ./regression { Problem }
+import ./aligned { Aligned, can_align }
+import ./filters
+import ./masks
+import ./regression
 import ./samples { Samples }
 
 // The size counts the bytes of the model and of its errors.
@@ -95,42 +94,6 @@ fn without_a_needless_leader(current: Fit, track: Track, tracks: [Track]) -> Fit
 pub spec fn have_same_links(a: [Leader], b: [Leader]) -> Bool {
   a.size == b.size
     and every i in 0..a.size { a[i].gauge == b[i].gauge and a[i].delay == b[i].delay }
-}
-
-// Estimates how many bits each candidate would save, if it joined the present leaders. That can be
-// far more than its match suggests, when it's the difference between it and one of them that helps.
-// Only what the filter wouldn't predict is counted, and each `span` of due slots counts as one.
-pub fn screen(
-  gauge: Size,
-  current: Fit,
-  filter: Filter,
-  candidates: [Leader],
-  tracks: [Track],
-  samples: [Samples],
-  span: Stride = 1,
-) -> List<F64> {
-  require current.model.leaders.size < model.max_leaders
-  proved require can_align(gauge, current.model.leaders, tracks, samples)
-  proved require can_align(gauge, candidates, tracks, samples)
-  proved require current.errors.bases.size == tracks[gauge].slots.size
-  claim result.size == candidates.size
-
-  used = current.used()
-  present = Aligned.of(gauge, current.model.leaders, used, tracks, samples).through(filter)
-  candidates.map(candidate => {
-    (moved, mask) = column_of(gauge, candidate, used, present.mask, tracks, samples)
-    column = unpredicted(filter, moved)
-    settled = once_settled(mask, filter.stored_count())
-    var problem = Problem { ..present.problem(), mask: settled }
-    var weights = real_weights(current.model)
-    problem.columns.push(column)
-    weights.push(0.0)
-    if span == 1 {
-      return regression.improve(problem, edit weights)[weights.size - 1]
-    }
-
-    regression.improve(Aligned.pooled(problem, span).problem(), edit weights)[weights.size - 1]
-  })
 }
 
 // Returns the basis of the slots that another leader could help: those that all the present ones,

@@ -1,4 +1,5 @@
 import random
+import ../format/pace { Stride }
 import ./helpers { paced, random_walk, track_of }
 
 const size = 1000

@@ -10,37 +10,20 @@ part proofs/plan
 
 import parallel
 import ../format/block
-import ../format/model { Filter, Leader, Model }
+import ../format/model { Leader, Model }
 import ../format/network { Network, Node, is_layered }
-import ../format/section
 import ../format/track { Track }
 import ./delays { Leaders, Match }
 import ./aligned { can_align }
 import ./fit { Fit }
 import ./samples { Samples, have_slots }
 import ./levels
+import ./screening
 import ./signal { Signal }
 import ./survey { Survey }
 
 // Each round adds this many of a gauge's best matches to its candidates.
 const new_candidates = 6
-
-// The candidates are screened. A few are fitted and coded, and a few more wait for the next round.
-const trials = 2
-const kept_candidates = 6
-
-// This is enough to halve the slowest pace down to a slot, with a move at each size. Stopping early
-// would only cost bytes.
-const max_tuning_steps = 64
-
-// A leader takes about this many bits to store. Chance seldom makes a match seem to save as many.
-const leader_cost = 40.0
-
-// An unrelated gauge seems to save this many bits at fewer than one delay in ten million.
-const chance_saving = 24.0
-
-// A fit can't do as well as a perfect match suggests, since its readings are rounded.
-const min_unexplained = 1e-4
 
 // The delay and the day are in slots. The day is 0 if it isn't a whole number of them.
 pub data Limits { max_chain: Size, max_delay: Size, max_leaders: model.LeaderCount, day: Size = 0 }
@@ -175,7 +158,8 @@ fn savings_of(seekers: [Seeker], matches: [List<Match>], survey: Survey) -> leve
 
   var savings = List.filled(survey.tracks.size, List<i32>())
   for i, seeker in seekers {
-    savings[seeker.gauge] = seeker.expected_savings(matches[i], survey)
+    savings[seeker.gauge] =
+      screening.expected_savings(seeker.gauge, seeker.best, matches[i], survey)
   }
 
   savings
@@ -253,36 +237,6 @@ fn signals_of(seekers: [Seeker], survey: Survey) -> List<Signal> {
   parallel.filled_by(seekers.size, i => Signal.of(seekers[i].gauge, seekers[i].best, survey))
 }
 
-// Returns the bits that a leader has to seem to save, to be worth a closer look. If either gauge
-// has a slower pace, even a perfect leader can look poor until its delay has been tuned.
-fn least_saving(follower: Size, leader: Size, survey: Survey) -> F64 {
-  require follower < survey.tracks.size, leader < survey.tracks.size
-
-  if section.are_in_step(survey.tracks[follower].pace, survey.tracks[leader].pace) {
-    leader_cost
-  } else {
-    0.0
-  }
-}
-
-// Each match's strength is a correlation, whose square is the share of the variance it explains.
-fn Seeker.expected_savings(self, matches: [Match], survey: Survey) -> List<i32> {
-  require @gauge < matches.size, matches.size == survey.tracks.size
-  claim result.size == matches.size
-
-  basis = @best.basis()
-  all_steps = F64(@best.errors.bases.count(each_basis => each_basis == basis))
-  var savings = List.filled_by(matches.size, leader => {
-    explained = F64(matches[leader].strength).powi(2)
-    steps = all_steps * F64(matches[leader].coverage)
-    bits = -steps / 2.0 * max(1.0 - explained, min_unexplained).log2()
-    i32((bits - least_saving(@gauge, leader, survey)).to_int_clamped(0, i32.max_value()))
-  })
-
-  savings[@gauge] = 0
-  savings
-}
-
 // Every candidate is on a lower level than the seeker, which is what keeps the network legal.
 fn Seeker.gather_candidates(
   edit self,
@@ -332,71 +286,15 @@ fn Seeker.try_candidates(edit self, nodes: ProofOnly<List<Node>>, survey: Survey
   proved require @fits(nodes, survey, most), @can_follow(@candidates, nodes, survey)
   claim @fits(nodes, survey, most), @gauge == old @gauge
 
-  savings = fit.screen(@gauge, @best, @best.filter(), @candidates, survey.tracks, survey.samples)
-  ranked = List
-    .filled_by(savings.size, i => i)
-    .filter(i => savings[i] >= least_saving(@gauge, @candidates[i].gauge, survey))
-    .sorted_by(i => -savings[i])
-    .map(i => @candidates[i])
-
+  shortlist = screening.shortlist(@gauge, @best, @candidates, survey)
+  prove @can_follow(shortlist.trials, nodes, survey)
   start = Model { ..@best.model, led: @best.filter() }
-  prove @can_follow(ranked, nodes, survey)
-  chosen = ranked.first_items(trials)
-    .map(candidate => @tuned(candidate, survey))
-    .filter(candidate => @is_beyond_chance(candidate, survey))
-  prove @can_follow(chosen, nodes, survey)
-  @has_gained = false
-  for candidate in chosen {
+  (@candidates, @has_gained) = (shortlist.waiting, false)
+  for candidate in shortlist.trials {
     @try_model(Model { ..start, leaders: copy start.leaders + [candidate] }, nodes, survey)
   }
 
-  @candidates = copy ranked.first_items(kept_candidates)
   if @has_gained { @drop_idle_leaders(nodes, survey) }
-}
-
-// Between gauges with slower paces, a match only gives the delay to within about a pace. So this
-// moves it while that helps, by smaller and smaller steps.
-fn Seeker.tuned(self, candidate: Leader, survey: Survey) -> Leader {
-  proved require survey.is_valid(), @is_sound(survey, model.max_leaders - 1)
-  proved require survey.can_link([candidate])
-  claim result.gauge == candidate.gauge, result.delay <= survey.max_delay
-
-  (own, its) = (survey.tracks[@gauge].pace.stride, survey.tracks[candidate.gauge].pace.stride)
-
-  // Of a leader that's no faster, a filter leaves mostly the corners between its straight lines.
-  // Those match at one delay, with no hint of it at the next.
-  filter = if its >= own { Filter {} } else { @best.filter() }
-  var best = candidate, step = max(own, its) / 2
-  for _ in 0..max_tuning_steps {
-    if step == 0 { break }
-    near: List<Leader> = [
-      best,
-      Leader { ..best, delay: max(best.delay - step, 0) },
-      Leader { ..best, delay: min(best.delay + step, survey.max_delay) },
-    ]
-
-    savings = fit.screen(@gauge, @best, filter, near, survey.tracks, survey.samples)
-    better = if savings[1] >= savings[2] { 1 } else { 2 }
-    if savings[better] > savings[0] { best = near[better] } else { step /= 2 }
-  }
-
-  best
-}
-
-// Whether a tuned candidate seems to save more than chance could. A slower leader is judged at its
-// own pace, since the slots between its readings aren't more evidence.
-fn Seeker.is_beyond_chance(self, candidate: Leader, survey: Survey) -> Bool {
-  proved require survey.is_valid(), @is_sound(survey, model.max_leaders - 1)
-  proved require survey.can_link([candidate])
-
-  // If they're in step, screening has settled that already.
-  (own, its) = (survey.tracks[@gauge].pace, survey.tracks[candidate.gauge].pace)
-  if section.are_in_step(own, its) { return true }
-
-  span = max(its.stride / own.stride, 1)
-  savings =
-    fit.screen(@gauge, @best, @best.filter(), [candidate], survey.tracks, survey.samples, span)
-  savings[0] >= chance_saving
 }
 
 // A new leader can leave an earlier one with nothing to add.
