@@ -2,7 +2,6 @@
 
 must only panic explicitly
 
-import ../format/block
 import ../format/model { Filter, Leader, Model, Shift }
 import ../format/section { Basis, Errors }
 import ../format/track { Track }
@@ -47,47 +46,6 @@ pub fn with_leaders(gauge: Size, start: Model, tracks: [Track], samples: [Sample
   }
 
   measure(fitted, tracks[gauge], tracks)
-}
-
-// Strikes out leaders, and changes nothing else, until each that's left has a weight and saves
-// bytes.
-pub fn pruned(start: Fit, track: Track, tracks: [Track]) -> Fit {
-  proved require section.has_leaders(start.model, track.slot_count, tracks)
-  proved require start.size == section.cost(start.model, track, tracks)
-  claim block.are_worth_storing(result.model, track, tracks)
-  claim result.model.leaders.size <= start.model.leaders.size,
-    every leader in result.model.leaders { start.model.leaders.has(leader) }
-
-  var kept = start
-  for done in 0..start.model.leaders.size {
-    invariant kept.model.leaders.size <= start.model.leaders.size - done
-
-    kept = without_a_needless_leader(kept, track, tracks) else return kept
-  }
-
-  kept
-}
-
-// Returns none if every leader is worth storing. The newest is the first to go.
-fn without_a_needless_leader(current: Fit, track: Track, tracks: [Track]) -> Fit? {
-  proved require section.has_leaders(current.model, track.slot_count, tracks)
-  proved require current.size == section.cost(current.model, track, tracks)
-  claim if result is some(struck) {
-    struck.size == section.cost(struck.model, track, tracks)
-      and struck.model.leaders.size < current.model.leaders.size
-      and every leader in struck.model.leaders { current.model.leaders.has(leader) }
-  } else {
-    block.are_worth_storing(current.model, track, tracks)
-  }
-
-  for i, leader in reverse current.model.leaders {
-    var fewer = copy current.model
-    _ = fewer.leaders.remove(i)
-    struck = measure(fewer, track, tracks)
-    if leader.weight == 0 or struck.size - current.size < block.min_saving { return struck }
-  }
-
-  none
 }
 
 // Whether the lists differ only in their weights.

@@ -2,7 +2,9 @@
 //
 // It works in rounds, each of which may give every gauge one more leader. A round matches what's
 // still unexplained in each gauge against every other gauge, so that a second cause, such as the
-// air pressure, is found even when dozens of gauges echo the first.
+// air pressure, is found even when dozens of gauges echo the first. The best matches are screened,
+// and a few are tried by coding the gauge. Then pruning.stet takes away the leaders that don't
+// help.
 
 must only panic explicitly
 
@@ -14,10 +16,10 @@ import ../format/model { Leader, Model }
 import ../format/network { Network, Node, is_layered }
 import ../format/track { Track }
 import ./delays { Leaders, Match }
-import ./aligned { can_align }
 import ./fit { Fit }
-import ./samples { Samples, have_slots }
 import ./levels
+import ./pruning
+import ./samples { Samples, have_slots }
 import ./screening
 import ./signal { Signal }
 import ./survey { Survey }
@@ -87,26 +89,11 @@ fn finished_nodes(
 
   var nodes = parallel.filled_by(tracks.size, gauge => {
     node = drafted[gauge]
-    Node { ..node, model: finished(gauge, node.model, alone[gauge], tracks, samples) }
+    Node { ..node, model: pruning.finished(gauge, node.model, alone[gauge], tracks, samples) }
   })
 
   levels.settle(edit nodes, top)
   nodes
-}
-
-// Each trial fits all of a gauge's weights afresh, so it can save bytes though its new leader
-// doesn't. This leaves just the leaders that do. It fits them once more first, since a leader's
-// first fit starts from a weight of 0.
-fn finished(gauge: Size, drafted: Model, alone: Fit, tracks: [Track], samples: [Samples]) -> Model {
-  proved require can_align(gauge, drafted.leaders, tracks, samples), alone.model.leaders.size == 0
-  claim block.are_worth_storing(result, tracks[gauge], tracks)
-  claim has_links_of(result, drafted)
-
-  if drafted.leaders.is_empty() { return drafted }
-  first = fit.measure(drafted, tracks[gauge], tracks)
-  again = fit.with_leaders(gauge, drafted, tracks, samples)
-  kept = fit.pruned(if again.size < first.size { again } else { first }, tracks[gauge], tracks)
-  if kept.size < alone.size { kept.model } else { alone.model }
 }
 
 fn Draft.play_rounds(edit self, survey: Survey, max_rounds: model.LeaderCount) {
@@ -294,20 +281,7 @@ fn Seeker.try_candidates(edit self, nodes: ProofOnly<List<Node>>, survey: Survey
     @try_model(Model { ..start, leaders: copy start.leaders + [candidate] }, nodes, survey)
   }
 
-  if @has_gained { @drop_idle_leaders(nodes, survey) }
-}
-
-// A new leader can leave an earlier one with nothing to add.
-fn Seeker.drop_idle_leaders(edit self, nodes: ProofOnly<List<Node>>, survey: Survey) {
-  spec most = old @best.model.leaders.size
-  proved require survey.is_valid(), are_nodes_of(nodes, survey), @fits(nodes, survey, most)
-  claim @fits(nodes, survey, most), @gauge == old @gauge
-
-  for i in reverse 0..@best.model.leaders.size - 1 {
-    var fewer = copy @best.model
-    _ = fewer.leaders.remove(i)
-    @try_model(fewer, nodes, survey)
-  }
+  if @has_gained { @best = pruning.without_idle_leaders(@gauge, @best, survey) }
 }
 
 // A model is only adopted if it really takes fewer bytes.

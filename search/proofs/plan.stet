@@ -55,13 +55,6 @@ spec fn are_seeking(seekers: [Seeker], nodes: [Node], survey: Survey, most: Int)
   }
 }
 
-// Whether the model has some of the other's leaders, at any weights.
-spec fn has_links_of(fewer: Model, whole: Model) -> Bool {
-  fewer.leaders.size <= whole.leaders.size and every leader in fewer.leaders {
-    any other in whole.leaders { other.gauge == leader.gauge and other.delay == leader.delay }
-  }
-}
-
 // No gauge has too many leaders, and each delay is allowed and within the month.
 pub spec fn keep_to(nodes: [Node], limits: Limits, slot_count: Int) -> Bool {
   every node in nodes {
