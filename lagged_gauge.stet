@@ -1,13 +1,14 @@
 // Compresses the readings of gauges that follow one another after a delay, and loses nothing.
 //
 // `compress` returns a block for each month. `decompress` gives every gauge back, and `read_gauge`
-// gives one, by decoding only the gauges that it depends on.
+// gives one, by decoding only the gauges that it depends on. The work behind these calls is in
+// writing.stet and reading.stet.
 
 pub module
 
 must only panic explicitly
 
-part proofs/lagged_gauge, proofs/patchwork
+part writing, reading, proofs/lagged_gauge, proofs/patchwork
 
 import parallel
 import system
@@ -163,40 +164,40 @@ pub fn decompress(blocks: [List<u8>], max_readings: Size = system.default_decode
     }
   }
 
-  months = open_consecutive(blocks)
-  places = find_places(months)
-  gauge_counts = List<Size>.filled(months.size, places.size)
+  opened = open_consecutive(blocks)
+  places = find_places(opened)
+  gauge_counts = List<Size>.filled(opened.size, places.size)
   prove every work: Patchwork {
-    if work.is_opened_as(months) {
-      readings_in(months, gauge_counts, months.size) == places.size * work.slot_count()
+    if work.is_opened_as(opened) {
+      readings_in(opened, gauge_counts, opened.size) == places.size * work.slot_count()
     }
   } by {
-    readings_are_bounded(work, months, gauge_counts, places.size, months.size)
+    readings_are_bounded(work, opened, gauge_counts, places.size, opened.size)
   }
 
-  reading_count = count_readings(months, gauge_counts, max_readings)
-  decoded = results(parallel.map(months, month => try_all_gauges(month)))
-  prove every at, month in decoded { month.size == months[at].entries.size }
+  reading_count = count_readings(opened, gauge_counts, max_readings)
+  decoded = results(parallel.map(opened, month => try_all_gauges(month)))
+  prove every at, month in decoded { month.size == opened[at].entries.size }
   prove every work: Patchwork {
-    if work.is_opened_as(months) { work.is_decoded_as(decoded) }
+    if work.is_opened_as(opened) { work.is_decoded_as(decoded) }
   }
 
   prove every work: Patchwork {
     every name, found in places {
-      if work.is_opened_as(months) {
+      if work.is_opened_as(opened) {
         padded(work.laid_out(found), work.slot_count()) == work.readings(name)
       }
     }
   } by {
-    places_have_the_readings(work, name, months.size)
+    places_have_the_readings(work, name, opened.size)
   }
 
   gauges = parallel.filled_by(places.size, at => Gauge {
     name: places.key_at(at),
-    readings: joined(months, decoded, places.value_at(at), reading_count / places.size),
+    readings: joined(opened, decoded, places.value_at(at), reading_count / places.size),
   })
 
-  Series { start: months[0].schedule.start, interval: months[0].schedule.interval, gauges }
+  Series { start: opened[0].schedule.start, interval: opened[0].schedule.interval, gauges }
 }
 
 // Returns one gauge from consecutive blocks, with gaps in any that lack it. It doesn't look at the
@@ -224,48 +225,48 @@ pub fn read_gauge(
   // `Block.read_one` claims that it decodes only what its gauge depends on.
   claim never uses section.decode except [Block.read_one]
 
-  months = open_consecutive(blocks)
-  positions = months.map(month => month.find(name))
+  opened = open_consecutive(blocks)
+  positions = opened.map(month => month.find(name))
   prove every work: Patchwork {
-    if work.is_opened_as(months) {
+    if work.is_opened_as(opened) {
       every at, position in positions { position == work.patches[at].position(name) }
     }
   }
 
   prove every work: Patchwork {
-    if work.is_opened_as(months) {
+    if work.is_opened_as(opened) {
       work.names().has(name) == any position in positions { position is not none }
     }
   } by {
-    names_are_the_patches(work, months.size)
+    names_are_the_patches(work, opened.size)
   }
 
   if positions.all(position => position is none) { fail :no_such_gauge(name) }
 
   // Where a block lacks the gauge, its gaps take as much memory as one gauge's readings.
-  gauge_counts = List<Size>.filled_by(months.size, at => {
-    if positions[at] is some(gauge) { months[at].network.needed_for(gauge).size } else { 1 }
+  gauge_counts = List<Size>.filled_by(opened.size, at => {
+    if positions[at] is some(gauge) { opened[at].network.needed_for(gauge).size } else { 1 }
   })
 
   prove every work: Patchwork {
-    if work.is_opened_as(months) and work.fits(max_readings) {
-      readings_in(months, gauge_counts, months.size) <= max_readings
+    if work.is_opened_as(opened) and work.fits(max_readings) {
+      readings_in(opened, gauge_counts, opened.size) <= max_readings
     }
   } by {
     no_patch_is_wider(work)
-    readings_are_bounded(work, months, gauge_counts, work.names().size, months.size)
+    readings_are_bounded(work, opened, gauge_counts, work.names().size, opened.size)
   }
 
-  _ = count_readings(months, gauge_counts, max_readings)
-  parts = results(parallel.filled_by(months.size, at => try_one_gauge(months[at], positions[at])))
+  _ = count_readings(opened, gauge_counts, max_readings)
+  parts = results(parallel.filled_by(opened.size, at => try_one_gauge(opened[at], positions[at])))
   readings = parts.flatten()
   prove every work: Patchwork {
-    if work.is_opened_as(months) { readings == work.readings(name) }
+    if work.is_opened_as(opened) { readings == work.readings(name) }
   } by {
-    parts_join(work, name, parts, months.size)
+    parts_join(work, name, parts, opened.size)
   }
 
-  History { start: months[0].schedule.start, interval: months[0].schedule.interval, readings }
+  History { start: opened[0].schedule.start, interval: opened[0].schedule.interval, readings }
 }
 
 // Says which paces and leaders were found for a block's month, without decoding any readings.
@@ -307,302 +308,4 @@ pub fn dependencies(bytes: [u8], name: Str) -> List<Text> fails ReadError {
   month = open(bytes, 0)
   needed = month.network.needed_for(month.find(name) else fail :no_such_gauge(name))
   needed[1..].map(gauge => "{month.entries[gauge].name}")
-}
-
-// Each month comes after the number of its first slot. With `parallel.map` here, a program that
-// imports the package couldn't prove `compress_month`'s conditions. slow/import.sh tries that.
-fn compress_months(
-  series: Series,
-  months: [(Size, Schedule)],
-  limits: plan.Limits,
-  max_stride: Size,
-) -> List<List<u8>> {
-  proved require series.is_valid(), every (first, times) in months { series.has_part(first, times) }
-  claim result.size == months.size
-  claim every at, (first, times) in months {
-    is_written(result[at], series, first, times, limits.max_chain)
-  }
-
-  claim every bytes in result { block.has_real_leaders(bytes) }
-  claim every bytes in result { has_paces_within(bytes, series.interval, max_stride) }
-  claim every at, (first, times) in months {
-    is_no_larger(result[at], without_paces(series, first, times, limits), max_stride)
-  }
-
-  parallel.filled_by(
-    months.size,
-    at => compress_month(series, months[at].0, months[at].1, limits, max_stride),
-  )
-}
-
-// The search is greedy, so only writing the month both ways makes sure that paces cost nothing.
-fn compress_month(
-  series: Series,
-  first: Size,
-  times: Schedule,
-  limits: plan.Limits,
-  max_stride: Size,
-) -> List<u8> {
-  proved require series.is_valid(), series.has_part(first, times)
-  claim is_written(result, series, first, times, limits.max_chain), block.has_real_leaders(result)
-  claim has_paces_within(result, series.interval, max_stride)
-  claim is_no_larger(result, without_paces(series, first, times, limits), max_stride)
-
-  unpaced = without_paces(series, first, times, limits)
-  found = parallel.map(series.gauges, gauge => {
-    paces.find(gauge.readings[first..first + times.slot_count], max_stride)
-  })
-
-  if found.all(pace => pace.stride == 1) { return unpaced }
-  paced = write_month(series, first, times, found, limits)
-  if paced.size <= unpaced.size { paced } else { unpaced }
-}
-
-fn without_paces(series: Series, first: Size, times: Schedule, limits: plan.Limits) -> List<u8> {
-  proved require series.is_valid(), series.has_part(first, times)
-  claim is_written(result, series, first, times, limits.max_chain), block.has_real_leaders(result)
-  claim has_paces_within(result, series.interval, 1)
-
-  write_month(series, first, times, List.filled(series.gauges.size, Pace {}), limits)
-}
-
-fn write_month(
-  series: Series,
-  first: Size,
-  times: Schedule,
-  gauge_paces: [Pace],
-  limits: plan.Limits,
-) -> List<u8> {
-  proved require series.is_valid(), series.has_part(first, times)
-  proved require gauge_paces.size == series.gauges.size,
-    every pace in gauge_paces { pace.fits(times.slot_count) }
-  claim is_written(result, series, first, times, limits.max_chain), block.has_real_leaders(result)
-  claim every max_stride: Size {
-    if every pace in gauge_paces { pace.stride <= max(max_stride, 1) } {
-      has_paces_within(result, series.interval, max_stride)
-    }
-  }
-
-  names = series.gauges.map(gauge => gauge.name[..])
-  tracks = parallel.filled_by(names.size, at => {
-    Track.at_pace(series.gauges[at].readings[first..first + times.slot_count], gauge_paces[at])
-  })
-
-  spec month = Month { schedule: times, max_chain: limits.max_chain, names, tracks }
-  prove month.is_valid(), series.has_month(first, times, month)
-  block.encode(times, names, plan.search(tracks, times.slot_count, limits), tracks)
-}
-
-fn checked_schedule(series: Series) -> Schedule fails InvalidSeries {
-  claim succeeds == series.is_valid()
-  claim if succeeds { series.has_schedule(result) }
-
-  slot_count = series.gauges.first()?.readings.size else 0
-  var names = Set<Text>()
-  for at, gauge in series.gauges {
-    invariant every name: Text {
-      names.has(name) == any k in 0..at { series.gauges[k].name == name }
-    }
-
-    if names.has(gauge.name) { fail :repeated_name(gauge.name) }
-    if gauge.readings.size != slot_count { fail :uneven_length(gauge.name) }
-    names.add(gauge.name)
-  }
-
-  if series.interval <= 0s { fail :bad_interval }
-  Schedule.of(series.start, series.interval, slot_count) else fail :bad_dates
-}
-
-fn open(bytes: [u8], at: Size) -> Block fails ReadError {
-  claim every month: Month {
-    if block.is_block_of(bytes, month) { succeeds and result.is_of(month) }
-  }
-
-  Block.open(bytes) catch damage { fail :damaged(at, damage) }
-}
-
-// Joining months that don't meet would put readings at the wrong times.
-fn open_consecutive(blocks: [List<u8>]) -> List<Block> fails ReadError {
-  claim if succeeds { result.size == blocks.size > 0 }
-  claim if succeeds {
-    every at in 1..result.size { result[at - 1].schedule.leads_into(result[at].schedule) }
-  }
-
-  claim every work: Patchwork {
-    if work.is_in(blocks) { succeeds and work.is_opened_as(result) }
-  }
-
-  if blocks.is_empty() { fail :no_blocks }
-  var months = List<Block>()
-  for at, bytes in blocks {
-    invariant months.size == at
-    invariant every work: Patchwork {
-      if work.is_in(blocks) {
-        every k in 0..at { work.patches[k].is_opened_as(months[k]) }
-      }
-    }
-
-    month = open(bytes, at)
-
-    if months.last() is some(before) and not before.schedule.leads_into(month.schedule) {
-      fail :not_consecutive(at)
-    }
-
-    months.push(month)
-  }
-
-  months
-}
-
-// What came of reading one month.
-type Attempt<T> = done(T) | failed(Damage)
-
-fn try_all_gauges(month: Block) -> Attempt<List<List<i32?>>> {
-  claim if result is :done(gauges) { gauges.size == month.entries.size }
-  claim every patch: Patch {
-    if patch.is_opened_as(month) { result is :done(gauges) and patch.is_decoded_as(gauges) }
-  }
-
-  :done(month.read_all() catch damage { return :failed(damage) })
-}
-
-// The position is none if the month lacks the gauge.
-fn try_one_gauge(month: Block, position: Size?) -> Attempt<List<i32?>> {
-  require if position is some(gauge) { gauge < month.entries.size }
-  claim every patch: Patch {
-    if patch.is_opened_as(month) {
-      result is :done(readings) and readings == patch.readings_at(position)
-    }
-  }
-
-  gauge = position else return :done(List.filled(month.schedule.slot_count, none))
-  :done(month.read_one(gauge) catch damage { return :failed(damage) })
-}
-
-// Fails with the first month that's damaged.
-fn results<T: Owned>(take attempts: List<Attempt<T>>) -> List<T> fails ReadError {
-  claim succeeds == every attempt in attempts { attempt is :done(_) }
-  claim if succeeds {
-    result.size == attempts.size
-      and every at, attempt in attempts { attempt is :done(value) and identical(result[at], value) }
-  }
-
-  var values = List<T>()
-  for at, attempt in take attempts {
-    match take attempt {
-      :done(value) => values.push(value)
-      :failed(damage) => fail :damaged(at, damage)
-    }
-  }
-
-  values
-}
-
-// Where some of a gauge's readings are: a month's position, and the gauge's in that month.
-data Place { month: Size, gauge: Size }
-
-// Lists each gauge's places by its name. Looking for every gauge in every month would take far
-// longer, if there were many blocks with no slots.
-fn find_places(months: [Block]) -> Map<Text, List<Place>> {
-  claim every _, found in result { are_in(found, months) }
-  claim every work: Patchwork {
-    if work.is_opened_as(months) { work.has_places(result) }
-  }
-
-  var places = Map<Text, List<Place>>()
-  for at, month in months {
-    invariant every _, found in places { are_in(found, months) }
-    invariant every work: Patchwork {
-      if work.is_opened_as(months) { work.has_places_before(places, at) }
-    }
-
-    for gauge, entry in month.entries {
-      invariant every _, found in places { are_in(found, months) }
-      invariant every work: Patchwork {
-        if work.is_opened_as(months) { work.has_places_within(places, at, gauge) }
-      }
-
-      spec earlier = places
-      places.get_or_insert(entry.name, []).push(Place { month: at, gauge })
-      prove places.keys()
-        == earlier.keys() + if earlier.has(entry.name) { [] } else { [entry.name] }
-      prove every work: Patchwork {
-        if work.is_opened_as(months) { places.keys() == work.names_within(at, gauge + 1) }
-      } by {
-        one_more_name(work, at, gauge)
-      }
-    }
-  }
-
-  places
-}
-
-// Returns one gauge's readings from each of its places, with gaps everywhere else.
-// allow(slow-guard): it goes through the places anyway.
-fn joined(
-  months: [Block],
-  decoded: [List<List<i32?>>],
-  places: [Place],
-  slot_count: Size,
-) -> List<i32?> {
-  require decoded.size == months.size
-  require places.all(
-    place => place.month < decoded.size and place.gauge < decoded[place.month].size
-  )
-  claim every work: Patchwork {
-    if work.is_opened_as(months) and work.is_decoded_as(decoded) {
-      result == padded(work.laid_out(places), slot_count)
-    }
-  }
-
-  var readings = List<i32?>()
-  readings.reserve(slot_count)
-  for i, place in places {
-    invariant every work: Patchwork {
-      if work.is_opened_as(months) and work.is_decoded_as(decoded) {
-        readings == work.laid_out(places[..i])
-      }
-    }
-
-    times = months[place.month].schedule
-    first = (times.start - months[0].schedule.start) / times.interval
-    prove every work: Patchwork {
-      if work.is_opened_as(months) { first == work.slots_before(place.month) }
-    } by {
-      patches_keep_time(work, place.month)
-    }
-
-    readings.grow_to(first, none)
-    readings.extend(decoded[place.month][place.gauge])
-  }
-
-  readings.grow_to(slot_count, none)
-  readings
-}
-
-// Returns how many slots would be decoded, given how many gauges would be in each month.
-fn count_readings(months: [Block], gauge_counts: [Size], max_readings: Size) -> Size
-    fails ReadError {
-  spec exact = readings_in(months, gauge_counts, months.size)
-  require gauge_counts.size == months.size
-  claim if exact <= max_readings { succeeds and result == exact } else { fails }
-
-  var total: Size = 0
-  for at, month in months {
-    invariant total == readings_in(months, gauge_counts, at), total <= max_readings
-
-    more = i128(month.schedule.slot_count) * gauge_counts[at]
-    if more > max_readings - total { fail :too_large }
-    total += Int(more)
-  }
-
-  total
-}
-
-spec fn readings_in(months: [Block], gauge_counts: [Size], end: Int) -> Int {
-  range_list(0, end).sum(at => if 0 <= at < min(months.size, gauge_counts.size) {
-    months[at].schedule.slot_count * gauge_counts[at]
-  } else {
-    0
-  })
 }

@@ -165,10 +165,10 @@ spec fn Patch.is_opened_as(self, opened: Block) -> Bool {
   }
 }
 
-spec fn Patchwork.is_opened_as(self, months: [Block]) -> Bool {
+spec fn Patchwork.is_opened_as(self, opened: [Block]) -> Bool {
   @is_valid()
-    and months.size == @patches.size
-    and every at, month in months { @patches[at].is_opened_as(month) }
+    and opened.size == @patches.size
+    and every at, month in opened { @patches[at].is_opened_as(month) }
 }
 
 spec fn Patch.is_decoded_as(self, gauges: [List<i32?>]) -> Bool {
@@ -204,21 +204,21 @@ proof fn no_patch_is_wider(work: Patchwork) {
 
 proof fn readings_are_bounded(
   work: Patchwork,
-  months: [Block],
+  opened: [Block],
   gauge_counts: [Size],
   most: Int,
   end: Int,
 ) {
-  require work.is_opened_as(months), 0 <= end <= months.size, gauge_counts.size == months.size
+  require work.is_opened_as(opened), 0 <= end <= opened.size, gauge_counts.size == opened.size
   require every count in gauge_counts { count <= most }
   decreases end
-  claim readings_in(months, gauge_counts, end) <= most * work.slots_before(end)
+  claim readings_in(opened, gauge_counts, end) <= most * work.slots_before(end)
   claim if every count in gauge_counts { count == most } {
-    readings_in(months, gauge_counts, end) == most * work.slots_before(end)
+    readings_in(opened, gauge_counts, end) == most * work.slots_before(end)
   }
 
   if end > 0 {
-    readings_are_bounded(work, months, gauge_counts, most, end - 1)
+    readings_are_bounded(work, opened, gauge_counts, most, end - 1)
   }
 }
 
@@ -245,9 +245,9 @@ proof fn patches_keep_time(work: Patchwork, at: Int) {
 
 // ## Each gauge's places
 
-spec fn are_in(places: [Place], months: [Block]) -> Bool {
+spec fn are_in(places: [Place], opened: [Block]) -> Bool {
   every place in places {
-    place.month < months.size and place.gauge < months[place.month].entries.size
+    place.month < opened.size and place.gauge < opened[place.month].entries.size
   }
 }
 
