@@ -166,37 +166,8 @@ pub fn decompress(blocks: [List<u8>], max_readings: Size = system.default_decode
 
   opened = open_consecutive(blocks)
   places = find_places(opened)
-  gauge_counts = List<Size>.filled(opened.size, places.size)
-  prove every work: Patchwork {
-    if work.is_opened_as(opened) {
-      readings_in(opened, gauge_counts, opened.size) == places.size * work.slot_count()
-    }
-  } by {
-    readings_are_bounded(work, opened, gauge_counts, places.size, opened.size)
-  }
-
-  reading_count = count_readings(opened, gauge_counts, max_readings)
-  decoded = results(parallel.map(opened, month => try_all_gauges(month)))
-  prove every at, month in decoded { month.size == opened[at].entries.size }
-  prove every work: Patchwork {
-    if work.is_opened_as(opened) { work.is_decoded_as(decoded) }
-  }
-
-  prove every work: Patchwork {
-    every name, found in places {
-      if work.is_opened_as(opened) {
-        padded(work.laid_out(found), work.slot_count()) == work.readings(name)
-      }
-    }
-  } by {
-    places_have_the_readings(work, name, opened.size)
-  }
-
-  gauges = parallel.filled_by(places.size, at => Gauge {
-    name: places.key_at(at),
-    readings: joined(opened, decoded, places.value_at(at), reading_count / places.size),
-  })
-
+  reading_count = count_all_gauges(opened, places.size, max_readings)
+  gauges = joined_gauges(opened, decode_all_gauges(opened), places, reading_count)
   Series { start: opened[0].schedule.start, interval: opened[0].schedule.interval, gauges }
 }
 
@@ -226,46 +197,9 @@ pub fn read_gauge(
   claim never uses section.decode except [Block.read_one]
 
   opened = open_consecutive(blocks)
-  positions = opened.map(month => month.find(name))
-  prove every work: Patchwork {
-    if work.is_opened_as(opened) {
-      every at, position in positions { position == work.patches[at].position(name) }
-    }
-  }
-
-  prove every work: Patchwork {
-    if work.is_opened_as(opened) {
-      work.names().has(name) == any position in positions { position is not none }
-    }
-  } by {
-    names_are_the_patches(work, opened.size)
-  }
-
-  if positions.all(position => position is none) { fail :no_such_gauge(name) }
-
-  // Where a block lacks the gauge, its gaps take as much memory as one gauge's readings.
-  gauge_counts = List<Size>.filled_by(opened.size, at => {
-    if positions[at] is some(gauge) { opened[at].network.needed_for(gauge).size } else { 1 }
-  })
-
-  prove every work: Patchwork {
-    if work.is_opened_as(opened) and work.fits(max_readings) {
-      readings_in(opened, gauge_counts, opened.size) <= max_readings
-    }
-  } by {
-    no_patch_is_wider(work)
-    readings_are_bounded(work, opened, gauge_counts, work.names().size, opened.size)
-  }
-
-  _ = count_readings(opened, gauge_counts, max_readings)
-  parts = results(parallel.filled_by(opened.size, at => try_one_gauge(opened[at], positions[at])))
-  readings = parts.flatten()
-  prove every work: Patchwork {
-    if work.is_opened_as(opened) { readings == work.readings(name) }
-  } by {
-    parts_join(work, name, parts, opened.size)
-  }
-
+  positions = find_positions(opened, name)
+  check_one_gauge_fits(opened, positions, max_readings)
+  readings = decode_one_gauge(opened, positions, proof_only(name))
   History { start: opened[0].schedule.start, interval: opened[0].schedule.interval, readings }
 }
 

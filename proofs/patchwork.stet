@@ -181,6 +181,17 @@ spec fn Patchwork.is_decoded_as(self, decoded: [List<List<i32?>>]) -> Bool {
     and every at, gauges in decoded { @patches[at].is_decoded_as(gauges) }
 }
 
+spec fn are_positions_in(positions: [Size?], opened: [Block]) -> Bool {
+  positions.size == opened.size and every at, position in positions {
+    if position is some(gauge) { gauge < opened[at].entries.size }
+  }
+}
+
+spec fn Patchwork.has_positions(self, name: Str, positions: [Size?]) -> Bool {
+  positions.size == @patches.size
+    and every at, position in positions { position == @patches[at].position(name) }
+}
+
 proof fn names_are_the_patches(work: Patchwork, end: Int) {
   require 0 <= end <= work.patches.size
   decreases end
