@@ -134,15 +134,7 @@ pub fn compress(series: Series, options: Options = Options {}) -> List<List<u8>>
 
   times = checked_schedule(series)
   months = times.months()
-  limits = plan.Limits {
-    max_chain: options.max_chain,
-    max_delay: min(options.max_delay / series.interval, track.max_slots),
-    max_leaders: options.max_leaders,
-    day: if 24h.micros() % series.interval.micros() == 0 { 24h / series.interval } else { 0 },
-  }
-
-  max_stride = min(options.max_pace / series.interval, track.max_slots)
-  blocks = compress_months(series, months, limits, max_stride)
+  blocks = compress_months(series, months, limits_for(options, series.interval))
   spec archive = Archive { series, max_chain: options.max_chain, parts: months }
   prove archive.is_whole(), archive.is_in(blocks)
   blocks

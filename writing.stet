@@ -22,13 +22,25 @@ fn checked_schedule(series: Series) -> Schedule fails InvalidSeries {
   Schedule.of(series.start, series.interval, slot_count) else fail :bad_dates
 }
 
+// Returns the options in slots.
+fn limits_for(options: Options, interval: Duration) -> plan.Limits {
+  require interval > 0s
+
+  plan.Limits {
+    max_chain: options.max_chain,
+    max_leaders: options.max_leaders,
+    max_delay: min(options.max_delay / interval, track.max_slots),
+    max_stride: min(options.max_pace / interval, track.max_slots),
+    day: if 24h.micros() % interval.micros() == 0 { 24h / interval } else { 0 },
+  }
+}
+
 // Each month comes after the number of its first slot. With `parallel.map` here, a program that
 // imports the package couldn't prove `compress_month`'s conditions. slow/import.sh tries that.
 fn compress_months(
   series: Series,
   months: [(Size, Schedule)],
   limits: plan.Limits,
-  max_stride: Size,
 ) -> List<List<u8>> {
   proved require series.is_valid(), every (first, times) in months { series.has_part(first, times) }
   claim result.size == months.size
@@ -37,33 +49,32 @@ fn compress_months(
   }
 
   claim every bytes in result { block.has_real_leaders(bytes) }
-  claim every bytes in result { has_paces_within(bytes, series.interval, max_stride) }
+  claim every bytes in result { has_paces_within(bytes, series.interval, limits.max_stride) }
   claim every at, (first, times) in months {
-    is_no_larger(result[at], without_paces(series, first, times, limits), max_stride)
+    is_no_larger(
+      result[at],
+      without_paces(series, first, times, limits.unpaced()),
+      limits.max_stride,
+    )
   }
 
-  parallel.filled_by(
-    months.size,
-    at => compress_month(series, months[at].0, months[at].1, limits, max_stride),
-  )
+  parallel.filled_by(months.size, at => compress_month(series, months[at].0, months[at].1, limits))
 }
 
 // The search is greedy, so only writing the month both ways makes sure that paces cost nothing.
-fn compress_month(
-  series: Series,
-  first: Size,
-  times: Schedule,
-  limits: plan.Limits,
-  max_stride: Size,
-) -> List<u8> {
+fn compress_month(series: Series, first: Size, times: Schedule, limits: plan.Limits) -> List<u8> {
   proved require series.is_valid(), series.has_part(first, times)
   claim is_written(result, series, first, times, limits.max_chain), block.has_real_leaders(result)
-  claim has_paces_within(result, series.interval, max_stride)
-  claim is_no_larger(result, without_paces(series, first, times, limits), max_stride)
+  claim has_paces_within(result, series.interval, limits.max_stride)
+  claim is_no_larger(
+    result,
+    without_paces(series, first, times, limits.unpaced()),
+    limits.max_stride,
+  )
 
-  unpaced = without_paces(series, first, times, limits)
+  unpaced = without_paces(series, first, times, limits.unpaced())
   found = parallel.map(series.gauges, gauge => {
-    paces.find(gauge.readings[first..first + times.slot_count], max_stride)
+    paces.find(gauge.readings[first..first + times.slot_count], limits.max_stride)
   })
 
   if found.all(pace => pace.stride == 1) { return unpaced }

@@ -27,8 +27,17 @@ import ./survey { Survey }
 // Each round adds this many of a gauge's best matches to its candidates.
 const new_candidates = 6
 
-// The delay and the day are in slots. The day is 0 if it isn't a whole number of them.
-pub data Limits { max_chain: Size, max_delay: Size, max_leaders: model.LeaderCount, day: Size = 0 }
+pub data Limits {
+  max_chain: Size,
+  max_leaders: model.LeaderCount,
+
+  // These are in slots. The day is 0 if it isn't a whole number of them.
+  max_delay: Size,
+  max_stride: Size = 1,
+  day: Size = 0,
+}
+
+pub fn Limits.unpaced(self) -> Limits { Limits { ..self, max_stride: 1 } }
 
 // What has been chosen so far. A gauge's stake is the bits that its leaders save.
 type Draft { nodes: List<Node>, stakes: List<Size> }
