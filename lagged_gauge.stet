@@ -8,7 +8,7 @@ pub module
 
 must only panic explicitly
 
-part writing, reading, proofs/lagged_gauge, proofs/patchwork
+part writing, reading, proofs/lagged_gauge, proofs/patchwork, proofs/writing, proofs/reading
 
 import parallel
 import system
@@ -135,8 +135,7 @@ pub fn compress(series: Series, options: Options = Options {}) -> List<List<u8>>
   times = checked_schedule(series)
   months = times.months()
   blocks = compress_months(series, months, limits_for(options, series.interval))
-  spec archive = Archive { series, max_chain: options.max_chain, parts: months }
-  prove archive.is_whole(), archive.is_in(blocks)
+  proof months_make_a_patchwork(series, times, months, blocks, options.max_chain)
   blocks
 }
 

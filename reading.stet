@@ -336,7 +336,7 @@ fn count_readings(opened: [Block], gauge_counts: [Size], max_readings: Size) -> 
     fails ReadError {
   spec exact = readings_in(opened, gauge_counts, opened.size)
   require gauge_counts.size == opened.size
-  claim if exact <= max_readings { succeeds and result == exact } else { fails }
+  claim if exact <= max_readings { succeeds and result == exact } else { fails :too_large }
 
   var total: Size = 0
   for at, month in opened {
