@@ -112,6 +112,7 @@ fn write_month(
     Track.at_pace(series.gauges[at].readings[first..first + times.slot_count], gauge_paces[at])
   })
 
+  // This is the month that the claims say the block is of.
   spec month = Month { schedule: times, max_chain: limits.max_chain, names, tracks }
   prove month.is_valid(), series.has_month(first, times, month)
   block.encode(times, names, plan.search(tracks, times.slot_count, limits), tracks)

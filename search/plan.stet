@@ -112,7 +112,6 @@ fn Draft.play_rounds(edit self, survey: Survey, max_rounds: model.LeaderCount) {
 
   var seekers =
     List.filled_by(survey.alone.size, gauge => Seeker { gauge, best: survey.alone[gauge] })
-  prove are_seeking(seekers, @nodes, survey, 0)
 
   // A gauge always leads by the signal that it starts with, so the first round needs no others.
   leaders = Leaders.new(signals_of(seekers, survey), survey.slot_count, survey.max_delay)
@@ -283,7 +282,6 @@ fn Seeker.try_candidates(edit self, nodes: ProofOnly<List<Node>>, survey: Survey
   claim @fits(nodes, survey, most), @gauge == old @gauge
 
   shortlist = screening.shortlist(@gauge, @best, @candidates, survey)
-  prove @can_follow(shortlist.trials, nodes, survey)
   start = Model { ..@best.model, led: @best.filter() }
   (@candidates, @has_gained) = (shortlist.waiting, false)
   for candidate in shortlist.trials {

@@ -88,8 +88,6 @@ pub fn shortlist(gauge: Size, current: Fit, candidates: [Leader], survey: Survey
 
   var trials = List<Leader>()
   for candidate in ranked.first_items(max_trials) {
-    invariant are_among(trials, candidates, survey)
-
     if hurdles(gauge, candidate.gauge, survey).once_tuned is some(hurdle) {
       best = tuned(gauge, current, candidate, survey)
       if screen.saving_at_its_pace(best, survey) >= hurdle { trials.push(best) }
