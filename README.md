@@ -1,76 +1,120 @@
 # lagged_gauge
-A lossless compressor for dam instruments. Pressure gauges follow the pond and one another, often
-hours late. For each month, this package finds each gauge's pace, leaders and delays, fits small
-integer weights, and stores only what they fail to predict. One gauge can be read back by decoding
-only the gauges that it depends on.
+This is a Stet package that compresses the readings of a dam's instruments, and loses none of them.
 
-## Using it
-Add it to a Stet program with `stet add PATH/TO/THIS/FOLDER dams/lagged_gauge`.
+Pressure gauges inside a dam follow the pond and one another, often hours late. For each month, the
+package finds which gauges *lead* each gauge, and by what delay. It then stores only what those leaders
+fail to predict. One gauge can be read back by decoding only the gauges that it depends on.
+
+## A first use
+In your program's folder, run `stet add PATH/TO/THIS/FOLDER dams/lagged_gauge`. Then put this in
+src/main.stet, and run it with `stet run`.
 
 ```stet
-import dams/lagged_gauge { Gauge, Options, Series }
+import dams/lagged_gauge { Gauge, Series }
+import random
 
 fn main() {
-  // Readings are 32-bit whole numbers, one for each slot, and none is a gap.
+  // Make up January's hourly readings. The pond wanders, and the toe of the dam feels twice each of
+  // its moves, 6 hours later.
+  var rng = random.new(1), levels: List<Int> = [12_000]
+  for hour in 0..750 { levels.push(levels[hour] + rng.between(-50, 50)) }
+  pond = List<i32?>.filled_by(744, hour => i32(levels[hour + 6]))
+  var toe = List<i32?>.filled_by(744, hour => i32(2 * levels[hour] + rng.between(-1, 1)))
+  toe[100] = none  // The logger missed a reading.
+
   series = Series {
-    start: Moment.from_seconds(1_798_761_600),
-    interval: 15m,
-    gauges: [
-      Gauge { name: "pond", readings: [12_004, 12_009, none, 12_031] },
-      Gauge { name: "toe", readings: [88_310, 88_312, 88_340, -9999] },
-    ],
+    start: Moment.from_seconds(1_798_761_600),  // This is midnight UTC on 1 January 2027.
+    interval: 1h,
+    gauges: [Gauge { name: "pond", readings: pond }, Gauge { name: "toe", readings: toe }],
   }
 
-  blocks = lagged_gauge.compress(series, Options { max_chain: 2 })  // Save these: one a month.
-  toe = lagged_gauge.read_gauge(blocks, "toe")
-  Console.print("{toe.readings == series.gauges[1].readings}")
-  Console.print("{lagged_gauge.decompress(blocks) == series}")
+  blocks = lagged_gauge.compress(series)  // Save these. There's one for each month.
+  for gauge in lagged_gauge.describe(blocks[0]).gauges {
+    Console.print("{gauge.name} takes {gauge.size} bytes")
+    for leader in gauge.leaders {
+      weight = leader.weight.to_fixed(1)
+      Console.print("  and follows {leader.name} by {leader.delay / 1h} hours, times {weight}")
+    }
+  }
+
+  history = lagged_gauge.read_gauge(blocks, "toe")
+  Console.print("The toe came back exactly: {history.readings == toe}")
+  Console.print("So did the whole series: {lagged_gauge.decompress(blocks) == series}")
 }
 ```
 
+It prints this:
+
+```text
+pond takes 670 bytes
+toe takes 226 bytes
+  and follows pond by 6 hours, times 2.0
+The toe came back exactly: true
+So did the whole series: true
+```
+
+A *series* has a start, an interval and some gauges. A *slot* is one of the times that those give. Every
+gauge has an item for each slot, which is a 32-bit whole number, or `none` for a *gap*. `compress` turns
+a series into *blocks* of bytes, which are yours to save.
+
 | Call | What it does |
 |-|-|
-| `compress(series, options)` | Returns a block of bytes for each calendar month, in UTC. |
-| `decompress(blocks)` | Returns the whole series, from one block or from consecutive ones, whose gauges may differ. |
-| `read_gauge(blocks, name)` | Returns one gauge, and decodes only what that one depends on. |
-| `describe(block)` | Lists each gauge's pace, first due time, leaders, delays, weights and size. The leaders' names are borrowed from the block. |
-| `dependencies(block, name)` | Names the other gauges that `read_gauge` would decode. |
+| `compress(series, options)` | It returns a block for each calendar month, in UTC. |
+| `decompress(blocks)` | It returns the whole series, from one block or from consecutive ones. |
+| `read_gauge(blocks, name)` | It returns one gauge, and decodes only what that one depends on. |
+| `describe(block)` | It lists each gauge's pace, first due time, leaders, delays, weights and size. The leaders' names are borrowed from the block. |
+| `dependencies(block, name)` | It names the other gauges that `read_gauge` would decode. |
+
+Two things can take far more memory than you'd expect:
+- **A fine interval is slow and large to compress.** Read
+  [The cost of a fine interval](#the-cost-of-a-fine-interval) before you choose one under a minute.
+- **A few bytes can stand for a month of gaps.** If the blocks come from someone else, pass
+  `max_readings` to `decompress` and `read_gauge`, as in `decompress(blocks, max_readings: 10_000_000)`.
+
+For a larger example, demo/main.stet compresses a simulated dam and prints the leaders that it found.
+Run it from this folder:
+
+    stet build demo/main.stet -o tmp/demo && tmp/demo
+
+## Going further
+
+### Options
+To change the search, import `Options`, and pass one such as `Options { max_chain: 2 }` to `compress`.
 
 | Option | Default | Meaning |
 |-|-|-|
-| `max_chain` | 3 | The most links in a chain of dependencies. With 0, there are no leaders. |
-| `max_delay` | 48h | The longest delay to look for. |
-| `max_leaders` | 4 | The most leaders for one gauge, up to 8. Each delay of a leader counts as one. |
-| `max_pace` | 24h | The slowest pace to look for, rounded down to whole slots. Under two slots turns paces off. |
+| `max_chain` | 3 | This is the most links in a chain of dependencies. With 0, there are no leaders. |
+| `max_delay` | 48h | This is the longest delay to look for. |
+| `max_leaders` | 4 | This is the most leaders for one gauge, up to 8. Each delay of a leader counts as one. |
+| `max_pace` | 24h | This is the slowest pace to look for, rounded down to whole slots. Under two slots turns paces off. |
 
-Loggers needn't keep step. Put the whole dam in one series, with an interval that fits every reading's
-time, and leave a gap wherever a gauge wasn't read. A gauge's *pace* is the time between the readings
-that are due from it. Any gauge can lead any other, whatever their paces, and a slower leader is taken
-to move in a straight line between its readings. A reading that wasn't due, such as a check by hand,
-comes back like any other. **A fine interval can take far more time and memory,** so read
-[The cost of a fine interval](#the-cost-of-a-fine-interval) before you choose one under a minute.
+### Loggers that don't keep step
+Put the whole dam in one series, with an interval that fits every reading's time, and leave a gap
+wherever a gauge wasn't read. A gauge's *pace* is the time between the readings that are *due* from it.
+Any gauge can lead any other, whatever their paces, and a slower leader is taken to move in a straight
+line between its due readings.
 
 A gauge keeps one pace for a month, even if its logger is reprogrammed partway through. It's the pace
-that suits the most readings. The others still come back exactly, but they neither lead nor follow, so
-they take more bytes.
+that suits the most readings. A reading that wasn't due, such as a check by hand, still comes back
+exactly. But it neither leads nor follows, so it takes more bytes.
 
-Gauges may come and go, so compress each month with the ones that it has. `decompress` returns every
-gauge that's in any of the blocks, once, matched by its exact name. The first block's come first, and
-then each later block's new ones, in that block's order. A gauge has gaps in the blocks that lack it.
-`read_gauge` gives the same readings, from the first block's start to the last one's end, and fails
-with `no_such_gauge` only if none of the blocks has the name. `describe` and `dependencies` only know
-their own block's gauges.
+### Gauges that come and go
+Compress each month with the gauges that it has. `decompress` returns every gauge that's in any of the
+blocks, once, matched by its exact name. The first block's come first, and then each later block's new
+ones, in that block's order. A gauge has gaps in the blocks that lack it, and `max_readings` counts
+those too.
+
+`read_gauge` gives the same readings, from the first block's start to the last one's end. It fails with
+`no_such_gauge` only if none of the blocks has the name. `describe` and `dependencies` only know their
+own block's gauges.
 
 A month with no gauges has no slots, so an archive that spans it is refused as `not_consecutive`. Give
 such a month one gauge that's all gaps.
 
-A few bytes can stand for a month of gaps, so pass `max_readings` to `decompress` and `read_gauge` if
-the blocks come from someone else. It counts the gaps where a block lacks a gauge too.
-[FORMAT.md](FORMAT.md) describes a block's bytes.
-
-demo/main.stet compresses a simulated dam and prints the leaders that it found:
-
-    stet build demo/main.stet -o tmp/demo && tmp/demo
+### Damaged blocks
+A block's header has a checksum, and so do each gauge's readings. `read_gauge` only checks the gauges
+that it decodes, and `describe` and `dependencies` decode none, so use `decompress` to check a whole
+block. [FORMAT.md](FORMAT.md) describes a block's bytes.
 
 ## Size and speed
 These are for the simulated dam in demo/dam.stet, on four cores, with the default options. No real
@@ -141,6 +185,7 @@ may still follow one, and a leader may be a gauge that only shares a cause with 
 
 ## What's proved
 These hold for every input, unless memory runs out. They rest on the claims of Stet's own libraries.
+Where only part of a promise is proved, it says which part is only tested.
 
 - **Every reading and gap comes back,** in its own slot, whether or not it was due. Whatever blocks
   `compress` returns, `decompress` gives that very series, and `read_gauge` gives any one of its
@@ -151,7 +196,7 @@ These hold for every input, unless memory runs out. They rest on the claims of S
   in one call or many, if `max_readings` allows for every gauge in every slot. `decompress` lists the
   gauges in the order above. Each stored reading comes back under its own gauge's name, at its own
   time, and every other slot is a gap. `read_gauge` gives the same readings, and calls a name unknown
-  just when none of the blocks has it (proofs/patchwork.stet).
+  just when none of the blocks has it (proofs/lagged_gauge.stet and proofs/patchwork.stet).
 - **Every leader has a weight, and saves bytes.** In each block from `compress`, no leader's weight is
   0, and striking out any one, with the levels, the other weights and the filters left as they are,
   would make the block larger (format/proofs/block.stet). That an unrelated gauge doesn't save a few
@@ -162,10 +207,12 @@ These hold for every input, unless memory runs out. They rest on the claims of S
 - **No gauge depends on itself, and chains keep the caller's limit.** Each block from `compress`
   records the caller's `max_chain`. A block is never accepted if a gauge depends on itself, or a chain
   is longer than the limit that it records (proved.stet).
-- **Reading one gauge decodes just that gauge and those that it depends on.** Changed bytes in any
-  other gauge's readings don't stop it. †
+- **Reading one gauge from a block decodes just that gauge and those that it depends on.** Changed
+  bytes in any other gauge's readings don't stop it. That `read_gauge` asks each block for no other
+  gauge is only tested.
 - **A header is refused unless its checksum matches, and so are the readings of each gauge that's
-  decoded.** † `describe` and `dependencies` decode none, so use `decompress` to check a whole block.
+  decoded.** That's proved of the steps that open and decode a block. That the public calls report the
+  damage that those steps find, and don't return gaps for it, is only tested.
 - **When a leader's reading is missing, a gauge is predicted from its own past alone.** NOTES.md says
   which readings a prediction needs. If the leaders have them all, and the gauge has its own last due
   reading, the leaders are used. That holds for any paces (proved.stet).
@@ -176,17 +223,14 @@ These hold for every input, unless memory runs out. They rest on the claims of S
 - **`compress` refuses just the series that NOTES.md lists.** Its one possible panic is an overflow in
   search/levels.stet, which by our reckoning would take a billion gauges. That it finds good leaders,
   or any, is only tested.
-- **A series is cut at the ends of calendar months,** and elsewhere only where a block is full. †
+- **A series' slots are cut at the ends of calendar months,** and elsewhere only where a block is
+  full. That `compress` makes its blocks at those cuts is only tested.
 - **No sum in a prediction wraps,** apart from the 32-bit result and the differences between
   readings, which FORMAT.md says do.
 
-† This is proved of an inner step, and it's only tested that the public calls use that step rightly:
-that `read_gauge` asks for no other gauge, that the readers report the damage that's found and don't
-return gaps for it, and that `compress` makes its blocks at those cuts.
-
 A program that adds the package redoes some of these proofs, which takes a few minutes the first
-time. slow/import.sh checks that they pass there. It also checks that Stet finds no loop in `compress`
-that may run forever, which no claim says.
+time. slow/import.sh checks that they pass there, and that the example above prints what's shown. It
+also checks that Stet finds no loop in `compress` that may run forever, which no claim says.
 
 ## What's only tested
 - The bytes are those of FORMAT.md, and saved blocks stay readable. The proofs show that the writer
@@ -206,5 +250,7 @@ that may run forever, which no claim says.
 - A reader's time and memory are in proportion to the header, apart from the slots that it decodes or
   returns. That's tried on forged headers with long chains, many followers and long names, and on
   thousands of blocks with no slots that each add a gauge.
+- The words of each error are tested, and so is which fault is reported when there are several
+  (tests/sample.tests).
 - Damage changes a checksum. Every single flipped bit of a sample block is tried. A CRC-32 misses
   about one in four billion larger faults, and doesn't stop a forger.

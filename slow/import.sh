@@ -16,11 +16,16 @@ rm -f src/*.tests
 stet add "$package" dams/lagged_gauge >added.txt 2>&1 || { cat added.txt; exit 1; }
 if grep -e 'unproved guard' -e 'may not terminate' added.txt; then exit 1; fi
 
-# README.md's example has to build, and print that everything came back.
-sed -n '/^```stet$/,/^```$/p' "$package/README.md" | grep -v '^```' >src/main.stet
+# README.md's example has to build, and print just what README.md shows.
+fenced() { sed -n "/^\`\`\`$1\$/,/^\`\`\`\$/p" "$package/README.md" | grep -v '^```'; }
+fenced stet >src/main.stet
+fenced text >shown.txt
 stet prove
 stet build
-test "$(tmp/main)" = "$(printf 'true\ntrue')"
+tmp/main >printed.txt
+diff shown.txt printed.txt
+stet run >printed.txt
+diff shown.txt printed.txt
 
 for call in \
   'compress(lagged_gauge.Series { start: Moment.epoch(), interval: 1h, gauges: [] })' \
