@@ -1,7 +1,6 @@
 import random
 import time
-import ./demo/dam { new_year }
-import ./tests/helpers { links }
+import ./tests/helpers { links, new_year }
 
 fn daily(start: Moment, names: [Str], days: Size) -> Series {
   gauges = List.filled_by(names.size, gauge => {

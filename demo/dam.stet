@@ -8,7 +8,7 @@ import lagged_gauge { Gauge, Series }
 import random { Rng }
 
 const line_length = 5
-pub const new_year = Moment.from_seconds(1_798_761_600)  // This is the start of 2027.
+const new_year = Moment.from_seconds(1_798_761_600)  // This is the start of 2027.
 
 // The first gauge is the pond, in millimeters, and the second is a barometer. The others are named
 // by their line and their place in it. All but the pond are in pascals.

@@ -2,7 +2,7 @@
 
 import lagged_gauge { Gauge, History, ReadError, Series }
 import random
-import ../demo/dam { new_year }
+import ./helpers { new_year }
 
 const ten_days = 24h * 10
 const january_12 = new_year + 24h * 11

@@ -4,6 +4,8 @@ import lagged_gauge { Gauge, Options, Series }
 import ./plain
 import ./striking
 
+pub const new_year = Moment.from_seconds(1_798_761_600)  // This is the start of 2027.
+
 // Returns a gauge that's read through January, in the slots where `t % stride == first`.
 pub fn logged(
   name: Str,

@@ -3,8 +3,7 @@
 import lagged_gauge { Gauge, Series }
 import math { tau }
 import random
-import ../demo/dam { new_year }
-import ./helpers { compressed, logged, toe_size }
+import ./helpers { compressed, logged, new_year, toe_size }
 
 fn steps(seed: Int, reach: Int) -> List<Int> {
   var state = seed

@@ -3,8 +3,7 @@
 import codec
 import lagged_gauge { Gauge, Options, Series }
 import sha256
-import ../demo/dam { new_year }
-import ./helpers { check_comes_back, compressed, links, logged, toe_size }
+import ./helpers { check_comes_back, compressed, links, logged, new_year, toe_size }
 
 const january_slots = 2976
 const walk = random_walk()
