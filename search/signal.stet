@@ -81,12 +81,14 @@ pub simd fn overlap(follower: Signal, leader: Signal, delay: Size) -> Overlap {
     (values, known) = (follower.values[start..][..size], follower.mask[start..][..size])
     earlier = leader.values[start - delay..][..size]
     known_earlier = leader.mask[start - delay..][..size]
+    var count = u32(0)
     for at in 0..size {
       own[at] = values[at] * known_earlier[at]
       its[at] = earlier[at] * known[at]
+      count +%= u32(Int(known[at] * known_earlier[at] > 0.0))
     }
 
-    found.count += math.dot(known, known_earlier).to_int_clamped(0, size)
+    found.count += Int(count)
     found.follower_power += math.dot(own[..size], own[..size])
     found.leader_power += math.dot(its[..size], its[..size])
   }
