@@ -202,17 +202,17 @@ pub fn describe(bytes: [u8]) -> Summary fails ReadError {
     if block.is_block_of(bytes, written) { succeeds and result.has_paces_of(written) }
   }
 
-  month = open(bytes, 0)
-  times = month.schedule
-  gauges = List.filled_by(month.entries.size, gauge => {
-    fitted = month.network.nodes[gauge].model
+  opened = open(bytes, 0)
+  times = opened.schedule
+  gauges = List.filled_by(opened.entries.size, gauge => {
+    fitted = opened.network.nodes[gauge].model
     leaders = fitted.leaders.map(leader => Leader {
-      name: month.entries[leader.gauge].name,
+      name: opened.entries[leader.gauge].name,
       delay: times.interval * leader.delay,
       weight: fitted.real_weight(leader),
     })
 
-    entry = month.entries[gauge]
+    entry = opened.entries[gauge]
     GaugeSummary {
       name: entry.name,
       size: entry.section.size,
@@ -230,7 +230,7 @@ pub fn dependencies(bytes: [u8], name: Str) -> List<Text> fails ReadError {
   claim never panics
   claim terminates
 
-  month = open(bytes, 0)
-  needed = month.network.needed_for(month.find(name) else fail :no_such_gauge(name))
-  needed[1..].map(gauge => "{month.entries[gauge].name}")
+  opened = open(bytes, 0)
+  needed = opened.network.needed_for(opened.find(name) else fail :no_such_gauge(name))
+  needed[1..].map(gauge => "{opened.entries[gauge].name}")
 }
