@@ -77,12 +77,16 @@ pub simd fn overlap(follower: Signal, leader: Signal, delay: Size) -> Overlap {
 
   var found = Overlap {}, own = [F32(0); batch_size], its = [F32(0); batch_size]
   for start in delay..follower.values.size by batch_size {
+    invariant found.count <= start
+
     size = min(batch_size, follower.values.size - start)
     (values, known) = (follower.values[start..][..size], follower.mask[start..][..size])
     earlier = leader.values[start - delay..][..size]
     known_earlier = leader.mask[start - delay..][..size]
     var count = u32(0)
     for at in 0..size {
+      invariant count <= at
+
       own[at] = values[at] * known_earlier[at]
       its[at] = earlier[at] * known[at]
       count +%= u32(Int(known[at] * known_earlier[at] > 0.0))
